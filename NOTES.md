@@ -1,0 +1,15 @@
+# Notes
+
+## Open questions about the spec
+- **When must a car slow down?** The spec doesn't say. Here it's at any floor where some rope swings through more than a share of its clearance, which the engineer sets (half, by default). Every simulated car stands still, so the table says where to slow down, and not to what speed.
+- **How long is "parked"?** Here it's the study's `duration`. A rope with little damping can go on gaining swing for many minutes, so the duration has no default, and should cover the storm.
+- **What is the rope doing when the car arrives?** Here it hangs still in its shaft, as the tower passes through upright. Swing that a rope brings from another floor isn't counted, so waiting times can't be chained from one restricted floor to the next.
+- **Does the tower sway in one direction?** Here it does, in one mode. A tower with two axes needs a study for each, and the stricter of the two answers.
+
+## Rules that must always hold
+1. A floor is offered for parking only if every rope keeps its clearance there, with every tested load.
+2. A waiting time is whole seconds, rounded down: no rope has lost its clearance by the time it ends.
+3. Stronger sway never relaxes a restriction. No wait gets longer, no floor stops being avoided or slow, and no floor opens for parking.
+4. A car is sent to the nearest floor where it may park, and is told that there's none only if there's none.
+5. Rope motion matches the plain version within tolerance.
+6. A study that makes no sense, or a sway stronger than any that was tested, never gets an answer that looks safe.

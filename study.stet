@@ -1,0 +1,168 @@
+// What a ride control engineer supplies, and the checks on it.
+//
+// Lengths are in metres, masses in kilograms, forces in newtons and times in seconds. Heights are
+// measured from the ground, so a basement's is negative.
+
+pub data Study {
+  tower: Tower,
+
+  // From the lowest to the highest. A floor's number is its position here.
+  floors: List<Floor>,
+  ropes: List<Rope>,
+
+  // The loads in the car to test. A middling load can be the worst one.
+  loads: List<F64>,
+
+  // From the weakest to the strongest.
+  sways: List<Sway>,
+
+  // How many seconds the sway lasts. A parking floor has to be safe for all of them.
+  duration: Int,
+
+  // How many seconds an ordinary stop takes. A floor that isn't safe for that long is avoided.
+  stop_time: Int = 30,
+
+  // Cars slow down at a floor where a rope swings through more than this share of its clearance.
+  slow_share: F64 = 0.5,
+}
+
+// At height z, the tower moves (z / height) ^ shape times as far as its top does. A shape of 1 is a
+// straight lean, and 2 is a bend. It doesn't move below the ground.
+pub data Tower { height: F64, shape: F64 = 1.5 }
+
+// A car position. One in an express zone, which has no doors, doesn't allow parking.
+pub data Floor { height: F64, allows_parking: Bool = true }
+
+// The top of the tower moves `amplitude` to each side, and back again every `period`.
+pub data Sway { amplitude: F64, period: F64 }
+
+// Where one end of a rope is held. The counterweight is level with the highest floor when the car
+// is at the lowest, and the other way round.
+pub type End =
+  | fixed(F64)          // At this height.
+  | car(F64)            // This far above the car's floor.
+  | counterweight(F64)  // This far above the counterweight's level.
+
+// One free span of one rope. Identical ropes that hang side by side need only one entry.
+pub data Rope {
+  name: Text,
+  lower: End,
+  upper: End,
+  mass_per_metre: F64,
+
+  // The tension at the lower end, when that end is at its lowest and the car is empty.
+  tension: F64,
+
+  // The share of the car's load that this rope carries, such as 1/8 for one of eight hoist ropes.
+  load_share: F64 = 0.0,
+
+  // The mass that this rope picks up for each metre that its lower end rises. For a hoist rope,
+  // that's its share of the compensation ropes and cables that hang below the car.
+  trailing_mass_per_metre: F64 = 0.0,
+
+  // How far the rope can move sideways in its shaft before it catches on something.
+  clearance: F64,
+
+  // The rope's damping ratio at the frequency of the sway.
+  damping: F64,
+}
+
+// Why a study was refused. `field` is a path in the study, such as "ropes[2].tension".
+pub data Invalid { field: Text, reason: Text }
+
+Invalid is Shown {
+  fn text(self) -> Text { "{@field} {@reason}" }
+}
+
+// Distances between floors are compared in whole millimetres, so that a tie is exactly a tie.
+pub type Millimetres = Int where -(1 << 53) <= it <= 1 << 53
+
+pub fn Study.check(self) fails Invalid {
+  check_positive("tower.height", @tower.height)
+  check_positive("tower.shape", @tower.shape)
+  _ = @floor_heights()
+
+  check_that(not @ropes.is_empty(), "ropes", "is empty")
+  for at, rope in @ropes { @check_rope("ropes[{at}]", rope) }
+
+  check_that(not @loads.is_empty(), "loads", "is empty")
+  for at, load in @loads { check_not_negative("loads[{at}]", load) }
+
+  check_sways(@sways)
+  check_that(@duration >= 1, "duration", "must be at least 1")
+  check_that(1 <= @stop_time <= @duration, "stop_time", "must be from 1 to the duration")
+  check_that(0.0 < @slow_share <= 1.0, "slow_share", "must be above 0 and at most 1")
+}
+
+pub fn Study.floor_heights(self) -> List<Millimetres> fails Invalid {
+  check_that(not @floors.is_empty(), "floors", "is empty")
+
+  var heights = List<Millimetres>()
+  for at, floor in @floors {
+    field = "floors[{at}].height"
+    height = (floor.height * 1000.0).round().to_int(-(1 << 53), 1 << 53)
+      else fail Invalid { field, reason: "must be a number that can be counted in millimetres" }
+
+    if heights.last() is some(below) {
+      check_that(height > below, field, "must be at least 1 mm above the floor before it")
+    }
+
+    heights.push(height)
+  }
+
+  heights
+}
+
+// The height of a rope's end when the car is at a floor.
+pub fn Study.height_of(self, end: End, floor: Size) -> F64 {
+  require floor < @floors.size
+
+  car = @floors[floor].height
+  match end {
+    :fixed(height) => height
+    :car(offset) => car + offset
+    :counterweight(offset) => @floors[0].height + @floors[@floors.size - 1].height - car + offset
+  }
+}
+
+fn Study.check_rope(self, field: Str, rope: Rope) fails Invalid {
+  check_positive("{field}.mass_per_metre", rope.mass_per_metre)
+  check_positive("{field}.tension", rope.tension)
+  check_that(0.0 <= rope.load_share <= 1.0, "{field}.load_share", "must be from 0 to 1")
+  check_not_negative("{field}.trailing_mass_per_metre", rope.trailing_mass_per_metre)
+  check_positive("{field}.clearance", rope.clearance)
+  check_that(0.0 <= rope.damping <= 1.0, "{field}.damping", "must be from 0 to 1")
+
+  for floor in 0..@floors.size {
+    length = @height_of(rope.upper, floor) - @height_of(rope.lower, floor)
+    if not (length.is_finite() and length > 0.0) {
+      fail Invalid {
+        field: "{field}.upper",
+        reason: "must be above the lower end at floor {floor}",
+      }
+    }
+  }
+}
+
+fn check_sways(sways: [Sway]) fails Invalid {
+  check_that(not sways.is_empty(), "sways", "is empty")
+  for at, sway in sways {
+    check_not_negative("sways[{at}].amplitude", sway.amplitude)
+    check_positive("sways[{at}].period", sway.period)
+
+    is_stronger = at == 0 or sway.amplitude > sways[at - 1].amplitude
+    check_that(is_stronger, "sways[{at}].amplitude", "must be above the one before it")
+  }
+}
+
+fn check_positive(field: Str, value: F64) fails Invalid {
+  check_that(value.is_finite() and value > 0.0, field, "must be a finite number above 0")
+}
+
+fn check_not_negative(field: Str, value: F64) fails Invalid {
+  check_that(value.is_finite() and value >= 0.0, field, "must be a finite number, 0 or more")
+}
+
+fn check_that(holds: Bool, field: Str, reason: Str) fails Invalid {
+  if not holds { fail Invalid { field, reason } }
+}

@@ -1,0 +1,72 @@
+import ./tests/samples { small_study }
+
+// Returns the field that's blamed when a sound study is changed, or none if it's still sound.
+fn blamed(change: fn(edit Study)) -> Text? {
+  var study = small_study()
+  change(edit study)
+  study.check() catch e { return e.field }
+  none
+}
+
+expect small_study().check() succeeds
+
+test "a number that's negative or not finite is refused by name" {
+  bad = each(-1.0, F64.nan(), F64.infinity())
+  expect blamed((edit s) => { s.tower.height = bad }) == "tower.height"
+  expect blamed((edit s) => { s.tower.shape = bad }) == "tower.shape"
+  expect blamed((edit s) => { s.floors[1].height = bad }) == "floors[1].height"
+  expect blamed((edit s) => { s.ropes[1].mass_per_metre = bad }) == "ropes[1].mass_per_metre"
+  expect blamed((edit s) => { s.ropes[1].tension = bad }) == "ropes[1].tension"
+  expect blamed((edit s) => { s.ropes[0].load_share = bad }) == "ropes[0].load_share"
+  expect blamed((edit s) => { s.ropes[0].trailing_mass_per_metre = bad })
+    == "ropes[0].trailing_mass_per_metre"
+  expect blamed((edit s) => { s.ropes[0].clearance = bad }) == "ropes[0].clearance"
+  expect blamed((edit s) => { s.ropes[0].damping = bad }) == "ropes[0].damping"
+  expect blamed((edit s) => { s.ropes[0].upper = :fixed(bad) }) == "ropes[0].upper"
+  expect blamed((edit s) => { s.loads[1] = bad }) == "loads[1]"
+  expect blamed((edit s) => { s.sways[0].amplitude = bad }) == "sways[0].amplitude"
+  expect blamed((edit s) => { s.sways[1].period = bad }) == "sways[1].period"
+  expect blamed((edit s) => { s.slow_share = bad }) == "slow_share"
+}
+
+// With nothing to test, every floor would pass.
+test "an empty list or a sway that takes no time is refused" {
+  expect blamed((edit s) => s.floors.clear()) == "floors"
+  expect blamed((edit s) => s.ropes.clear()) == "ropes"
+  expect blamed((edit s) => s.loads.clear()) == "loads"
+  expect blamed((edit s) => s.sways.clear()) == "sways"
+  expect blamed((edit s) => { s.duration = 0 }) == "duration"
+}
+
+test "floors and sways have to rise" {
+  expect blamed((edit s) => s.floors.swap(2, 3)) == "floors[3].height"
+  expect blamed((edit s) => { s.floors[1].height = 0.0004 }) == "floors[1].height"
+  expect blamed((edit s) => s.sways.reverse()) == "sways[1].amplitude"
+  expect blamed((edit s) => { s.sways[1].amplitude = 0.04 }) == "sways[1].amplitude"
+}
+
+test "a stop has to fit in the duration" {
+  expect blamed((edit s) => { s.stop_time = 0 }) == "stop_time"
+  expect blamed((edit s) => { s.stop_time = 41 }) == "stop_time"
+  expect blamed((edit s) => { s.stop_time = 40 }) is none
+}
+
+test "a rope has to have some length at every floor" {
+  var study = small_study()
+  study.ropes[0].upper = :fixed(304.0)
+  study.check() catch e {
+    expect "{e}" == "ropes[0].upper must be above the lower end at floor 6"
+  }
+
+  expect study.check() fails Invalid { .. }
+}
+
+test "the counterweight goes down as the car goes up" {
+  var study = small_study()
+  study.floors[0].height = -10.0
+  expect study.height_of(:car(4.0), 1) == 54.0
+  expect study.height_of(:counterweight(1.0), 0) == 301.0
+  expect study.height_of(:counterweight(1.0), 1) == 241.0
+  expect study.height_of(:counterweight(1.0), 6) == -9.0
+  expect study.height_of(:fixed(7.0), 3) == 7.0
+}

@@ -1,0 +1,101 @@
+// Turns one rope, at one car position, load and sway strength, into a chain of points.
+//
+// A rope is a string whose tension grows with height, because it carries its own weight. Its points
+// are spaced so that a wave takes the same time to cross each segment. That puts more of them where
+// the rope is slack, and lets one time step suit all of them.
+
+import math { tau }
+import ./study { Rope, Study, Sway, Tower }
+
+const gravity = 9.80665
+
+// These keep a rope's peak swing within about 2% of a continuous rope's.
+const min_steps_per_period = 64.0
+const min_segments = 8
+
+// The chain blows up if a wave can cross more than one segment in a step. Just under one, its
+// frequencies are at their most accurate.
+const max_segments_per_step = 0.98
+
+// These only bound memory and time. A rope at either limit is under a millimetre or over 100 km.
+const max_segments = 1 << 16
+const max_steps_per_second = 1 << 24
+
+pub type Segments = Int where min_segments <= it <= max_segments
+pub type StepsPerSecond = Int where 1 <= it <= max_steps_per_second
+
+// How finely a rope is divided in space and in time. A second is a whole number of steps, so a
+// waiting time is a count of seconds, and needs no rounding.
+pub data Grid { segments: Segments, steps_per_second: StepsPerSecond }
+
+pub type Chain {
+  pub readonly grid: Grid,
+  tower: Tower,
+  sway: Sway,
+  damping: F64,
+  clearance: F64,
+
+  // The height of the lower end, and the speed of a wave there.
+  bottom: F64,
+  bottom_speed: F64,
+
+  // How long a wave takes to cross one segment.
+  crossing_time: F64,
+}
+
+// Returns none if the numbers are too extreme to simulate. The study has to have been checked.
+pub fn Chain.of(study: Study, rope: Rope, floor: Size, load: F64, sway: Sway) -> Chain? {
+  require floor < study.floors.size
+
+  bottom = study.height_of(rope.lower, floor)
+  top = study.height_of(rope.upper, floor)
+  lowest = min(study.height_of(rope.lower, 0), study.height_of(rope.lower, study.floors.size - 1))
+  carried = rope.load_share * load + rope.trailing_mass_per_metre * (bottom - lowest)
+
+  // A wave's speed is the root of tension over mass per metre, so it gains gravity / 2 each second
+  // as it climbs.
+  bottom_speed = ((rope.tension + gravity * carried) / rope.mass_per_metre).sqrt()
+  top_speed = (bottom_speed * bottom_speed + gravity * (top - bottom)).sqrt()
+  travel_time = 2.0 * (top - bottom) / (bottom_speed + top_speed)
+  grid = try choose_grid(travel_time, sway.period)
+
+  // No point's push is more than three times the shaft's own movement, and it has to fit an F32.
+  reach = sway.amplitude / rope.clearance * lean(study.tower, top)
+  if not (3.0 * reach < F64(F32.max_value())) { return none }
+
+  Chain {
+    grid,
+    tower: study.tower,
+    sway,
+    damping: rope.damping,
+    clearance: rope.clearance,
+    bottom,
+    bottom_speed,
+    crossing_time: travel_time / F64(grid.segments),
+  }
+}
+
+// Ropes can share a vector only if they take the same steps, so the rate goes up by doubling. The
+// number of segments is even, which puts a point in the middle, where a short rope swings most.
+fn choose_grid(travel_time: F64, period: F64) -> Grid? {
+  segments_per_rate = travel_time * max_segments_per_step
+  var rate = (min_steps_per_period / period).ceil()
+  var segments = (segments_per_rate * rate / 2.0).floor() * 2.0
+  if segments < F64(min_segments) {
+    segments = F64(min_segments)
+    while segments_per_rate * rate < segments and rate <= F64(max_steps_per_second) { rate *= 2.0 }
+  }
+
+  Grid {
+    segments: try segments.to_int(min_segments, max_segments),
+    steps_per_second: try rate.to_int(1, max_steps_per_second),
+  }
+}
+
+// How far the shaft moves at a height, as a share of how far the top of the tower does.
+fn lean(tower: Tower, height: F64) -> F64 {
+  if height <= 0.0 { 0.0 } else { (height / tower.height).pow(tower.shape) }
+}
+
+// The angle that the tower's sway advances by in one step.
+pub fn Chain.turn(self) -> F64 { tau / (@sway.period * F64(@grid.steps_per_second)) }

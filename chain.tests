@@ -1,0 +1,28 @@
+import ./study { Rope }
+import ./tests/samples { compensation_rope, small_study }
+
+fn grid_of(rope: Rope, floor: Size, sway: Sway = Sway { amplitude: 0.1, period: 6.4 }) -> Grid? {
+  Chain.of(small_study(), rope, floor, 0.0, sway)?.grid
+}
+
+test "a long rope gets more points, and a short one more steps" {
+  expect grid_of(compensation_rope(), 0) == Grid { segments: 58, steps_per_second: 10 }
+  expect grid_of(compensation_rope(), 6) == Grid { segments: 8, steps_per_second: 80 }
+}
+
+test "a wave never crosses a whole segment in one step" (millis: u16, period_tenths: u8) {
+  travel_time = F64(Int(millis) + 1) / 1000.0
+  period = F64(Int(period_tenths) + 1) / 10.0
+  grid = choose_grid(travel_time, period) else panic("these are all within the limits")
+  expect travel_time / F64(grid.segments) > 1.0 / F64(grid.steps_per_second)
+  expect F64(grid.steps_per_second) * period >= 63.999
+}
+
+test "numbers that are too extreme give no chain" {
+  rope = compensation_rope()
+  expect grid_of(Rope { ..rope, tension: 1.0e300 }, 0) is none
+  expect grid_of(Rope { ..rope, mass_per_metre: 1.0e-320 }, 0) is none
+  expect grid_of(Rope { ..rope, lower: :fixed(-1.0e12) }, 0) is none
+  expect grid_of(Rope { ..rope, clearance: 1.0e-60 }, 0) is none
+  expect grid_of(rope, 0, Sway { amplitude: 0.1, period: 1.0e-9 }) is none
+}

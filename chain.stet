@@ -43,6 +43,11 @@ pub type Chain {
   crossing_time: F64,
 }
 
+// What one step adds to a point's velocity: `below` and `above` times how far each neighbor is to
+// one side of it, and `push` times the sine of the sway's angle. Offsets are from the point's own
+// place in the moving shaft, in units of the rope's clearance, and velocities are per step.
+pub data Pull { below: F64, above: F64, push: F64 }
+
 // Returns none if the numbers are too extreme to simulate. The study has to have been checked.
 pub fn Chain.of(study: Study, rope: Rope, floor: Size, load: F64, sway: Sway) -> Chain? {
   require floor < study.floors.size
@@ -99,3 +104,44 @@ fn lean(tower: Tower, height: F64) -> F64 {
 
 // The angle that the tower's sway advances by in one step.
 pub fn Chain.turn(self) -> F64 { tau / (@sway.period * F64(@grid.steps_per_second)) }
+
+// The share of its velocity that a point loses to damping in one step.
+pub fn Chain.loss(self) -> F64 { 2.0 * @drag() / (1.0 + @drag()) }
+
+fn Chain.drag(self) -> F64 { @damping * @turn() }
+
+// The pull on each point between the two ends, from the bottom.
+pub fn Chain.pulls(self) -> List<Pull> {
+  leans = List.filled_by(@grid.segments + 1, point => lean(@tower, @height_at(point)))
+  segments_per_step = 1.0 / (@crossing_time * F64(@grid.steps_per_second))
+  tautness = 2.0 * segments_per_step * segments_per_step
+  flinging = (2.0 * (@turn() / 2.0).sin()).powi(2)
+  damped = 1.0 / (1.0 + @drag())
+  reach = @sway.amplitude / @clearance
+
+  var pulls = List<Pull>()
+  for point in 1..@grid.segments {
+    // With even crossing times, a segment's stiffness and mass both go by its wave speed.
+    speed_below = @speed_in(point - 1)
+    speed_above = @speed_in(point)
+    below = tautness * speed_below / (speed_below + speed_above)
+    above = tautness * speed_above / (speed_below + speed_above)
+
+    // The shaft bends away from the rope's line, and accelerates away from its mass.
+    bend = below * (leans[point - 1] - leans[point]) + above * (leans[point + 1] - leans[point])
+    push = reach * (bend + flinging * leans[point])
+    pulls.push(Pull { below: below * damped, above: above * damped, push: push * damped })
+  }
+
+  pulls
+}
+
+fn Chain.height_at(self, point: Int) -> F64 {
+  time = F64(point) * @crossing_time
+  @bottom + time * (@bottom_speed + gravity / 4.0 * time)
+}
+
+// The speed of a wave halfway through a segment.
+fn Chain.speed_in(self, segment: Int) -> F64 {
+  @bottom_speed + gravity / 2.0 * (F64(segment) + 0.5) * @crossing_time
+}

@@ -94,7 +94,7 @@ pub fn Study.check(self) fails Invalid {
   check_that(0.0 < @slow_share <= 1.0, "slow_share", "must be above 0 and at most 1")
 }
 
-pub fn Study.floor_heights(self) -> List<Millimetres> fails Invalid {
+internal fn Study.floor_heights(self) -> List<Millimetres> fails Invalid {
   check_that(not @floors.is_empty(), "floors", "is empty")
 
   var heights = List<Millimetres>()
@@ -114,7 +114,7 @@ pub fn Study.floor_heights(self) -> List<Millimetres> fails Invalid {
 }
 
 // The height of a rope's end when the car is at a floor.
-pub fn Study.height_of(self, end: End, floor: Size) -> F64 {
+internal fn Study.height_of(self, end: End, floor: Size) -> F64 {
   require floor < @floors.size
 
   car = @floors[floor].height

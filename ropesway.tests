@@ -1,0 +1,56 @@
+import ./chain { Chain }
+import ./tests/plain { PlainRope }
+import ./tests/samples { small_study }
+
+test "a measured sway gets the weakest level that covers it" {
+  table = Table.of(small_study())
+  expect table.for_sway(0.0)?.amplitude == 0.04
+  expect table.for_sway(0.04)?.amplitude == 0.04
+  expect table.for_sway(0.041)?.amplitude == 0.15
+  expect table.for_sway(0.15)?.amplitude == 0.15
+  expect table.for_sway(each(0.151, -0.01, F64.nan(), F64.infinity())) is none
+}
+
+test "a study that makes no sense gets no table" {
+  expect Table.of(Study { ..small_study(), ropes: [] }) fails Invalid { field: "ropes", .. }
+}
+
+test "no plain rope touches its shaft while a car waits as long as the table allows" {
+  study = small_study()
+  table = Table.of(study)
+  expect table.levels[1].rules.any(rule => rule.may_park)
+  expect table.levels[1].rules.any(rule => 0 < rule.safe_wait < study.duration)
+
+  for sway, level in table.levels {
+    for floor, rule in level.rules {
+      seconds = if rule.may_park { study.duration } else { rule.safe_wait }
+      for weaker in study.sways[..sway + 1] { expect_clear(study, floor, weaker, seconds) }
+    }
+  }
+}
+
+fn expect_clear(study: Study, floor: Size, sway: Sway, seconds: Int) {
+  for rope in study.ropes {
+    for load in study.loads {
+      grid = Chain.of(study, rope, floor, load, sway)?.grid else panic("an ordinary rope")
+      var plain = PlainRope(study, rope, floor, load, sway, grid)
+      for _ in 0..seconds { plain.advance_second() }
+      expect plain.peak < rope.clearance
+    }
+  }
+}
+
+test "a floor is closed by a middling load, though an empty car and a full one are both safe" {
+  var study = Study {
+    ..small_study(),
+    sways: [Sway { amplitude: 0.02, period: 4.66 }],
+    duration: 200,
+  }
+
+  study.ropes = [Rope { ..study.ropes[0], tension: 16_000.0, load_share: 0.5 }]
+  study.loads = [0.0, 3000.0]
+  expect Table.of(study).levels[0].rules[0].may_park
+
+  study.loads = [0.0, 3000.0, 1500.0]
+  expect not Table.of(study).levels[0].rules[0].may_park
+}

@@ -87,22 +87,23 @@ pub simd fn Batch.advance_second(edit self) {
 inline fn step(edit points: [Point], drive: Row, loss: Row, edit peak: Row) {
   var here = points[0].offset, gap_below = copy here
   for at in 1..points.size {
+    // Loading and storing outside the loop over the lanes keeps all its rows in registers.
     next = points[at].offset
-    edit point = points[at - 1]
+    Point { below, above, push, .. } = copy points[at - 1]
+    var velocity = points[at - 1].velocity
     for k in 0..lanes {
       gap_above = next[k] - here[k]
-      var velocity = (-loss[k]).mul_add(point.velocity[k], point.velocity[k])
-      velocity = point.push[k].mul_add(drive[k], velocity)
-      velocity = point.above[k].mul_add(gap_above, velocity)
-      velocity = (-point.below[k]).mul_add(gap_below[k], velocity)
-      offset = here[k] + velocity
-
-      point.velocity[k] = velocity
-      point.offset[k] = offset
-      peak[k] = if offset.abs() > peak[k] { offset.abs() } else { peak[k] }
+      velocity[k] = (-loss[k]).mul_add(velocity[k], velocity[k])
+      velocity[k] = push[k].mul_add(drive[k], velocity[k])
+      velocity[k] = above[k].mul_add(gap_above, velocity[k])
+      velocity[k] = (-below[k]).mul_add(gap_below[k], velocity[k])
+      here[k] += velocity[k]
+      peak[k] = if here[k].abs() > peak[k] { here[k].abs() } else { peak[k] }
       gap_below[k] = gap_above
     }
 
+    points[at - 1].velocity = velocity
+    points[at - 1].offset = here
     here = next
   }
 }

@@ -30,7 +30,7 @@ data Outcome { safe_seconds: Size = 0, peak: F64 = 0.0 }
 // Returns the trials for each strength of sway, and within that for each floor.
 pub fn sweep(study: Study) -> List<List<FloorTrials>> fails Invalid {
   study.check()
-  outcomes = run_all(list_chains(study), study.duration)
+  outcomes = run_without_repeats(list_chains(study), study.duration)
 
   loads = study.loads.size
   per_floor = study.ropes.size * loads
@@ -62,6 +62,18 @@ fn list_chains(study: Study) -> List<Chain> fails Invalid {
   }
 
   chains
+}
+
+// Most ropes don't carry the car's load, so their chains come in runs that are all the same.
+fn run_without_repeats(chains: [Chain], duration: Int) -> List<Outcome> {
+  var distinct = List<Chain>(), places = List<Int>()
+  for at, chain in chains {
+    if at == 0 or chain != chains[at - 1] { distinct.push(chain) }
+    places.push(distinct.size - 1)
+  }
+
+  outcomes = run_all(distinct, duration)
+  places.map(place => outcomes[place])
 }
 
 fn run_all(chains: [Chain], duration: Int) -> List<Outcome> {

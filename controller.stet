@@ -35,10 +35,22 @@ pub fn Level.floors_to_avoid(self) -> List<Int> {
 // stronger one at another period can miss a resonance that they hit.
 pub fn decide(study: Study, heights: [Millimetres], trials: [List<FloorTrials>]) -> List<Level> {
   require heights.size == study.floors.size, trials.size == study.sways.size
-  require trials.all(floors => floors.size == study.floors.size)
+  proved require every floors in trials { floors.size == study.floors.size }
+
+  claim result.size == study.sways.size
+  claim every sway, level in result { identical(level.amplitude, study.sways[sway].amplitude) }
+  claim every sway, level in result { follows_trials(study, level.rules, trials, sway) }
+  claim every level in result { sends_to_nearest(heights, level) }
+  claim never_relaxes(result)
 
   var levels = List<Level>()
   for sway, floors in trials {
+    invariant levels.size == sway
+    invariant every at, level in levels { identical(level.amplitude, study.sways[at].amplitude) }
+    invariant every at, level in levels { follows_trials(study, level.rules, trials, at) }
+    invariant every level in levels { sends_to_nearest(heights, level) }
+    invariant never_relaxes(levels)
+
     rules = List.filled_by(floors.size, floor => {
       rule = judge(study, floor, floors[floor])
       if sway == 0 { rule } else { stricter(rule, levels[sway - 1].rules[floor]) }
@@ -54,6 +66,9 @@ pub fn decide(study: Study, heights: [Millimetres], trials: [List<FloorTrials>])
 // The rule that one strength of sway calls for at one floor.
 fn judge(study: Study, floor: Size, trials: FloorTrials) -> Rule {
   require floor < study.floors.size
+
+  claim every trial in trials { result.safe_wait <= trial.safe_seconds }
+  claim any trial in trials { result.safe_wait == trial.safe_seconds }
 
   safe_wait =
     trials.map(trial => trial.safe_seconds).min() else panic("a study has ropes and loads")
@@ -79,8 +94,13 @@ fn stricter(a: Rule, b: Rule) -> Rule {
 fn nearest_parking(heights: [Millimetres], rules: [Rule], from: Size) -> Int? {
   require from < heights.size, rules.size == heights.size
 
+  claim is_nearest(heights, rules, from, result)
+
   var nearest: Int? = none, shortest = 0
   for floor, rule in rules {
+    invariant is_nearest(heights, rules[..floor], from, nearest)
+    invariant if nearest is some(best) { shortest == travel(heights, from, best) }
+
     distance = (heights[floor] - heights[from]).abs()
     if rule.may_park and (nearest is none or distance < shortest) {
       nearest = floor
@@ -89,4 +109,68 @@ fn nearest_parking(heights: [Millimetres], rules: [Rule], from: Size) -> Int? {
   }
 
   nearest
+}
+
+// Each floor's rule is exactly what the trials of this sway and of every weaker one call for.
+pub spec fn follows_trials(
+  study: Study,
+  rules: [Rule],
+  trials: [List<FloorTrials>],
+  sway: Int,
+) -> Bool {
+  rules.size == study.floors.size and every floor, rule in rules {
+    lasts(trials, sway, floor, rule.safe_wait)
+      and not lasts(trials, sway, floor, rule.safe_wait + 1)
+      and rule.avoid == (rule.safe_wait < study.stop_time)
+      and rule.may_park == (study.floors[floor].allows_parking and rule.safe_wait >= study.duration)
+      and rule.slow
+        == (rule.safe_wait < study.duration or swings_past(trials, sway, floor, study.slow_share))
+  }
+}
+
+// At this floor, every rope keeps its clearance for so many seconds, with every load, in this sway
+// and in every weaker one.
+pub spec fn lasts(trials: [List<FloorTrials>], sway: Int, floor: Int, seconds: Int) -> Bool {
+  every weaker in 0..sway + 1 {
+    every trial in trials[weaker][floor] { trial.safe_seconds >= seconds }
+  }
+}
+
+spec fn swings_past(trials: [List<FloorTrials>], sway: Int, floor: Int, share: F64) -> Bool {
+  any weaker in 0..sway + 1 {
+    any trial in trials[weaker][floor] { trial.peak > share }
+  }
+}
+
+pub spec fn never_relaxes(levels: [Level]) -> Bool {
+  every stronger in 0..levels.size {
+    every weaker in 0..stronger { is_as_strict(levels[stronger], levels[weaker]) }
+  }
+}
+
+pub spec fn is_as_strict(level: Level, other: Level) -> Bool {
+  level.rules.size == other.rules.size and every floor, rule in level.rules {
+    rule.safe_wait <= other.rules[floor].safe_wait
+      and (rule.avoid or not other.rules[floor].avoid)
+      and (rule.slow or not other.rules[floor].slow)
+      and (other.rules[floor].may_park or not rule.may_park)
+  }
+}
+
+pub spec fn sends_to_nearest(heights: [Millimetres], level: Level) -> Bool {
+  level.parking.size == level.rules.size
+    and every from, choice in level.parking { is_nearest(heights, level.rules, from, choice) }
+}
+
+spec fn is_nearest(heights: [Millimetres], rules: [Rule], from: Int, choice: Int?) -> Bool {
+  chosen = choice else return every rule in rules { not rule.may_park }
+  0 <= chosen < rules.size and rules[chosen].may_park and every other, rule in rules {
+    not rule.may_park
+      or travel(heights, from, chosen) < travel(heights, from, other)
+      or (travel(heights, from, chosen) == travel(heights, from, other) and chosen <= other)
+  }
+}
+
+spec fn travel(heights: [Millimetres], from: Int, to: Int) -> Int {
+  max(heights[from], heights[to]) - min(heights[from], heights[to])
 }

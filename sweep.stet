@@ -29,6 +29,10 @@ data Outcome { safe_seconds: Size = 0, peak: F64 = 0.0 }
 
 // Returns the trials for each strength of sway, and within that for each floor.
 pub fn sweep(study: Study) -> List<List<FloorTrials>> fails Invalid {
+  claim if succeeds {
+    result.size == study.sways.size and every floors in result { floors.size == study.floors.size }
+  }
+
   study.check()
   outcomes = run_without_repeats(list_chains(study), study.duration)
 

@@ -3,7 +3,7 @@
 
 pub module
 
-import ./controller { decide }
+import ./controller { decide, follows_trials, never_relaxes, sends_to_nearest }
 import ./study as inputs
 import ./sweep as sweeps
 
@@ -25,10 +25,23 @@ pub type Table {
   // What the levels were decided from. `trials[sway][floor]` has a Trial for each rope and load.
   pub readonly trials: List<List<List<Trial>>>,
 }
+  claim never_relaxes(@levels)
 
 // Runs a study, on all cores. The time that it takes grows with the study's duration, and with its
 // numbers of floors, ropes, loads and sways.
 pub fn Table.of(study: Study) -> Table fails Invalid {
+  claim if succeeds {
+    result.levels.size == study.sways.size and sweeps.covers(study, result.trials)
+  }
+
+  claim if succeeds {
+    every sway, level in result.levels {
+      identical(level.amplitude, study.sways[sway].amplitude)
+        and follows_trials(study, level.rules, result.trials, sway)
+        and sends_to_nearest(study.floor_heights(), level)
+    }
+  }
+
   trials = sweeps.sweep(study)
   Table { levels: decide(study, study.floor_heights(), trials), trials }
 }
@@ -37,6 +50,10 @@ pub fn Table.of(study: Study) -> Table fails Invalid {
 // is the weakest that covers it. If the sway is stronger than any that was tested, or the reading
 // is negative or NaN, it returns none, and no floor is known to be safe.
 pub fn Table.for_sway(self, amplitude: F64) -> read Level? {
+  claim (result is not none)
+    == (amplitude >= 0.0 and @levels.any(level => level.amplitude >= amplitude))
+  claim if result is some(level) { level.amplitude >= amplitude }
+
   if amplitude < 0.0 { return none }
   @levels.first_where(level => level.amplitude >= amplitude)
 }

@@ -29,9 +29,7 @@ data Outcome { safe_seconds: Size = 0, peak: F64 = 0.0 }
 
 // Returns the trials for each strength of sway, and within that for each floor.
 pub fn sweep(study: Study) -> List<List<FloorTrials>> fails Invalid {
-  claim if succeeds {
-    result.size == study.sways.size and every floors in result { floors.size == study.floors.size }
-  }
+  claim if succeeds { covers(study, result) }
 
   study.check()
   outcomes = run_without_repeats(list_chains(study), study.duration)
@@ -45,6 +43,17 @@ pub fn sweep(study: Study) -> List<List<FloorTrials>> fails Invalid {
       Trial { rope: at / loads, load: at % loads, safe_seconds, peak }
     })
   }))
+}
+
+// No sway, floor, rope or load is left out.
+pub spec fn covers(study: Study, trials: [List<FloorTrials>]) -> Bool {
+  trials.size == study.sways.size and every floors in trials {
+    floors.size == study.floors.size and every at_floor in floors {
+      at_floor.size == study.ropes.size * study.loads.size and every at, trial in at_floor {
+        trial.load < study.loads.size and at == trial.rope * study.loads.size + trial.load
+      }
+    }
+  }
 }
 
 // In order of sway, floor, rope and load.

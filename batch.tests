@@ -1,6 +1,6 @@
-import ./study { Floor, Rope, Study, Sway, Tower }
+import ./study { Rope, Study, Sway }
 import ./tests/plain { PlainRope }
-import ./tests/samples { compensation_rope, hoist_rope, small_study }
+import ./tests/samples { Case, compensation_rope, dialed, small_study }
 
 // As a share of the rope's peak swing so far.
 const tolerance = 0.001
@@ -25,25 +25,9 @@ test "every point follows the plain version" {
   expect_plain_motion(study, study.ropes[each(0, 1)], each(0..7), 800.0, study.sways[1], 20)
 }
 
-fn between(low: F64, high: F64, dial: u8) -> F64 { low + (high - low) * F64(dial) / 255.0 }
-
 test "so do the points of any rope in any tower" (dials: [u8; 10]) {
-  study = Study {
-    ..small_study(),
-    tower: Tower { height: between(100.0, 600.0, dials[0]), shape: between(1.0, 2.5, dials[1]) },
-    floors: [Floor { height: -20.0 }, Floor { height: between(0.0, 270.0, dials[2]) }],
-  }
-
-  rope = Rope {
-    ..hoist_rope(),
-    mass_per_metre: between(0.5, 4.0, dials[3]),
-    tension: between(10.0, 20_000.0, dials[4]),
-    trailing_mass_per_metre: between(0.0, 2.0, dials[5]),
-    damping: between(0.0, 0.2, dials[6]),
-  }
-
-  sway = Sway { amplitude: between(0.0, 2.0, dials[7]), period: between(3.0, 12.0, dials[8]) }
-  expect_plain_motion(study, rope, 1, between(0.0, 3000.0, dials[9]), sway, 8)
+  Case { study, rope, load, sway } = dialed(dials)
+  expect_plain_motion(study, rope, 1, load, sway, 8)
 }
 
 test "rounding doesn't build up in an hour of resonance with no damping" {

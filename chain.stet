@@ -9,9 +9,12 @@ import ./study { Rope, Study, Sway, Tower }
 
 const gravity = 9.80665
 
-// These keep a rope's peak swing within about 2% of a continuous rope's.
+// These keep a rope's peak swing within about 1% of a continuous rope's. A very short rope only
+// bows with the sway. A longer one also rings at its own frequency, and its peak depends on how the
+// two line up, so that frequency has to be more exact.
 const min_steps_per_period = 64.0
 const min_segments = 8
+const min_ringing_segments = 16
 
 // The chain blows up if a wave can cross more than one segment in a step. Just under one, its
 // frequencies are at their most accurate.
@@ -83,18 +86,21 @@ pub fn Chain.of(study: Study, rope: Rope, floor: Size, load: F64, sway: Sway) ->
 // Ropes can share a vector only if they take the same steps, so the rate goes up by doubling. The
 // number of segments is even, which puts a point in the middle, where a short rope swings most.
 fn choose_grid(travel_time: F64, period: F64) -> Grid? {
+  only_bows = travel_time * min_steps_per_period <= period
+  needed = F64(if only_bows { min_segments } else { min_ringing_segments })
   segments_per_rate = travel_time * max_segments_per_step
-  var rate = (min_steps_per_period / period).ceil()
-  var segments = (segments_per_rate * rate / 2.0).floor() * 2.0
-  if segments < F64(min_segments) {
-    segments = F64(min_segments)
-    while segments_per_rate * rate < segments and rate <= F64(max_steps_per_second) { rate *= 2.0 }
+
+  var rate = try (min_steps_per_period / period).ceil().to_int(1, max_steps_per_second)
+  while segments_per_rate * F64(rate) < needed {
+    invariant rate >= 1
+    decreases max_steps_per_second - rate
+
+    if rate > max_steps_per_second / 2 { return none }
+    rate *= 2
   }
 
-  Grid {
-    segments: try segments.to_int(min_segments, max_segments),
-    steps_per_second: try rate.to_int(1, max_steps_per_second),
-  }
+  segments = (segments_per_rate * F64(rate) / 2.0).floor() * 2.0
+  Grid { segments: try segments.to_int(min_segments, max_segments), steps_per_second: rate }
 }
 
 // How far the shaft moves at a height, as a share of how far the top of the tower does.

@@ -7,7 +7,7 @@ fn grid_of(rope: Rope, floor: Size, sway: Sway = Sway { amplitude: 0.1, period: 
 
 test "a long rope gets more points, and a short one more steps" {
   expect grid_of(compensation_rope(), 0) == Grid { segments: 58, steps_per_second: 10 }
-  expect grid_of(compensation_rope(), 6) == Grid { segments: 8, steps_per_second: 80 }
+  expect grid_of(compensation_rope(), 6) == Grid { segments: 16, steps_per_second: 160 }
 }
 
 test "a wave never crosses a whole segment in one step" (millis: u16, period_tenths: u8) {

@@ -4,8 +4,9 @@
 import math { pi, tau }
 import ../chain { Chain, Grid }
 import ../study { Floor, Rope, Study, Sway, Tower }
+import ../sweep { usable_share }
 import ./plain { PlainRope }
-import ./samples { compensation_rope, small_study }
+import ./samples { Case, compensation_rope, dialed, small_study }
 
 const length = 300.0
 
@@ -74,6 +75,30 @@ test "a grid four times as fine finds the same peak swing" {
   }
 
   expect (usual.peak - fine.peak).abs() <= 0.02 * fine.peak  // Underground, both are 0.
+}
+
+test "the margin on a clearance covers what the grid misses, for any rope" (dials: [u8; 10]) {
+  expect_covered(dials, 30)
+}
+
+test "it covers undamped ropes that ring, which eight segments didn't" {
+  expect_covered([0, 0, 238, 12, 33, 0, 0, 1, 111, 84], 30)
+  expect_covered([9, 142, 252, 55, 0, 229, 0, 100, 51, 166], 88)
+}
+
+fn expect_covered(dials: [u8; 10], seconds: Int) {
+  Case { study, rope, load, sway } = dialed(dials)
+  grid = Chain.of(study, rope, 1, load, sway)?.grid else panic("an ordinary rope")
+  finer = Grid { segments: 3 * grid.segments, steps_per_second: 3 * grid.steps_per_second }
+
+  var usual = PlainRope(study, rope, 1, load, sway, grid)
+  var fine = PlainRope(study, rope, 1, load, sway, finer)
+  for _ in 0..seconds {
+    usual.advance_second()
+    fine.advance_second()
+  }
+
+  expect usual.peak >= usable_share * fine.peak
 }
 
 // Finds a mode's period by bisection. The faster a rope is shaken, the more nodes it has.

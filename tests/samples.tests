@@ -40,3 +40,27 @@ pub fn small_study() -> Study {
     stop_time: 10,
   }
 }
+
+pub data Case { study: Study, rope: Rope, load: F64, sway: Sway }
+
+// A rope with the car at floor 1, whose numbers are each set by a dial.
+pub fn dialed(dials: [u8; 10]) -> Case {
+  study = Study {
+    ..small_study(),
+    tower: Tower { height: between(100.0, 600.0, dials[0]), shape: between(1.0, 2.5, dials[1]) },
+    floors: [Floor { height: -20.0 }, Floor { height: between(-19.0, 270.0, dials[2]) }],
+  }
+
+  rope = Rope {
+    ..hoist_rope(),
+    mass_per_metre: between(0.5, 4.0, dials[3]),
+    tension: between(10.0, 20_000.0, dials[4]),
+    trailing_mass_per_metre: between(0.0, 2.0, dials[5]),
+    damping: between(0.0, 0.2, dials[6]),
+  }
+
+  sway = Sway { amplitude: between(0.0, 2.0, dials[7]), period: between(3.0, 12.0, dials[8]) }
+  Case { study, rope, load: between(0.0, 3000.0, dials[9]), sway }
+}
+
+fn between(low: F64, high: F64, dial: u8) -> F64 { low + (high - low) * F64(dial) / 255.0 }

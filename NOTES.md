@@ -13,3 +13,9 @@
 4. A car is sent to the nearest floor where it may park, and is told that there's none only if there's none.
 5. Rope motion matches the plain version within tolerance.
 6. A study that makes no sense, or a sway stronger than any that was tested, never gets an answer that looks safe.
+
+## Other rules
+- Floors have to be listed from the lowest, at least 1 mm apart, and sways by rising amplitude. They're refused and not sorted, since their positions are their numbers.
+- `stop_time` can't be longer than `duration`, or a floor could be both avoided and offered for parking.
+- A floor can be both slow and offered for parking. The way to a parking floor may lead past avoided floors.
+- A rope that would need over 65,536 segments or 2^24 steps a second is refused, as is one whose shaft moves about 10^38 times its clearance. These come from mistaken units.

@@ -1,3 +1,76 @@
 # ropesway
+Wind rocks a tower gently, but an elevator rope of just the wrong length can swing far enough to catch on the shaft. This package sways every rope at every car position, load and strength of sway. It returns a controller table of floors to avoid, floors to slow down at, safe waiting times and the nearest parking floor.
 
-A package that sways a tall building's elevator ropes for every car position, and decides where cars may wait or must slow down.
+## Using it
+Add the package with `stet add PATH/TO/THIS/FOLDER lifts/ropesway`. Units are metres, kilograms, newtons and seconds, and a floor's number is its position in the list.
+
+```stet
+import lifts/ropesway { Floor, Rope, Study, Sway, Table, Tower }
+
+fn main() {
+  compensation = Rope {
+    name: "compensation",
+    lower: :fixed(-5.0),  // A sheave in the pit.
+    upper: :car(-1.0),  // A metre below the car's floor.
+    mass_per_metre: 2.0,
+    tension: 2500.0,
+    clearance: 0.35,
+    damping: 0.015,
+  }
+
+  table = Table.of(Study {
+    tower: Tower { height: 310.0 },
+    floors: List.filled_by(76, floor => Floor { height: 4.0 * F64(floor) }),
+    ropes: [compensation],
+    loads: [0.0, 800.0, 1600.0],
+    sways: [Sway { amplitude: 0.05, period: 6.0 }, Sway { amplitude: 0.1, period: 6.1 }],
+    duration: 1800,
+  })
+
+  level = table.for_sway(0.08) else {
+    Console.print("No floor is known to be safe in this sway.")
+    return
+  }
+
+  Console.print("Avoid floors {level.floors_to_avoid()}.")
+  Console.print("A car may wait at floor 68 for {level.rules[68].safe_wait} s.")
+  if level.parking[68] is some(floor) { Console.print("It can park at floor {floor}.") }
+}
+```
+
+That study has one rope, but a real one should list every span. demo/main.stet has four, and prints a whole table: `stet build demo/main.stet -o tmp/demo && tmp/demo`. study.stet describes each input. If one makes no sense, `Table.of` fails with an `Invalid` that names it.
+
+| In a level | Meaning |
+|-|-|
+| `rules[floor].safe_wait` | The whole seconds for which every rope keeps its clearance, up to the study's `duration` |
+| `rules[floor].avoid` | That's less than `stop_time`, which is 30 s by default |
+| `rules[floor].slow` | A rope loses its clearance, or swings through more than `slow_share` of it, half by default |
+| `rules[floor].may_park` | Every rope keeps its clearance for the whole duration, and the floor `allows_parking` |
+| `parking[floor]` | The nearest floor by height where a car may park, if any. A tie goes to the lower |
+
+Each level also answers for all the weaker sways. To see which rope and load restrict a floor, read `table.trials[sway][floor]`.
+
+## The model
+A rope is a chain of points whose tension grows with height, and whose ends move with the shaft. The tower sways as a sine wave, and the car stands still. Swing is measured from the rope's place in the bending shaft. A rope counts as having lost its clearance at 98% of it, to allow for the chain's error.
+
+Only the loads and periods that you list are tested, and a resonance can be narrow, so list loads closely. NOTES.md has the model's other assumptions, which an engineer should read before relying on a table.
+
+Sixteen chains run side by side in F32 lanes, on all cores. bench/main.stet covers 160 floors, 5 ropes, 11 loads and 10 sways for an hour each. With AVX-512 it takes about 2.2 s on one core, or 0.6 s on four.
+
+## What's proved
+These hold for any table that's returned. They take each trial's safe seconds and peak swing as given, and working those out is only tested.
+- There's a trial for every sway, floor, rope and load.
+- A floor is offered for parking exactly when it allows parking and every trial there, in that sway and each weaker one, lasts the whole duration.
+- A waiting time is the shortest of those trials' safe seconds, and `avoid` and `slow` are as described above.
+- A stronger measured sway never gets a longer wait, lifts an `avoid` or a `slow`, or opens a floor for parking.
+- A car is sent to the nearest parking floor, and to none only if there's none. Rounding the floors' heights to millimetres for this is only tested.
+- A measured sway gets a level that's at least as strong. It gets none exactly when it's negative, NaN or stronger than every level.
+
+## What's only tested
+- Every point of a rope stays within 0.1% of its peak swing of a plain F64 version (tests/plain.tests), on generated ropes and through an hour of undamped resonance.
+- Each trial matches the plain version for its own rope, floor, load and sway, and the second in which a rope loses its clearance isn't counted.
+- The plain version matches known motions of continuous ropes, and the 2% margin covers the difference from a finer chain, on generated ropes over their first 30 s.
+- Sound studies are accepted and unsound ones refused, and `floors_to_avoid` lists the right floors.
+- The large study's totals are the same on one core or several, with or without AVX-512.
+
+Some indexes and sums are checked at run time, and would panic on a bug in the package.

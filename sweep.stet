@@ -109,6 +109,7 @@ fn run_all(chains: [Chain], duration: Int) -> List<Outcome> {
 }
 
 fn run_batch(chains: [Chain], duration: Int) -> [Outcome; lanes] {
+  // allow(slow-guard): It compares at most sixteen numbers, once for a whole batch.
   var batch = Batch(chains), outcomes = [Outcome {}; lanes]
   for second in 1..=duration {
     batch.advance_second()

@@ -92,7 +92,6 @@ fn choose_grid(travel_time: F64, period: F64) -> Grid? {
 
   var rate = try (min_steps_per_period / period).ceil().to_int(1, max_steps_per_second)
   while segments_per_rate * F64(rate) < needed {
-    invariant rate >= 1
     decreases max_steps_per_second - rate
 
     if rate > max_steps_per_second / 2 { return none }

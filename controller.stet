@@ -98,6 +98,7 @@ fn nearest_parking(heights: [Millimetres], rules: [Rule], from: Size) -> Int? {
 
   var nearest: Int? = none, shortest = 0
   for floor, rule in rules {
+    // The choice is right for the floors below this one.
     invariant is_nearest(heights, rules[..floor], from, nearest)
     invariant if nearest is some(best) { shortest == travel(heights, from, best) }
 

@@ -1,5 +1,5 @@
 #!/bin/sh
-# Runs the demo and the largest study on real vector instructions, which the other tests don't use.
+# Runs the demo and the largest studies on real vector instructions, which the other tests don't use.
 set -e
 work=$(mktemp -d)
 trap 'rm -rf "$work"' EXIT
@@ -14,4 +14,4 @@ stet build bench/main.stet --no-avx512 -o "$work/narrow"
 STET_CORES=1 "$work/wide" > "$work/wide.txt"
 "$work/narrow" > "$work/narrow.txt"
 cat "$work/wide.txt"
-test "$(sed 1d "$work/wide.txt")" = "$(sed 1d "$work/narrow.txt")"
+cmp "$work/wide.txt" "$work/narrow.txt"

@@ -29,7 +29,7 @@ pub type Batch {
   sway: Angles = Angles {},
   turn: Angles = Angles {},
 
-  // The farthest that any point of each chain has swung, as a share of its clearance.
+  // The farthest that any point of each chain has swung.
   pub readonly peak: Row = [0.0; lanes],
 }
 
@@ -56,8 +56,7 @@ pub fn Batch.new(chains: [Chain]) -> Batch {
   batch
 }
 
-// How far a point is from its place in the shaft, as a share of the clearance. Point 0 is the
-// rope's lower end.
+// How far a point is from its place in the shaft. Point 0 is the rope's lower end.
 pub fn Batch.offset(self, lane: Size, point: Size) -> F32 {
   if point == 0 { 0.0 } else { @points[point - 1].offset[lane] }
 }

@@ -7,15 +7,16 @@ const tolerance = 0.001
 
 fn expect_plain_motion(study: Study, rope: Rope, floor: Size, load: F64, sway: Sway, seconds: Int) {
   chain = Chain.of(study, rope, floor, load, sway) else panic("an ordinary rope")
+  metres = chain.span.reach(sway.amplitude) * rope.clearance
   var batch = Batch([chain]), plain = PlainRope(study, rope, floor, load, sway, chain.grid)
   for _ in 0..seconds {
     batch.advance_second()
     plain.advance_second()
 
     allowed = tolerance * plain.peak
-    expect (F64(batch.peak[0]) * rope.clearance - plain.peak).abs() <= allowed
+    expect (F64(batch.peak[0]) * metres - plain.peak).abs() <= allowed
     for point in 0..=chain.grid.segments {
-      expect (F64(batch.offset(0, point)) * rope.clearance - plain.offset(point)).abs() <= allowed
+      expect (F64(batch.offset(0, point)) * metres - plain.offset(point)).abs() <= allowed
     }
   }
 }

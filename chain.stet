@@ -1,11 +1,11 @@
-// Turns one rope, at one car position, load and sway strength, into a chain of points.
+// Turns one rope, at one car position, load and period of sway, into a chain of points.
 //
 // A rope is a string whose tension grows with height, because it carries its own weight. Its points
 // are spaced so that a wave takes the same time to cross each segment. That puts more of them where
 // the rope is slack, and lets one time step suit all of them.
 
 import math { tau }
-import ./study { Rope, Study, Sway, Tower }
+import ./study { Rope, Study, Sway }
 
 const gravity = 9.80665
 
@@ -31,28 +31,33 @@ pub type StepsPerSecond = Int where 1 <= it <= max_steps_per_second
 // waiting time is a count of seconds, and needs no rounding.
 pub data Grid { segments: Segments, steps_per_second: StepsPerSecond }
 
-pub type Chain {
-  pub readonly grid: Grid,
-  tower: Tower,
-  sway: Sway,
+// One rope as it hangs with the car at one floor, and with one load.
+pub data Span {
+  bottom: F64,
+  top: F64,
+
+  // The speed of a wave at the lower end, and how long it takes from there to the upper one.
+  bottom_speed: F64,
+  travel_time: F64,
   damping: F64,
   clearance: F64,
 
-  // The height of the lower end, and the speed of a wave there.
-  bottom: F64,
-  bottom_speed: F64,
-
-  // How long a wave takes to cross one segment.
-  crossing_time: F64,
+  // The tower's shape, and how far the upper end moves as a share of how far the tower's top does.
+  shape: F64,
+  top_lean: F64,
 }
+
+// A rope's motion is proportional to the sway's amplitude, so one chain stands for every strength
+// of sway that has its period. Its offsets are in units of how far its upper end moves.
+pub data Chain { span: Span, period: F64, grid: Grid }
 
 // What one step adds to a point's velocity: `below` and `above` times how far each neighbor is to
 // one side of it, and `push` times the sine of the sway's angle. Offsets are from the point's own
-// place in the moving shaft, in units of the rope's clearance, and velocities are per step.
+// place in the moving shaft, and velocities are per step.
 pub data Pull { below: F64, above: F64, push: F64 }
 
-// Returns none if the numbers are too extreme to simulate. The study has to have been checked.
-pub fn Chain.of(study: Study, rope: Rope, floor: Size, load: F64, sway: Sway) -> Chain? {
+// The study has to have been checked.
+pub fn Span.of(study: Study, rope: Rope, floor: Size, load: F64) -> Span {
   require floor < study.floors.size
 
   bottom = study.height_of(rope.lower, floor)
@@ -64,23 +69,32 @@ pub fn Chain.of(study: Study, rope: Rope, floor: Size, load: F64, sway: Sway) ->
   // as it climbs.
   bottom_speed = ((rope.tension + gravity * carried) / rope.mass_per_metre).sqrt()
   top_speed = (bottom_speed * bottom_speed + gravity * (top - bottom)).sqrt()
-  travel_time = 2.0 * (top - bottom) / (bottom_speed + top_speed)
-  grid = try choose_grid(travel_time, sway.period)
 
-  // No point's push is more than three times the shaft's own movement, and it has to fit an F32.
-  reach = sway.amplitude / rope.clearance * lean(study.tower, top)
-  if not (3.0 * reach < F64(F32.max_value())) { return none }
-
-  Chain {
-    grid,
-    tower: study.tower,
-    sway,
+  Span {
+    bottom,
+    top,
+    bottom_speed,
+    travel_time: 2.0 * (top - bottom) / (bottom_speed + top_speed),
     damping: rope.damping,
     clearance: rope.clearance,
-    bottom,
-    bottom_speed,
-    crossing_time: travel_time / F64(grid.segments),
+    shape: study.tower.shape,
+    top_lean: lean(top, study.tower.height, study.tower.shape),
   }
+}
+
+// How far the upper end moves in a sway, as a share of the clearance.
+pub fn Span.reach(self, amplitude: F64) -> F64 { amplitude / @clearance * @top_lean }
+
+// Returns none if the numbers are too extreme to simulate.
+pub fn Span.chain(self, sway: Sway) -> Chain? {
+  if not (3.0 * @reach(sway.amplitude) < F64(F32.max_value())) { return none }
+  Chain { span: self, period: sway.period, grid: try choose_grid(@travel_time, sway.period) }
+}
+
+pub fn Chain.of(study: Study, rope: Rope, floor: Size, load: F64, sway: Sway) -> Chain? {
+  require floor < study.floors.size
+
+  Span.of(study, rope, floor, load).chain(sway)
 }
 
 // Ropes can share a vector only if they take the same steps, so the rate goes up by doubling. The
@@ -102,27 +116,27 @@ fn choose_grid(travel_time: F64, period: F64) -> Grid? {
   Grid { segments: try segments.to_int(min_segments, max_segments), steps_per_second: rate }
 }
 
-// How far the shaft moves at a height, as a share of how far the top of the tower does.
-fn lean(tower: Tower, height: F64) -> F64 {
-  if height <= 0.0 { 0.0 } else { (height / tower.height).pow(tower.shape) }
+// How far the shaft moves at a height, as a share of how far it does at `top`.
+fn lean(height: F64, top: F64, shape: F64) -> F64 {
+  if height <= 0.0 { 0.0 } else { (height / top).pow(shape) }
 }
 
 // The angle that the tower's sway advances by in one step.
-pub fn Chain.turn(self) -> F64 { tau / (@sway.period * F64(@grid.steps_per_second)) }
+pub fn Chain.turn(self) -> F64 { tau / (@period * F64(@grid.steps_per_second)) }
 
 // The share of its velocity that a point loses to damping in one step.
 pub fn Chain.loss(self) -> F64 { 2.0 * @drag() / (1.0 + @drag()) }
 
-fn Chain.drag(self) -> F64 { @damping * @turn() }
+fn Chain.drag(self) -> F64 { @span.damping * @turn() }
 
 // The pull on each point between the two ends, from the bottom.
 pub fn Chain.pulls(self) -> List<Pull> {
-  leans = List.filled_by(@grid.segments + 1, point => lean(@tower, @height_at(point)))
-  segments_per_step = 1.0 / (@crossing_time * F64(@grid.steps_per_second))
+  leans =
+    List.filled_by(@grid.segments + 1, point => lean(@height_at(point), @span.top, @span.shape))
+  segments_per_step = 1.0 / (@crossing_time() * F64(@grid.steps_per_second))
   tautness = 2.0 * segments_per_step * segments_per_step
   flinging = (2.0 * (@turn() / 2.0).sin()).powi(2)
   damped = 1.0 / (1.0 + @drag())
-  reach = @sway.amplitude / @clearance
 
   var pulls = List<Pull>()
   for point in 1..@grid.segments {
@@ -134,19 +148,22 @@ pub fn Chain.pulls(self) -> List<Pull> {
 
     // The shaft bends away from the rope's line, and accelerates away from its mass.
     bend = below * (leans[point - 1] - leans[point]) + above * (leans[point + 1] - leans[point])
-    push = reach * (bend + flinging * leans[point])
+    push = bend + flinging * leans[point]
     pulls.push(Pull { below: below * damped, above: above * damped, push: push * damped })
   }
 
   pulls
 }
 
+// How long a wave takes to cross one segment.
+fn Chain.crossing_time(self) -> F64 { @span.travel_time / F64(@grid.segments) }
+
 fn Chain.height_at(self, point: Int) -> F64 {
-  time = F64(point) * @crossing_time
-  @bottom + time * (@bottom_speed + gravity / 4.0 * time)
+  time = F64(point) * @crossing_time()
+  @span.bottom + time * (@span.bottom_speed + gravity / 4.0 * time)
 }
 
 // The speed of a wave halfway through a segment.
 fn Chain.speed_in(self, segment: Int) -> F64 {
-  @bottom_speed + gravity / 2.0 * (F64(segment) + 0.5) * @crossing_time
+  @span.bottom_speed + gravity / 2.0 * (F64(segment) + 0.5) * @crossing_time()
 }

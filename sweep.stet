@@ -1,13 +1,8 @@
 // Sways every rope of a study, at every floor, with every load and every strength of sway.
 
-import parallel
-import ./batch { Batch, lanes }
-import ./chain { Chain }
+import ./chain { Chain, Span }
+import ./runs { Outcome, SwayGroup, run_all }
 import ./study { Invalid, Study }
-
-// A rope counts as having lost its clearance at this share of it. The rest covers the difference
-// between a chain of points in F32 and a continuous rope.
-pub const usable_share = 0.98
 
 // What one rope did with one load, at one floor and strength of sway.
 pub data Trial {
@@ -25,21 +20,20 @@ pub data Trial {
 // A trial for each rope and load.
 pub type FloorTrials = List<Trial>
 
-data Outcome { safe_seconds: Size = 0, peak: F64 = 0.0 }
-
 // Returns the trials for each strength of sway, and within that for each floor.
 pub fn sweep(study: Study) -> List<List<FloorTrials>> fails Invalid {
-  claim if succeeds { covers(study, result) }
+  tested claim if succeeds { covers(study, result) }
 
   study.check()
-  outcomes = run_without_repeats(list_chains(study), study.duration)
+  (spans, places) = list_spans(study)
+  groups = group_sways(study)
+  outcomes = run_all(spans, groups, study) else fail blame_extreme(study)
 
   loads = study.loads.size
   per_floor = study.ropes.size * loads
   List.filled_by(study.sways.size, sway => List.filled_by(study.floors.size, floor => {
-    first = (sway * study.floors.size + floor) * per_floor
     List.filled_by(per_floor, at => {
-      Outcome { safe_seconds, peak } = outcomes[first + at]
+      Outcome { safe_seconds, peak } = outcomes[sway * spans.size + places[floor * per_floor + at]]
       Trial { rope: at / loads, load: at % loads, safe_seconds, peak }
     })
   }))
@@ -56,70 +50,63 @@ pub spec fn covers(study: Study, trials: [List<FloorTrials>]) -> Bool {
   }
 }
 
-// In order of sway, floor, rope and load.
-fn list_chains(study: Study) -> List<Chain> fails Invalid {
-  var chains = List<Chain>()
-  for level, sway in study.sways {
-    for floor in 0..study.floors.size {
-      for at, rope in study.ropes {
-        for load in study.loads {
-          chain = Chain.of(study, rope, floor, load, sway) else fail Invalid {
-            field: "ropes[{at}]",
-            reason: "is too extreme to simulate at floor {floor} in sways[{level}]: check the units",
-          }
-
-          chains.push(chain)
+// Returns the distinct spans, and the position among them of each floor, rope and load's. Most
+// ropes don't carry the car's load, some don't move with the car, and those on the counterweight's
+// side often mirror those on the car's.
+fn list_spans(study: Study) -> (List<Span>, List<Int>) {
+  var spans = List<Span>(), places = List<Int>(), unloaded = Map<[u64; 5], Int>()
+  for floor in 0..study.floors.size {
+    for rope in study.ropes {
+      empty = Span.of(study, rope, floor, 0.0)
+      var empty_place: Int? = none
+      for load in study.loads {
+        if rope.load_share * load > 0.0 {
+          places.push(spans.size)
+          spans.push(Span.of(study, rope, floor, load))
+        } else {
+          place = empty_place else unloaded.get_or_insert(key_of(empty), spans.size)
+          if place == spans.size { spans.push(empty) }
+          places.push(place)
+          empty_place = place
         }
       }
     }
   }
 
-  chains
+  (spans, places)
 }
 
-// Most ropes don't carry the car's load, so their chains come in runs that are all the same.
-fn run_without_repeats(chains: [Chain], duration: Int) -> List<Outcome> {
-  var distinct = List<Chain>(), places = List<Int>()
-  for at, chain in chains {
-    if at == 0 or chain != chains[at - 1] { distinct.push(chain) }
-    places.push(distinct.size - 1)
-  }
-
-  outcomes = run_all(distinct, duration)
-  places.map(place => outcomes[place])
+// Within a study, the rest of a span follows from these.
+fn key_of(span: Span) -> [u64; 5] {
+  Span { bottom, top, bottom_speed, damping, clearance, .. } = span
+  [bottom.bits(), top.bits(), bottom_speed.bits(), damping.bits(), clearance.bits()]
 }
 
-fn run_all(chains: [Chain], duration: Int) -> List<Outcome> {
-  // A batch's chains have to take the same steps, and waste least if they're about as long.
-  var order = List.filled_by(chains.size, at => at)
-  order.sort_by(at => (-chains[at].grid.steps_per_second, -chains[at].grid.segments))
-
-  var groups = List<List<Int>>()
-  for same_steps in order.chunks_by(at => chains[at].grid.steps_per_second) {
-    for group in same_steps.chunks(lanes) { groups.push(copy group) }
-  }
-
-  results = parallel.map(groups, group => run_batch(group.map(at => chains[at]), duration))
-  var outcomes = List.filled(chains.size, Outcome {})
-  for index, group in groups {
-    for lane, at in group { outcomes[at] = results[index][lane] }
-  }
-
-  outcomes
+// Returns a group for each period, from the shortest.
+fn group_sways(study: Study) -> List<SwayGroup> {
+  var order = List.filled_by(study.sways.size, level => level)
+  order.sort_by(level => study.sways[level].period)
+  order.chunks_by(level => study.sways[level].period.bits()).map(levels => SwayGroup {
+    period: study.sways[levels[0]].period,
+    levels: copy levels,
+    amplitudes: levels.map(level => study.sways[level].amplitude),
+  })
 }
 
-fn run_batch(chains: [Chain], duration: Int) -> [Outcome; lanes] {
-  // allow(slow-guard): It compares at most sixteen numbers, once for a whole batch.
-  var batch = Batch(chains), outcomes = [Outcome {}; lanes]
-  for second in 1..=duration {
-    batch.advance_second()
-
-    // A peak never falls, so a rope that has lost its clearance once gains no more seconds.
-    for lane, edit outcome in outcomes {
-      outcome.peak = F64(batch.peak[lane])
-      if outcome.peak < usable_share { outcome.safe_seconds = second }
+// Names the first rope that can't be simulated, in order of sway, floor, rope and load.
+fn blame_extreme(study: Study) -> Invalid {
+  for level, sway in study.sways {
+    for floor in 0..study.floors.size {
+      for at, rope in study.ropes {
+        if study.loads.any(load => Chain.of(study, rope, floor, load, sway) is none) {
+          return Invalid {
+            field: "ropes[{at}]",
+            reason: "is too extreme to simulate at floor {floor} in sways[{level}]: check the units",
+          }
+        }
+      }
     }
   }
 
-  outcomes
+  panic("a span that was refused is refused again")
 }

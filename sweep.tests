@@ -1,9 +1,23 @@
-import ./study { Sway }
+import ./study { Rope, Sway }
 import ./tests/plain { PlainRope }
 import ./tests/samples { small_study }
 
 test "each trial is what the plain version finds for its own rope, floor, load and sway" {
-  study = small_study()
+  expect count_cut_short(small_study()) >= 4
+}
+
+test "so it is where sways share a period, and ropes mirror each other" {
+  var study = small_study()
+  study.ropes[0] = Rope { ..study.ropes[1], upper: :car(-1.0), clearance: each(0.3, 0.2) }
+  study.loads = [1600.0, 0.0]
+  study.sways = [(0.0, 6.2), (0.04, 6.2), (0.1, 6.0), (0.15, 6.2), (0.16, 6.2)].map(
+    ((amplitude, period)) => Sway { amplitude, period }
+  )
+  expect count_cut_short(study) >= 4
+}
+
+// Checks every trial against the plain version, and counts those that lost their clearance.
+fn count_cut_short(study: Study) -> Int {
   var cut_short = 0
   for level, floors in sweep(study) {
     expect floors.size == 7
@@ -16,7 +30,7 @@ test "each trial is what the plain version finds for its own rope, floor, load a
     }
   }
 
-  expect cut_short >= 4
+  cut_short
 }
 
 fn expect_plain_trial(study: Study, sway: Sway, floor: Size, trial: Trial) {
@@ -54,4 +68,13 @@ test "a study that can't be simulated is refused" {
   study.ropes[1].tension = 1.0e30
   expect sweep(study) fails Invalid { field: "ropes[1]", .. }
   expect sweep(Study { ..small_study(), loads: [] }) fails Invalid { field: "loads", .. }
+}
+
+test "the weakest sway that can't be simulated is the one that's blamed" {
+  var study = small_study()
+  study.ropes[1].clearance = 1.0e-39
+  expect sweep(study) fails Invalid {
+    reason: "is too extreme to simulate at floor 0 in sways[1]: check the units",
+    ..,
+  }
 }

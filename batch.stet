@@ -1,24 +1,21 @@
 // Integrates several chains side by side, one in each SIMD lane.
 
+import ./beads { Row, Shaking, WideRow, beads_of, lanes, zeros }
 import ./chain { Chain, StepsPerSecond }
 
-pub const lanes = 16
-
-type Row = [F32; lanes]
-
-// One point of every chain. Where a chain is too short to have this point, or a lane is unused, the
-// pulls are zero. The point then stays at zero, like a rope's end, so no lane needs a mask.
+// One point of every chain. A step adds `push` times the sine of the sway's angle to its velocity.
+// Offsets are from the point's own place in the moving shaft.
 type Point {
-  offset: Row = [0.0; lanes],
-  velocity: Row = [0.0; lanes],
-  below: Row = [0.0; lanes],
-  above: Row = [0.0; lanes],
-  push: Row = [0.0; lanes],
+  offset: Row = zeros,
+  velocity: Row = zeros,
+  below: Row = zeros,
+  above: Row = zeros,
+  push: Row = zeros,
 }
 
 // The sine and cosine of an angle in each lane. They're F64s because the sway's angle is turned
 // millions of times, and F32s would drift.
-type Angles { sine: [F64; lanes] = [0.0; lanes], cosine: [F64; lanes] = [1.0; lanes] }
+type Angles { sine: WideRow = [0.0; lanes], cosine: WideRow = [1.0; lanes] }
 
 pub type Batch {
   steps_per_second: StepsPerSecond,
@@ -34,25 +31,33 @@ pub type Batch {
 }
 
 // Each chain starts out hanging still in its shaft, as the tower passes through upright.
-pub fn Batch.new(chains: [Chain]) -> Batch {
+pub simd fn Batch.new(chains: [Chain]) -> Batch {
   require 1 <= chains.size <= lanes
   require chains.all(chain => chain.grid.steps_per_second == chains[0].grid.steps_per_second)
 
   var batch = Batch { steps_per_second: chains[0].grid.steps_per_second, points: [] }
-  for lane, chain in chains {
-    batch.loss[lane] = F32(chain.loss())
-    batch.turn.sine[lane] = chain.turn().sin()
-    batch.turn.cosine[lane] = chain.turn().cos()
-    batch.points.grow_to(chain.grid.segments, Point {})
-
-    for at, pull in chain.pulls() {
-      edit point = batch.points[at]
-      point.below[lane] = F32(pull.below)
-      point.above[lane] = F32(pull.above)
-      point.push[lane] = F32(pull.push)
-    }
+  shaking = Shaking.of(chains)
+  var damped = zeros, flinging = zeros
+  for k in 0..lanes {
+    damped[k] = F32(1.0 / (1.0 + shaking.drag[k]))
+    flinging[k] = F32(shaking.flinging[k])
+    batch.loss[k] = F32(2.0 * shaking.drag[k] / (1.0 + shaking.drag[k]))
+    batch.turn.sine[k] = shaking.sine[k]
+    batch.turn.cosine[k] = 1.0 - 0.5 * shaking.flinging[k]
   }
 
+  for bead in beads_of(chains)[1..] {
+    var point = Point {}
+    for k in 0..lanes {
+      point.below[k] = bead.below[k] * damped[k]
+      point.above[k] = bead.above[k] * damped[k]
+      point.push[k] = flinging[k].mul_add(bead.lean[k], bead.bend[k]) * damped[k]
+    }
+
+    batch.points.push(point)
+  }
+
+  batch.points.push(Point {})
   batch
 }
 

@@ -4,10 +4,9 @@
 // are spaced so that a wave takes the same time to cross each segment. That puts more of them where
 // the rope is slack, and lets one time step suit all of them.
 
-import math { tau }
 import ./study { Rope, Study, Sway }
 
-const gravity = 9.80665
+pub const gravity = 9.80665
 
 // These keep a rope's peak swing within about 1% of a continuous rope's. A very short rope only
 // bows with the sway. A longer one also rings at its own frequency, and its peak depends on how the
@@ -51,11 +50,6 @@ pub data Span {
 // of sway that has its period. Its offsets are in units of how far its upper end moves.
 pub data Chain { span: Span, period: F64, grid: Grid }
 
-// What one step adds to a point's velocity: `below` and `above` times how far each neighbor is to
-// one side of it, and `push` times the sine of the sway's angle. Offsets are from the point's own
-// place in the moving shaft, and velocities are per step.
-pub data Pull { below: F64, above: F64, push: F64 }
-
 // The study has to have been checked.
 pub fn Span.of(study: Study, rope: Rope, floor: Size, load: F64) -> Span {
   require floor < study.floors.size
@@ -78,7 +72,7 @@ pub fn Span.of(study: Study, rope: Rope, floor: Size, load: F64) -> Span {
     damping: rope.damping,
     clearance: rope.clearance,
     shape: study.tower.shape,
-    top_lean: lean(top, study.tower.height, study.tower.shape),
+    top_lean: if top <= 0.0 { 0.0 } else { (top / study.tower.height).pow(study.tower.shape) },
   }
 }
 
@@ -114,56 +108,4 @@ fn choose_grid(travel_time: F64, period: F64) -> Grid? {
 
   segments = (segments_per_rate * F64(rate) / 2.0).floor() * 2.0
   Grid { segments: try segments.to_int(min_segments, max_segments), steps_per_second: rate }
-}
-
-// How far the shaft moves at a height, as a share of how far it does at `top`.
-fn lean(height: F64, top: F64, shape: F64) -> F64 {
-  if height <= 0.0 { 0.0 } else { (height / top).pow(shape) }
-}
-
-// The angle that the tower's sway advances by in one step.
-pub fn Chain.turn(self) -> F64 { tau / (@period * F64(@grid.steps_per_second)) }
-
-// The share of its velocity that a point loses to damping in one step.
-pub fn Chain.loss(self) -> F64 { 2.0 * @drag() / (1.0 + @drag()) }
-
-fn Chain.drag(self) -> F64 { @span.damping * @turn() }
-
-// The pull on each point between the two ends, from the bottom.
-pub fn Chain.pulls(self) -> List<Pull> {
-  leans =
-    List.filled_by(@grid.segments + 1, point => lean(@height_at(point), @span.top, @span.shape))
-  segments_per_step = 1.0 / (@crossing_time() * F64(@grid.steps_per_second))
-  tautness = 2.0 * segments_per_step * segments_per_step
-  flinging = (2.0 * (@turn() / 2.0).sin()).powi(2)
-  damped = 1.0 / (1.0 + @drag())
-
-  var pulls = List<Pull>()
-  for point in 1..@grid.segments {
-    // With even crossing times, a segment's stiffness and mass both go by its wave speed.
-    speed_below = @speed_in(point - 1)
-    speed_above = @speed_in(point)
-    below = tautness * speed_below / (speed_below + speed_above)
-    above = tautness * speed_above / (speed_below + speed_above)
-
-    // The shaft bends away from the rope's line, and accelerates away from its mass.
-    bend = below * (leans[point - 1] - leans[point]) + above * (leans[point + 1] - leans[point])
-    push = bend + flinging * leans[point]
-    pulls.push(Pull { below: below * damped, above: above * damped, push: push * damped })
-  }
-
-  pulls
-}
-
-// How long a wave takes to cross one segment.
-fn Chain.crossing_time(self) -> F64 { @span.travel_time / F64(@grid.segments) }
-
-fn Chain.height_at(self, point: Int) -> F64 {
-  time = F64(point) * @crossing_time()
-  @span.bottom + time * (@span.bottom_speed + gravity / 4.0 * time)
-}
-
-// The speed of a wave halfway through a segment.
-fn Chain.speed_in(self, segment: Int) -> F64 {
-  @span.bottom_speed + gravity / 2.0 * (F64(segment) + 0.5) * @crossing_time()
 }

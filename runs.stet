@@ -1,7 +1,8 @@
 // Runs a chain for every span and period, and finds what each strength of sway does to it.
 
 import parallel
-import ./batch { Batch, lanes }
+import ./batch { Batch }
+import ./beads { lanes }
 import ./chain { Chain, Span }
 import ./study { Study, Sway }
 

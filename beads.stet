@@ -22,6 +22,10 @@ pub data Bead {
   // line.
   lean: Row = zeros,
   bend: Row = zeros,
+
+  // The point's mass, and 1 / the stiffness of the segment above it. No stiffness is over 1.
+  mass: Row = zeros,
+  compliance: Row = zeros,
 }
 
 // How the sway shakes each chain.
@@ -80,6 +84,8 @@ pub simd fn beads_of(chains: [Chain]) -> List<Bead> {
       per_mass = if moves { tautness[k] / (stiffness_below[k] + F32(stiffness)) } else { 0.0 }
       bead.below[k] = stiffness_below[k] * per_mass
       bead.above[k] = F32(stiffness) * per_mass
+      bead.mass[k] = if moves { 1.0 / per_mass } else { 0.0 }
+      bead.compliance[k] = if F32(point) < segments[k] { 1.0 / F32(stiffness) } else { 0.0 }
       bead.lean[k] = if moves { F32(here[k]) } else { 0.0 }
 
       // The two tugs nearly cancel, which is why they're F64s.

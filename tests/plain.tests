@@ -90,28 +90,31 @@ fn phase(sway: Sway, grid: Grid, step: Int) -> F64 {
 }
 
 pub fn PlainRope.advance_second(edit self) {
-  for _ in 0..@grid.steps_per_second { @step() }
+  for _ in 0..@grid.steps_per_second { _ = @step() }
 }
 
-fn PlainRope.step(edit self) {
+// Returns how far the widest point then is from its place in the shaft.
+pub fn PlainRope.step(edit self) -> F64 {
   dt = 1.0 / F64(@grid.steps_per_second)
   drag = @damping * tau / @sway.period * dt
   before = phase(@sway, @grid, @steps - 1)
   after = phase(@sway, @grid, @steps + 1)
 
   // Newton's law by central differences, with drag on a point's speed relative to the shaft.
-  var next = @shaft_amplitude.map(amplitude => amplitude * after)
+  var next = @shaft_amplitude.map(amplitude => amplitude * after), swing = 0.0
   for i in 1..@grid.segments {
     force = @stiffness[i] * (@position[i + 1] - @position[i])
       + @stiffness[i - 1] * (@position[i - 1] - @position[i])
     undamped = 2.0 * @position[i] - @previous[i] + dt * dt * force / @mass[i]
     shaft_travel = @shaft_amplitude[i] * (after - before)
     next[i] = (undamped + drag * (@previous[i] + shaft_travel)) / (1.0 + drag)
-    @peak = max(@peak, (next[i] - @shaft_amplitude[i] * after).abs())
+    swing = max(swing, (next[i] - @shaft_amplitude[i] * after).abs())
   }
 
   @previous = replace(edit @position, next)
   @steps += 1
+  @peak = max(@peak, swing)
+  swing
 }
 
 // How far a point is from its place in the shaft.

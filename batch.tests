@@ -1,3 +1,5 @@
+import ./beads { beads_of }
+import ./chain { Chain }
 import ./study { Rope, Study, Sway }
 import ./tests/plain { PlainRope }
 import ./tests/samples { Case, compensation_rope, dialed, small_study }
@@ -5,18 +7,31 @@ import ./tests/samples { Case, compensation_rope, dialed, small_study }
 // As a share of the rope's peak swing so far.
 const tolerance = 0.001
 
+fn lineup_of(chains: [Chain]) -> Lineup { Lineup.of(beads_of(chains), Shaking.of(chains)) }
+
+fn batch_of(chain: Chain) -> Batch {
+  var batch = Batch()
+  batch.start(0, lineup_of([chain]), 0, chain.grid.segments)
+  batch
+}
+
 fn expect_plain_motion(study: Study, rope: Rope, floor: Size, load: F64, sway: Sway, seconds: Int) {
   chain = Chain.of(study, rope, floor, load, sway) else panic("an ordinary rope")
   metres = chain.span.reach(sway.amplitude) * rope.clearance
-  var batch = Batch([chain]), plain = PlainRope(study, rope, floor, load, sway, chain.grid)
-  for _ in 0..seconds {
-    batch.advance_second()
-    plain.advance_second()
+  var batch = batch_of(chain), plain = PlainRope(study, rope, floor, load, sway, chain.grid)
+  for _ in 0..(seconds * chain.grid.steps_per_second).ceil_div(stretch) {
+    batch.advance()
+    for peak in batch.peaks {
+      _ = plain.step()
 
-    allowed = tolerance * plain.peak
-    expect (F64(batch.peak[0]) * metres - plain.peak).abs() <= allowed
+      // In its first step the rope hasn't moved, and the plain version's peak is just rounding.
+      expect (F64(peak[0]) * metres - plain.peak).abs()
+        <= max(tolerance * plain.peak, 1.0e-15 * metres)
+    }
+
     for point in 0..=chain.grid.segments {
-      expect (F64(batch.offset(0, point)) * metres - plain.offset(point)).abs() <= allowed
+      expect (F64(batch.offset(0, point)) * metres - plain.offset(point)).abs()
+        <= tolerance * plain.peak
     }
   }
 }
@@ -36,22 +51,33 @@ test "rounding doesn't build up in an hour of resonance with no damping" {
   expect_plain_motion(small_study(), rope, 3, 0.0, Sway { amplitude: 0.1, period: 6.9 }, 3600)
 }
 
-test "a rope's motion doesn't depend on its lane or its neighbors" {
+test "a rope's motion doesn't depend on its lane, its neighbors or what ran before it" {
   study = small_study()
-  chains = List.filled_by(each(3, lanes), lane => {
-    sway = Sway { amplitude: 0.01 * F64(lane + 1), period: 6.4 + 0.04 * F64(lane) }
-    rope = Rope { ..compensation_rope(), damping: 0.001 * F64(lane) }
-    Chain.of(study, rope, lane % 5, 0.0, sway) else panic("an ordinary rope")
+  chains = List.filled_by(each(3, lanes), at => {
+    sway = Sway { amplitude: 0.01 * F64(at + 1), period: 6.4 + 0.04 * F64(at) }
+    rope = Rope { ..compensation_rope(), damping: 0.001 * F64(at) }
+    Chain.of(study, rope, at % 6, 0.0, sway) else panic("an ordinary rope")
   })
 
-  var together = Batch(chains)
-  for _ in 0..10 { together.advance_second() }
+  // Chain n takes over lane n from the end, a stretch after the one before it.
+  lineup = lineup_of(chains)
+  var together = Batch()
+  for lane, chain in chains { together.start(lane, lineup, lane, chain.grid.segments) }
+  for at, chain in chains {
+    together.advance()
+    together.start(chains.size - 1 - at, lineup, at, chain.grid.segments)
+  }
 
-  for lane, chain in chains {
-    var alone = Batch([chain])
-    for _ in 0..10 { alone.advance_second() }
-    expect together.peak[lane] == alone.peak[0] and alone.peak[0] > 0.0
-    for point in 0..=chain.grid.segments {
+  together.stop(chains.size - 1)
+  for _ in 0..3 { together.advance() }
+
+  for at in 1..chains.size {
+    lane = chains.size - 1 - at
+    var alone = batch_of(chains[at])
+    for _ in 0..lane + 3 { alone.advance() }
+    expect together.peaks.all(peak => peak[lane] > 0.0)
+    expect together.peaks.map(peak => peak[lane]) == alone.peaks.map(peak => peak[0])
+    for point in 0..=chains[at].grid.segments {
       expect together.offset(lane, point) == alone.offset(0, point)
     }
   }

@@ -1,25 +1,33 @@
 // Runs a chain for every span and period, and finds what each strength of sway does to it.
 
 import parallel
-import ./batch { Batch }
-import ./beads { lanes }
-import ./chain { Chain, Span }
+import ./batch { Lineup }
+import ./beads { Shaking, beads_of, lanes }
+import ./chain { Chain, Grid, Span }
+import ./envelope { Envelope }
+import ./runner { Outcome, Runner, SwayGroup }
 import ./study { Study, Sway }
 
-// A rope counts as having lost its clearance at this share of it. The rest covers the difference
-// between a chain of points in F32 and a continuous rope.
-pub const usable_share = 0.98
+// Each job keeps its own sixteen lanes busy, until they empty one by one at its end.
+const jobs_per_study = 8
 
-// The sways that have one period, from the weakest. `levels` are their positions in the study.
-pub data SwayGroup { period: F64, levels: List<Int>, amplitudes: List<F64> }
+pub type Outcomes {
+  outcomes: List<Outcome>,
 
-pub data Outcome { safe_seconds: Size = 0, peak: F64 = 0.0 }
+  // Where the outcomes of each group and span begin.
+  firsts: List<Int>,
+  spans: Size,
+}
 
-data Run { chain: Chain, span: Int, group: Int }
+// `rank` is the sway's position in its group.
+pub fn Outcomes.of(self, span: Int, group: Int, rank: Int) -> Outcome {
+  @outcomes[@firsts[group * @spans + span] + rank]
+}
 
-// Returns an outcome for each sway, and within that for each span, or none if one of them is too
-// extreme to simulate.
-pub fn run_all(spans: [Span], groups: [SwayGroup], study: Study) -> List<Outcome>? {
+data Run { span: Int, group: Int, grid: Grid }
+
+// Returns none if a span is too extreme to simulate.
+pub fn run_all(spans: [Span], groups: [SwayGroup], study: Study) -> Outcomes? {
   var runs = List<Run>()
   for group, sways in groups {
     strongest = Sway {
@@ -28,50 +36,53 @@ pub fn run_all(spans: [Span], groups: [SwayGroup], study: Study) -> List<Outcome
     }
 
     for at, span in spans {
-      runs.push(Run { chain: try span.chain(strongest), span: at, group })
+      runs.push(Run { span: at, group, grid: (try span.chain(strongest)).grid })
     }
   }
 
-  // A batch's chains have to take the same steps, and waste least if they're about as long.
-  runs.sort_by(run => (-run.chain.grid.steps_per_second, -run.chain.grid.segments))
-  var batches = List<List<Run>>()
-  for same_steps in runs.chunks_by(run => run.chain.grid.steps_per_second) {
-    for batch in same_steps.chunks(lanes) { batches.push(copy batch) }
-  }
+  // Chains that run together waste least if they're about as long.
+  runs.sort_by_int(run => -(run.grid.segments * 32 + run.grid.steps_per_second.bit_width()))
+  jobs = runs.chunks(runs.size.ceil_div(jobs_per_study)).list()
 
-  results = parallel.map(batches, batch => run_batch(batch, groups, study.duration))
-  var outcomes = List.filled(study.sways.size * spans.size, Outcome {})
-  for index, batch in batches {
-    for lane, run in batch {
-      for at, level in groups[run.group].levels {
-        outcomes[level * spans.size + run.span] = results[index][lane][at]
-      }
+  var firsts = List.filled(runs.size, 0), bounds = List.filled(1, 0), count = 0
+  for job in jobs {
+    for run in job {
+      firsts[run.group * spans.size + run.span] = count
+      count += groups[run.group].amplitudes.size
     }
+
+    bounds.push(count)
   }
 
-  outcomes
+  var outcomes = List.filled(count, Outcome {})
+  parallel.parts(edit outcomes, bounds, (job, edit part) => {
+    run_job(jobs[job], spans, groups, study, edit part)
+  })
+
+  Outcomes { outcomes, firsts, spans: spans.size }
 }
 
-// Returns an outcome for each run, and within that for each of its sways.
-fn run_batch(runs: [Run], groups: [SwayGroup], duration: Int) -> List<List<Outcome>> {
-  // allow(slow-guard): It compares at most sixteen numbers, once for a whole batch.
-  var batch = Batch(runs.map(run => run.chain))
-  var outcomes = runs.map(run => List.filled(groups[run.group].levels.size, Outcome {}))
-  for second in 1..=duration {
-    batch.advance_second()
+fn run_job(
+  runs: [Run],
+  spans: [Span],
+  groups: [SwayGroup],
+  study: Study,
+  edit outcomes: [Outcome],
+) {
+  var runner = Runner(groups, study.duration, study.slow_share)
+  for some_runs in runs.chunks(lanes) {
+    chains = some_runs.map(run => {
+      Chain { span: spans[run.span], period: groups[run.group].period, grid: run.grid }
+    })
 
-    // A peak never falls, so a rope that has lost its clearance once gains no more seconds.
-    for lane, run in runs {
-      for at, edit outcome in outcomes[lane] {
-        reach = run.chain.span.reach(groups[run.group].amplitudes[at])
-        outcome.peak = share_of_clearance(batch.peak[lane], reach)
-        if outcome.peak < usable_share { outcome.safe_seconds = second }
-      }
+    beads = beads_of(chains)
+    shaking = Shaking.of(chains)
+    lineup = Lineup.of(beads, shaking)
+    envelope = Envelope.of(beads, shaking)
+    for from, run in some_runs {
+      runner.run(chains[from], run.group, lineup, envelope, from, edit outcomes)
     }
   }
 
-  outcomes
+  runner.finish(edit outcomes)
 }
-
-// It's rounded to an F32, which is all the precision that the swing has.
-fn share_of_clearance(swing: F32, reach: F64) -> F64 { F64(F32(F64(swing) * reach)) }

@@ -90,6 +90,7 @@ pub fn Study.check(self) fails Invalid {
 
   check_sways(@sways)
   check_that(@duration >= 1, "duration", "must be at least 1")
+  check_that(@duration <= Size.largest(), "duration", "is more seconds than a table can hold")
   check_that(1 <= @stop_time <= @duration, "stop_time", "must be from 1 to the duration")
   check_that(0.0 < @slow_share <= 1.0, "slow_share", "must be above 0 and at most 1")
 }

@@ -38,6 +38,11 @@ test "an empty list or a sway that takes no time is refused" {
   expect blamed((edit s) => { s.duration = 0 }) == "duration"
 }
 
+test "a duration has to fit in a table" {
+  expect blamed((edit s) => { s.duration = Size.largest() }) is none
+  expect blamed((edit s) => { s.duration = Size.largest() + 1 }) == "duration"
+}
+
 test "floors and sways have to rise" {
   expect blamed((edit s) => s.floors.swap(2, 3)) == "floors[3].height"
   expect blamed((edit s) => { s.floors[1].height = 0.0004 }) == "floors[1].height"

@@ -1,7 +1,8 @@
 // Sways every rope of a study, at every floor, with every load and every strength of sway.
 
 import ./chain { Chain, Span }
-import ./runs { Outcome, SwayGroup, run_all }
+import ./runner { Outcome, SwayGroup }
+import ./runs { run_all }
 import ./study { Invalid, Study }
 
 // What one rope did with one load, at one floor and strength of sway.
@@ -26,14 +27,15 @@ pub fn sweep(study: Study) -> List<List<FloorTrials>> fails Invalid {
 
   study.check()
   (spans, places) = list_spans(study)
-  groups = group_sways(study)
+  (groups, seats) = group_sways(study)
   outcomes = run_all(spans, groups, study) else fail blame_extreme(study)
 
   loads = study.loads.size
   per_floor = study.ropes.size * loads
   List.filled_by(study.sways.size, sway => List.filled_by(study.floors.size, floor => {
+    (group, rank) = seats[sway]
     List.filled_by(per_floor, at => {
-      Outcome { safe_seconds, peak } = outcomes[sway * spans.size + places[floor * per_floor + at]]
+      Outcome { safe_seconds, peak } = outcomes.of(places[floor * per_floor + at], group, rank)
       Trial { rope: at / loads, load: at % loads, safe_seconds, peak }
     })
   }))
@@ -82,15 +84,19 @@ fn key_of(span: Span) -> [u64; 5] {
   [bottom.bits(), top.bits(), bottom_speed.bits(), damping.bits(), clearance.bits()]
 }
 
-// Returns a group for each period, from the shortest.
-fn group_sways(study: Study) -> List<SwayGroup> {
+// Returns a group for each period, from the shortest, and each sway's group and position in it.
+fn group_sways(study: Study) -> (List<SwayGroup>, List<(Int, Int)>) {
   var order = List.filled_by(study.sways.size, level => level)
   order.sort_by(level => study.sways[level].period)
-  order.chunks_by(level => study.sways[level].period.bits()).map(levels => SwayGroup {
-    period: study.sways[levels[0]].period,
-    levels: copy levels,
-    amplitudes: levels.map(level => study.sways[level].amplitude),
-  })
+
+  var groups = List<SwayGroup>(), seats = List.filled(order.size, (0, 0))
+  for levels in order.chunks_by(level => study.sways[level].period.bits()) {
+    for rank, level in levels { seats[level] = (groups.size, rank) }
+    amplitudes = levels.map(level => study.sways[level].amplitude)
+    groups.push(SwayGroup(study.sways[levels[0]].period, amplitudes))
+  }
+
+  (groups, seats)
 }
 
 // Names the first rope that can't be simulated, in order of sway, floor, rope and load.

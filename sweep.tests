@@ -1,6 +1,6 @@
 import ./study { Rope, Sway }
 import ./tests/plain { PlainRope }
-import ./tests/samples { small_study }
+import ./tests/samples { Case, dialed, small_study }
 
 test "each trial is what the plain version finds for its own rope, floor, load and sway" {
   expect count_cut_short(small_study()) >= 4
@@ -77,4 +77,64 @@ test "the weakest sway that can't be simulated is the one that's blamed" {
     reason: "is too extreme to simulate at floor 0 in sways[1]: check the units",
     ..,
   }
+}
+
+// Runs the plain version for the whole duration, which most chains stop long before.
+fn expect_plain_trials(study: Study, floor: Size) {
+  for level, floors in sweep(study) {
+    for trial in floors[floor] { expect_plain_trial(study, study.sways[level], floor, trial) }
+  }
+}
+
+test "stopping early misses nothing, for any rope and duration" (dials: [u8; 10], seconds: u8) {
+  Case { study, rope, load, sway } = dialed(dials)
+  sways = [1.0, 3.0].map(scale => Sway { ..sway, amplitude: scale * (sway.amplitude + 0.01) })
+  duration = Int(seconds) + 1
+  expect_plain_trials(
+    Study { ..study, ropes: [rope], loads: [load], sways, duration, stop_time: 1 },
+    1,
+  )
+}
+
+// This rope resonates at a period of about 7.02 s.
+fn ringing_study(period: F64, damping: F64, duration: Int) -> Study {
+  study = small_study()
+  Study {
+    ..study,
+    floors: [study.floors[0], study.floors[3], study.floors[6]],
+    ropes: [Rope { ..study.ropes[1], upper: :fixed(149.0), damping }],
+    loads: [0.0],
+    sways: [Sway { amplitude: 0.01, period }, Sway { amplitude: 0.05, period }],
+    duration,
+    stop_time: 1,
+  }
+}
+
+test "nor does it in resonance or near it, with any damping" {
+  expect_plain_trials(ringing_study(each(6.9, 7.0, 7.02, 7.3), each(0.0, 0.01, 1.0), 1500), 1)
+}
+
+test "a rope that's still gaining swing is judged at the duration's last step" {
+  expect_plain_trials(ringing_study(7.0, 0.0, each(1..14)), 1)
+}
+
+test "a damped rope settles, however long the sway lasts" {
+  // The first period is 70 steps exactly, and the second takes many to repeat.
+  period = each(7.0, 7.01234)
+  hour = sweep(ringing_study(period, 0.01, 3600))
+  ever = sweep(ringing_study(period, 0.01, Size.largest()))
+  expect ever[0][1][0].peak == hour[0][1][0].peak and ever[1][1][0] == hour[1][1][0]
+  expect ever[0][1][0].safe_seconds == Size.largest()
+}
+
+test "a chain doesn't stop just short of its clearance, or of the slow share" {
+  // The swing creeps up, and stops a few parts in 100,000 short of where it's heading.
+  var study = ringing_study(each(7.0, 7.01234), 0.05, 3600)
+  stopped = sweep(study)[0][1][0].peak
+  study.slow_share = stopped * 1.000002
+  expect sweep(study)[0][1][0].peak > study.slow_share
+
+  study.slow_share = 0.5
+  study.ropes[0].clearance *= stopped * 1.000002 / 0.98
+  expect sweep(study)[0][1][0].safe_seconds < 3600
 }

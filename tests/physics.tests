@@ -3,7 +3,7 @@
 
 import math { pi, tau }
 import ../chain { Chain, Grid }
-import ../runs { usable_share }
+import ../runner { usable_share }
 import ../study { Floor, Rope, Study, Sway, Tower }
 import ./plain { PlainRope }
 import ./samples { Case, compensation_rope, dialed, small_study }

@@ -1,10 +1,11 @@
 // Integrates sixteen chains side by side, one in each SIMD lane. Each lane has its own time step
 // and its own clock, so a new chain can start in one while the others go on.
 
-import ./beads { Bead, Row, Shaking, WideRow, lanes, wide_zeros, zeros }
+import ./beads { Bead, Row, Shaking, WideRow, lanes, larger, wide_zeros, zeros }
 
 // How many steps the lanes take together.
-pub const stretch = 32
+pub const stretch = 1 << doublings
+const doublings = 5
 
 pub type Lane = Int where 0 <= it < lanes
 
@@ -12,36 +13,78 @@ pub type Lane = Int where 0 <= it < lanes
 // side of it, and `push` times the sine of the sway's angle.
 type Pull { below: Row = zeros, above: Row = zeros, push: Row = zeros }
 
-// One point of every chain. Offsets are from the point's own place in the moving shaft.
-type Point { offset: Row = zeros, velocity: Row = zeros, pull: Pull = Pull {} }
+// Offsets are from a point's own place in the moving shaft, and velocities are per step.
+type Motion { offset: Row = zeros, velocity: Row = zeros }
+
+// One point of every chain.
+type Point { motion: Motion = Motion {}, pull: Pull = Pull {} }
 
 // The sine and cosine of an angle in each lane. They're F64s because the sway's angle is turned
 // millions of times, and F32s would drift.
 type Angles { sine: WideRow = wide_zeros, cosine: WideRow = wide_zeros }
 
+// A share of each offset, and of each velocity.
+type Shares { offset: Row = zeros, velocity: Row = zeros }
+
+// Damping would take a multiplication for each point in each step. So within a stretch, velocities
+// aren't damped, and everything else grows by as much. It's all scaled back before the next.
+type Pace {
+  // What a step multiplies offsets by, and the share of them that would undo that.
+  growth: Row = zeros,
+  loss: Row = zeros,
+
+  // What a step adds to the sway, as a multiple of it: growth × e^(i angle) - 1.
+  nudge_real: Row = zeros,
+  nudge_imaginary: Row = zeros,
+
+  // The angle that the sway advances by in a stretch, and what has to be taken off after one.
+  turn: Angles = Angles {},
+  excess: Shares = Shares {},
+}
+
 // Sixteen chains that are ready to be moved into lanes.
 pub type Lineup {
   pulls: List<Pull>,
-  loss: Row = zeros,
-  turn: Angles = Angles {},
+  pace: Pace,
 
   // The share of a chain's ringing that's left after a stretch.
-  pub readonly fading: WideRow = wide_zeros,
+  pub readonly fading: WideRow,
 }
 
 pub simd fn Lineup.of(beads: [Bead], shaking: Shaking) -> Lineup {
-  var lineup = Lineup { pulls: [] }, damped = zeros, flinging = zeros
+  var pace = Pace {}, fading = wide_zeros, damped = zeros, flinging = zeros
   for k in 0..lanes {
     drag = shaking.drag[k]
-    damped[k] = F32(1.0 / (1.0 + drag))
+    kept = (1.0 - drag) / (1.0 + drag)
+    pace.growth[k] = F32(1.0 / kept)
+
+    // The rest follows the growth as it was rounded, so that only the damping within a stretch is
+    // off.
+    growth = F64(pace.growth[k])
+    undo = 1.0 / growth
+    var sine = shaking.sine[k], cosine = 1.0 - 0.5 * shaking.flinging[k]
+    pace.loss[k] = F32(1.0 - undo)
+    pace.nudge_real[k] = F32(growth * cosine - 1.0)
+    pace.nudge_imaginary[k] = F32(growth * sine)
+    damped[k] = F32(growth / (1.0 + drag))
     flinging[k] = F32(shaking.flinging[k])
-    lineup.loss[k] = F32(2.0 * drag / (1.0 + drag))
-    lineup.fading[k] = ((1.0 - drag) / (1.0 + drag)).powi(stretch / 2)
-    lineup.turn.sine[k] = shaking.sine[k]
-    lineup.turn.cosine[k] = 1.0 - 0.5 * shaking.flinging[k]
+
+    var all_undone = undo, all_kept = kept
+    for _ in 0..doublings {
+      (sine, cosine) = (2.0 * sine * cosine, 1.0 - 2.0 * sine * sine)
+      all_undone *= all_undone
+      all_kept *= all_kept
+    }
+
+    pace.turn.sine[k] = sine
+    pace.turn.cosine[k] = cosine
+    pace.excess.offset[k] = F32(1.0 - all_undone)
+    pace.excess.velocity[k] = F32(1.0 - all_kept)
+    fading[k] = all_kept.sqrt()
   }
 
-  lineup.pulls.reserve(beads.size)
+  var pulls = List<Pull>()
+  pulls.reserve(beads.size)
   for bead in beads {
     var pull = Pull {}
     for k in 0..lanes {
@@ -50,19 +93,21 @@ pub simd fn Lineup.of(beads: [Bead], shaking: Shaking) -> Lineup {
       pull.push[k] = flinging[k].mul_add(bead.lean[k], bead.bend[k]) * damped[k]
     }
 
-    lineup.pulls.push(pull)
+    pulls.push(pull)
   }
 
-  lineup
+  Lineup { pulls, pace, fading }
 }
 
 pub type Batch {
   // From the lower end to the longest chain's upper one. All that no chain uses is zero.
   points: List<Point>,
   segments: [Size; lanes] = [0; lanes],
-  loss: Row = zeros,
+  pace: Pace = Pace {},
   sway: Angles = Angles {},
-  turn: Angles = Angles {},
+
+  // What has yet to be taken off the points. In a lane that was just started or stopped, it's all.
+  excess: Shares = Shares {},
 
   // The farthest that any point of each chain had swung, after each step of the last stretch.
   pub readonly peaks: [Row; stretch] = [zeros; stretch],
@@ -75,32 +120,35 @@ pub fn Batch.start(edit self, lane: Lane, lineup: Lineup, from: Lane, segments: 
   @points.grow_to(segments + 1, Point {})
   pulls = lineup.pulls[..segments]
   for at, edit point in @points[..segments] {
-    point.offset[lane] = 0.0
-    point.velocity[lane] = 0.0
     point.pull.below[lane] = pulls[at].below[from]
     point.pull.above[lane] = pulls[at].above[from]
     point.pull.push[lane] = pulls[at].push[from]
   }
 
-  @shorten(lane, segments)
-  @loss[lane] = lineup.loss[from]
-  @turn.sine[lane] = lineup.turn.sine[from]
-  @turn.cosine[lane] = lineup.turn.cosine[from]
+  @reset(lane, segments)
+  @pace.growth[lane] = lineup.pace.growth[from]
+  @pace.loss[lane] = lineup.pace.loss[from]
+  @pace.nudge_real[lane] = lineup.pace.nudge_real[from]
+  @pace.nudge_imaginary[lane] = lineup.pace.nudge_imaginary[from]
+  @pace.turn.sine[lane] = lineup.pace.turn.sine[from]
+  @pace.turn.cosine[lane] = lineup.pace.turn.cosine[from]
+  @pace.excess.offset[lane] = lineup.pace.excess.offset[from]
+  @pace.excess.velocity[lane] = lineup.pace.excess.velocity[from]
   @sway.sine[lane] = 0.0
   @sway.cosine[lane] = 1.0
   @peaks[stretch - 1][lane] = 0.0
 }
 
 // Empties a lane, so that its chain's length no longer slows the others.
-pub fn Batch.stop(edit self, lane: Lane) { @shorten(lane, 0) }
+pub fn Batch.stop(edit self, lane: Lane) { @reset(lane, 0) }
 
-fn Batch.shorten(edit self, lane: Lane, segments: Size) {
+fn Batch.reset(edit self, lane: Lane, segments: Size) {
+  @excess.offset[lane] = 1.0
+  @excess.velocity[lane] = 1.0
   before = replace(edit @segments[lane], segments)
   if before <= segments { return }
 
   for edit point in @points[segments..before] {
-    point.offset[lane] = 0.0
-    point.velocity[lane] = 0.0
     point.pull.below[lane] = 0.0
     point.pull.above[lane] = 0.0
     point.pull.push[lane] = 0.0
@@ -112,50 +160,116 @@ fn Batch.shorten(edit self, lane: Lane, segments: Size) {
 }
 
 // How far a point is from its place in the shaft. Point 0 is the rope's lower end.
-pub fn Batch.offset(self, lane: Lane, point: Size) -> F32 { @points[point].offset[lane] }
+pub fn Batch.offset(self, lane: Lane, point: Size) -> F32 {
+  less(@points[point].motion.offset[lane], @excess.offset[lane])
+}
 
+inline fn less(value: F32, share: F32) -> F32 { (-share).mul_add(value, value) }
+
+// Takes a stretch of steps. Some lane has to have a chain.
 pub simd fn Batch.advance(edit self) {
-  loss = @loss
-  turn = @turn
-  var sway = @sway, peak = @peaks[stretch - 1]
-  for at in 0..stretch {
-    var drive = zeros
-    for k in 0..lanes { drive[k] = F32(sway.sine[k]) }
-    step(edit @points[1..], drive, loss, edit peak)
-    @peaks[at] = peak
-
+  excess = replace(edit @excess, @pace.excess)
+  for edit point in @points {
+    var offset = point.motion.offset, velocity = point.motion.velocity
     for k in 0..lanes {
-      (sine, cosine) = (sway.sine[k], sway.cosine[k])
-      sway.sine[k] = sine * turn.cosine[k] + cosine * turn.sine[k]
-      sway.cosine[k] = cosine * turn.cosine[k] - sine * turn.sine[k]
+      offset[k] = less(offset[k], excess.offset[k])
+      velocity[k] = less(velocity[k], excess.velocity[k])
     }
+
+    point.motion = Motion { offset, velocity }
+  }
+
+  var sine = zeros, cosine = zeros, sway = @sway
+  for k in 0..lanes {
+    sine[k] = F32(sway.sine[k])
+    cosine[k] = F32(sway.cosine[k])
+    (sway.sine[k], sway.cosine[k]) = (
+      sway.sine[k].mul_add(@pace.turn.cosine[k], sway.cosine[k] * @pace.turn.sine[k]),
+      sway.cosine[k].mul_add(@pace.turn.cosine[k], -sway.sine[k] * @pace.turn.sine[k]),
+    )
   }
 
   @sway = sway
+  growth = copy @pace.growth
+  var peak = @peaks[stretch - 1], scale = [F32(1); lanes]
+  for at in 0..stretch by 2 {
+    var first = Step { drive: sine }
+    nudge(edit sine, edit cosine, @pace)
+    var second = Step { drive: sine }
+    nudge(edit sine, edit cosine, @pace)
+    step_twice(edit @points, growth, edit first, edit second)
+
+    note_swing(first.swing, @pace.loss, edit scale, edit peak)
+    @peaks[at] = peak
+    note_swing(second.swing, @pace.loss, edit scale, edit peak)
+    @peaks[at + 1] = peak
+  }
 }
 
-// One leapfrog step, in place. The gap to the point below is carried over from that point's turn,
-// since it has moved by now.
-inline fn step(edit points: [Point], drive: Row, loss: Row, edit peak: Row) {
-  var here = points[0].offset, gap_below = copy here
-  for at in 1..points.size {
-    // Loading and storing outside the loop over the lanes keeps all its rows in registers.
-    next = points[at].offset
-    Pull { below, above, push } = copy points[at - 1].pull
-    var velocity = points[at - 1].velocity
-    for k in 0..lanes {
-      gap_above = next[k] - here[k]
-      velocity[k] = (-loss[k]).mul_add(velocity[k], velocity[k])
-      velocity[k] = push[k].mul_add(drive[k], velocity[k])
-      velocity[k] = above[k].mul_add(gap_above, velocity[k])
-      velocity[k] = (-below[k]).mul_add(gap_below[k], velocity[k])
-      here[k] += velocity[k]
-      peak[k] = if here[k].abs() > peak[k] { here[k].abs() } else { peak[k] }
-      gap_below[k] = gap_above
-    }
-
-    points[at - 1].velocity = velocity
-    points[at - 1].offset = here
-    here = next
+inline fn nudge(edit sine: Row, edit cosine: Row, pace: Pace) {
+  for k in 0..lanes {
+    (real, imaginary) = (pace.nudge_real[k], pace.nudge_imaginary[k])
+    (sine[k], cosine[k]) = (
+      sine[k] + real.mul_add(sine[k], imaginary * cosine[k]),
+      cosine[k] + real.mul_add(cosine[k], -imaginary * sine[k]),
+    )
   }
+}
+
+inline fn note_swing(swing: Row, loss: Row, edit scale: Row, edit peak: Row) {
+  for k in 0..lanes {
+    scale[k] = less(scale[k], loss[k])
+    peak[k] = larger(swing[k] * scale[k], peak[k])
+  }
+}
+
+// One leapfrog step, on its way up the chains.
+type Step {
+  drive: Row,
+
+  // The gap to the point below, before that moved.
+  gap_below: Row = zeros,
+
+  // The farthest that a point has come to be from its place.
+  swing: Row = zeros,
+}
+
+// The second step follows a point behind the first, so each point is loaded and stored once for
+// both.
+inline fn step_twice(edit points: [Point], growth: Row, edit first: Step, edit second: Step) {
+  require points.size >= 3
+
+  first.gap_below = points[1].motion.offset
+  var behind = first.move(points[1].motion, points[1].pull, points[2].motion.offset, growth)
+  second.gap_below = behind.offset
+  for at in 2..points.size - 1 {
+    ahead = first.move(points[at].motion, points[at].pull, points[at + 1].motion.offset, growth)
+    points[at - 1].motion = second.move(behind, points[at - 1].pull, ahead.offset, growth)
+    behind = ahead
+  }
+
+  last = points.size - 2
+  points[last].motion = second.move(behind, points[last].pull, zeros, growth)
+}
+
+inline fn Step.move(
+  edit self,
+  motion: Motion,
+  pull: Pull,
+  offset_above: Row,
+  growth: Row,
+) -> Motion {
+  var offset = motion.offset, velocity = motion.velocity, gap = @gap_below, swing = @swing
+  for k in 0..lanes {
+    velocity[k] = pull.push[k].mul_add(@drive[k], velocity[k])
+    velocity[k] = (-pull.below[k]).mul_add(gap[k], velocity[k])
+    gap[k] = offset_above[k] - offset[k]
+    velocity[k] = pull.above[k].mul_add(gap[k], velocity[k])
+    offset[k] = growth[k].mul_add(offset[k], velocity[k])
+    swing[k] = larger(offset[k].abs(), swing[k])
+  }
+
+  @gap_below = gap
+  @swing = swing
+  Motion { offset, velocity }
 }

@@ -11,6 +11,11 @@ pub type WideRow = [F64; lanes]
 pub const zeros: Row = [0.0; lanes]
 pub const wide_zeros: WideRow = [0.0; lanes]
 
+// Unlike `max`, this is one instruction.
+pub inline fn larger(a: F32, b: F32) -> F32 {
+  if a > b { a } else { b }
+}
+
 // One point of every chain. The unit of time is a step. At a rope's ends, and past the upper one,
 // the pulls are zero. The point then stays at zero, so the integration needs no mask.
 pub data Bead {

@@ -10,7 +10,7 @@
 // a point rings by at most the length of its row of G, times the root of the sum over the modes of
 // (f sine / sin α)². Neither of those needs the modes to be found.
 
-import ./beads { Bead, Row, Shaking, lanes, zeros }
+import ./beads { Bead, Row, Shaking, lanes, larger, zeros }
 
 // After the ringing has faded to a share of its first size, no point swings by more than `steady`
 // plus that share of `extra`. Where there's no bound, `steady` is infinite.
@@ -168,7 +168,3 @@ inline fn ringing_energy(beads: [Bead], shaking: Shaking) -> Row {
 }
 
 inline fn square(real: F32, imaginary: F32) -> F32 { real.mul_add(real, imaginary * imaginary) }
-
-inline fn larger(a: F32, b: F32) -> F32 {
-  if a > b { a } else { b }
-}

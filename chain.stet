@@ -79,20 +79,24 @@ pub fn Span.of(study: Study, rope: Rope, floor: Size, load: F64) -> Span {
 // How far the upper end moves in a sway, as a share of the clearance.
 pub fn Span.reach(self, amplitude: F64) -> F64 { amplitude / @clearance * @top_lean }
 
-// Returns none if the numbers are too extreme to simulate.
-pub fn Span.chain(self, sway: Sway) -> Chain? {
-  if not (3.0 * @reach(sway.amplitude) < F64(F32.max_value())) { return none }
-  Chain { span: self, period: sway.period, grid: try choose_grid(@travel_time, sway.period) }
+// Whether a swing that's about as wide as the sway fits an F32, as a share of the clearance.
+pub fn Span.can_sway_by(self, amplitude: F64) -> Bool {
+  3.0 * @reach(amplitude) < F64(F32.max_value())
 }
 
+pub fn Span.grid(self, period: F64) -> Grid? { choose_grid(@travel_time, period) }
+
+// Returns none if the numbers are too extreme to simulate.
 pub fn Chain.of(study: Study, rope: Rope, floor: Size, load: F64, sway: Sway) -> Chain? {
   require floor < study.floors.size
 
-  Span.of(study, rope, floor, load).chain(sway)
+  span = Span.of(study, rope, floor, load)
+  if not span.can_sway_by(sway.amplitude) { return none }
+  Chain { span, period: sway.period, grid: try span.grid(sway.period) }
 }
 
-// Ropes can share a vector only if they take the same steps, so the rate goes up by doubling. The
-// number of segments is even, which puts a point in the middle, where a short rope swings most.
+// The rate goes up by doubling, so nearby periods mostly give a rope the same grid. The number of
+// segments is even, which puts a point in the middle, where a short rope swings most.
 fn choose_grid(travel_time: F64, period: F64) -> Grid? {
   only_bows = travel_time * min_steps_per_period <= period
   needed = F64(if only_bows { min_segments } else { min_ringing_segments })

@@ -74,9 +74,8 @@ pub type Runner {
   // A bit for each lane.
   busy: u16 = 0,
 
-  // How many steps have been taken, and how many outcomes have been given to chains.
+  // How many steps have been taken.
   now: Int = 0,
-  assigned: Int = 0,
 
   // A lane is looked at when the clock reaches `due`, its peak reaches `alarm`, or what's left of
   // its envelope is down to its peak.
@@ -91,24 +90,27 @@ pub fn Runner.new(groups: [SwayGroup], duration: Size, slow_share: F64) -> Runne
   Runner { groups, duration, slow_share, batch: Batch() }
 }
 
-// Starts a chain once a lane is free. It's given the next of the outcomes, one for each of its
-// group's sways, which are filled in by the time that `finish` returns.
+// Starts a chain once a lane is free. It has an outcome for each of its group's sways, from
+// `first`, and they're filled in by the time that `finish` returns.
 pub fn Runner.run(
   edit self,
   chain: Chain,
   group: Int,
+  first: Int,
   lineup: Lineup,
   envelope: Envelope,
   from: Lane,
   edit outcomes: [Outcome],
 ) {
   sways = @groups[group]
-  first = @assigned
-  @assigned += sways.amplitudes.size
 
   // A rope that nothing shakes would never swing up to its envelope.
   if chain.span.top_lean == 0.0 {
-    outcomes[first..@assigned].fill(Outcome { safe_seconds: @duration, peak: 0.0 })
+    outcomes[first..first + sways.amplitudes.size].fill(Outcome {
+      safe_seconds: @duration,
+      peak: 0.0,
+    })
+
     return
   }
 

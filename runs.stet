@@ -1,86 +1,153 @@
 // Runs a chain for every span and period, and finds what each strength of sway does to it.
 
+import math { tau }
 import parallel
 import ./batch { Lineup }
 import ./beads { Shaking, beads_of, lanes }
 import ./chain { Chain, Grid, Span }
 import ./envelope { Envelope }
 import ./runner { Outcome, Runner, SwayGroup }
-import ./study { Study, Sway }
+import ./study { Study }
 
-// Each job keeps its own sixteen lanes busy, until they empty one by one at its end.
-const jobs_per_study = 8
+// A span at several periods that give it the same grid, so that its beads are worked out once.
+// `cost` is a guess at one chain's points times its steps.
+data Run { span: Int, first_group: Int, groups: Int, grid: Grid, cost: F64 }
+
+// Where a chain's outcomes begin.
+data Place { job: Int = 0, first: Int = 0 }
 
 pub type Outcomes {
-  outcomes: List<Outcome>,
+  by_job: List<List<Outcome>>,
 
-  // Where the outcomes of each group and span begin.
-  firsts: List<Int>,
+  // For each group, and within that for each span.
+  places: List<Place>,
   spans: Size,
 }
 
 // `rank` is the sway's position in its group.
 pub fn Outcomes.of(self, span: Int, group: Int, rank: Int) -> Outcome {
-  @outcomes[@firsts[group * @spans + span] + rank]
+  Place { job, first } = @places[group * @spans + span]
+  @by_job[job][first + rank]
 }
-
-data Run { span: Int, group: Int, grid: Grid }
 
 // Returns none if a span is too extreme to simulate.
 pub fn run_all(spans: [Span], groups: [SwayGroup], study: Study) -> Outcomes? {
-  var runs = List<Run>()
-  for group, sways in groups {
-    strongest = Sway {
-      amplitude: sways.amplitudes[sways.amplitudes.size - 1],
-      period: sways.period,
+  var runs = try list_runs(spans, groups, study)
+
+  // Chains that run together waste least if they're about as long. Those that should be quickest
+  // come last, when the lanes are emptying. The top bits of a positive float sort as it does.
+  runs.sort_by_int(run => -(run.grid.segments << 15 | Int(run.cost.bits() >> 48)))
+  jobs = divide(runs)
+
+  var places = List.filled(groups.size * spans.size, Place {}), counts = List<Int>()
+  for job, its_runs in jobs {
+    var count = 0
+    for run in its_runs {
+      for group in run.first_group..run.first_group + run.groups {
+        places[group * spans.size + run.span] = Place { job, first: count }
+        count += groups[group].amplitudes.size
+      }
     }
 
-    for at, span in spans {
-      runs.push(Run { span: at, group, grid: (try span.chain(strongest)).grid })
-    }
+    counts.push(count)
   }
 
-  // Chains that run together waste least if they're about as long.
-  runs.sort_by_int(run => -(run.grid.segments * 32 + run.grid.steps_per_second.bit_width()))
-  jobs = runs.chunks(runs.size.ceil_div(jobs_per_study)).list()
-
-  var firsts = List.filled(runs.size, 0), bounds = List.filled(1, 0), count = 0
-  for job in jobs {
-    for run in job {
-      firsts[run.group * spans.size + run.span] = count
-      count += groups[run.group].amplitudes.size
-    }
-
-    bounds.push(count)
-  }
-
-  var outcomes = List.filled(count, Outcome {})
-  parallel.parts(edit outcomes, bounds, (job, edit part) => {
-    run_job(jobs[job], spans, groups, study, edit part)
+  by_job = parallel.filled_by(jobs.size, job => {
+    var outcomes = List.filled(counts[job], Outcome {})
+    run_job(jobs[job], spans, groups, places, study, edit outcomes)
+    outcomes
   })
 
-  Outcomes { outcomes, firsts, spans: spans.size }
+  Outcomes { by_job, places, spans: spans.size }
+}
+
+fn list_runs(spans: [Span], groups: [SwayGroup], study: Study) -> List<Run>? {
+  strongest = study.sways[study.sways.size - 1].amplitude
+  var runs = List<Run>()
+  for at, span in spans {
+    if not span.can_sway_by(strongest) { return none }
+    for group, sways in groups {
+      grid = try span.grid(sways.period)
+      if group > 0 and runs[runs.size - 1].grid == grid {
+        runs[runs.size - 1].groups += 1
+      } else {
+        seconds = likely_seconds(span, sways.period, study.duration)
+        cost = F64(grid.segments * grid.steps_per_second) * seconds
+        runs.push(Run { span: at, first_group: group, groups: 1, grid, cost })
+      }
+    }
+  }
+
+  runs
+}
+
+// Guesses how long a chain will run, to share the work evenly. One near a resonance peaks after
+// half a beat, and one right on it creeps up for ten time constants.
+fn likely_seconds(span: Span, period: F64, duration: Int) -> F64 {
+  half_waves = 2.0 * span.travel_time / period
+  detuning = (half_waves - max(half_waves.round_half_even(), 1.0)).abs()
+  time_constant = period / (tau * span.damping)
+  half_beat = span.travel_time / detuning
+  min(period + 0.1 * time_constant + min(half_beat, 10.0 * time_constant), F64(duration))
+}
+
+// A job's lanes empty one by one at its end, which wastes more the smaller it is. So there are only
+// enough jobs to keep a few cores evenly busy, until a study is so large that more cost nothing.
+const usual_jobs = 12.0
+const min_job_cost = 2.0e6
+const max_job_cost = 50.0e6
+
+fn divide(runs: [Run]) -> List<[Run]> {
+  total = runs.sum(run => run.cost * F64(run.groups))
+  share = (total / usual_jobs).clamp(min_job_cost, max_job_cost)
+
+  var jobs = List<[Run]>(), start = 0, cost = 0.0, slowest = 0.0
+  for at, run in runs {
+    cost += run.cost * F64(run.groups)
+    slowest = max(slowest, run.cost)
+
+    // A job lasts as long as its slowest chain, so it may as well fill the other lanes meanwhile.
+    if cost >= max(share, F64(lanes) * slowest) or at == runs.size - 1 {
+      jobs.push(runs[start..at + 1])
+      (start, cost, slowest) = (at + 1, 0.0, 0.0)
+    }
+  }
+
+  jobs
 }
 
 fn run_job(
   runs: [Run],
   spans: [Span],
   groups: [SwayGroup],
+  places: [Place],
   study: Study,
   edit outcomes: [Outcome],
 ) {
   var runner = Runner(groups, study.duration, study.slow_share)
   for some_runs in runs.chunks(lanes) {
-    chains = some_runs.map(run => {
-      Chain { span: spans[run.span], period: groups[run.group].period, grid: run.grid }
+    var chains = some_runs.map(run => {
+      Chain { span: spans[run.span], period: groups[run.first_group].period, grid: run.grid }
     })
 
     beads = beads_of(chains)
-    shaking = Shaking.of(chains)
-    lineup = Lineup.of(beads, shaking)
-    envelope = Envelope.of(beads, shaking)
-    for from, run in some_runs {
-      runner.run(chains[from], run.group, lineup, envelope, from, edit outcomes)
+    var nth = 0
+    while some_runs.any(run => nth < run.groups) {
+      for from, run in some_runs {
+        if nth < run.groups { chains[from].period = groups[run.first_group + nth].period }
+      }
+
+      shaking = Shaking.of(chains)
+      lineup = Lineup.of(beads, shaking)
+      envelope = Envelope.of(beads, shaking)
+      for from, run in some_runs {
+        if nth >= run.groups { continue }
+        group = run.first_group + nth
+        first = places[group * spans.size + run.span].first
+        runner.run(chains[from], group, first, lineup, envelope, from, edit outcomes)
+      }
+
+      nth += 1
     }
   }
 

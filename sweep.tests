@@ -16,6 +16,15 @@ test "so it is where sways share a period, and ropes mirror each other" {
   expect count_cut_short(study) >= 4
 }
 
+test "so it is where some periods share a rope's grid, and others don't" {
+  // The least rate of steps changes at 6.4 s, among other places.
+  periods = [6.5, 6.2, 6.3, 4.0, 6.6, 4.1, 6.7, 4.2, 13.0]
+  sways =
+    List.filled_by(periods.size, at => Sway { amplitude: 0.02 * F64(at + 1), period: periods[at] })
+  study = Study { ..small_study(), sways }
+  expect count_cut_short(study) >= 4
+}
+
 // Checks every trial against the plain version, and counts those that lost their clearance.
 fn count_cut_short(study: Study) -> Int {
   var cut_short = 0
@@ -137,4 +146,18 @@ test "a chain doesn't stop just short of its clearance, or of the slow share" {
   study.slow_share = 0.5
   study.ropes[0].clearance *= stopped * 1.000002 / 0.98
   expect sweep(study)[0][1][0].safe_seconds < 3600
+}
+
+test "a study that's divided into jobs gets the same trials as each of its loads does alone" {
+  study = Study { ..small_study(), loads: List.filled_by(40, at => 50.0 * F64(at)), duration: 600 }
+  together = sweep(study)
+  for load in [0, 17, 39] {
+    for level, floors in sweep(Study { ..study, loads: [study.loads[load]] }) {
+      for floor, trials in floors {
+        for trial in trials {
+          expect together[level][floor][trial.rope * 40 + load] == Trial { ..trial, load }
+        }
+      }
+    }
+  }
 }

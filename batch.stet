@@ -109,14 +109,17 @@ pub type Batch {
   // What has yet to be taken off the points. In a lane that was just started or stopped, it's all.
   excess: Shares = Shares {},
 
-  // The farthest that any point of each chain had swung, after each step of the last stretch.
-  pub readonly peaks: [Row; stretch] = [zeros; stretch],
+  // The farthest that any point of each chain had swung, after each step of the last stretch. As an
+  // array, it would have the loop over the steps unrolled, which is slower.
+  pub readonly peaks: List<Row>,
 }
 
-pub fn Batch.new() -> Batch { Batch { points: [] } }
+pub fn Batch.new() -> Batch { Batch { points: [], peaks: List.filled(stretch, zeros) } }
 
 // The chain starts out hanging still in its shaft, as the tower passes through upright.
 pub fn Batch.start(edit self, lane: Lane, lineup: Lineup, from: Lane, segments: Size) {
+  require segments >= 2, segments % 2 == 0
+
   @points.grow_to(segments + 1, Point {})
   pulls = lineup.pulls[..segments]
   for at, edit point in @points[..segments] {
@@ -192,16 +195,15 @@ pub simd fn Batch.advance(edit self) {
   @sway = sway
   growth = copy @pace.growth
   var peak = @peaks[stretch - 1], scale = [F32(1); lanes]
-  for at in 0..stretch by 2 {
-    var first = Step { drive: sine }
+  for at in 0..@peaks.size - 1 by 2 {
+    first_drive = copy sine
     nudge(edit sine, edit cosine, @pace)
-    var second = Step { drive: sine }
+    (first, second) = step_twice(edit @points, growth, first_drive, sine)
     nudge(edit sine, edit cosine, @pace)
-    step_twice(edit @points, growth, edit first, edit second)
 
-    note_swing(first.swing, @pace.loss, edit scale, edit peak)
+    note_swing(first, @pace.loss, edit scale, edit peak)
     @peaks[at] = peak
-    note_swing(second.swing, @pace.loss, edit scale, edit peak)
+    note_swing(second, @pace.loss, edit scale, edit peak)
     @peaks[at + 1] = peak
   }
 }
@@ -216,10 +218,10 @@ inline fn nudge(edit sine: Row, edit cosine: Row, pace: Pace) {
   }
 }
 
-inline fn note_swing(swing: Row, loss: Row, edit scale: Row, edit peak: Row) {
+inline fn note_swing(step: Step, loss: Row, edit scale: Row, edit peak: Row) {
   for k in 0..lanes {
     scale[k] = less(scale[k], loss[k])
-    peak[k] = larger(swing[k] * scale[k], peak[k])
+    peak[k] = larger(larger(step.highest[k], -step.lowest[k]) * scale[k], peak[k])
   }
 }
 
@@ -230,26 +232,79 @@ type Step {
   // The gap to the point below, before that moved.
   gap_below: Row = zeros,
 
-  // The farthest that a point has come to be from its place.
-  swing: Row = zeros,
+  // The extremes of the offsets so far.
+  highest: Row = zeros,
+  lowest: Row = zeros,
 }
 
-// The second step follows a point behind the first, so each point is loaded and stored once for
-// both.
-inline fn step_twice(edit points: [Point], growth: Row, edit first: Step, edit second: Step) {
+// Two steps, of which the second follows a point behind the first, so that each point is loaded and
+// stored once for both.
+type Climb {
+  growth: Row,
+  first: Step,
+  second: Step,
+
+  // The point that's had only the first step, and the offset of the one above, which has had
+  // neither.
+  behind: Point,
+  ahead: Row,
+}
+
+inline fn step_twice(
+  edit points: [Point],
+  growth: Row,
+  first_drive: Row,
+  second_drive: Row,
+) -> (Step, Step) {
   require points.size >= 3
 
-  first.gap_below = points[1].motion.offset
-  var behind = first.move(points[1].motion, points[1].pull, points[2].motion.offset, growth)
-  second.gap_below = behind.offset
-  for at in 2..points.size - 1 {
-    ahead = first.move(points[at].motion, points[at].pull, points[at + 1].motion.offset, growth)
-    points[at - 1].motion = second.move(behind, points[at - 1].pull, ahead.offset, growth)
-    behind = ahead
+  var first = Step { drive: first_drive, gap_below: points[1].motion.offset }
+  pull = loaded(points[1].pull)
+  motion = first.move(points[1].motion, pull, points[2].motion.offset, growth)
+  second = Step { drive: second_drive, gap_below: motion.offset }
+  var climb = Climb {
+    growth,
+    first,
+    second,
+    behind: Point { motion, pull },
+    ahead: points[2].motion.offset,
   }
 
+  // Going by twos saves moving the rows that are carried from one register to another.
   last = points.size - 2
-  points[last].motion = second.move(behind, points[last].pull, zeros, growth)
+  for at in 2..last by 2 {
+    climb.pass(edit points, at)
+    climb.pass(edit points, at + 1)
+  }
+
+  points[last].motion = climb.second.move(climb.behind.motion, climb.behind.pull, zeros, growth)
+  (climb.first, climb.second)
+}
+
+inline fn Climb.pass(edit self, edit points: [Point], at: Int) {
+  require 1 <= at < points.size - 1
+
+  pull = loaded(points[at].pull)
+  above = copy points[at + 1].motion.offset
+  motion = @first.move(
+    Motion { offset: @ahead, velocity: points[at].motion.velocity },
+    pull,
+    above,
+    @growth,
+  )
+  points[at - 1].motion = @second.move(@behind.motion, @behind.pull, motion.offset, @growth)
+  @behind = Point { motion, pull }
+  @ahead = above
+}
+
+// A plain copy would be read from the list again at each use.
+inline fn loaded(pull: Pull) -> Pull {
+  var below = zeros, above = zeros, push = zeros
+  for k in 0..lanes {
+    (below[k], above[k], push[k]) = (pull.below[k], pull.above[k], pull.push[k])
+  }
+
+  Pull { below, above, push }
 }
 
 inline fn Step.move(
@@ -259,17 +314,20 @@ inline fn Step.move(
   offset_above: Row,
   growth: Row,
 ) -> Motion {
-  var offset = motion.offset, velocity = motion.velocity, gap = @gap_below, swing = @swing
+  var offset = motion.offset, velocity = motion.velocity, gap = @gap_below
+  var highest = @highest, lowest = @lowest
   for k in 0..lanes {
     velocity[k] = pull.push[k].mul_add(@drive[k], velocity[k])
     velocity[k] = (-pull.below[k]).mul_add(gap[k], velocity[k])
     gap[k] = offset_above[k] - offset[k]
     velocity[k] = pull.above[k].mul_add(gap[k], velocity[k])
     offset[k] = growth[k].mul_add(offset[k], velocity[k])
-    swing[k] = larger(offset[k].abs(), swing[k])
+    highest[k] = larger(offset[k], highest[k])
+    lowest[k] = if offset[k] < lowest[k] { offset[k] } else { lowest[k] }
   }
 
   @gap_below = gap
-  @swing = swing
+  @highest = highest
+  @lowest = lowest
   Motion { offset, velocity }
 }

@@ -50,30 +50,36 @@ pub data Span {
 // of sway that has its period. Its offsets are in units of how far its upper end moves.
 pub data Chain { span: Span, period: F64, grid: Grid }
 
-// The study has to have been checked.
-pub fn Span.of(study: Study, rope: Rope, floor: Size, load: F64) -> Span {
+// The span with an empty car. The study has to have been checked.
+pub fn Span.of(study: Study, rope: Rope, floor: Size) -> Span {
   require floor < study.floors.size
 
-  bottom = study.height_of(rope.lower, floor)
   top = study.height_of(rope.upper, floor)
-  lowest = min(study.height_of(rope.lower, 0), study.height_of(rope.lower, study.floors.size - 1))
-  carried = rope.load_share * load + rope.trailing_mass_per_metre * (bottom - lowest)
-
-  // A wave's speed is the root of tension over mass per metre, so it gains gravity / 2 each second
-  // as it climbs.
-  bottom_speed = ((rope.tension + gravity * carried) / rope.mass_per_metre).sqrt()
-  top_speed = (bottom_speed * bottom_speed + gravity * (top - bottom)).sqrt()
-
-  Span {
-    bottom,
+  slack = Span {
+    bottom: study.height_of(rope.lower, floor),
     top,
-    bottom_speed,
-    travel_time: 2.0 * (top - bottom) / (bottom_speed + top_speed),
+    bottom_speed: 0.0,
+    travel_time: 0.0,
     damping: rope.damping,
     clearance: rope.clearance,
     shape: study.tower.shape,
     top_lean: if top <= 0.0 { 0.0 } else { (top / study.tower.height).pow(study.tower.shape) },
   }
+
+  slack.loaded(study, rope, 0.0)
+}
+
+pub fn Span.loaded(self, study: Study, rope: Rope, load: F64) -> Span {
+  require not study.floors.is_empty()
+
+  lowest = min(study.height_of(rope.lower, 0), study.height_of(rope.lower, study.floors.size - 1))
+  carried = rope.load_share * load + rope.trailing_mass_per_metre * (@bottom - lowest)
+
+  // A wave's speed is the root of tension over mass per metre, so it gains gravity / 2 each second
+  // as it climbs.
+  bottom_speed = ((rope.tension + gravity * carried) / rope.mass_per_metre).sqrt()
+  top_speed = (bottom_speed * bottom_speed + gravity * (@top - @bottom)).sqrt()
+  Span { ..self, bottom_speed, travel_time: 2.0 * (@top - @bottom) / (bottom_speed + top_speed) }
 }
 
 // How far the upper end moves in a sway, as a share of the clearance.
@@ -90,7 +96,7 @@ pub fn Span.grid(self, period: F64) -> Grid? { choose_grid(@travel_time, period)
 pub fn Chain.of(study: Study, rope: Rope, floor: Size, load: F64, sway: Sway) -> Chain? {
   require floor < study.floors.size
 
-  span = Span.of(study, rope, floor, load)
+  span = Span.of(study, rope, floor).loaded(study, rope, load)
   if not span.can_sway_by(sway.amplitude) { return none }
   Chain { span, period: sway.period, grid: try span.grid(sway.period) }
 }

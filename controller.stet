@@ -1,5 +1,6 @@
 // Turns the ropes' trials into the table that an elevator controller follows.
 
+import parallel
 import ./study { Millimetres, Study }
 import ./sweep { FloorTrials }
 
@@ -35,6 +36,7 @@ pub fn Level.floors_to_avoid(self) -> List<Int> {
 // stronger one at another period can miss a resonance that they hit.
 pub fn decide(study: Study, heights: [Millimetres], trials: [List<FloorTrials>]) -> List<Level> {
   require heights.size == study.floors.size, trials.size == study.sways.size
+  require every at in 1..heights.size { heights[at - 1] < heights[at] }
   proved require every floors in trials { floors.size == study.floors.size }
 
   claim result.size == study.sways.size
@@ -43,20 +45,23 @@ pub fn decide(study: Study, heights: [Millimetres], trials: [List<FloorTrials>])
   claim every level in result { sends_to_nearest(heights, level) }
   claim never_relaxes(result)
 
+  judged = parallel.map(
+    trials,
+    floors => List.filled_by(floors.size, floor => judge(study, floor, floors[floor])),
+  )
   var levels = List<Level>()
-  for sway, floors in trials {
+  for sway, alone in judged {
     invariant levels.size == sway
     invariant every at, level in levels { identical(level.amplitude, study.sways[at].amplitude) }
     invariant every at, level in levels { follows_trials(study, level.rules, trials, at) }
     invariant every level in levels { sends_to_nearest(heights, level) }
     invariant never_relaxes(levels)
 
-    rules = List.filled_by(floors.size, floor => {
-      rule = judge(study, floor, floors[floor])
-      if sway == 0 { rule } else { stricter(rule, levels[sway - 1].rules[floor]) }
+    rules = List.filled_by(alone.size, floor => {
+      if sway == 0 { alone[floor] } else { stricter(alone[floor], levels[sway - 1].rules[floor]) }
     })
 
-    parking = List.filled_by(floors.size, floor => nearest_parking(heights, rules, floor))
+    parking = nearest_parking(heights, rules)
     levels.push(Level { amplitude: study.sways[sway].amplitude, rules, parking })
   }
 
@@ -70,13 +75,18 @@ fn judge(study: Study, floor: Size, trials: FloorTrials) -> Rule {
   claim every trial in trials { result.safe_wait <= trial.safe_seconds }
   claim any trial in trials { result.safe_wait == trial.safe_seconds }
 
-  safe_wait =
-    trials.map(trial => trial.safe_seconds).min() else panic("a study has ropes and loads")
+  first = trials.first() else panic("a study has ropes and loads")
+  var safe_wait = first.safe_seconds, swings_widely = false
+  for trial in trials {
+    safe_wait = min(safe_wait, trial.safe_seconds)
+    swings_widely = swings_widely | (trial.peak > study.slow_share)
+  }
+
   is_clear = safe_wait >= study.duration
   Rule {
     safe_wait,
     avoid: safe_wait < study.stop_time,
-    slow: not is_clear or trials.any(trial => trial.peak > study.slow_share),
+    slow: not is_clear or swings_widely,
     may_park: is_clear and study.floors[floor].allows_parking,
   }
 }
@@ -90,26 +100,28 @@ fn stricter(a: Rule, b: Rule) -> Rule {
   }
 }
 
-// Of two floors that are equally near, it's the lower, where the tower moves less.
-fn nearest_parking(heights: [Millimetres], rules: [Rule], from: Size) -> Int? {
-  require from < heights.size, rules.size == heights.size
+// Returns the parking floor for each floor. Of two that are equally near, it's the lower, where the
+// tower moves less.
+fn nearest_parking(heights: [Millimetres], rules: [Rule]) -> List<Int?> {
+  require rules.size == heights.size
+  require every at in 1..heights.size { heights[at - 1] < heights[at] }
 
-  claim is_nearest(heights, rules, from, result)
+  tested claim result.size == rules.size
+  tested claim every from, choice in result { is_nearest(heights, rules, from, choice) }
 
-  var nearest: Int? = none, shortest = 0
-  for floor, rule in rules {
-    // The choice is right for the floors below this one.
-    invariant is_nearest(heights, rules[..floor], from, nearest)
-    invariant if nearest is some(best) { shortest == travel(heights, from, best) }
+  var parking = List<Int?>(), below: Int? = none, above = 0
+  parking.reserve(rules.size)
+  for from, rule in rules {
+    if rule.may_park { below = from }
+    while above < rules.size and (above < from or not rules[above].may_park) { above += 1 }
 
-    distance = (heights[floor] - heights[from]).abs()
-    if rule.may_park and (nearest is none or distance < shortest) {
-      nearest = floor
-      shortest = distance
-    }
+    goes_up = above < rules.size
+      and (below is none
+        or below is some(lower) and heights[above] - heights[from] < heights[from] - heights[lower])
+    parking.push(if goes_up { above } else { below })
   }
 
-  nearest
+  parking
 }
 
 // Each floor's rule is exactly what the trials of this sway and of every weaker one call for.

@@ -1,5 +1,6 @@
 // Sways every rope of a study, at every floor, with every load and every strength of sway.
 
+import parallel
 import ./chain { Chain, Span }
 import ./runner { Outcome, SwayGroup }
 import ./runs { run_all }
@@ -32,12 +33,18 @@ pub fn sweep(study: Study) -> List<List<FloorTrials>> fails Invalid {
 
   loads = study.loads.size
   per_floor = study.ropes.size * loads
-  List.filled_by(study.sways.size, sway => List.filled_by(study.floors.size, floor => {
-    (group, rank) = seats[sway]
-    List.filled_by(per_floor, at => {
-      Outcome { safe_seconds, peak } = outcomes.of(places[floor * per_floor + at], group, rank)
-      Trial { rope: at / loads, load: at % loads, safe_seconds, peak }
-    })
+  parallel.map(seats, ((group, rank)) => List.filled_by(study.floors.size, floor => {
+    var trials = List<Trial>()
+    trials.reserve(per_floor)
+    for rope in 0..study.ropes.size {
+      for load in 0..loads {
+        Outcome { safe_seconds, peak } =
+          outcomes.of(places[floor * per_floor + trials.size], group, rank)
+        trials.push(Trial { rope, load, safe_seconds, peak })
+      }
+    }
+
+    trials
   }))
 }
 
@@ -59,12 +66,12 @@ fn list_spans(study: Study) -> (List<Span>, List<Int>) {
   var spans = List<Span>(), places = List<Int>(), unloaded = Map<[u64; 5], Int>()
   for floor in 0..study.floors.size {
     for rope in study.ropes {
-      empty = Span.of(study, rope, floor, 0.0)
+      empty = Span.of(study, rope, floor)
       var empty_place: Int? = none
       for load in study.loads {
         if rope.load_share * load > 0.0 {
           places.push(spans.size)
-          spans.push(Span.of(study, rope, floor, load))
+          spans.push(empty.loaded(study, rope, load))
         } else {
           place = empty_place else unloaded.get_or_insert(key_of(empty), spans.size)
           if place == spans.size { spans.push(empty) }

@@ -1,6 +1,5 @@
 // Turns the ropes' trials into the table that an elevator controller follows.
 
-import parallel
 import ./study { Millimetres, Study }
 import ./sweep { FloorTrials }
 
@@ -45,10 +44,13 @@ pub fn decide(study: Study, heights: [Millimetres], trials: [List<FloorTrials>])
   claim every level in result { sends_to_nearest(heights, level) }
   claim never_relaxes(result)
 
-  judged = parallel.map(
-    trials,
-    floors => List.filled_by(floors.size, floor => judge(study, floor, floors[floor])),
-  )
+  // The lists are allocated on the thread that frees them, or the memory is slow to be reused.
+  blank = Rule { safe_wait: 0, avoid: true, slow: true, may_park: false }
+  var judged = trials.map(floors => List.filled(floors.size, blank))
+  judged.parallel_each((sway, edit rules) => {
+    for floor, edit rule in rules { rule = judge(study, floor, trials[sway][floor]) }
+  })
+
   var levels = List<Level>()
   for sway, alone in judged {
     invariant levels.size == sway

@@ -1,7 +1,6 @@
 // Runs a chain for every span and period, and finds what each strength of sway does to it.
 
 import math { tau }
-import parallel
 import ./batch { Lineup }
 import ./beads { Shaking, beads_of, lanes }
 import ./chain { Chain, Grid, Span }
@@ -14,7 +13,7 @@ import ./study { Study }
 data Run { span: Int, first_group: Int, groups: Int, grid: Grid, cost: F64 }
 
 // Where a chain's outcomes begin.
-data Place { job: Int = 0, first: Int = 0 }
+data Place { job: u32 = 0, first: u32 = 0 }
 
 pub type Outcomes {
   by_job: List<List<Outcome>>,
@@ -27,7 +26,7 @@ pub type Outcomes {
 // `rank` is the sway's position in its group.
 pub fn Outcomes.of(self, span: Int, group: Int, rank: Int) -> Outcome {
   Place { job, first } = @places[group * @spans + span]
-  @by_job[job][first + rank]
+  @by_job[job][Int(first) + rank]
 }
 
 // Returns none if a span is too extreme to simulate.
@@ -44,7 +43,7 @@ pub fn run_all(spans: [Span], groups: [SwayGroup], study: Study) -> Outcomes? {
     var count = 0
     for run in its_runs {
       for group in run.first_group..run.first_group + run.groups {
-        places[group * spans.size + run.span] = Place { job, first: count }
+        places[group * spans.size + run.span] = Place { job: u32(job), first: u32(count) }
         count += groups[group].amplitudes.size
       }
     }
@@ -52,10 +51,10 @@ pub fn run_all(spans: [Span], groups: [SwayGroup], study: Study) -> Outcomes? {
     counts.push(count)
   }
 
-  by_job = parallel.filled_by(jobs.size, job => {
-    var outcomes = List.filled(counts[job], Outcome {})
+  // The lists are allocated on the thread that frees them, or the memory is slow to be reused.
+  var by_job = counts.map(count => List.filled(count, Outcome {}))
+  by_job.parallel_each((job, edit outcomes) => {
     run_job(jobs[job], spans, groups, places, study, edit outcomes)
-    outcomes
   })
 
   Outcomes { by_job, places, spans: spans.size }

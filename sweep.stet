@@ -1,9 +1,8 @@
 // Sways every rope of a study, at every floor, with every load and every strength of sway.
 
-import parallel
 import ./chain { Chain, Span }
 import ./runner { Outcome, SwayGroup }
-import ./runs { run_all }
+import ./runs { Outcomes, run_all }
 import ./study { Invalid, Study }
 
 // What one rope did with one load, at one floor and strength of sway.
@@ -27,25 +26,37 @@ pub fn sweep(study: Study) -> List<List<FloorTrials>> fails Invalid {
   tested claim if succeeds { covers(study, result) }
 
   study.check()
-  (spans, places) = list_spans(study)
   (groups, seats) = group_sways(study)
-  outcomes = run_all(spans, groups, study) else fail blame_extreme(study)
+  (outcomes, places) = run_spans(study, groups)
 
-  loads = study.loads.size
-  per_floor = study.ropes.size * loads
-  parallel.map(seats, ((group, rank)) => List.filled_by(study.floors.size, floor => {
+  // The lists are allocated on the thread that frees them, or the memory is slow to be reused.
+  per_floor = study.ropes.size * study.loads.size
+  var table = List.filled_by(study.sways.size, _ => List.filled_by(study.floors.size, _ => {
     var trials = List<Trial>()
     trials.reserve(per_floor)
-    for rope in 0..study.ropes.size {
-      for load in 0..loads {
-        Outcome { safe_seconds, peak } =
-          outcomes.of(places[floor * per_floor + trials.size], group, rank)
-        trials.push(Trial { rope, load, safe_seconds, peak })
-      }
-    }
-
     trials
   }))
+
+  table.parallel_each((sway, edit floors) => {
+    (group, rank) = seats[sway]
+    for floor, edit trials in floors {
+      for rope in 0..study.ropes.size {
+        for load in 0..study.loads.size {
+          span = places[floor * per_floor + trials.size]
+          Outcome { safe_seconds, peak } = outcomes.of(span, group, rank)
+          trials.push(Trial { rope, load, safe_seconds, peak })
+        }
+      }
+    }
+  })
+
+  table
+}
+
+// Returns the outcomes, and which span each floor, rope and load has among them.
+fn run_spans(study: Study, groups: [SwayGroup]) -> (Outcomes, List<Int>) fails Invalid {
+  (spans, places) = list_spans(study)
+  (run_all(spans, groups, study) else fail blame_extreme(study), places)
 }
 
 // No sway, floor, rope or load is left out.
@@ -64,6 +75,7 @@ pub spec fn covers(study: Study, trials: [List<FloorTrials>]) -> Bool {
 // side often mirror those on the car's.
 fn list_spans(study: Study) -> (List<Span>, List<Int>) {
   var spans = List<Span>(), places = List<Int>(), unloaded = Map<[u64; 5], Int>()
+  places.reserve(study.floors.size * study.ropes.size * study.loads.size)
   for floor in 0..study.floors.size {
     for rope in study.ropes {
       empty = Span.of(study, rope, floor)

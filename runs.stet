@@ -90,15 +90,14 @@ fn likely_seconds(span: Span, period: F64, duration: Int) -> F64 {
   min(period + 0.1 * time_constant + min(half_beat, 10.0 * time_constant), F64(duration))
 }
 
-// A job's lanes empty one by one at its end, which wastes more the smaller it is. So there are only
-// enough jobs to keep a few cores evenly busy, until a study is so large that more cost nothing.
-const usual_jobs = 12.0
-const min_job_cost = 2.0e6
+// A job's lanes empty one by one at its end, which wastes more the smaller it is. So each job takes
+// a share of the work that's left, and only the last are small, to let the cores finish together.
+const job_share = 1.0 / 6.0
+const min_job_cost = 1.0e6
 const max_job_cost = 50.0e6
 
 fn divide(runs: [Run]) -> List<[Run]> {
-  total = runs.sum(run => run.cost * F64(run.groups))
-  share = (total / usual_jobs).clamp(min_job_cost, max_job_cost)
+  var left = runs.sum(run => run.cost * F64(run.groups))
 
   var jobs = List<[Run]>(), start = 0, cost = 0.0, slowest = 0.0
   for at, run in runs {
@@ -106,8 +105,10 @@ fn divide(runs: [Run]) -> List<[Run]> {
     slowest = max(slowest, run.cost)
 
     // A job lasts as long as its slowest chain, so it may as well fill the other lanes meanwhile.
+    share = (job_share * left).clamp(min_job_cost, max_job_cost)
     if cost >= max(share, F64(lanes) * slowest) or at == runs.size - 1 {
       jobs.push(runs[start..at + 1])
+      left -= cost
       (start, cost, slowest) = (at + 1, 0.0, 0.0)
     }
   }

@@ -1,7 +1,7 @@
 // Turns the ropes' trials into the table that an elevator controller follows.
 
-import ./study { Millimetres, Study }
-import ./sweep { FloorTrials }
+import ./study { Millimetres, Study, rises }
+import ./sweep { FloorTrials, Trial }
 
 // What a car may do at one floor.
 pub data Rule {
@@ -35,7 +35,7 @@ pub fn Level.floors_to_avoid(self) -> List<Int> {
 // stronger one at another period can miss a resonance that they hit.
 pub fn decide(study: Study, heights: [Millimetres], trials: [List<FloorTrials>]) -> List<Level> {
   require heights.size == study.floors.size, trials.size == study.sways.size
-  require every at in 1..heights.size { heights[at - 1] < heights[at] }
+  proved require rises(heights)
   proved require every floors in trials { floors.size == study.floors.size }
 
   claim result.size == study.sways.size
@@ -48,7 +48,11 @@ pub fn decide(study: Study, heights: [Millimetres], trials: [List<FloorTrials>])
   blank = Rule { safe_wait: 0, avoid: true, slow: true, may_park: false }
   var judged = trials.map(floors => List.filled(floors.size, blank))
   judged.parallel_each((sway, edit rules) => {
-    for floor, edit rule in rules { rule = judge(study, floor, trials[sway][floor]) }
+    invariant judged.size == trials.size
+      and every its_rules in judged { its_rules.size == study.floors.size }
+    invariant every at in 0..sway { are_judged(study, judged[at], trials[at]) }
+
+    judge_floors(study, trials[sway], edit rules)
   })
 
   var levels = List<Level>()
@@ -70,16 +74,44 @@ pub fn decide(study: Study, heights: [Millimetres], trials: [List<FloorTrials>])
   levels
 }
 
+fn judge_floors(study: Study, floors: [FloorTrials], edit rules: [Rule]) {
+  require floors.size == study.floors.size, rules.size == floors.size
+
+  claim are_judged(study, rules, floors)
+
+  for floor in 0..floors.size {
+    invariant every at in 0..floor { is_judged(study, at, rules[at], floors[at]) }
+
+    rules[floor] = judge(study, floor, floors[floor])
+  }
+}
+
+spec fn are_judged(study: Study, rules: [Rule], floors: [FloorTrials]) -> Bool {
+  every floor, rule in rules { is_judged(study, floor, rule, floors[floor]) }
+}
+
+spec fn is_judged(study: Study, floor: Int, rule: Rule, trials: [Trial]) -> Bool {
+  (every trial in trials { rule.safe_wait <= trial.safe_seconds })
+    and (any trial in trials { rule.safe_wait == trial.safe_seconds })
+    and rule.avoid == (rule.safe_wait < study.stop_time)
+    and rule.may_park == (study.floors[floor].allows_parking and rule.safe_wait >= study.duration)
+    and rule.slow
+      == (rule.safe_wait < study.duration or any trial in trials { trial.peak > study.slow_share })
+}
+
 // The rule that one strength of sway calls for at one floor.
 fn judge(study: Study, floor: Size, trials: FloorTrials) -> Rule {
   require floor < study.floors.size
 
-  claim every trial in trials { result.safe_wait <= trial.safe_seconds }
-  claim any trial in trials { result.safe_wait == trial.safe_seconds }
+  claim is_judged(study, floor, result, trials)
 
   first = trials.first() else panic("a study has ropes and loads")
   var safe_wait = first.safe_seconds, swings_widely = false
-  for trial in trials {
+  for at, trial in trials {
+    invariant every earlier in 0..at { safe_wait <= trials[earlier].safe_seconds }
+    invariant any other in trials { safe_wait == other.safe_seconds }
+    invariant swings_widely == any earlier in 0..at { trials[earlier].peak > study.slow_share }
+
     safe_wait = min(safe_wait, trial.safe_seconds)
     swings_widely = swings_widely | (trial.peak > study.slow_share)
   }
@@ -106,16 +138,28 @@ fn stricter(a: Rule, b: Rule) -> Rule {
 // tower moves less.
 fn nearest_parking(heights: [Millimetres], rules: [Rule]) -> List<Int?> {
   require rules.size == heights.size
-  require every at in 1..heights.size { heights[at - 1] < heights[at] }
+  proved require rises(heights)
 
-  tested claim result.size == rules.size
-  tested claim every from, choice in result { is_nearest(heights, rules, from, choice) }
+  claim result.size == rules.size
+  claim every from, choice in result { is_nearest(heights, rules, from, choice) }
 
   var parking = List<Int?>(), below: Int? = none, above = 0
   parking.reserve(rules.size)
   for from, rule in rules {
+    invariant parking.size == from
+    invariant every at, choice in parking { is_nearest(heights, rules, at, choice) }
+
+    // No floor between `below` and `above` allows parking.
+    invariant if below is some(lower) { 0 <= lower < from and rules[lower].may_park }
+    invariant every at in (below else -1) + 1..from { not rules[at].may_park }
+    invariant 0 <= above <= rules.size and every at in from..above { not rules[at].may_park }
+
     if rule.may_park { below = from }
-    while above < rules.size and (above < from or not rules[above].may_park) { above += 1 }
+    while above < rules.size and (above < from or not rules[above].may_park) {
+      invariant 0 <= above <= rules.size and every at in from..above { not rules[at].may_park }
+
+      above += 1
+    }
 
     goes_up = above < rules.size
       and (below is none

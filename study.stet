@@ -96,10 +96,14 @@ pub fn Study.check(self) fails Invalid {
 }
 
 internal fn Study.floor_heights(self) -> List<Millimetres> fails Invalid {
+  claim if succeeds { rises(result) }
+
   check_that(not @floors.is_empty(), "floors", "is empty")
 
   var heights = List<Millimetres>()
   for at, floor in @floors {
+    invariant rises(heights)
+
     field = "floors[{at}].height"
     height = (floor.height * 1000.0).round().to_int(-(1 << 53), 1 << 53)
       else fail Invalid { field, reason: "must be a number that can be counted in millimetres" }
@@ -112,6 +116,12 @@ internal fn Study.floor_heights(self) -> List<Millimetres> fails Invalid {
   }
 
   heights
+}
+
+pub spec fn rises(heights: [Millimetres]) -> Bool {
+  every upper in 0..heights.size {
+    every lower in 0..upper { heights[lower] < heights[upper] }
+  }
 }
 
 // The height of a rope's end when the car is at a floor.

@@ -23,7 +23,7 @@ pub type FloorTrials = List<Trial>
 
 // Returns the trials for each strength of sway, and within that for each floor.
 pub fn sweep(study: Study) -> List<List<FloorTrials>> fails Invalid {
-  tested claim if succeeds { covers(study, result) }
+  claim if succeeds { covers(study, result) }
 
   study.check()
   (groups, seats) = group_sways(study)
@@ -38,19 +38,57 @@ pub fn sweep(study: Study) -> List<List<FloorTrials>> fails Invalid {
   }))
 
   table.parallel_each((sway, edit floors) => {
-    (group, rank) = seats[sway]
-    for floor, edit trials in floors {
-      for rope in 0..study.ropes.size {
-        for load in 0..study.loads.size {
-          span = places[floor * per_floor + trials.size]
-          Outcome { safe_seconds, peak } = outcomes.of(span, group, rank)
-          trials.push(Trial { rope, load, safe_seconds, peak })
-        }
-      }
+    invariant table.size == study.sways.size
+      and every its_floors in table { its_floors.size == study.floors.size }
+    invariant every at in 0..sway {
+      every trials in table[at] { covers_floor(study, trials) }
     }
+
+    fill_floors(edit floors, study, outcomes, places, seats[sway])
   })
 
   table
+}
+
+fn fill_floors(
+  edit floors: [FloorTrials],
+  study: Study,
+  outcomes: Outcomes,
+  places: [Int],
+  seat: (Int, Int),
+) {
+  claim every trials in floors { covers_floor(study, trials) }
+
+  per_floor = study.ropes.size * study.loads.size
+  for floor in 0..floors.size {
+    invariant every at in 0..floor { covers_floor(study, floors[at]) }
+
+    fill_floor(edit floors[floor], study, outcomes, places[floor * per_floor..], seat)
+  }
+}
+
+fn fill_floor(
+  edit trials: FloorTrials,
+  study: Study,
+  outcomes: Outcomes,
+  places: [Int],
+  seat: (Int, Int),
+) {
+  claim covers_floor(study, trials)
+
+  (group, rank) = seat
+  loads = study.loads.size
+  trials.clear()
+  for rope in 0..study.ropes.size {
+    invariant trials.size == rope * loads and are_in_order(trials, loads)
+
+    for load in 0..loads {
+      invariant trials.size == rope * loads + load and are_in_order(trials, loads)
+
+      Outcome { safe_seconds, peak } = outcomes.of(places[trials.size], group, rank)
+      trials.push(Trial { rope, load, safe_seconds, peak })
+    }
+  }
 }
 
 // Returns the outcomes, and which span each floor, rope and load has among them.
@@ -62,12 +100,16 @@ fn run_spans(study: Study, groups: [SwayGroup]) -> (Outcomes, List<Int>) fails I
 // No sway, floor, rope or load is left out.
 pub spec fn covers(study: Study, trials: [List<FloorTrials>]) -> Bool {
   trials.size == study.sways.size and every floors in trials {
-    floors.size == study.floors.size and every at_floor in floors {
-      at_floor.size == study.ropes.size * study.loads.size and every at, trial in at_floor {
-        trial.load < study.loads.size and at == trial.rope * study.loads.size + trial.load
-      }
-    }
+    floors.size == study.floors.size and every at_floor in floors { covers_floor(study, at_floor) }
   }
+}
+
+pub spec fn covers_floor(study: Study, trials: [Trial]) -> Bool {
+  trials.size == study.ropes.size * study.loads.size and are_in_order(trials, study.loads.size)
+}
+
+pub spec fn are_in_order(trials: [Trial], loads: Int) -> Bool {
+  every at, trial in trials { trial.load < loads and at == trial.rope * loads + trial.load }
 }
 
 // Returns the distinct spans, and the position among them of each floor, rope and load's. Most

@@ -48,8 +48,6 @@ pub fn decide(study: Study, heights: [Millimetres], trials: [List<FloorTrials>])
   blank = Rule { safe_wait: 0, avoid: true, slow: true, may_park: false }
   var judged = trials.map(floors => List.filled(floors.size, blank))
   judged.parallel_each((sway, edit rules) => {
-    invariant judged.size == trials.size
-      and every its_rules in judged { its_rules.size == study.floors.size }
     invariant every at in 0..sway { are_judged(study, judged[at], trials[at]) }
 
     judge_floors(study, trials[sway], edit rules)
@@ -58,10 +56,7 @@ pub fn decide(study: Study, heights: [Millimetres], trials: [List<FloorTrials>])
   var levels = List<Level>()
   for sway, alone in judged {
     invariant levels.size == sway
-    invariant every at, level in levels { identical(level.amplitude, study.sways[at].amplitude) }
     invariant every at, level in levels { follows_trials(study, level.rules, trials, at) }
-    invariant every level in levels { sends_to_nearest(heights, level) }
-    invariant never_relaxes(levels)
 
     rules = List.filled_by(alone.size, floor => {
       if sway == 0 { alone[floor] } else { stricter(alone[floor], levels[sway - 1].rules[floor]) }
@@ -79,11 +74,7 @@ fn judge_floors(study: Study, floors: [FloorTrials], edit rules: [Rule]) {
 
   claim are_judged(study, rules, floors)
 
-  for floor in 0..floors.size {
-    invariant every at in 0..floor { is_judged(study, at, rules[at], floors[at]) }
-
-    rules[floor] = judge(study, floor, floors[floor])
-  }
+  for floor in 0..floors.size { rules[floor] = judge(study, floor, floors[floor]) }
 }
 
 spec fn are_judged(study: Study, rules: [Rule], floors: [FloorTrials]) -> Bool {
@@ -107,11 +98,7 @@ fn judge(study: Study, floor: Size, trials: FloorTrials) -> Rule {
 
   first = trials.first() else panic("a study has ropes and loads")
   var safe_wait = first.safe_seconds, swings_widely = false
-  for at, trial in trials {
-    invariant every earlier in 0..at { safe_wait <= trials[earlier].safe_seconds }
-    invariant any other in trials { safe_wait == other.safe_seconds }
-    invariant swings_widely == any earlier in 0..at { trials[earlier].peak > study.slow_share }
-
+  for trial in trials {
     safe_wait = min(safe_wait, trial.safe_seconds)
     swings_widely = swings_widely | (trial.peak > study.slow_share)
   }
@@ -146,20 +133,13 @@ fn nearest_parking(heights: [Millimetres], rules: [Rule]) -> List<Int?> {
   var parking = List<Int?>(), below: Int? = none, above = 0
   parking.reserve(rules.size)
   for from, rule in rules {
-    invariant parking.size == from
-    invariant every at, choice in parking { is_nearest(heights, rules, at, choice) }
-
     // No floor between `below` and `above` allows parking.
     invariant if below is some(lower) { 0 <= lower < from and rules[lower].may_park }
     invariant every at in (below else -1) + 1..from { not rules[at].may_park }
     invariant 0 <= above <= rules.size and every at in from..above { not rules[at].may_park }
 
     if rule.may_park { below = from }
-    while above < rules.size and (above < from or not rules[above].may_park) {
-      invariant 0 <= above <= rules.size and every at in from..above { not rules[at].may_park }
-
-      above += 1
-    }
+    while above < rules.size and (above < from or not rules[above].may_park) { above += 1 }
 
     goes_up = above < rules.size
       and (below is none

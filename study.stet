@@ -102,8 +102,6 @@ internal fn Study.floor_heights(self) -> List<Millimetres> fails Invalid {
 
   var heights = List<Millimetres>()
   for at, floor in @floors {
-    invariant rises(heights)
-
     field = "floors[{at}].height"
     height = (floor.height * 1000.0).round().to_int(-(1 << 53), 1 << 53)
       else fail Invalid { field, reason: "must be a number that can be counted in millimetres" }

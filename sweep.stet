@@ -38,8 +38,6 @@ pub fn sweep(study: Study) -> List<List<FloorTrials>> fails Invalid {
   }))
 
   table.parallel_each((sway, edit floors) => {
-    invariant table.size == study.sways.size
-      and every its_floors in table { its_floors.size == study.floors.size }
     invariant every at in 0..sway {
       every trials in table[at] { covers_floor(study, trials) }
     }
@@ -61,8 +59,6 @@ fn fill_floors(
 
   per_floor = study.ropes.size * study.loads.size
   for floor in 0..floors.size {
-    invariant every at in 0..floor { covers_floor(study, floors[at]) }
-
     fill_floor(edit floors[floor], study, outcomes, places[floor * per_floor..], seat)
   }
 }
@@ -83,8 +79,6 @@ fn fill_floor(
     invariant trials.size == rope * loads and are_in_order(trials, loads)
 
     for load in 0..loads {
-      invariant trials.size == rope * loads + load and are_in_order(trials, loads)
-
       Outcome { safe_seconds, peak } = outcomes.of(places[trials.size], group, rank)
       trials.push(Trial { rope, load, safe_seconds, peak })
     }

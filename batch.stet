@@ -58,8 +58,7 @@ pub simd fn Lineup.of(beads: [Bead], shaking: Shaking) -> Lineup {
     kept = (1.0 - drag) / (1.0 + drag)
     pace.growth[k] = F32(1.0 / kept)
 
-    // The rest follows the growth as it was rounded, so that only the damping within a stretch is
-    // off.
+    // The rest uses the rounded growth, so that its error doesn't outlast a stretch.
     growth = F64(pace.growth[k])
     undo = 1.0 / growth
     var sine = shaking.sine[k], cosine = 1.0 - 0.5 * shaking.flinging[k]
@@ -244,8 +243,7 @@ type Climb {
   first: Step,
   second: Step,
 
-  // The point that's had only the first step, and the offset of the one above, which has had
-  // neither.
+  // The point that's had only the first step, and the unmoved offset of the one above it.
   behind: Point,
   ahead: Row,
 }

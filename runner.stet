@@ -26,8 +26,7 @@ pub type SwayGroup {
   cycle: F64?,
 }
 
-// A longer cycle's phases are so close together that one is within `slack` of the steady swing's
-// crest.
+// A longer cycle's phases are so close together that one is within `slack` of the crest.
 const max_periods_per_cycle = 256
 
 pub fn SwayGroup.new(period: F64, take amplitudes: List<F64>) -> SwayGroup {
@@ -161,8 +160,7 @@ fn steps_to_repeat(
 ) -> Int? {
   cycle = try sways.cycle
 
-  // The ringing could hold one cycle's peak down and another's up, and rounding is left half of the
-  // slack.
+  // The ringing could hold one cycle's peak down and another's up. Half the slack is for rounding.
   allowed = 0.25 * (slack - 1.0) * envelope.steady[from] / envelope.ringing[from]
   stretches = if allowed >= 1.0 {
     0.0

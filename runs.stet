@@ -85,7 +85,7 @@ fn list_runs(spans: [Span], groups: [SwayGroup], study: Study) -> List<Run>? {
 fn likely_seconds(span: Span, period: F64, duration: Int) -> F64 {
   half_waves = 2.0 * span.travel_time / period
   detuning = (half_waves - max(half_waves.round_half_even(), 1.0)).abs()
-  time_constant = period / (tau * span.damping)
+  time_constant = period / (tau * span.damping.abs())  // The damping may be -0.
   half_beat = span.travel_time / detuning
   min(period + 0.1 * time_constant + min(half_beat, 10.0 * time_constant), F64(duration))
 }

@@ -161,3 +161,9 @@ test "a study that's divided into jobs gets the same trials as each of its loads
     }
   }
 }
+
+test "a rope that ends at the ground isn't shaken" {
+  var study = small_study()
+  study.ropes = [Rope { ..study.ropes[1], upper: :fixed(0.0), clearance: 1.0e-30, damping: -0.0 }]
+  expect sweep(study)[1].flatten().all(trial => trial.safe_seconds == 40 and trial.peak == 0.0)
+}

@@ -5,17 +5,19 @@
 - **How long is "parked"?** Here it's the study's `duration`. A rope with little damping can go on gaining swing for many minutes, so the duration has no default, and should cover the storm.
 - **What is the rope doing when the car arrives?** Here it hangs still in its shaft, as the tower passes through upright. Swing that a rope brings from another floor isn't counted, so waiting times can't be chained from one restricted floor to the next.
 - **Does the tower sway in one direction?** Here it does, in one mode. A tower with two axes needs a study for each, and the stricter of the two answers.
+- **Must every sway strength have a lane of its own?** The spec has each lane integrate one car position, load and sway strength. Here every peak does come from integrating a chain in a lane, but strengths that share a period are scaled from one run, since the motion is linear. A model with nonlinear ropes couldn't do that, or stop early as this does.
 
 ## Rules that must always hold
 1. A floor is offered for parking only if every rope keeps its clearance there, with every tested load.
 2. A waiting time is whole seconds, rounded down: no rope has lost its clearance by the time it ends.
 3. Stronger sway never relaxes a restriction. No wait gets longer, no floor stops being avoided or slow, and no floor opens for parking.
 4. A car is sent to the nearest floor where it may park, and is told that there's none only if there's none.
-5. Rope motion matches the plain version within tolerance.
+5. Rope motion matches the plain version within tolerance. A chain may stop early only where the rest of the duration couldn't change a waiting time or a restriction.
 6. A study that makes no sense, or a sway stronger than any that was tested, never gets an answer that looks safe.
 
 ## Other rules
 - Floors have to be listed from the lowest, at least 1 mm apart, and sways by rising amplitude. They're refused and not sorted, since their positions are their numbers.
 - `stop_time` can't be longer than `duration`, or a floor could be both avoided and offered for parking.
+- `duration` can't be over 2^56 s, the most that a waiting time can hold.
 - A floor can be both slow and offered for parking. The way to a parking floor may lead past avoided floors.
 - A rope that would need over 65,536 segments or 2^24 steps a second is refused, as is one whose shaft moves about 10^38 times its clearance. These come from mistaken units.

@@ -55,7 +55,12 @@ A rope is a chain of points whose tension grows with height, and whose ends move
 
 Only the loads and periods that you list are tested, and a resonance can be narrow, so list loads closely. NOTES.md has the model's other assumptions, which an engineer should read before relying on a table.
 
-Sixteen chains run side by side in F32 lanes, on all cores. bench/main.stet covers 160 floors, 5 ropes, 11 loads and 10 sways for an hour each. With AVX-512 it takes about 2.2 s on one core, or 0.6 s on four.
+## Speed
+Sixteen chains run side by side in F32 lanes, on all cores. Two things save most of the work:
+- A rope's motion is proportional to the sway's amplitude, so sways that have the same period share a chain. So do ropes that hang alike.
+- A chain stops once a bound on its motion shows that the rest of the duration can't raise its peak by more than 1 part in 20,000, nor take it past its clearance or the slow share. Most stop within a minute. A rope with no damping, or with so much that it might not ring, runs for the whole duration, which can take hundreds of times as long.
+
+bench/main.stet runs twelve studies of 40 to 160 floors, with 550,000 trials of an hour in all. With AVX-512 they take about 40 ms on four cores or 115 ms on one, in 7 MB. With AVX2 they take about three times as long. To repeat them 100 times: `stet build bench/main.stet -o tmp/bench && tmp/bench 100`.
 
 ## What's proved
 These hold for any table that's returned. They take each trial's safe seconds and peak swing as given, and working those out is only tested.
@@ -69,8 +74,9 @@ These hold for any table that's returned. They take each trial's safe seconds an
 ## What's only tested
 - Every point of a rope stays within 0.1% of its peak swing of a plain F64 version (tests/plain.tests), on generated ropes and through an hour of undamped resonance.
 - Each trial matches the plain version for its own rope, floor, load and sway, and the second in which a rope loses its clearance isn't counted.
+- The plain version stays inside the bound that lets a chain stop, and a chain that stops early gets the trial that the plain version does from the whole duration, on generated ropes and in resonance.
 - The plain version matches known motions of continuous ropes, and the 2% margin covers the difference from a finer chain, on generated ropes over their first 30 s.
 - Sound studies are accepted and unsound ones refused, and `floors_to_avoid` lists the right floors.
-- The large study's totals are the same on one core or several, with or without AVX-512.
+- The benchmark's totals are those of running every trial in full, on one core or several, with or without AVX-512.
 
 Some indexes and sums are checked at run time, and would panic on a bug in the package.

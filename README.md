@@ -64,19 +64,20 @@ bench/main.stet runs twelve studies of 40 to 160 floors, with 550,000 trials of 
 
 ## What's proved
 These hold for any table that's returned. They take each trial's safe seconds and peak swing as given, and working those out is only tested.
+- A table is only returned for a study that makes sense, as `is_sound` in study.stet spells out. Such a study is only refused if one of its ropes is too extreme to simulate.
 - There's a trial for every sway, floor, rope and load.
 - A floor is offered for parking exactly when it allows parking and every trial there, in that sway and each weaker one, lasts the whole duration.
-- A waiting time is the shortest of those trials' safe seconds, and `avoid` and `slow` are as described above.
+- A waiting time is the shortest of those trials' safe seconds, and `avoid` and `slow` are as described above. `floors_to_avoid` lists exactly the avoided floors.
 - A stronger measured sway never gets a longer wait, lifts an `avoid` or a `slow`, or opens a floor for parking.
-- A car is sent to the nearest parking floor, and to none only if there's none. Rounding the floors' heights to millimetres for this is only tested.
-- A measured sway gets a level that's at least as strong. It gets none exactly when it's negative, NaN or stronger than every level.
+- A car is sent to the nearest parking floor, and to none only if there's none. Heights are compared to the nearest millimetre.
+- A measured sway gets the weakest level that's at least as strong. It gets none exactly when it's negative, NaN or stronger than every level.
 
 ## What's only tested
 - Every point of a rope stays within 0.1% of its peak swing of a plain F64 version (tests/plain.tests), on generated ropes and through an hour of undamped resonance.
 - Each trial matches the plain version for its own rope, floor, load and sway, and the second in which a rope loses its clearance isn't counted.
 - The plain version stays inside the bound that lets a chain stop, and a chain that stops early gets the trial that the plain version does from the whole duration, on generated ropes and in resonance.
 - The plain version matches known motions of continuous ropes, and the 2% margin covers the difference from a finer chain, on generated ropes over their first 30 s.
-- Sound studies are accepted and unsound ones refused, and `floors_to_avoid` lists the right floors.
+- A refusal names the right field, and ordinary ropes aren't too extreme to simulate.
 - The benchmark's totals are those of running every trial in full, on one core or several, with or without AVX-512.
 
 Some indexes and sums are checked at run time, and would panic on a bug in the package.

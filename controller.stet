@@ -28,6 +28,9 @@ pub data Level {
 }
 
 pub fn Level.floors_to_avoid(self) -> List<Int> {
+  claim every floor in result { 0 <= floor < @rules.size and @rules[floor].avoid }
+  claim every floor, rule in @rules { result.has(floor) or not rule.avoid }
+
   List.filled_by(@rules.size, floor => floor).filter(floor => @rules[floor].avoid)
 }
 

@@ -26,10 +26,15 @@ pub type Table {
   pub readonly trials: List<List<List<Trial>>>,
 }
   claim never_relaxes(@levels)
+  claim every stronger, level in @levels {
+    every weaker in 0..stronger { @levels[weaker].amplitude < level.amplitude }
+  }
 
 // Runs a study, on all cores. The time that it takes grows with the study's duration, and with its
 // numbers of floors, ropes, loads and sways.
 pub fn Table.of(study: Study) -> Table fails Invalid {
+  claim if succeeds { inputs.is_sound(study) }
+  claim if fails { not inputs.is_sound(study) or sweeps.is_too_extreme(study) }
   claim if succeeds {
     result.levels.size == study.sways.size and sweeps.covers(study, result.trials)
   }
@@ -53,6 +58,15 @@ pub fn Table.for_sway(self, amplitude: F64) -> read Level? {
   claim (result is not none)
     == (amplitude >= 0.0 and @levels.any(level => level.amplitude >= amplitude))
   claim if result is some(level) { level.amplitude >= amplitude }
+  claim if result is some(chosen) {
+    any level in @levels { identical(level, chosen) }
+  }
+
+  claim if result is some(chosen) {
+    every level in @levels {
+      level.amplitude < amplitude or chosen.amplitude <= level.amplitude
+    }
+  }
 
   if amplitude < 0.0 { return none }
   @levels.first_where(level => level.amplitude >= amplitude)

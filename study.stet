@@ -77,7 +77,62 @@ Invalid is Shown {
 // Distances between floors are compared in whole millimetres, so that a tie is exactly a tie.
 pub type Millimetres = Int where -(1 << 53) <= it <= 1 << 53
 
+// A study that makes sense. This says again what `check` tests, so that a slip in either is
+// noticed.
+pub spec fn is_sound(study: Study) -> Bool {
+  is_positive(study.tower.height)
+    and is_positive(study.tower.shape)
+    and are_sound_floors(study.floors)
+    and study.ropes.size > 0
+    and (every rope in study.ropes { is_sound_rope(study, rope) })
+    and study.loads.size > 0
+    and (every load in study.loads { is_amount(load) })
+    and are_sound_sways(study.sways)
+    and 1 <= study.stop_time <= study.duration <= 1 << 56
+    and 0.0 < study.slow_share <= 1.0
+}
+
+spec fn are_sound_floors(floors: [Floor]) -> Bool {
+  floors.size > 0
+    and (every floor in floors { millimetres(floor) is not none })
+    and every at in 1..floors.size { is_above(floors[at], floors[at - 1]) }
+}
+
+spec fn is_above(floor: Floor, other: Floor) -> Bool {
+  millimetres(floor) is some(upper) and millimetres(other) is some(lower) and upper > lower
+}
+
+// A floor's height to the nearest millimetre, if that can be counted exactly.
+pub spec fn millimetres(floor: Floor) -> Int? {
+  (floor.height * 1000.0).round().to_int(-(1 << 53), 1 << 53)
+}
+
+spec fn is_sound_rope(study: Study, rope: Rope) -> Bool {
+  is_positive(rope.mass_per_metre)
+    and is_positive(rope.tension)
+    and 0.0 <= rope.load_share <= 1.0
+    and is_amount(rope.trailing_mass_per_metre)
+    and is_positive(rope.clearance)
+    and 0.0 <= rope.damping <= 1.0
+    and every floor in 0..study.floors.size {
+      is_positive(study.height_of(rope.upper, floor) - study.height_of(rope.lower, floor))
+    }
+}
+
+pub spec fn are_sound_sways(sways: [Sway]) -> Bool {
+  sways.size > 0 and every at, sway in sways {
+    is_amount(sway.amplitude)
+      and is_positive(sway.period)
+      and every weaker in 0..at { sways[weaker].amplitude < sway.amplitude }
+  }
+}
+
+spec fn is_positive(value: F64) -> Bool { 0.0 < value < F64.infinity() }
+spec fn is_amount(value: F64) -> Bool { 0.0 <= value < F64.infinity() }
+
 pub fn Study.check(self) fails Invalid {
+  claim succeeds == is_sound(self)
+
   check_positive("tower.height", @tower.height)
   check_positive("tower.shape", @tower.shape)
   _ = @floor_heights()
@@ -96,7 +151,11 @@ pub fn Study.check(self) fails Invalid {
 }
 
 internal fn Study.floor_heights(self) -> List<Millimetres> fails Invalid {
-  claim if succeeds { rises(result) }
+  claim succeeds == are_sound_floors(@floors)
+  claim if succeeds { rises(result) and result.size == @floors.size }
+  claim if succeeds {
+    every at, floor in @floors { millimetres(floor) == result[at] }
+  }
 
   check_that(not @floors.is_empty(), "floors", "is empty")
 
@@ -135,6 +194,8 @@ internal fn Study.height_of(self, end: End, floor: Size) -> F64 {
 }
 
 fn Study.check_rope(self, field: Str, rope: Rope) fails Invalid {
+  claim succeeds == is_sound_rope(self, rope)
+
   check_positive("{field}.mass_per_metre", rope.mass_per_metre)
   check_positive("{field}.tension", rope.tension)
   check_that(0.0 <= rope.load_share <= 1.0, "{field}.load_share", "must be from 0 to 1")
@@ -154,6 +215,8 @@ fn Study.check_rope(self, field: Str, rope: Rope) fails Invalid {
 }
 
 fn check_sways(sways: [Sway]) fails Invalid {
+  claim succeeds == are_sound_sways(sways)
+
   check_that(not sways.is_empty(), "sways", "is empty")
   for at, sway in sways {
     check_not_negative("sways[{at}].amplitude", sway.amplitude)

@@ -3,7 +3,7 @@
 import ./chain { Chain, Span }
 import ./runner { Outcome, SwayGroup }
 import ./runs { Outcomes, run_all }
-import ./study { Invalid, Study }
+import ./study { Invalid, Study, is_sound }
 
 // What one rope did with one load, at one floor and strength of sway.
 pub data Trial {
@@ -23,7 +23,8 @@ pub type FloorTrials = List<Trial>
 
 // Returns the trials for each strength of sway, and within that for each floor.
 pub fn sweep(study: Study) -> List<List<FloorTrials>> fails Invalid {
-  claim if succeeds { covers(study, result) }
+  claim if succeeds { is_sound(study) and covers(study, result) }
+  claim if fails { not is_sound(study) or is_too_extreme(study) }
 
   study.check()
   (groups, seats) = group_sways(study)
@@ -87,6 +88,8 @@ fn fill_floor(
 
 // Returns the outcomes, and which span each floor, rope and load has among them.
 fn run_spans(study: Study, groups: [SwayGroup]) -> (Outcomes, List<Int>) fails Invalid {
+  claim if fails { is_too_extreme(study) }
+
   (spans, places) = list_spans(study)
   (run_all(spans, groups, study) else fail blame_extreme(study), places)
 }
@@ -154,8 +157,20 @@ fn group_sways(study: Study) -> (List<SwayGroup>, List<(Int, Int)>) {
   (groups, seats)
 }
 
+pub spec fn is_too_extreme(study: Study) -> Bool {
+  any sway in study.sways {
+    any floor in 0..study.floors.size {
+      any rope in study.ropes {
+        any load in study.loads { Chain.of(study, rope, floor, load, sway) is none }
+      }
+    }
+  }
+}
+
 // Names the first rope that can't be simulated, in order of sway, floor, rope and load.
 fn blame_extreme(study: Study) -> Invalid {
+  claim is_too_extreme(study)
+
   for level, sway in study.sways {
     for floor in 0..study.floors.size {
       for at, rope in study.ropes {

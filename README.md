@@ -76,7 +76,7 @@ These hold for any table that's returned. They take each trial's safe seconds an
 - Every point of a rope stays within 0.1% of its peak swing of a plain F64 version (tests/plain.tests), on generated ropes and through an hour of undamped resonance.
 - Each trial matches the plain version for its own rope, floor, load and sway, and the second in which a rope loses its clearance isn't counted.
 - The plain version stays inside the bound that lets a chain stop, and a chain that stops early gets the trial that the plain version does from the whole duration, on generated ropes and in resonance.
-- The plain version matches known motions of continuous ropes, and the 2% margin covers the difference from a finer chain, on generated ropes over their first 30 s.
+- The plain version matches known motions of continuous ropes, and the 2% margin covers the difference from a finer chain, on generated ropes over their first 30 s, and through hundreds of periods beside resonances with little or no damping.
 - A refusal names the right field, and ordinary ropes aren't too extreme to simulate.
 - The benchmark's totals are those of running every trial in full, on one core or several, with or without AVX-512.
 

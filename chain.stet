@@ -4,13 +4,14 @@
 // are spaced so that a wave takes the same time to cross each segment. That puts more of them where
 // the rope is slack, and lets one time step suit all of them.
 
+import ./drift { allowed_mistuning, mistuning, overtones_drift }
 import ./study { Rope, Study, Sway }
 
 pub const gravity = 9.80665
 
 // These keep a rope's peak swing within about 1% of a continuous rope's. A very short rope only
 // bows with the sway. A longer one also rings at its own frequency, and its peak depends on how the
-// two line up, so that frequency has to be more exact.
+// two line up, so that frequency has to be more exact. drift.stet says when that isn't enough.
 const min_steps_per_period = 64.0
 const min_segments = 8
 const min_ringing_segments = 16
@@ -82,6 +83,9 @@ pub fn Span.loaded(self, study: Study, rope: Rope, load: F64) -> Span {
   Span { ..self, bottom_speed, travel_time: 2.0 * (@top - @bottom) / (bottom_speed + top_speed) }
 }
 
+// How many half waves of a sway fit on the rope.
+pub fn Span.half_waves(self, period: F64) -> F64 { 2.0 * @travel_time / period }
+
 // How far the upper end moves in a sway, as a share of the clearance.
 pub fn Span.reach(self, amplitude: F64) -> F64 { amplitude / @clearance * @top_lean }
 
@@ -90,7 +94,21 @@ pub fn Span.can_sway_by(self, amplitude: F64) -> Bool {
   3.0 * @reach(amplitude) < F64(F32.max_value())
 }
 
-pub fn Span.grid(self, period: F64) -> Grid? { choose_grid(@travel_time, period) }
+// The coarsest grid that stays close to a continuous rope for the study's whole duration.
+pub fn Span.grid(self, study: Study, period: F64) -> Grid? {
+  var grid = try choose_grid(@travel_time, period)
+  if @top_lean == 0.0 { return grid }  // Nothing shakes it.
+
+  allowed = allowed_mistuning(self, period, study.duration)
+  if overtones_drift(self, period, study.duration) { grid = try finer(grid, @travel_time) }
+  while mistuning(self, period, grid) > allowed {
+    decreases max_steps_per_second - grid.steps_per_second
+
+    grid = try finer(grid, @travel_time)
+  }
+
+  grid
+}
 
 // Returns none if the numbers are too extreme to simulate.
 pub fn Chain.of(study: Study, rope: Rope, floor: Size, load: F64, sway: Sway) -> Chain? {
@@ -98,11 +116,10 @@ pub fn Chain.of(study: Study, rope: Rope, floor: Size, load: F64, sway: Sway) ->
 
   span = Span.of(study, rope, floor).loaded(study, rope, load)
   if not span.can_sway_by(sway.amplitude) { return none }
-  Chain { span, period: sway.period, grid: try span.grid(sway.period) }
+  Chain { span, period: sway.period, grid: try span.grid(study, sway.period) }
 }
 
-// The rate goes up by doubling, so nearby periods mostly give a rope the same grid. The number of
-// segments is even, which puts a point in the middle, where a short rope swings most.
+// The rate goes up by doubling, so nearby periods mostly give a rope the same grid.
 fn choose_grid(travel_time: F64, period: F64) -> Grid? {
   only_bows = travel_time * min_steps_per_period <= period
   needed = F64(if only_bows { min_segments } else { min_ringing_segments })
@@ -116,6 +133,15 @@ fn choose_grid(travel_time: F64, period: F64) -> Grid? {
     rate *= 2
   }
 
-  segments = (segments_per_rate * F64(rate) / 2.0).floor() * 2.0
+  grid_at(rate, travel_time)
+}
+
+fn finer(grid: Grid, travel_time: F64) -> Grid? {
+  grid_at(try StepsPerSecond.of(2 * grid.steps_per_second), travel_time)
+}
+
+// The number of segments is even, which puts a point in the middle, where a short rope swings most.
+fn grid_at(rate: StepsPerSecond, travel_time: F64) -> Grid? {
+  segments = (travel_time * max_segments_per_step * F64(rate) / 2.0).floor() * 2.0
   Grid { segments: try segments.to_int(min_segments, max_segments), steps_per_second: rate }
 }

@@ -10,6 +10,21 @@ test "a long rope gets more points, and a short one more steps" {
   expect grid_of(compensation_rope(), 6) == Grid { segments: 16, steps_per_second: 160 }
 }
 
+test "only a lightly damped rope that's near resonance for a long time pays for a finer grid" {
+  // At floor 3, this rope resonates at a period of about 7.02 s.
+  expect rate_of(0.0, 7.02, 3600) == 20
+  expect rate_of(0.001, 7.02, 3600) == 20
+  expect rate_of(0.01, 7.02, 3600) == 10
+  expect rate_of(0.0, 7.5, 3600) == 9
+  expect rate_of(0.0, 7.02, 300) == 10
+}
+
+fn rate_of(damping: F64, period: F64, duration: Int) -> Int? {
+  rope = Rope { ..compensation_rope(), damping }
+  sway = Sway { amplitude: 0.1, period }
+  Chain.of(Study { ..small_study(), duration }, rope, 3, 0.0, sway)?.grid.steps_per_second
+}
+
 test "a wave never crosses a whole segment in one step" (millis: u16, period_tenths: u8) {
   travel_time = F64(Int(millis) + 1) / 1000.0
   period = F64(Int(period_tenths) + 1) / 10.0

@@ -54,3 +54,28 @@ test "a floor is closed by a middling load, though an empty car and a full one a
   study.loads = [0.0, 3000.0, 1500.0]
   expect not Table.of(study).levels[0].rules[0].may_park
 }
+
+test "an undamped rope that takes half an hour to reach its shaft closes the floor" {
+  // A very fine chain gets to 1.01 of the clearance. On the usual grid it only gets to 0.974.
+  rope = Rope {
+    name: "hoist",
+    lower: :car(4.0),
+    upper: :fixed(380.0),
+    mass_per_metre: 0.8,
+    tension: 9400.0,
+    clearance: 0.3,
+    damping: 0.0,
+  }
+
+  table = Table.of(Study {
+    tower: Tower { height: 380.0 },
+    floors: [Floor { height: 34.4 }],
+    ropes: [rope],
+    loads: [0.0],
+    sways: [Sway { amplitude: 0.0007, period: 5.9 }],
+    duration: 1800,
+  })
+
+  expect not table.levels[0].rules[0].may_park
+  expect 1.0 < table.trials[0][0][0].peak < 1.02
+}

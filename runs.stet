@@ -66,7 +66,7 @@ fn list_runs(spans: [Span], groups: [SwayGroup], study: Study) -> List<Run>? {
   for at, span in spans {
     if not span.can_sway_by(strongest) { return none }
     for group, sways in groups {
-      grid = try span.grid(sways.period)
+      grid = try span.grid(study, sways.period)
       if group > 0 and runs[runs.size - 1].grid == grid {
         runs[runs.size - 1].groups += 1
       } else {
@@ -83,7 +83,7 @@ fn list_runs(spans: [Span], groups: [SwayGroup], study: Study) -> List<Run>? {
 // Guesses how long a chain will run, to share the work evenly. One near a resonance peaks after
 // half a beat, and one right on it creeps up for ten time constants.
 fn likely_seconds(span: Span, period: F64, duration: Int) -> F64 {
-  half_waves = 2.0 * span.travel_time / period
+  half_waves = span.half_waves(period)
   detuning = (half_waves - max(half_waves.round_half_even(), 1.0)).abs()
   time_constant = period / (tau * span.damping.abs())  // The damping may be -0.
   half_beat = span.travel_time / detuning

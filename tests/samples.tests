@@ -63,4 +63,4 @@ pub fn dialed(dials: [u8; 10]) -> Case {
   Case { study, rope, load: between(0.0, 3000.0, dials[9]), sway }
 }
 
-fn between(low: F64, high: F64, dial: u8) -> F64 { low + (high - low) * F64(dial) / 255.0 }
+pub fn between(low: F64, high: F64, dial: u8) -> F64 { low + (high - low) * F64(dial) / 255.0 }

@@ -1,0 +1,58 @@
+// Estimates whether a chain keeps time with a continuous rope for as long as the sway lasts.
+//
+// A chain's natural frequencies are a few parts in 100,000 out. That only matters where the peak
+// swing depends sharply on them: with little damping, in a long sway, and close to a resonance or
+// to a simple ratio with the sway. Few ropes are, so only those pay for a finer grid. The constants
+// here come from comparing many ropes with much finer chains, as tests/margin.tests does.
+
+import math { pi }
+import ./chain { Grid, Span, gravity }
+
+// How much of its peak a chain may miss by being out of tune. It's half of a clearance's margin.
+const max_shortfall = 0.01
+
+// About how far out the chain's mode nearest to the sway is, as a share of its frequency. Some of
+// that comes from a wave crossing less than a segment in each step, and some from the rope's
+// weight.
+pub fn mistuning(span: Span, period: F64, grid: Grid) -> F64 {
+  segments = F64(grid.segments)
+  crossed = segments / (span.travel_time * F64(grid.steps_per_second))
+  turn = pi * max(span.half_waves(period), 1.0)
+  ((1.0 - crossed * crossed) * turn * turn + 1.5 * heaviness(span)) / (24.0 * segments * segments)
+}
+
+// A peak changes by about all of itself when the rope's frequencies move as far as the sway is from
+// a resonance. Damping and a short duration each widen that resonance.
+pub fn allowed_mistuning(span: Span, period: F64, duration: Int) -> F64 {
+  half_waves = span.half_waves(period)
+  mode = max(half_waves.round_half_even(), 1.0)
+
+  // A weightless rope resonates at whole numbers of half waves, and a heavy one up to this share
+  // away from them.
+  doubt = min(heaviness(span) / (8.0 * pi * pi * mode * mode), 0.25 / mode)
+  var distance = max((half_waves / mode - 1.0).abs() - doubt, 2.0 * span.damping)
+
+  // If the rope rings a whole number of times in a few sways, their crests can keep missing each
+  // other. That matters less the larger the numbers are, and only while the ringing lasts. A
+  // rope that rings 32 times in each sway hardly rings at all.
+  for sways in 1..=3 {
+    if half_waves <= 1.0 / 32.0 or distance <= 8.0 * span.damping { break }
+    rings = max((F64(sways) / half_waves).round_half_even(), 2.0)
+    off = (half_waves * rings / F64(sways) - 1.0).abs() - doubt
+    distance = min(distance, max(off * rings * F64(sways), 8.0 * span.damping))
+  }
+
+  max_shortfall * max(distance, 0.5 * period / F64(duration))
+}
+
+// A long rope's overtones are a large part of its swing, and are further out of tune. If they ring
+// for 300 periods, their crests line up at other times than a continuous rope's do.
+pub fn overtones_drift(span: Span, period: F64, duration: Int) -> Bool {
+  F64(duration) > 300.0 * period and span.damping < 1.0 / 1200.0 and span.half_waves(period) > 1.0
+}
+
+// How much the wave speed changes along the rope, squared, over the product of those at its ends.
+fn heaviness(span: Span) -> F64 {
+  gain = gravity / 2.0 * span.travel_time
+  gain * gain / (span.bottom_speed * (span.bottom_speed + gain))
+}

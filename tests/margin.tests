@@ -1,0 +1,121 @@
+// Checks that the margin on a clearance covers what a grid misses, at every second of a long sway.
+// A chain three times as fine stands in for the continuous rope.
+
+import math { tau }
+import ../chain { Chain, Grid }
+import ../study { Floor, Rope, Study, Sway, Tower }
+import ./plain { PlainRope }
+import ./samples { between, compensation_rope }
+
+// One rope of 1 kg/m, so its tension is the square of a wave's speed at its lower end.
+fn study_of(bottom: F64, top: F64, speed: F64, damping: F64) -> Study {
+  rope = Rope {
+    ..compensation_rope(),
+    lower: :fixed(bottom),
+    upper: :fixed(top),
+    mass_per_metre: 1.0,
+    tension: speed * speed,
+    damping,
+  }
+
+  Study {
+    tower: Tower { height: top },
+    floors: [Floor { height: 0.0 }],
+    ropes: [rope],
+    loads: [0.0],
+    sways: [],
+    duration: 1,
+    stop_time: 1,
+  }
+}
+
+fn expect_covered(take study: Study, period: F64, duration: Int) {
+  sway = Sway { amplitude: 0.1, period }
+  study.sways = [sway]
+  study.duration = duration
+  rope = study.ropes[0]
+  grid = Chain.of(study, rope, 0, 0.0, sway)?.grid else panic("an ordinary rope")
+  finer = Grid { segments: 3 * grid.segments, steps_per_second: 3 * grid.steps_per_second }
+
+  var usual = PlainRope(study, rope, 0, 0.0, sway, grid)
+  var fine = PlainRope(study, rope, 0, 0.0, sway, finer)
+  for second in 1..=duration {
+    usual.advance_second()
+    fine.advance_second()
+    expect second == 1 or usual.peak >= 0.98 * fine.peak
+  }
+}
+
+// Finds the period of a continuous rope's mode by bisection. The faster it's shaken, the more nodes
+// it has.
+fn natural_period(study: Study, mode: Int) -> F64 {
+  rope = study.ropes[0]
+  length = study.height_of(rope.upper, 0) - study.height_of(rope.lower, 0)
+  var short = 0.1, long = 60.0
+  for _ in 0..28 {
+    middle = (short + long) / 2.0
+    if has_nodes(rope.tension, length, middle, mode) { short = middle } else { long = middle }
+  }
+
+  short
+}
+
+// Follows the standing wave (T u')' = -m w^2 u up the rope, and counts where it crosses zero.
+fn has_nodes(tension: F64, length: F64, period: F64, count: Int) -> Bool {
+  dz = length / 2000.0
+  var offset = 0.0, force = 1.0, nodes = 0
+  for i in 0..2000 {
+    next = offset + dz * force / (tension + 9.80665 * dz * (F64(i) + 0.5))
+    if next * offset < 0.0 { nodes += 1 }
+    offset = next
+    force -= dz * (tau / period).powi(2) * offset
+  }
+
+  nodes >= count
+}
+
+// Runs for so many periods, with the sway's period a little to one side of a multiple of a mode's.
+fn expect_covered_near(study: Study, mode: Int, multiple: F64, off: F64, periods: F64) {
+  period = natural_period(study, mode) * multiple * (1.0 + off / periods)
+  expect_covered(study, period, (period * periods).to_int() else panic("a few minutes"))
+}
+
+test "the margin covers a long sway beside a resonance" {
+  set_time_limit(120s)
+  expect_covered_near(
+    study_of(38.4, 380.0, 108.4, each(0.0, 0.0005)),
+    1,
+    1.0,
+    each(-0.4, 0.4),
+    500.0,
+  )
+}
+
+test "it covers a rope that rings twice in each sway, until their crests meet" {
+  set_time_limit(120s)
+  expect_covered_near(study_of(125.0, 442.0, 99.8, 0.0), 1, 2.0, each(-0.05, 0.05), 150.0)
+}
+
+test "it covers a long rope whose overtones ring for an hour" {
+  set_time_limit(120s)
+  expect_covered(study_of(185.0, 568.0, 110.0, 0.0), 4.4, 3600)
+}
+
+table Tuning   | mode: Int | multiple: F64 {
+  first        | 1         | 1.0
+  second       | 2         | 1.0
+  twice        | 1         | 2.0
+  five_times   | 1         | 5.0
+  three_in_two | 1         | 1.5
+}
+
+type Dials = [u8; 5]
+
+test "it covers any lightly damped rope near any such period" (tuning: Tuning, dials: Dials) {
+  set_time_limit(120s)
+  bottom = between(0.0, 200.0, dials[0])
+  top = bottom + between(50.0, 400.0, dials[1])
+  study = study_of(bottom, top, between(20.0, 160.0, dials[2]), between(0.0, 0.002, dials[3]))
+  off = between(-0.6, 0.6, dials[4]) / tuning.multiple
+  expect_covered_near(study, tuning.mode, tuning.multiple, off, 200.0 / tuning.multiple)
+}

@@ -20,4 +20,4 @@
 - `stop_time` can't be longer than `duration`, or a floor could be both avoided and offered for parking.
 - `duration` can't be over 2^56 s, the most that a waiting time can hold.
 - A floor can be both slow and offered for parking. The way to a parking floor may lead past avoided floors.
-- A rope that would need over 65,536 segments or 2^24 steps a second is refused, as is one whose shaft moves about 10^38 times its clearance. These come from mistaken units.
+- A rope that would need over 65,536 segments or 2^24 steps a second is refused, as is one whose shaft moves about 10^38 times its clearance. These come from mistaken units, or from a tension of next to nothing, such as a millionth of a newton.

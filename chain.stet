@@ -20,7 +20,8 @@ const min_ringing_segments = 16
 // frequencies are at their most accurate.
 const max_segments_per_step = 0.98
 
-// These only bound memory and time. A rope at either limit is under a millimetre or over 100 km.
+// These only bound memory and time. A rope at either limit is under a millimetre or over 100 km, or
+// has next to no tension.
 const max_segments = 1 << 16
 const max_steps_per_second = 1 << 24
 
@@ -101,13 +102,18 @@ pub fn Span.grid(self, study: Study, period: F64) -> Grid? {
 
   allowed = allowed_mistuning(self, period, study.duration)
   if overtones_drift(self, period, study.duration) { grid = try finer(grid, @travel_time) }
-  while mistuning(self, period, grid) > allowed {
+  while mistuning(self, period, grid) > allowed or @is_too_slack_for(grid) {
     decreases max_steps_per_second - grid.steps_per_second
 
     grid = try finer(grid, @travel_time)
   }
 
   grid
+}
+
+// A segment has one stiffness, which won't do if a wave's speed more than doubles along it.
+fn Span.is_too_slack_for(self, grid: Grid) -> Bool {
+  gravity / 2.0 * @travel_time > @bottom_speed * F64(grid.segments)
 }
 
 // Returns none if the numbers are too extreme to simulate.

@@ -36,6 +36,7 @@ test "a wave never crosses a whole segment in one step" (millis: u16, period_ten
 test "numbers that are too extreme give no chain" {
   rope = compensation_rope()
   expect grid_of(Rope { ..rope, tension: 1.0e300 }, 0) is none
+  expect grid_of(Rope { ..rope, tension: 1.0e-9 }, 0) is none
   expect grid_of(Rope { ..rope, mass_per_metre: 1.0e-320 }, 0) is none
   expect grid_of(Rope { ..rope, lower: :fixed(-1.0e12) }, 0) is none
   expect grid_of(Rope { ..rope, clearance: 1.0e-60 }, 0) is none

@@ -101,6 +101,11 @@ test "it covers a long rope whose overtones ring for an hour" {
   expect_covered(study_of(185.0, 568.0, 110.0, 0.0), 4.4, 3600)
 }
 
+test "it covers a rope that has almost no tension at its lower end" {
+  expect_covered(study_of(135.0, 172.0, each(0.2, 0.5), each(0.01, 0.2)), each(8.96, 7.0), 100)
+  expect_covered(study_of(96.0, 111.0, 0.06, 1.0), 11.76, 20)
+}
+
 table Tuning   | mode: Int | multiple: F64 {
   first        | 1         | 1.0
   second       | 2         | 1.0

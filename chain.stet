@@ -16,6 +16,11 @@ const min_steps_per_period = 64.0
 const min_segments = 8
 const min_ringing_segments = 16
 
+// After its first n steps, a chain's swing is 1 / n² short. That can only affect a waiting time if
+// the shaft moves so many times the clearance that the rope loses it in those steps.
+const violent_reach = 2.0
+const min_violent_steps_per_second = 12
+
 // The chain blows up if a wave can cross more than one segment in a step. Just under one, its
 // frequencies are at their most accurate.
 const max_segments_per_step = 0.98
@@ -102,7 +107,10 @@ pub fn Span.grid(self, study: Study, period: F64) -> Grid? {
 
   allowed = allowed_mistuning(self, period, study.duration)
   if overtones_drift(self, period, study.duration) { grid = try finer(grid, @travel_time) }
-  while mistuning(self, period, grid) > allowed or @is_too_slack_for(grid) {
+  is_violent = @reach(study.strongest_amplitude()) > violent_reach
+  while mistuning(self, period, grid) > allowed
+      or @is_too_slack_for(grid)
+      or (is_violent and grid.steps_per_second < min_violent_steps_per_second) {
     decreases max_steps_per_second - grid.steps_per_second
 
     grid = try finer(grid, @travel_time)

@@ -61,7 +61,7 @@ pub fn run_all(spans: [Span], groups: [SwayGroup], study: Study) -> Outcomes? {
 }
 
 fn list_runs(spans: [Span], groups: [SwayGroup], study: Study) -> List<Run>? {
-  strongest = study.sways[study.sways.size - 1].amplitude
+  strongest = study.strongest_amplitude()
   var runs = List<Run>()
   for at, span in spans {
     if not span.can_sway_by(strongest) { return none }

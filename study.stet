@@ -181,6 +181,9 @@ pub spec fn rises(heights: [Millimetres]) -> Bool {
   }
 }
 
+// The study has to have been checked.
+internal fn Study.strongest_amplitude(self) -> F64 { @sways[@sways.size - 1].amplitude }
+
 // The height of a rope's end when the car is at a floor.
 internal fn Study.height_of(self, end: End, floor: Size) -> F64 {
   require floor < @floors.size

@@ -29,8 +29,9 @@ fn study_of(bottom: F64, top: F64, speed: F64, damping: F64) -> Study {
   }
 }
 
-fn expect_covered(take study: Study, period: F64, duration: Int) {
-  sway = Sway { amplitude: 0.1, period }
+// The clearance is 0.3 m.
+fn expect_covered(take study: Study, period: F64, duration: Int, amplitude: F64 = 0.1) {
+  sway = Sway { amplitude, period }
   study.sways = [sway]
   study.duration = duration
   rope = study.ropes[0]
@@ -42,7 +43,9 @@ fn expect_covered(take study: Study, period: F64, duration: Int) {
   for second in 1..=duration {
     usual.advance_second()
     fine.advance_second()
-    expect second == 1 or usual.peak >= 0.98 * fine.peak
+
+    // A chain lags in its first steps, which is harmless while the rope is far from its shaft.
+    expect usual.peak >= 0.98 * fine.peak or (second == 1 and fine.peak < 0.5 * rope.clearance)
   }
 }
 
@@ -104,6 +107,11 @@ test "it covers a long rope whose overtones ring for an hour" {
 test "it covers a rope that has almost no tension at its lower end" {
   expect_covered(study_of(135.0, 172.0, each(0.2, 0.5), each(0.01, 0.2)), each(8.96, 7.0), 100)
   expect_covered(study_of(96.0, 111.0, 0.06, 1.0), 11.76, 20)
+}
+
+test "it covers the first second of a slow sway, however violent" {
+  amplitude = each(0.6, 0.61, 3.0, 15.0)
+  expect_covered(study_of(105.0, 286.0, 52.0, 0.01), each(5.5, 8.0, 11.27), 3, amplitude)
 }
 
 table Tuning   | mode: Int | multiple: F64 {

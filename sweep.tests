@@ -1,6 +1,6 @@
 import ./study { Rope, Sway }
 import ./tests/plain { PlainRope }
-import ./tests/samples { Case, dialed, small_study }
+import ./tests/samples { Case, dialed, hoist_rope, small_study }
 
 test "each trial is what the plain version finds for its own rope, floor, load and sway" {
   expect count_cut_short(small_study()) >= 4
@@ -23,6 +23,66 @@ test "so it is where some periods share a rope's grid, and others don't" {
     List.filled_by(periods.size, at => Sway { amplitude: 0.02 * F64(at + 1), period: periods[at] })
   study = Study { ..small_study(), sways }
   expect count_cut_short(study) >= 4
+}
+
+// Ways in which a rope can differ from its twin.
+type Difference =
+  | name
+  | lower
+  | upper
+  | mass
+  | tension
+  | load_share
+  | trailing_mass
+  | clearance
+  | damping
+
+fn changed(rope: Rope, difference: Difference) -> Rope {
+  match difference {
+    :name => Rope { ..rope, name: "twin" }
+    :lower => Rope { ..rope, lower: :car(30.0) }
+    :upper => Rope { ..rope, upper: :fixed(280.0) }
+    :mass => Rope { ..rope, mass_per_metre: 1.8 }
+    :tension => Rope { ..rope, tension: 5000.0 }
+    :load_share => Rope { ..rope, load_share: 0.25 }
+    :trailing_mass => Rope { ..rope, trailing_mass_per_metre: 0.0 }
+    :clearance => Rope { ..rope, clearance: 0.4 }
+    :damping => Rope { ..rope, damping: 0.05 }
+  }
+}
+
+fn twin_study(differences: [List<Difference>]) -> Study {
+  var study = small_study()
+  study.floors.truncate(2)
+  study.ropes = differences.map(its_differences => {
+    var rope = Rope { ..hoist_rope(), load_share: 0.0 }
+    for difference in its_differences { rope = changed(rope, difference) }
+    rope
+  })
+
+  study
+}
+
+test "a rope doesn't get the trials of one that differs from it in just one way" {
+  study = twin_study([[], [each(Difference.all)], []])
+  expect_plain_trials(study, each(0, 1))
+}
+
+type Twins = List<List<Difference>> where 1 <= it.size <= 4
+type Choices = List<u8> where 1 <= it.size <= 4
+
+test "nor of another load or sway, in any mix of them" (
+  twins: Twins,
+  loads: Choices,
+  periods: Choices,
+) {
+  var study = twin_study(twins)
+  study.loads = loads.map(load => 800.0 * F64(load % 3))
+  study.sways = List.filled_by(periods.size, at => {
+    Sway { amplitude: 0.05 * F64(at + 1), period: [6.2, 6.3, 6.5, 4.0][periods[at] % 4] }
+  })
+
+  expect_plain_trials(study, each(0, 1))
 }
 
 // Checks every trial against the plain version, and counts those that lost their clearance.

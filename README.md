@@ -58,7 +58,7 @@ Only the loads and periods that you list are tested, and a resonance can be narr
 ## Speed
 Sixteen chains run side by side in F32 lanes, on all cores. Two things save most of the work:
 - A rope's motion is proportional to the sway's amplitude, so sways that have the same period share a chain. So do ropes that hang alike.
-- A chain stops once a bound on its motion shows that the rest of the duration can't raise its peak by more than 1 part in 20,000, nor take it past its clearance or the slow share. Most stop within a minute. A rope with no damping, or with so much that it might not ring, runs for the whole duration, which can take hundreds of times as long.
+- A chain stops once a bound on its motion shows that the rest of the duration can't raise its peak by more than 1 part in 20,000, nor take it past its clearance or the slow share. Where the steps keep falling on the same phases of the sway, as they do every 31 s for a period of 6.2 s, they may always miss the crest that the bound allows for. So a chain also stops one such cycle after its ringing has died. Most stop within a minute. A rope with no damping, or with so much that it might not ring, runs for the whole duration, which can take hundreds of times as long.
 
 bench/main.stet runs twelve studies of 40 to 160 floors, with 550,000 trials of an hour in all. With AVX-512 they take about 40 ms on four cores or 115 ms on one, in 7 MB. With AVX2 they take about three times as long. To repeat them 100 times: `stet build bench/main.stet -o tmp/bench && tmp/bench 100`.
 

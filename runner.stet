@@ -40,6 +40,14 @@ pub fn SwayGroup.new(period: F64, take amplitudes: List<F64>) -> SwayGroup {
   SwayGroup { period, amplitudes, cycle: none }
 }
 
+pub fn SwayGroup.add(edit self, amplitude: F64) { @amplitudes.push(amplitude) }
+
+pub spec fn SwayGroup.rises_to(self, strongest: F64) -> Bool {
+  every rank, amplitude in @amplitudes {
+    0.0 <= amplitude <= strongest and every weaker in 0..rank { @amplitudes[weaker] <= amplitude }
+  }
+}
+
 pub data Outcome { safe_seconds: Size = 0, peak: F64 = 0.0 }
 
 // The chain in one lane.

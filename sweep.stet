@@ -1,9 +1,10 @@
 // Sways every rope of a study, at every floor, with every load and every strength of sway.
 
-import ./chain { Chain, Span }
+import ./chain { Chain }
 import ./runner { Outcome, SwayGroup }
 import ./runs { Outcomes, run_all }
-import ./study { Invalid, Study, is_sound }
+import ./spans { list_spans }
+import ./study { Invalid, Study, Sway, are_sound_sways, is_sound }
 
 // What one rope did with one load, at one floor and strength of sway.
 pub data Trial {
@@ -88,6 +89,8 @@ fn fill_floor(
 
 // Returns the outcomes, and which span each floor, rope and load has among them.
 fn run_spans(study: Study, groups: [SwayGroup]) -> (Outcomes, List<Int>) fails Invalid {
+  proved require is_sound(study)
+
   claim if fails { is_too_extreme(study) }
 
   (spans, places) = list_spans(study)
@@ -109,52 +112,37 @@ pub spec fn are_in_order(trials: [Trial], loads: Int) -> Bool {
   every at, trial in trials { trial.load < loads and at == trial.rope * loads + trial.load }
 }
 
-// Returns the distinct spans, and the position among them of each floor, rope and load's. Most
-// ropes don't carry the car's load, some don't move with the car, and those on the counterweight's
-// side often mirror those on the car's.
-fn list_spans(study: Study) -> (List<Span>, List<Int>) {
-  var spans = List<Span>(), places = List<Int>(), unloaded = Map<[u64; 5], Int>()
-  places.reserve(study.floors.size * study.ropes.size * study.loads.size)
-  for floor in 0..study.floors.size {
-    for rope in study.ropes {
-      empty = Span.of(study, rope, floor)
-      var empty_place: Int? = none
-      for load in study.loads {
-        if rope.load_share * load > 0.0 {
-          places.push(spans.size)
-          spans.push(empty.loaded(study, rope, load))
-        } else {
-          place = empty_place else unloaded.get_or_insert(key_of(empty), spans.size)
-          if place == spans.size { spans.push(empty) }
-          places.push(place)
-          empty_place = place
-        }
-      }
-    }
-  }
-
-  (spans, places)
-}
-
-// Within a study, the rest of a span follows from these.
-fn key_of(span: Span) -> [u64; 5] {
-  Span { bottom, top, bottom_speed, damping, clearance, .. } = span
-  [bottom.bits(), top.bits(), bottom_speed.bits(), damping.bits(), clearance.bits()]
-}
-
 // Returns a group for each period, from the shortest, and each sway's group and position in it.
 fn group_sways(study: Study) -> (List<SwayGroup>, List<(Int, Int)>) {
-  var order = List.filled_by(study.sways.size, level => level)
-  order.sort_by(level => study.sways[level].period)
+  proved require are_sound_sways(study.sways)
 
-  var groups = List<SwayGroup>(), seats = List.filled(order.size, (0, 0))
-  for levels in order.chunks_by(level => study.sways[level].period.bits()) {
-    for rank, level in levels { seats[level] = (groups.size, rank) }
-    amplitudes = levels.map(level => study.sways[level].amplitude)
-    groups.push(SwayGroup(study.sways[levels[0]].period, amplitudes))
+  claim result.1.size == study.sways.size
+  claim every level, sway in study.sways { is_seated(result.0, result.1[level], sway) }
+  claim every group in result.0 { group.rises_to(study.strongest_amplitude()) }
+
+  var periods = study.sways.map(sway => sway.period)
+  periods.sort_by(period => period)
+  periods.dedup()
+  var groups = periods.map(period => SwayGroup(period, [])), seats = List<(Int, Int)>()
+  for level, sway in study.sways {
+    invariant seats.size == level
+    invariant every at in 0..level { is_seated(groups, seats[at], study.sways[at]) }
+    invariant every group in groups { group.rises_to(study.sways[max(level - 1, 0)].amplitude) }
+
+    group = groups.partition_point(group => group.period < sway.period)
+    if groups[group].period != sway.period { panic("every period has a group") }
+    seats.push((group, groups[group].amplitudes.size))
+    groups[group].add(sway.amplitude)
   }
 
   (groups, seats)
+}
+
+spec fn is_seated(groups: [SwayGroup], seat: (Int, Int), sway: Sway) -> Bool {
+  groups.get(seat.0) is some(group)
+    and identical(group.period, sway.period)
+    and group.amplitudes.get(seat.1) is some(amplitude)
+    and identical(amplitude, sway.amplitude)
 }
 
 pub spec fn is_too_extreme(study: Study) -> Bool {

@@ -1,0 +1,142 @@
+// Lists the ways that a study's ropes hang, so that ropes which hang alike can share a run.
+
+import ./chain { Span, gravity }
+import ./study { Rope, Study, is_sound }
+
+// Returns the distinct spans, and the position among them of each floor, rope and load's. Most
+// ropes don't carry the car's load, some don't move with the car, and those on the counterweight's
+// side often mirror those on the car's.
+pub fn list_spans(study: Study) -> (List<Span>, List<Int>) {
+  proved require is_sound(study)
+
+  claim result.1.size == study.floors.size * study.ropes.size * study.loads.size
+  claim are_own_spans(study, result.0, result.1)
+
+  var list = SpanList {}, places = List<Int>()
+  places.reserve(study.floors.size * study.ropes.size * study.loads.size)
+  for floor in 0..study.floors.size {
+    invariant places.size == floor * study.ropes.size * study.loads.size
+    invariant are_own_spans(study, list.spans, places)
+
+    for at, rope in study.ropes {
+      invariant places.size == (floor * study.ropes.size + at) * study.loads.size
+      invariant are_own_spans(study, list.spans, places)
+
+      empty = Span.of(study, rope, floor)
+      var empty_place: Int? = none
+      for nth, load in study.loads {
+        invariant places.size == (floor * study.ropes.size + at) * study.loads.size + nth
+        invariant are_own_spans(study, list.spans, places)
+        invariant if empty_place is some(place) { is_at(list.spans, place, empty) }
+
+        proof position_is_unique(study.ropes.size, study.loads.size, floor, at, nth)
+        if rope.load_share * load > 0.0 {
+          places.push(list.add(empty.loaded(study, rope, load)))
+        } else {
+          proof no_load_changes_nothing(study, rope, floor, load)
+          place = empty_place else list.share(empty)
+          places.push(place)
+          empty_place = place
+        }
+      }
+    }
+  }
+
+  (list.spans, places)
+}
+
+// `places` goes by floor, then by rope and then by load.
+pub spec fn are_own_spans(study: Study, spans: [Span], places: [Int]) -> Bool {
+  every floor in 0..study.floors.size {
+    every at, rope in study.ropes {
+      every nth, load in study.loads {
+        if places.get(position(study.ropes.size, study.loads.size, floor, at, nth)) is some(place) {
+          is_at(spans, place, Span.of(study, rope, floor).loaded(study, rope, load))
+        }
+      }
+    }
+  }
+}
+
+pub spec fn position(ropes: Int, loads: Int, floor: Int, rope: Int, load: Int) -> Int {
+  (floor * ropes + rope) * loads + load
+}
+
+proof fn position_is_unique(ropes: Int, loads: Int, floor: Int, rope: Int, load: Int) {
+  require 0 <= rope < ropes, 0 <= load < loads
+
+  claim every f: Size {
+    every r in 0..ropes {
+      every l in 0..loads {
+        if position(ropes, loads, f, r, l) == position(ropes, loads, floor, rope, load) {
+          f == floor and r == rope and l == load
+        }
+      }
+    }
+  }
+}
+
+proof fn no_load_changes_nothing(study: Study, rope: Rope, floor: Size, load: F64) {
+  require floor < study.floors.size, rope.tension > 0.0, 0.0 <= rope.load_share <= 1.0
+  require 0.0 <= load < F64.infinity(), not (rope.load_share * load > 0.0)
+
+  spec empty = Span.of(study, rope, floor)
+  claim identical(empty.loaded(study, rope, load), empty)
+
+  lowest = min(study.height_of(rope.lower, 0), study.height_of(rope.lower, study.floors.size - 1))
+  trailing = rope.trailing_mass_per_metre * (empty.bottom - lowest)
+  zero_adds_nothing(rope.load_share * load, rope.load_share * 0.0, trailing, rope.tension)
+}
+
+// The two zeros may have different signs.
+proof fn zero_adds_nothing(zero: F64, other: F64, mass: F64, tension: F64) {
+  require zero == 0.0, other == 0.0, tension > 0.0
+
+  claim identical(tension + gravity * (zero + mass), tension + gravity * (other + mass))
+
+  prove if mass == 0.0 { identical(tension + gravity * (zero + mass), tension) }
+  prove if mass == 0.0 { identical(tension + gravity * (other + mass), tension) }
+  prove if mass != 0.0 {
+    identical(zero + mass, mass) and identical(other + mass, mass)
+  }
+}
+
+pub spec fn is_at(spans: [Span], place: Int, span: Span) -> Bool {
+  0 <= place < spans.size and identical(spans[place], span)
+}
+
+type SpanKey = [u64; 8]
+
+type SpanList { spans: List<Span> = [], shared: Map<SpanKey, Int> = Map() }
+  claim every key, place in @shared { 0 <= place < @spans.size and key == key_of(@spans[place]) }
+
+fn SpanList.add(edit self, span: Span) -> Int {
+  claim identical(@spans, old @spans + [span]) and result == (old @spans).size
+
+  @spans.push(span)
+  @spans.size - 1
+}
+
+// Returns the position of a span that's the same in every way, which is added if there's none.
+fn SpanList.share(edit self, span: Span) -> Int {
+  claim is_at(@spans, result, span)
+  claim identical(@spans, old @spans) or identical(@spans, old @spans + [span])
+
+  place = @shared.get_or_insert(key_of(span), @spans.size)
+  if place == @spans.size { @spans.push(span) }
+  place
+}
+
+fn key_of(span: Span) -> SpanKey {
+  Span { bottom, top, bottom_speed, travel_time, damping, clearance, shape, top_lean } = span
+  [
+    bottom.bits(),
+    top.bits(),
+    bottom_speed.bits(),
+    travel_time.bits(),
+    damping.bits(),
+    clearance.bits(),
+    shape.bits(),
+    top_lean.bits(),
+  ]
+}

@@ -1,7 +1,8 @@
 // Integrates sixteen chains side by side, one in each SIMD lane. Each lane has its own time step
 // and its own clock, so a new chain can start in one while the others go on.
 
-import ./beads { Bead, Row, Shaking, WideRow, lanes, larger, wide_zeros, zeros }
+import ./beads { Beads, Row, Shaking, WideRow, lanes, larger, wide_zeros, zeros }
+import ./chain { Chain }
 
 // How many steps the lanes take together.
 pub const stretch = 1 << doublings
@@ -44,6 +45,7 @@ type Pace {
 
 // Sixteen chains that are ready to be moved into lanes.
 pub type Lineup {
+  pub readonly chains: ProofOnly<List<Chain>>,
   pulls: List<Pull>,
   pace: Pace,
 
@@ -51,7 +53,11 @@ pub type Lineup {
   pub readonly fading: WideRow,
 }
 
-pub simd fn Lineup.of(beads: [Bead], shaking: Shaking) -> Lineup {
+pub simd fn Lineup.of(beads: Beads, shaking: Shaking) -> Lineup {
+  proved require beads.suit(shaking.chains)
+
+  claim identical(result.chains, shaking.chains)
+
   var pace = Pace {}, fading = wide_zeros, damped = zeros, flinging = zeros
   for k in 0..lanes {
     drag = shaking.drag[k]
@@ -83,8 +89,8 @@ pub simd fn Lineup.of(beads: [Bead], shaking: Shaking) -> Lineup {
   }
 
   var pulls = List<Pull>()
-  pulls.reserve(beads.size)
-  for bead in beads {
+  pulls.reserve(beads.points.size)
+  for bead in beads.points {
     var pull = Pull {}
     for k in 0..lanes {
       pull.below[k] = bead.below[k] * damped[k]
@@ -95,7 +101,28 @@ pub simd fn Lineup.of(beads: [Bead], shaking: Shaking) -> Lineup {
     pulls.push(pull)
   }
 
-  Lineup { pulls, pace, fading }
+  Lineup { chains: shaking.chains, pulls, pace, fading }
+}
+
+// What a lane has done since it was last started. It's only kept in proofs. `peaks[n]` is the peak
+// after n steps, and a lane that has been stopped has no chain.
+pub spec data History { chain: Chain?, peaks: List<F32> }
+
+// A peak starts at zero and never falls. So it's never NaN.
+pub spec fn History.rises(self) -> Bool {
+  @peaks.size > 0 and @peaks[0] == 0.0 and every later, peak in @peaks {
+    every earlier in 0..later + 1 { @peaks[earlier] <= peak }
+  }
+}
+
+pub spec fn History.steps(self) -> Int { @peaks.size - 1 }
+
+// It has gone on by a stretch, whose peaks are in one lane of some rows.
+pub spec fn History.follows(self, before: History, rows: [Row], lane: Lane) -> Bool {
+  identical(@chain, before.chain)
+    and @peaks.size == before.peaks.size + rows.size
+    and (every step, peak in before.peaks { identical(@peaks[step], peak) })
+    and every step, row in rows { identical(@peaks[before.peaks.size + step], row[lane]) }
 }
 
 pub type Batch {
@@ -111,13 +138,29 @@ pub type Batch {
   // The farthest that any point of each chain had swung, after each step of the last stretch. As an
   // array, it would have the loop over the steps unrolled, which is slower.
   pub readonly peaks: List<Row>,
+  pub readonly histories: ProofOnly<List<History>>,
 }
+  claim @peaks.size == stretch and @histories.size == lanes
+  claim every lane in 0..lanes {
+    @histories[lane].rises()
+      and identical(@histories[lane].peaks[@histories[lane].steps()], @peaks[stretch - 1][lane])
+  }
 
-pub fn Batch.new() -> Batch { Batch { points: [], peaks: List.filled(stretch, zeros) } }
+pub fn Batch.new() -> Batch {
+  Batch {
+    points: [],
+    peaks: List.filled(stretch, zeros),
+    histories: proof_only(range_list(0, lanes).map(_ => History { chain: none, peaks: [0.0] })),
+  }
+}
 
 // The chain starts out hanging still in its shaft, as the tower passes through upright.
 pub fn Batch.start(edit self, lane: Lane, lineup: Lineup, from: Lane, segments: Size) {
   require segments >= 2, segments % 2 == 0
+  proved require from < lineup.chains.size and segments == lineup.chains[from].grid.segments
+
+  spec fresh = History { chain: lineup.chains[from], peaks: [0.0] }
+  claim identical(@histories, (old @histories).with_item_at(lane, fresh))
 
   @points.grow_to(segments + 1, Point {})
   pulls = lineup.pulls[..segments]
@@ -139,10 +182,17 @@ pub fn Batch.start(edit self, lane: Lane, lineup: Lineup, from: Lane, segments: 
   @sway.sine[lane] = 0.0
   @sway.cosine[lane] = 1.0
   @peaks[stretch - 1][lane] = 0.0
+  @histories = proof_only(@histories.with_item_at(lane, fresh))
 }
 
 // Empties a lane, so that its chain's length no longer slows the others.
-pub fn Batch.stop(edit self, lane: Lane) { @reset(lane, 0) }
+pub fn Batch.stop(edit self, lane: Lane) {
+  spec stopped = History { ..old @histories[lane], chain: none }
+  claim identical(@histories, (old @histories).with_item_at(lane, stopped))
+
+  @reset(lane, 0)
+  @histories = proof_only(@histories.with_item_at(lane, stopped))
+}
 
 fn Batch.reset(edit self, lane: Lane, segments: Size) {
   @excess.offset[lane] = 1.0
@@ -170,6 +220,8 @@ inline fn less(value: F32, share: F32) -> F32 { (-share).mul_add(value, value) }
 
 // Takes a stretch of steps. Some lane has to have a chain.
 pub simd fn Batch.advance(edit self) {
+  claim every lane in 0..lanes { @histories[lane].follows(old @histories[lane], @peaks, lane) }
+
   excess = replace(edit @excess, @pace.excess)
   for edit point in @points {
     var offset = point.motion.offset, velocity = point.motion.velocity
@@ -195,6 +247,10 @@ pub simd fn Batch.advance(edit self) {
   growth = copy @pace.growth
   var peak = @peaks[stretch - 1], scale = [F32(1); lanes]
   for at in 0..@peaks.size - 1 by 2 {
+    invariant every lane in 0..lanes {
+      rises_to(old @peaks[stretch - 1][lane], @peaks[..at], lane, peak[lane])
+    }
+
     first_drive = copy sine
     nudge(edit sine, edit cosine, @pace)
     (first, second) = step_twice(edit @points, growth, first_drive, sine)
@@ -205,6 +261,22 @@ pub simd fn Batch.advance(edit self) {
     note_swing(second, @pace.loss, edit scale, edit peak)
     @peaks[at + 1] = peak
   }
+
+  @histories =
+    proof_only(range_list(0, lanes).map(lane => extended(@histories[lane], @peaks, lane)))
+}
+
+spec fn extended(history: History, rows: [Row], lane: Int) -> History {
+  History { ..history, peaks: history.peaks + rows.map(row => row.get(lane) else 0.0) }
+}
+
+// One lane of the rows rises from `first`, and ends at `last`.
+spec fn rises_to(first: F32, rows: [Row], lane: Lane, last: F32) -> Bool {
+  first <= last
+    and (rows.size == 0 or identical(rows[rows.size - 1][lane], last))
+    and every later, row in rows {
+      first <= row[lane] <= last and every earlier in 0..later { rows[earlier][lane] <= row[lane] }
+    }
 }
 
 inline fn nudge(edit sine: Row, edit cosine: Row, pace: Pace) {
@@ -218,6 +290,8 @@ inline fn nudge(edit sine: Row, edit cosine: Row, pace: Pace) {
 }
 
 inline fn note_swing(step: Step, loss: Row, edit scale: Row, edit peak: Row) {
+  claim every lane in 0..lanes { (old peak)[lane].is_nan() or peak[lane] >= (old peak)[lane] }
+
   for k in 0..lanes {
     scale[k] = less(scale[k], loss[k])
     peak[k] = larger(larger(step.highest[k], -step.lowest[k]) * scale[k], peak[k])

@@ -33,8 +33,25 @@ pub data Bead {
   compliance: Row = zeros,
 }
 
+// A bead for each point but the longest chain's upper end, from the bottom.
+pub type Beads {
+  pub readonly points: List<Bead>,
+
+  // The chains that they were worked out from, by lane.
+  pub readonly chains: ProofOnly<List<Chain>>,
+}
+
+// Beads don't depend on the period, so they suit any chains that differ only in that.
+pub spec fn Beads.suit(self, chains: [Chain]) -> Bool {
+  chains.size == @chains.size and every lane, chain in chains {
+    identical(chain.span, @chains[lane].span) and chain.grid == @chains[lane].grid
+  }
+}
+
 // How the sway shakes each chain.
 pub data Shaking {
+  chains: ProofOnly<List<Chain>> = proof_only([]),
+
   // The sine of the angle that the sway advances by in one step.
   sine: WideRow = wide_zeros,
 
@@ -45,10 +62,11 @@ pub data Shaking {
   drag: WideRow = wide_zeros,
 }
 
-// Returns a bead for each point but the longest chain's upper end, from the bottom. Spare lanes
-// repeat the last chain.
-pub simd fn beads_of(chains: [Chain]) -> List<Bead> {
+// Spare lanes repeat the last chain.
+pub simd fn beads_of(chains: [Chain]) -> Beads {
   require 1 <= chains.size <= lanes
+
+  claim identical(result.chains, chains)
 
   // Heights are shares of the upper end's, and speeds of a wave's speed there. Both are given at
   // the lower end, with what they gain in each segment.
@@ -103,7 +121,7 @@ pub simd fn beads_of(chains: [Chain]) -> List<Bead> {
     beads.push(bead)
   }
 
-  beads
+  Beads { points: beads, chains: proof_only(chains) }
 }
 
 // How far the shaft moves at a share of the upper end's height, as a share of how far that end
@@ -117,7 +135,10 @@ inline fn lean(height: F64, shape: F64) -> F64 {
 pub simd fn Shaking.of(chains: [Chain]) -> Shaking {
   require 1 <= chains.size <= lanes
 
-  var steps_per_period = wide_zeros, damping = wide_zeros, shaking = Shaking {}
+  claim identical(result.chains, chains)
+
+  var steps_per_period = wide_zeros, damping = wide_zeros
+  var shaking = Shaking { chains: proof_only(chains) }
   for k in 0..lanes {
     chain = chains[min(k, chains.size - 1)]
     steps_per_period[k] = chain.period * F64(chain.grid.steps_per_second)

@@ -10,11 +10,13 @@
 // a point rings by at most the length of its row of G, times the root of the sum over the modes of
 // (f sine / sin α)². Neither of those needs the modes to be found.
 
-import ./beads { Bead, Row, Shaking, lanes, larger, zeros }
+import ./beads { Bead, Beads, Row, Shaking, lanes, larger, zeros }
+import ./chain { Chain }
 
 // After the ringing has faded to a share of its first size, no point swings by more than `steady`
 // plus that share of `extra`. Where there's no bound, `steady` is infinite.
 pub data Envelope {
+  chains: ProofOnly<List<Chain>> = proof_only([]),
   steady: Row = zeros,
   extra: Row = zeros,
 
@@ -41,9 +43,13 @@ type Wave {
 // A complex number in each lane.
 type Complex { real: Row = zeros, imaginary: Row = zeros }
 
-pub simd fn Envelope.of(beads: [Bead], shaking: Shaking) -> Envelope {
-  require beads.size >= 2
+pub simd fn Envelope.of(all_beads: Beads, shaking: Shaking) -> Envelope {
+  require all_beads.points.size >= 2
+  proved require all_beads.suit(shaking.chains)
 
+  claim identical(result.chains, shaking.chains)
+
+  beads = all_beads.points[..]
   var z = Complex {}
   for k in 0..lanes {
     z.real[k] = F32(shaking.flinging[k])
@@ -85,7 +91,7 @@ pub simd fn Envelope.of(beads: [Bead], shaking: Shaking) -> Envelope {
   }
 
   // The widest point's bound is convex in the share that's left, so it's under a straight line.
-  var envelope = Envelope {}
+  var envelope = Envelope { chains: shaking.chains }
   for k in 0..lanes {
     scale = 1.0 / square(far_end.real[k], far_end.imaginary[k]).sqrt()
     is_bounded = (energy[k] > 0.0) & (crest[k] * scale < F32.infinity())

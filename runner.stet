@@ -109,6 +109,9 @@ pub fn Runner.run(
   from: Lane,
   edit outcomes: [Outcome],
 ) {
+  proved require from < lineup.chains.size and identical(lineup.chains[from], chain)
+  proved require identical(envelope.chains, lineup.chains)
+
   sways = @groups[group]
 
   // A rope that nothing shakes would never swing up to its envelope.

@@ -133,7 +133,11 @@ fn run_job(
     beads = beads_of(chains)
     var nth = 0
     while some_runs.any(run => nth < run.groups) {
+      invariant beads.suit(chains)
+
       for from, run in some_runs {
+        invariant beads.suit(chains)
+
         if nth < run.groups { chains[from].period = groups[run.first_group + nth].period }
       }
 

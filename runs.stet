@@ -5,28 +5,30 @@ import ./batch { Lineup }
 import ./beads { Shaking, beads_of, lanes }
 import ./chain { Chain, Grid, Span }
 import ./envelope { Envelope }
-import ./runner { Outcome, Runner, SwayGroup }
+import ./groups { SwayGroup }
+import ./runner { Results, Runner, Ticket }
 import ./study { Study }
+import ./watch { Outcome }
 
 // A span at several periods that give it the same grid, so that its beads are worked out once.
 // `cost` is a guess at one chain's points times its steps.
 data Run { span: Int, first_group: Int, groups: Int, grid: Grid, cost: F64 }
 
 // Where a chain's outcomes begin.
-data Place { job: u32 = 0, first: u32 = 0 }
+data Place { job: u32, first: u32 }
 
 pub type Outcomes {
-  by_job: List<List<Outcome>>,
+  by_job: List<Results>,
 
   // For each group, and within that for each span.
-  places: List<Place>,
+  places: List<Place?>,
   spans: Size,
 }
 
 // `rank` is the sway's position in its group.
 pub fn Outcomes.of(self, span: Int, group: Int, rank: Int) -> Outcome {
-  Place { job, first } = @places[group * @spans + span]
-  @by_job[job][Int(first) + rank]
+  Place { job, first } = @places[group * @spans + span] else panic("every chain is run")
+  @by_job[job].outcomes[Int(first) + rank]
 }
 
 // Returns none if a span is too extreme to simulate.
@@ -38,26 +40,31 @@ pub fn run_all(spans: [Span], groups: [SwayGroup], study: Study) -> Outcomes? {
   runs.sort_by_int(run => -(run.grid.segments << 15 | Int(run.cost.bits() >> 48)))
   jobs = divide(runs)
 
-  var places = List.filled(groups.size * spans.size, Place {}), counts = List<Int>()
-  for job, its_runs in jobs {
-    var count = 0
-    for run in its_runs {
-      for group in run.first_group..run.first_group + run.groups {
-        places[group * spans.size + run.span] = Place { job: u32(job), first: u32(count) }
-        count += groups[group].amplitudes.size
-      }
-    }
-
-    counts.push(count)
-  }
-
   // The lists are allocated on the thread that frees them, or the memory is slow to be reused.
-  var by_job = counts.map(count => List.filled(count, Outcome {}))
-  by_job.parallel_each((job, edit outcomes) => {
-    run_job(jobs[job], spans, groups, places, study, edit outcomes)
+  var by_job = jobs.map(its_runs => room_for(its_runs, groups))
+  by_job.parallel_each((job, edit results) => {
+    run_job(jobs[job], spans, groups, study, edit results)
   })
 
+  var places: List<Place?> = List.filled(groups.size * spans.size, none)
+  for job, results in by_job {
+    for entry in results.entries {
+      Ticket { span, group } = entry.ticket
+      places[Int(group) * spans.size + span] = Place { job: u32(job), first: entry.first }
+    }
+  }
+
   Outcomes { by_job, places, spans: spans.size }
+}
+
+fn room_for(runs: [Run], groups: [SwayGroup]) -> Results {
+  var results = Results {}
+  results.entries.reserve(runs.sum(run => run.groups))
+  results.outcomes.reserve(runs.sum(run => {
+    groups[run.first_group..run.first_group + run.groups].sum(group => group.amplitudes.size)
+  }))
+
+  results
 }
 
 fn list_runs(spans: [Span], groups: [SwayGroup], study: Study) -> List<Run>? {
@@ -116,15 +123,8 @@ fn divide(runs: [Run]) -> List<[Run]> {
   jobs
 }
 
-fn run_job(
-  runs: [Run],
-  spans: [Span],
-  groups: [SwayGroup],
-  places: [Place],
-  study: Study,
-  edit outcomes: [Outcome],
-) {
-  var runner = Runner(groups, study.duration, study.slow_share)
+fn run_job(runs: [Run], spans: [Span], groups: [SwayGroup], study: Study, edit results: Results) {
+  var runner = Runner(groups, study)
   for some_runs in runs.chunks(lanes) {
     var chains = some_runs.map(run => {
       Chain { span: spans[run.span], period: groups[run.first_group].period, grid: run.grid }
@@ -146,14 +146,13 @@ fn run_job(
       envelope = Envelope.of(beads, shaking)
       for from, run in some_runs {
         if nth >= run.groups { continue }
-        group = run.first_group + nth
-        first = places[group * spans.size + run.span].first
-        runner.run(chains[from], group, first, lineup, envelope, from, edit outcomes)
+        ticket = Ticket { span: u32(run.span), group: u32(run.first_group + nth) }
+        runner.run(ticket, chains[from], lineup, envelope, from, edit results)
       }
 
       nth += 1
     }
   }
 
-  runner.finish(edit outcomes)
+  runner.finish(edit results)
 }

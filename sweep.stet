@@ -1,10 +1,11 @@
 // Sways every rope of a study, at every floor, with every load and every strength of sway.
 
 import ./chain { Chain }
-import ./runner { Outcome, SwayGroup }
+import ./groups { SwayGroup, group_sways }
 import ./runs { Outcomes, run_all }
 import ./spans { list_spans }
-import ./study { Invalid, Study, Sway, are_sound_sways, is_sound }
+import ./study { Invalid, Study, is_sound }
+import ./watch { Outcome }
 
 // What one rope did with one load, at one floor and strength of sway.
 pub data Trial {
@@ -110,39 +111,6 @@ pub spec fn covers_floor(study: Study, trials: [Trial]) -> Bool {
 
 pub spec fn are_in_order(trials: [Trial], loads: Int) -> Bool {
   every at, trial in trials { trial.load < loads and at == trial.rope * loads + trial.load }
-}
-
-// Returns a group for each period, from the shortest, and each sway's group and position in it.
-fn group_sways(study: Study) -> (List<SwayGroup>, List<(Int, Int)>) {
-  proved require are_sound_sways(study.sways)
-
-  claim result.1.size == study.sways.size
-  claim every level, sway in study.sways { is_seated(result.0, result.1[level], sway) }
-  claim every group in result.0 { group.rises_to(study.strongest_amplitude()) }
-
-  var periods = study.sways.map(sway => sway.period)
-  periods.sort_by(period => period)
-  periods.dedup()
-  var groups = periods.map(period => SwayGroup(period, [])), seats = List<(Int, Int)>()
-  for level, sway in study.sways {
-    invariant seats.size == level
-    invariant every at in 0..level { is_seated(groups, seats[at], study.sways[at]) }
-    invariant every group in groups { group.rises_to(study.sways[max(level - 1, 0)].amplitude) }
-
-    group = groups.partition_point(group => group.period < sway.period)
-    if groups[group].period != sway.period { panic("every period has a group") }
-    seats.push((group, groups[group].amplitudes.size))
-    groups[group].add(sway.amplitude)
-  }
-
-  (groups, seats)
-}
-
-spec fn is_seated(groups: [SwayGroup], seat: (Int, Int), sway: Sway) -> Bool {
-  groups.get(seat.0) is some(group)
-    and identical(group.period, sway.period)
-    and group.amplitudes.get(seat.1) is some(amplitude)
-    and identical(amplitude, sway.amplitude)
 }
 
 pub spec fn is_too_extreme(study: Study) -> Bool {

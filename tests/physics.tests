@@ -3,8 +3,8 @@
 
 import math { pi, tau }
 import ../chain { Chain, Grid }
-import ../runner { usable_share }
 import ../study { Floor, Rope, Study, Sway, Tower }
+import ../watch { usable_share }
 import ./plain { PlainRope }
 import ./samples { Case, compensation_rope, dialed, small_study }
 

@@ -117,12 +117,18 @@ pub spec fn History.rises(self) -> Bool {
 
 pub spec fn History.steps(self) -> Int { @peaks.size - 1 }
 
-// It has gone on by a stretch, whose peaks are in one lane of some rows.
-pub spec fn History.follows(self, before: History, rows: [Row], lane: Lane) -> Bool {
+pub spec fn History.peak_after(self, step: Int) -> F32 { @peaks.get(step) else F32.nan() }
+
+pub spec fn History.extends(self, before: History) -> Bool {
   identical(@chain, before.chain)
-    and @peaks.size == before.peaks.size + rows.size
-    and (every step, peak in before.peaks { identical(@peaks[step], peak) })
-    and every step, row in rows { identical(@peaks[before.peaks.size + step], row[lane]) }
+    and @peaks.size >= before.peaks.size
+    and every step, peak in before.peaks { identical(@peaks[step], peak) }
+}
+
+// One lane of the rows has its peaks, from the step after `before`.
+pub spec fn History.has_rows(self, rows: [Row], lane: Lane, before: Int) -> Bool {
+  0 <= before <= @steps() - rows.size
+    and every step, row in rows { identical(@peaks[before + 1 + step], row[lane]) }
 }
 
 pub type Batch {
@@ -220,7 +226,11 @@ inline fn less(value: F32, share: F32) -> F32 { (-share).mul_add(value, value) }
 
 // Takes a stretch of steps. Some lane has to have a chain.
 pub simd fn Batch.advance(edit self) {
-  claim every lane in 0..lanes { @histories[lane].follows(old @histories[lane], @peaks, lane) }
+  claim every lane in 0..lanes {
+    @histories[lane].extends(old @histories[lane])
+      and @histories[lane].steps() == (old @histories[lane]).steps() + stretch
+      and @histories[lane].has_rows(@peaks, lane, @histories[lane].steps() - stretch)
+  }
 
   excess = replace(edit @excess, @pace.excess)
   for edit point in @points {

@@ -97,7 +97,7 @@ pub fn Span.reach(self, amplitude: F64) -> F64 { amplitude / @clearance * @top_l
 
 // Whether a swing that's about as wide as the sway fits an F32, as a share of the clearance.
 pub fn Span.can_sway_by(self, amplitude: F64) -> Bool {
-  3.0 * @reach(amplitude) < F64(F32.max_value())
+  @top_lean >= 0.0 and @clearance > 0.0 and 3.0 * @reach(amplitude) < F64(F32.max_value())
 }
 
 // The coarsest grid that stays close to a continuous rope for the study's whole duration.

@@ -12,6 +12,13 @@ pub type SwayGroup {
   // After this many seconds, the steps fall on the same phases of the sway again.
   pub readonly cycle: F64?,
 }
+  claim if @cycle is some(seconds) { is_cycle(seconds, @period) }
+
+// It's a whole number of periods, and a whole number of seconds but for rounding.
+pub spec fn is_cycle(seconds: F64, period: F64) -> Bool {
+  (any periods in 1..257 { identical(seconds, period * F64(periods)) })
+    and (seconds - seconds.round_half_even()).abs() <= 4.0 * F64.epsilon() * seconds
+}
 
 // A longer cycle's phases are so close together that one is within 1 part in 20,000 of the crest.
 const max_periods_per_cycle = 256

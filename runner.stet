@@ -6,8 +6,9 @@ import ./beads { Row, WideRow, lanes, wide_zeros, zeros }
 import ./chain { Chain }
 import ./envelope { Envelope }
 import ./groups { SwayGroup }
+import ./outcome { Outcome }
 import ./study { Study }
-import ./watch { Bound, Outcome, Watch, slack, too_late }
+import ./watch { Bound, Watch, slack, too_late }
 
 // Which chain it is, by the positions of its span and of its group of sways.
 pub data Ticket { span: u32, group: u32 }
@@ -134,7 +135,16 @@ fn Runner.review(edit self, lane: Lane, edit results: Results) {
   edit tenant = @tenants[lane] else panic("a busy lane has a chain")
   first = results.outcomes.size
   limit = @steady[lane] + F32(@extra[lane])
-  if tenant.watch.review(@batch.peaks, lane, @now - tenant.start, limit, edit results.outcomes) {
+  spec history = @batch.histories[lane]
+  steps = @now - tenant.start
+  if tenant.watch.review(
+    @batch.peaks,
+    lane,
+    steps,
+    limit,
+    edit results.outcomes,
+    proof_only(history),
+  ) {
     results.entries.push(Entry { ticket: tenant.ticket, first: u32(first) })
     @tenants[lane] = none
     @busy &= ~(u16(1) << lane)

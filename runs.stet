@@ -8,7 +8,7 @@ import ./envelope { Envelope }
 import ./groups { SwayGroup }
 import ./runner { Results, Runner, Ticket }
 import ./study { Study }
-import ./watch { Outcome }
+import ./outcome { Outcome }
 
 // A span at several periods that give it the same grid, so that its beads are worked out once.
 // `cost` is a guess at one chain's points times its steps.

@@ -5,7 +5,7 @@ import ./groups { SwayGroup, group_sways }
 import ./runs { Outcomes, run_all }
 import ./spans { list_spans }
 import ./study { Invalid, Study, is_sound }
-import ./watch { Outcome }
+import ./outcome { Outcome }
 
 // What one rope did with one load, at one floor and strength of sway.
 pub data Trial {

@@ -57,6 +57,10 @@ pub data Span {
 // of sway that has its period. Its offsets are in units of how far its upper end moves.
 pub data Chain { span: Span, period: F64, grid: Grid }
 
+pub spec fn Chain.is_for(self, span: Span, period: F64, study: Study) -> Bool {
+  identical(@span, span) and identical(@period, period) and span.grid(study, period) == @grid
+}
+
 // The span with an empty car. The study has to have been checked.
 pub fn Span.of(study: Study, rope: Rope, floor: Size) -> Span {
   require floor < study.floors.size

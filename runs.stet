@@ -124,7 +124,7 @@ fn divide(runs: [Run]) -> List<[Run]> {
 }
 
 fn run_job(runs: [Run], spans: [Span], groups: [SwayGroup], study: Study, edit results: Results) {
-  var runner = Runner(groups, study)
+  var runner = Runner(spans, groups, study)
   for some_runs in runs.chunks(lanes) {
     var chains = some_runs.map(run => {
       Chain { span: spans[run.span], period: groups[run.first_group].period, grid: run.grid }

@@ -2,7 +2,7 @@
 
 import ./chain { Chain }
 import ./groups { SwayGroup, group_sways }
-import ./runs { Outcomes, run_all }
+import ./runs { Outcomes, can_run, run_all }
 import ./spans { list_spans }
 import ./study { Invalid, Study, is_sound }
 import ./outcome { Outcome }
@@ -90,7 +90,7 @@ fn fill_floor(
 
 // Returns the outcomes, and which span each floor, rope and load has among them.
 fn run_spans(study: Study, groups: [SwayGroup]) -> (Outcomes, List<Int>) fails Invalid {
-  proved require is_sound(study)
+  proved require is_sound(study) and can_run(groups, study)
 
   claim if fails { is_too_extreme(study) }
 

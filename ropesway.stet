@@ -40,6 +40,10 @@ pub fn Table.of(study: Study) -> Table fails Invalid {
   }
 
   claim if succeeds {
+    sweeps.run_study(study) returns findings and findings.explain(study, result.trials)
+  }
+
+  claim if succeeds {
     every sway, level in result.levels {
       identical(level.amplitude, study.sways[sway].amplitude)
         and follows_trials(study, level.rules, result.trials, sway)

@@ -1,11 +1,11 @@
 // Sways every rope of a study, at every floor, with every load and every strength of sway.
 
-import ./chain { Chain }
-import ./groups { SwayGroup, group_sways }
-import ./runs { Outcomes, can_run, run_all }
-import ./spans { list_spans }
+import ./chain { Chain, Span }
+import ./groups { group_sways }
+import ./outcome { Log, Outcome, is_outcome }
+import ./runs { Outcomes, run_all }
+import ./spans { list_spans, position }
 import ./study { Invalid, Study, is_sound }
-import ./outcome { Outcome }
 
 // What one rope did with one load, at one floor and strength of sway.
 pub data Trial {
@@ -23,14 +23,25 @@ pub data Trial {
 // A trial for each rope and load.
 pub type FloorTrials = List<Trial>
 
+// The outcomes of a study's runs, and which of them each trial has.
+pub type Findings {
+  outcomes: Outcomes,
+
+  // The span of each floor, rope and load, and each sway's group and position in it.
+  places: List<Int>,
+  seats: List<(Int, Int)>,
+}
+
 // Returns the trials for each strength of sway, and within that for each floor.
 pub fn sweep(study: Study) -> List<List<FloorTrials>> fails Invalid {
   claim if succeeds { is_sound(study) and covers(study, result) }
+  claim if succeeds {
+    run_study(study) returns findings and findings.explain(study, result)
+  }
+
   claim if fails { not is_sound(study) or is_too_extreme(study) }
 
-  study.check()
-  (groups, seats) = group_sways(study)
-  (outcomes, places) = run_spans(study, groups)
+  findings = run_study(study)
 
   // The lists are allocated on the thread that frees them, or the memory is slow to be reused.
   per_floor = study.ropes.size * study.loads.size
@@ -42,60 +53,128 @@ pub fn sweep(study: Study) -> List<List<FloorTrials>> fails Invalid {
 
   table.parallel_each((sway, edit floors) => {
     invariant every at in 0..sway {
-      every trials in table[at] { covers_floor(study, trials) }
+      every floor, trials in table[at] {
+        covers_floor(study, trials) and findings.explain_floor(study, at, floor, trials)
+      }
     }
 
-    fill_floors(edit floors, study, outcomes, places, seats[sway])
+    findings.fill_floors(study, sway, edit floors)
   })
 
   table
 }
 
-fn fill_floors(
-  edit floors: [FloorTrials],
-  study: Study,
-  outcomes: Outcomes,
-  places: [Int],
-  seat: (Int, Int),
-) {
-  claim every trials in floors { covers_floor(study, trials) }
+pub fn run_study(study: Study) -> Findings fails Invalid {
+  claim if succeeds { is_sound(study) and result.are_right(study) }
+  claim if fails { not is_sound(study) or is_too_extreme(study) }
 
-  per_floor = study.ropes.size * study.loads.size
-  for floor in 0..floors.size {
-    fill_floor(edit floors[floor], study, outcomes, places[floor * per_floor..], seat)
-  }
+  study.check()
+  (groups, seats) = group_sways(study)
+  (spans, places) = list_spans(study)
+  outcomes = run_all(spans, groups, study) else fail blame_extreme(study)
+  Findings { outcomes, places, seats }
 }
 
-fn fill_floor(
-  edit trials: FloorTrials,
-  study: Study,
-  outcomes: Outcomes,
-  places: [Int],
-  seat: (Int, Int),
-) {
-  claim covers_floor(study, trials)
+fn Findings.fill_floors(self, study: Study, sway: Size, edit floors: [FloorTrials]) {
+  proved require @are_right(study) and sway < study.sways.size and floors.size == study.floors.size
 
-  (group, rank) = seat
+  claim every floor, trials in floors {
+    covers_floor(study, trials) and @explain_floor(study, sway, floor, trials)
+  }
+
+  for floor in 0..floors.size { @fill_floor(study, sway, floor, edit floors[floor]) }
+}
+
+fn Findings.fill_floor(self, study: Study, sway: Size, floor: Size, edit trials: FloorTrials) {
+  proved require @are_right(study) and sway < study.sways.size and floor < study.floors.size
+
+  claim covers_floor(study, trials) and @explain_floor(study, sway, floor, trials)
+
+  (group, rank) = @seats[sway]
   loads = study.loads.size
+  places = @places[floor * study.ropes.size * loads..]
   trials.clear()
   for rope in 0..study.ropes.size {
     invariant trials.size == rope * loads and are_in_order(trials, loads)
+    invariant @explain_floor(study, sway, floor, trials)
 
     for load in 0..loads {
-      Outcome { safe_seconds, peak } = outcomes.of(places[trials.size], group, rank)
+      invariant @explain_floor(study, sway, floor, trials)
+
+      Outcome { safe_seconds, peak } = @outcomes.of(places[trials.size], group, rank)
       trials.push(Trial { rope, load, safe_seconds, peak })
     }
   }
 }
 
-// Returns the outcomes, and which span each floor, rope and load has among them.
-fn run_spans(study: Study, groups: [SwayGroup]) -> (Outcomes, List<Int>) fails Invalid {
-  proved require is_sound(study) and can_run(groups, study)
+// Each trial is the right outcome of a run of its own rope, floor and load, in its own sway.
+pub spec fn Findings.explain(self, study: Study, table: [List<FloorTrials>]) -> Bool {
+  every sway, floors in table {
+    every floor, trials in floors { @explain_floor(study, sway, floor, trials) }
+  }
+}
 
-  claim if fails { is_too_extreme(study) }
+pub spec fn Findings.explain_floor(
+  self,
+  study: Study,
+  sway: Int,
+  floor: Int,
+  trials: [Trial],
+) -> Bool {
+  every trial in trials {
+    @get(study, sway, floor, trial.rope, trial.load) is some((outcome, log))
+      and outcome.safe_seconds == trial.safe_seconds
+      and identical(outcome.peak, trial.peak)
+      and is_own_outcome(study, sway, floor, trial.rope, trial.load, outcome, log)
+  }
+}
 
-  (spans, places) = list_spans(study)
-  (run_all(spans, groups, study) else fail blame_extreme(study), places)
+pub spec fn is_own_outcome(
+  study: Study,
+  sway: Int,
+  floor: Int,
+  rope: Int,
+  load: Int,
+  outcome: Outcome,
+  log: Log,
+) -> Bool {
+  0 <= sway < study.sways.size
+    and 0 <= floor < study.floors.size
+    and 0 <= rope < study.ropes.size
+    and 0 <= load < study.loads.size
+    and log.chain.is_for(
+      Span.of(study, study.ropes[rope], floor).loaded(study, study.ropes[rope], study.loads[load]),
+      study.sways[sway].period,
+      study,
+    )
+    and is_outcome(outcome, log, study.sways[sway].amplitude, study)
+}
+
+pub spec fn Findings.get(
+  self,
+  study: Study,
+  sway: Int,
+  floor: Int,
+  rope: Int,
+  load: Int,
+) -> (Outcome, Log)? {
+  (group, rank) = try @seats.get(sway)
+  span = try @places.get(position(study.ropes.size, study.loads.size, floor, rope, load))
+  @outcomes.get(span, group, rank)
+}
+
+pub spec fn Findings.are_right(self, study: Study) -> Bool {
+  every sway in 0..study.sways.size {
+    every floor in 0..study.floors.size {
+      every rope in 0..study.ropes.size {
+        every load in 0..study.loads.size {
+          if @get(study, sway, floor, rope, load) is some((outcome, log)) {
+            is_own_outcome(study, sway, floor, rope, load, outcome, log)
+          }
+        }
+      }
+    }
+  }
 }
 
 // No sway, floor, rope or load is left out.

@@ -22,7 +22,8 @@ pub spec fn is_outcome(outcome: Outcome, log: Log, amplitude: F64, study: Study)
   }
 
   reach = log.chain.span.reach(amplitude)
-  log.history.chain is some(chain)
+  0.0 <= reach <= 1.2e38
+    and log.history.chain is some(chain)
     and identical(chain, log.chain)
     and log.history.rises()
     and is_rounded_down(outcome.safe_seconds, log, reach, study.duration)

@@ -1,7 +1,10 @@
-// Rules about a table as a controller meets it, by looking up a measured sway.
+// Rules about a table as a controller meets it.
 
 import ./controller { is_as_strict }
+import ./outcome { Log, Outcome, is_outcome, share }
 import ./ropesway { Study, Table }
+import ./sweep { run_study }
+import ./watch { share_keeps_order }
 
 pub proof fn stronger_sway_never_relaxes(table: Table, weaker: F64, stronger: F64) {
   require 0.0 <= weaker <= stronger
@@ -25,4 +28,63 @@ pub fn obeying_the_table_is_safe(study: Study, sway: Size, from: Size) -> Bool {
 
   level.rules[from].avoid
     or table.trials[sway][from].all(trial => trial.safe_seconds >= study.stop_time)
+}
+
+// The same harm, down to the steps of each rope's own chain. While a car waits as long as a level
+// allows, no rope with any load loses its clearance, in that level's sway or in a weaker one.
+pub proof fn no_chain_catches(
+  study: Study,
+  sway: Size,
+  weaker: Size,
+  floor: Size,
+  rope: Size,
+  load: Size,
+) {
+  require weaker <= sway < study.sways.size, floor < study.floors.size
+  require rope < study.ropes.size, load < study.loads.size
+
+  claim if Table.of(study) returns table and run_study(study) returns findings {
+    rule = table.levels[sway].rules[floor]
+    seconds = if rule.may_park { study.duration } else { rule.safe_wait }
+    findings.get(study, weaker, floor, rope, load) is some((_, log))
+      and is_clear_for(seconds, log, study.sways[weaker].amplitude)
+  }
+
+  if Table.of(study) returns table and run_study(study) returns findings {
+    rule = table.levels[sway].rules[floor]
+    seconds = if rule.may_park { study.duration } else { rule.safe_wait }
+    trial = table.trials[weaker][floor][rope * study.loads.size + load]
+    prove trial.rope == rope and trial.load == load
+    prove seconds <= trial.safe_seconds
+    if findings.get(study, weaker, floor, rope, load) is some((outcome, log)) {
+      outcome_is_safe(outcome, log, study.sways[weaker].amplitude, study, seconds)
+    }
+  }
+}
+
+// Every step in those seconds is under 98% of the clearance. If the chain stopped before their end,
+// then no peak that it could yet have come to is over that.
+spec fn is_clear_for(seconds: Int, log: Log, amplitude: F64) -> Bool {
+  reach = log.chain.span.reach(amplitude)
+  steps = seconds * log.chain.grid.steps_per_second
+  log.chain.span.top_lean == 0.0
+    or ((every step, peak in log.history.peaks { step > steps or share(peak, reach) < 0.98 })
+      and (steps <= log.history.steps()
+        or every later: F32 { not (log.could_reach(later) and share(later, reach) >= 0.98) }))
+}
+
+proof fn outcome_is_safe(outcome: Outcome, log: Log, amplitude: F64, study: Study, seconds: Int) {
+  require is_outcome(outcome, log, amplitude, study), 0 <= seconds <= outcome.safe_seconds
+
+  claim is_clear_for(seconds, log, amplitude)
+
+  if log.chain.span.top_lean != 0.0 {
+    reach = log.chain.span.reach(amplitude)
+    rate = log.chain.grid.steps_per_second
+    last = min(outcome.safe_seconds * rate, log.history.steps())
+    prove seconds * rate <= outcome.safe_seconds * rate <= study.duration * rate
+    prove every step in 0..last + 1 { share(log.history.peaks[step], reach) < 0.98 } by {
+      share_keeps_order(log.history.peaks[step], log.history.peaks[last], reach)
+    }
+  }
 }

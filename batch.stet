@@ -1,6 +1,8 @@
 // Integrates sixteen chains side by side, one in each SIMD lane. Each lane has its own time step
 // and its own clock, so a new chain can start in one while the others go on.
 
+part proofs/batch
+
 import ./beads { Beads, Row, Shaking, WideRow, lanes, larger, wide_zeros, zeros }
 import ./chain { Chain }
 
@@ -146,6 +148,8 @@ pub type Batch {
   pub readonly peaks: List<Row>,
   pub readonly histories: ProofOnly<List<History>>,
 }
+  // The points are climbed in pairs.
+  claim (@points.size == 0 or @points.size % 2 == 1) and every count in @segments { count % 2 == 0 }
   claim @peaks.size == stretch and @histories.size == lanes
   claim every lane in 0..lanes {
     @histories[lane].rises()
@@ -201,6 +205,8 @@ pub fn Batch.stop(edit self, lane: Lane) {
 }
 
 fn Batch.reset(edit self, lane: Lane, segments: Size) {
+  proved require segments % 2 == 0
+
   @excess.offset[lane] = 1.0
   @excess.velocity[lane] = 1.0
   before = replace(edit @segments[lane], segments)
@@ -339,6 +345,17 @@ inline fn step_twice(
   second_drive: Row,
 ) -> (Step, Step) {
   require points.size >= 3
+  proved require points.size == 0 or points.size % 2 == 1
+
+  // In each lane, it's exactly two plain steps, and their extremes leave out no point.
+  spec job = TwoSteps { points: old points, growth, first_drive, second_drive }
+  claim every lane in 0..lanes {
+    every at in 1..points.size - 1 {
+      is_spot(points[at].motion, lane, job.twice(lane, at))
+        and result.0.includes(lane, job.once(lane, at).offset)
+        and result.1.includes(lane, job.twice(lane, at).offset)
+    }
+  }
 
   var first = Step { drive: first_drive, gap_below: points[1].motion.offset }
   pull = loaded(points[1].pull)
@@ -354,17 +371,24 @@ inline fn step_twice(
 
   // Going by twos saves moving the rows that are carried from one register to another.
   last = points.size - 2
-  for at in 2..last by 2 {
-    climb.pass(edit points, at)
-    climb.pass(edit points, at + 1)
+  var at = 2
+  while at < last {
+    invariant at % 2 == 0 and at <= last + 1 and climb.is_at(at, points, job)
+
+    climb.pass(edit points, at, proof_only(job))
+    climb.pass(edit points, at + 1, proof_only(job))
+    at += 2
   }
 
   points[last].motion = climb.second.move(climb.behind.motion, climb.behind.pull, zeros, growth)
   (climb.first, climb.second)
 }
 
-inline fn Climb.pass(edit self, edit points: [Point], at: Int) {
+inline fn Climb.pass(edit self, edit points: [Point], at: Int, job: ProofOnly<TwoSteps>) {
   require 1 <= at < points.size - 1
+  proved require @is_at(at, points, job)
+
+  claim @is_at(at + 1, points, job)
 
   pull = loaded(points[at].pull)
   above = copy points[at + 1].motion.offset
@@ -381,6 +405,8 @@ inline fn Climb.pass(edit self, edit points: [Point], at: Int) {
 
 // A plain copy would be read from the list again at each use.
 inline fn loaded(pull: Pull) -> Pull {
+  claim identical(result, pull)
+
   var below = zeros, above = zeros, push = zeros
   for k in 0..lanes {
     (below[k], above[k], push[k]) = (pull.below[k], pull.above[k], pull.push[k])
@@ -396,6 +422,11 @@ inline fn Step.move(
   offset_above: Row,
   growth: Row,
 ) -> Motion {
+  claim identical(@drive, old @drive)
+  claim every lane in 0..lanes {
+    @has_moved(old self, lane, motion, pull, offset_above, growth, result)
+  }
+
   var offset = motion.offset, velocity = motion.velocity, gap = @gap_below
   var highest = @highest, lowest = @lowest
   for k in 0..lanes {

@@ -4,7 +4,7 @@
 // are spaced so that a wave takes the same time to cross each segment. That puts more of them where
 // the rope is slack, and lets one time step suit all of them.
 
-import ./drift { allowed_mistuning, mistuning, overtones_drift }
+import ./drift { is_out_of_tune, overtones_drift }
 import ./study { Rope, Study, Sway }
 
 pub const gravity = 9.80665
@@ -109,12 +109,10 @@ pub fn Span.grid(self, study: Study, period: F64) -> Grid? {
   var grid = try choose_grid(@travel_time, period)
   if @top_lean == 0.0 { return grid }  // Nothing shakes it.
 
-  allowed = allowed_mistuning(self, period, study.duration)
   if overtones_drift(self, period, study.duration) { grid = try finer(grid, @travel_time) }
-  is_violent = @reach(study.strongest_amplitude()) > violent_reach
-  while mistuning(self, period, grid) > allowed
+  while is_out_of_tune(self, period, study.duration, grid)
       or @is_too_slack_for(grid)
-      or (is_violent and grid.steps_per_second < min_violent_steps_per_second) {
+      or @starts_too_slowly_on(grid, study) {
     decreases max_steps_per_second - grid.steps_per_second
 
     grid = try finer(grid, @travel_time)
@@ -126,6 +124,11 @@ pub fn Span.grid(self, study: Study, period: F64) -> Grid? {
 // A segment has one stiffness, which won't do if a wave's speed more than doubles along it.
 fn Span.is_too_slack_for(self, grid: Grid) -> Bool {
   gravity / 2.0 * @travel_time > @bottom_speed * F64(grid.segments)
+}
+
+fn Span.starts_too_slowly_on(self, grid: Grid, study: Study) -> Bool {
+  grid.steps_per_second < min_violent_steps_per_second
+    and @reach(study.strongest_amplitude()) > violent_reach
 }
 
 // Returns none if the numbers are too extreme to simulate.

@@ -11,44 +11,43 @@ import ./chain { Grid, Span, gravity }
 // How much of its peak a chain may miss by being out of tune. It's half of a clearance's margin.
 const max_shortfall = 0.01
 
+// A peak changes by about all of itself when the rope's frequencies move as far as the sway is from
+// a resonance. Damping and a short duration each widen that resonance.
+pub fn is_out_of_tune(span: Span, period: F64, duration: Int, grid: Grid) -> Bool {
+  needed = mistuning(span, period, grid) * (1.0 / max_shortfall)
+  if needed <= 2.0 * span.damping or needed * F64(duration) <= 0.5 * period { return false }
+
+  // A weightless rope resonates at whole numbers of half waves, and a heavy one up to this share
+  // away from them.
+  half_waves = span.half_waves(period)
+  mode = max(half_waves.round_half_even(), 1.0)
+  doubt = min(heaviness(span) / (8.0 * pi * pi * mode * mode), 0.25 / mode)
+  if (half_waves / mode - 1.0).abs() - doubt < needed { return true }
+
+  // If the rope rings a whole number of times in a few sways, their crests can keep missing each
+  // other. That matters less the larger the numbers are, and only while the ringing lasts. A rope
+  // whose frequency is 32 times the sway's hardly rings at all.
+  if needed <= 8.0 * span.damping or half_waves <= 1.0 / 32.0 { return false }
+  [1.0, 2.0, 3.0].any(sways => {
+    rings = max((sways / half_waves).round_half_even(), 2.0)
+    ((half_waves * rings / sways - 1.0).abs() - doubt) * rings * sways < needed
+  })
+}
+
 // About how far out the chain's mode nearest to the sway is, as a share of its frequency. Some of
 // that comes from a wave crossing less than a segment in each step, and some from the rope's
 // weight.
-pub fn mistuning(span: Span, period: F64, grid: Grid) -> F64 {
+fn mistuning(span: Span, period: F64, grid: Grid) -> F64 {
   segments = F64(grid.segments)
   crossed = segments / (span.travel_time * F64(grid.steps_per_second))
   turn = pi * max(span.half_waves(period), 1.0)
   ((1.0 - crossed * crossed) * turn * turn + 1.5 * heaviness(span)) / (24.0 * segments * segments)
 }
 
-// A peak changes by about all of itself when the rope's frequencies move as far as the sway is from
-// a resonance. Damping and a short duration each widen that resonance.
-pub fn allowed_mistuning(span: Span, period: F64, duration: Int) -> F64 {
-  half_waves = span.half_waves(period)
-  mode = max(half_waves.round_half_even(), 1.0)
-
-  // A weightless rope resonates at whole numbers of half waves, and a heavy one up to this share
-  // away from them.
-  doubt = min(heaviness(span) / (8.0 * pi * pi * mode * mode), 0.25 / mode)
-  var distance = max((half_waves / mode - 1.0).abs() - doubt, 2.0 * span.damping)
-
-  // If the rope rings a whole number of times in a few sways, their crests can keep missing each
-  // other. That matters less the larger the numbers are, and only while the ringing lasts. A
-  // rope that rings 32 times in each sway hardly rings at all.
-  for sways in 1..=3 {
-    if half_waves <= 1.0 / 32.0 or distance <= 8.0 * span.damping { break }
-    rings = max((F64(sways) / half_waves).round_half_even(), 2.0)
-    off = (half_waves * rings / F64(sways) - 1.0).abs() - doubt
-    distance = min(distance, max(off * rings * F64(sways), 8.0 * span.damping))
-  }
-
-  max_shortfall * max(distance, 0.5 * period / F64(duration))
-}
-
 // A long rope's overtones are a large part of its swing, and are further out of tune. If they ring
 // for 300 periods, their crests line up at other times than a continuous rope's do.
 pub fn overtones_drift(span: Span, period: F64, duration: Int) -> Bool {
-  F64(duration) > 300.0 * period and span.damping < 1.0 / 1200.0 and span.half_waves(period) > 1.0
+  span.damping < 1.0 / 1200.0 and F64(duration) > 300.0 * period and span.half_waves(period) > 1.0
 }
 
 // How much the wave speed changes along the rope, squared, over the product of those at its ends.

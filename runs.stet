@@ -1,6 +1,7 @@
 // Runs a chain for every span and period, and finds what each strength of sway does to it.
 
 import math { tau }
+import parallel
 import ./batch { Lineup }
 import ./beads { Shaking, beads_of, lanes }
 import ./chain { Chain, Grid, Span }
@@ -159,6 +160,10 @@ fn list_runs(spans: [Span], groups: [SwayGroup], study: Study) -> List<Run>? {
   claim if result is some(runs) { are_planned(runs, spans, groups, study) }
 
   strongest = study.strongest_amplitude()
+  grids = parallel.filled_by(spans.size * groups.size, at => {
+    spans[at / groups.size].grid(study, groups[at % groups.size].period)
+  })
+
   var runs = List<Run>()
   for at, span in spans {
     invariant are_planned(runs, spans, groups, study)
@@ -169,7 +174,7 @@ fn list_runs(spans: [Span], groups: [SwayGroup], study: Study) -> List<Run>? {
       invariant group == 0
         or (runs.last() is some(run) and run.span == at and run.first_group + run.groups == group)
 
-      grid = try span.grid(study, sways.period)
+      grid = try grids[at * groups.size + group]
       if group > 0 and runs[runs.size - 1].grid == grid {
         runs[runs.size - 1].groups += 1
       } else {

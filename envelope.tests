@@ -2,7 +2,7 @@ import ./beads { beads_of }
 import ./chain { Chain }
 import ./study { Rope, Study, Sway }
 import ./tests/plain { PlainRope }
-import ./tests/samples { Case, compensation_rope, dialed, small_study }
+import ./tests/samples { Case, between, compensation_rope, dialed, small_study }
 
 fn envelope_of(chains: [Chain]) -> Envelope { Envelope.of(beads_of(chains), Shaking.of(chains)) }
 
@@ -43,6 +43,12 @@ test "so does one with no damping, or with very heavy damping" {
   study = small_study()
   rope = Rope { ..compensation_rope(), damping: each(0.0, 0.3, 1.0) }
   _ = closest_approach(Case { study, rope, load: 0.0, sway: study.sways[1] }, each(0, 3, 5), 40)
+}
+
+test "so does any rope whose slowest mode barely rings" (dials: [u8; 10], damping: u8) {
+  var case = dialed(dials)
+  case.rope.damping = between(0.1, 1.0, damping)
+  _ = closest_approach(case, 1, 30)
 }
 
 fn chain_at(floor: Size, damping: F64) -> Chain {

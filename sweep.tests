@@ -227,3 +227,9 @@ test "a rope that ends at the ground isn't shaken" {
   study.ropes = [Rope { ..study.ropes[1], upper: :fixed(0.0), clearance: 1.0e-30, damping: -0.0 }]
   expect sweep(study)[1].flatten().all(trial => trial.safe_seconds == 40 and trial.peak == 0.0)
 }
+
+test "a tower of any shape shakes its ropes as it does the plain version's" {
+  var study = small_study()
+  study.tower.shape = each(0.01, 0.5, 1.0, 8.0)
+  expect_plain_trials(study, each(0, 3, 5))
+}

@@ -104,6 +104,16 @@ test "it covers a long rope whose overtones ring for an hour" {
   expect_covered(study_of(185.0, 568.0, 110.0, 0.0), 4.4, 3600)
 }
 
+test "it covers a heavy rope, which resonates well away from where a weightless one would" {
+  set_time_limit(120s)
+  expect_covered_near(study_of(100.0, 160.0, each(1.5, 6.0), 0.0), 1, 1.0, each(-0.4, 0.4), 280.0)
+}
+
+test "it covers a rope that rings three times in two sways" {
+  set_time_limit(120s)
+  expect_covered_near(study_of(46.0, 86.0, 25.2, 0.0), 1, 1.5, each(-0.03, 0.0, 0.03), 800.0)
+}
+
 test "it covers a rope that has almost no tension at its lower end" {
   expect_covered(study_of(135.0, 172.0, each(0.2, 0.5), each(0.01, 0.2)), each(8.96, 7.0), 100)
   expect_covered(study_of(96.0, 111.0, 0.06, 1.0), 11.76, 20)

@@ -21,6 +21,9 @@ const min_ringing_segments = 16
 const violent_reach = 2.0
 const min_violent_steps_per_second = 12
 
+// The bend at the ground only asks for more where the shaft moves by over the clearance.
+const max_ground_segments = 400
+
 // The chain blows up if a wave can cross more than one segment in a step. Just under one, its
 // frequencies are at their most accurate.
 const max_segments_per_step = 0.98
@@ -112,6 +115,7 @@ pub fn Span.grid(self, study: Study, period: F64) -> Grid? {
   if overtones_drift(self, period, study.duration) { grid = try finer(grid, @travel_time) }
   while is_out_of_tune(self, period, study.duration, grid)
       or @is_too_slack_for(grid)
+      or @misses_the_ground_on(grid, study)
       or @starts_too_slowly_on(grid, study) {
     decreases max_steps_per_second - grid.steps_per_second
 
@@ -124,6 +128,14 @@ pub fn Span.grid(self, study: Study, period: F64) -> Grid? {
 // A segment has one stiffness, which won't do if a wave's speed more than doubles along it.
 fn Span.is_too_slack_for(self, grid: Grid) -> Bool {
   gravity / 2.0 * @travel_time > @bottom_speed * F64(grid.segments)
+}
+
+// The shaft bends at the ground, and more sharply the lower the tower's shape is. A rope may swing
+// most right there, between two points. This keeps what's missed to about 1% of the clearance.
+fn Span.misses_the_ground_on(self, grid: Grid, study: Study) -> Bool {
+  if @bottom >= 0.0 or grid.segments >= max_ground_segments { return false }
+  sharpness = min(0.5 / (@shape * @shape), 4.0)
+  F64(grid.segments) < 100.0 * sharpness * @reach(study.strongest_amplitude())
 }
 
 fn Span.starts_too_slowly_on(self, grid: Grid, study: Study) -> Bool {

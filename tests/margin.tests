@@ -7,6 +7,8 @@ import ../study { Floor, Rope, Study, Sway, Tower }
 import ./plain { PlainRope }
 import ./samples { between, compensation_rope }
 
+const clearance = 0.3
+
 // One rope of 1 kg/m, so its tension is the square of a wave's speed at its lower end.
 fn study_of(bottom: F64, top: F64, speed: F64, damping: F64) -> Study {
   rope = Rope {
@@ -15,6 +17,7 @@ fn study_of(bottom: F64, top: F64, speed: F64, damping: F64) -> Study {
     upper: :fixed(top),
     mass_per_metre: 1.0,
     tension: speed * speed,
+    clearance,
     damping,
   }
 
@@ -29,23 +32,29 @@ fn study_of(bottom: F64, top: F64, speed: F64, damping: F64) -> Study {
   }
 }
 
-// The clearance is 0.3 m.
-fn expect_covered(take study: Study, period: F64, duration: Int, amplitude: F64 = 0.1) {
-  sway = Sway { amplitude, period }
+// The peak after each second, on the package's grid and on the finer one.
+fn peaks_of(take study: Study, sway: Sway, duration: Int) -> List<(F64, F64)> {
   study.sways = [sway]
   study.duration = duration
   rope = study.ropes[0]
   grid = Chain.of(study, rope, 0, 0.0, sway)?.grid else panic("an ordinary rope")
   finer = Grid { segments: 3 * grid.segments, steps_per_second: 3 * grid.steps_per_second }
 
-  var usual = PlainRope(study, rope, 0, 0.0, sway, grid)
+  var usual = PlainRope(study, rope, 0, 0.0, sway, grid), peaks = List<(F64, F64)>()
   var fine = PlainRope(study, rope, 0, 0.0, sway, finer)
-  for second in 1..=duration {
+  for _ in 0..duration {
     usual.advance_second()
     fine.advance_second()
+    peaks.push((usual.peak, fine.peak))
+  }
 
+  peaks
+}
+
+fn expect_covered(study: Study, period: F64, duration: Int, amplitude: F64 = 0.1) {
+  for at, (usual, fine) in peaks_of(study, Sway { amplitude, period }, duration) {
     // A chain lags in its first steps, which is harmless while the rope is far from its shaft.
-    expect usual.peak >= 0.98 * fine.peak or (second == 1 and fine.peak < 0.5 * rope.clearance)
+    expect usual >= 0.98 * fine or (at == 0 and fine < 0.5 * clearance)
   }
 }
 
@@ -141,4 +150,29 @@ test "it covers any lightly damped rope near any such period" (tuning: Tuning, d
   study = study_of(bottom, top, between(20.0, 160.0, dials[2]), between(0.0, 0.002, dials[3]))
   off = between(-0.6, 0.6, dials[4]) / tuning.multiple
   expect_covered_near(study, tuning.mode, tuning.multiple, off, 200.0 / tuning.multiple)
+}
+
+// Where a rope passes through the ground, a chain is only held to 2% of the clearance.
+fn expect_covered_at_ground(take study: Study, shape: F64, sway: Sway) {
+  study.tower.shape = shape
+  for (usual, fine) in peaks_of(study, sway, 6) {
+    expect fine - usual <= 0.02 * max(fine, clearance)
+  }
+}
+
+test "it covers the bend in the shaft at the ground" {
+  sway = Sway { amplitude: each(0.15, 0.5), period: 6.0 }
+  expect_covered_at_ground(study_of(each(-9.0, -20.0), 60.0, 60.0, 0.01), each(0.3, 0.6, 1.0), sway)
+}
+
+test "it covers that bend in any tower" (dials: [u8; 6]) {
+  set_time_limit(120s)
+  study = study_of(
+    between(-30.0, 0.0, dials[0]),
+    between(40.0, 400.0, dials[1]),
+    between(15.0, 80.0, dials[2]),
+    0.01,
+  )
+  sway = Sway { amplitude: between(0.0, 0.6, dials[3]), period: between(3.0, 12.0, dials[4]) }
+  expect_covered_at_ground(study, between(0.5, 2.5, dials[5]), sway)
 }

@@ -1,5 +1,5 @@
 #!/bin/sh
-# Runs the demo and the largest studies on real vector instructions, which the other tests don't use.
+# Runs the demo and the largest studies as built programs.
 set -e
 work=$(mktemp -d)
 trap 'rm -rf "$work"' EXIT

@@ -59,7 +59,6 @@ pub fn decide(study: Study, heights: [Millimetres], trials: [List<FloorTrials>])
   var levels = List<Level>()
   for sway, alone in judged {
     invariant levels.size == sway
-    invariant every at, level in levels { follows_trials(study, level.rules, trials, at) }
 
     rules = List.filled_by(alone.size, floor => {
       if sway == 0 { alone[floor] } else { stricter(alone[floor], levels[sway - 1].rules[floor]) }

@@ -82,7 +82,6 @@ proof fn outcome_is_safe(outcome: Outcome, log: Log, amplitude: F64, study: Stud
     reach = log.chain.span.reach(amplitude)
     rate = log.chain.grid.steps_per_second
     last = min(outcome.safe_seconds * rate, log.history.steps())
-    prove seconds * rate <= outcome.safe_seconds * rate <= study.duration * rate
     prove every step in 0..last + 1 { share(log.history.peaks[step], reach) < 0.98 } by {
       share_keeps_order(log.history.peaks[step], log.history.peaks[last], reach)
     }

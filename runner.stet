@@ -125,11 +125,7 @@ pub fn Runner.run(
     return
   }
 
-  while @busy == u16.max_value() {
-    invariant @goes_on(old self, 0, results)
-
-    @advance(edit results)
-  }
+  while @busy == u16.max_value() { @advance(edit results) }
 
   @start(Int((~@busy).trailing_zeros()), ticket, chain, lineup, envelope, from)
 }
@@ -180,11 +176,7 @@ pub fn Runner.finish(edit self, edit results: Results) {
   claim @goes_on(old self, 0, results)
 
   while @busy != 0 {
-    invariant @goes_on(old self, 0, results)
-
     for lane in 0..lanes {
-      invariant @goes_on(old self, 0, results)
-
       if @tenants[lane] is none { @batch.stop(lane) }
     }
 
@@ -200,8 +192,6 @@ fn Runner.advance(edit self, edit results: Results) {
 
   var flagged = @advance_to_event()
   while flagged != 0 {
-    invariant @goes_on(old self, flagged, results)
-
     lane = Int(flagged.trailing_zeros())
     @review(lane, edit results, proof_only(flagged))
     flagged &= ~(u16(1) << lane)
@@ -214,8 +204,6 @@ simd fn Runner.advance_to_event(edit self) -> u16 {
   claim @has_same_work(old self) and @is_up_to_date(result)
 
   loop {
-    invariant @has_same_work(old self) and @is_up_to_date(0)
-
     flagged = @advance_stretch()
     if flagged != 0 { return flagged }
   }

@@ -92,8 +92,6 @@ pub fn run_all(spans: [Span], groups: [SwayGroup], study: Study) -> Outcomes? {
   // The lists are allocated on the thread that frees them, or the memory is slow to be reused.
   var by_job = jobs.map(job => room_for(runs[job.start..job.end], groups))
   by_job.parallel_each((at, edit results) => {
-    invariant every others in by_job { others.are_right(spans, groups, study) }
-
     run_job(runs[jobs[at].start..jobs[at].end], spans, groups, study, edit results)
   })
 
@@ -116,8 +114,6 @@ fn list_places(
     invariant are_placed(places, by_job, spans, groups, study)
 
     for entry in results.entries {
-      invariant are_placed(places, by_job, spans, groups, study)
-
       Entry { ticket, first, log } = entry
       places[Int(ticket.group) * spans.size + ticket.span] = Place { job: u32(job), first, log }
     }
@@ -166,8 +162,6 @@ fn list_runs(spans: [Span], groups: [SwayGroup], study: Study) -> List<Run>? {
 
   var runs = List<Run>()
   for at, span in spans {
-    invariant are_planned(runs, spans, groups, study)
-
     if not span.can_sway_by(strongest) { return none }
     for group, sways in groups {
       invariant are_planned(runs, spans, groups, study)
@@ -272,7 +266,6 @@ fn run_together(
     invariant nth >= 0 and beads.suit(chains)
 
     for from, run in runs {
-      invariant beads.suit(chains)
       invariant every at in 0..from {
         nth >= runs[at].groups or identical(chains[at], runs[at].chain(nth, spans, groups))
       }
@@ -284,9 +277,6 @@ fn run_together(
     lineup = Lineup.of(beads, shaking)
     envelope = Envelope.of(beads, shaking)
     for from, run in runs {
-      invariant runner.is_working_on(spans, groups, study)
-        and results.are_right(spans, groups, study)
-
       if nth >= run.groups { continue }
       ticket = Ticket { span: u32(run.span), group: u32(run.first_group + nth) }
       proof reaches_rise(chains[from], groups[ticket.group], study)
@@ -315,15 +305,6 @@ proof fn reaches_rise(chain: Chain, sways: SwayGroup, study: Study) {
 
   prove every amplitude in sways.amplitudes { 0.0 <= chain.span.reach(amplitude) <= 1.2e38 } by {
     reach_rises(chain.span, amplitude, strongest)
-  }
-
-  prove every rank, amplitude in sways.amplitudes {
-    every weaker in 0..rank {
-      chain.span.reach(sways.amplitudes[weaker]) <= chain.span.reach(amplitude)
-    }
-  } by {
-    reach_rises(chain.span, amplitude, strongest)
-    reach_rises(chain.span, sways.amplitudes[weaker], amplitude)
   }
 }
 

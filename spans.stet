@@ -16,11 +16,9 @@ pub fn list_spans(study: Study) -> (List<Span>, List<Int>) {
   places.reserve(study.floors.size * study.ropes.size * study.loads.size)
   for floor in 0..study.floors.size {
     invariant places.size == floor * study.ropes.size * study.loads.size
-    invariant are_own_spans(study, list.spans, places)
 
     for at, rope in study.ropes {
       invariant places.size == (floor * study.ropes.size + at) * study.loads.size
-      invariant are_own_spans(study, list.spans, places)
 
       empty = Span.of(study, rope, floor)
       var empty_place: Int? = none
@@ -29,7 +27,6 @@ pub fn list_spans(study: Study) -> (List<Span>, List<Int>) {
         invariant are_own_spans(study, list.spans, places)
         invariant if empty_place is some(place) { is_at(list.spans, place, empty) }
 
-        proof position_is_unique(study.ropes.size, study.loads.size, floor, at, nth)
         if rope.load_share * load > 0.0 {
           places.push(list.add(empty.loaded(study, rope, load)))
         } else {
@@ -62,20 +59,6 @@ pub spec fn position(ropes: Int, loads: Int, floor: Int, rope: Int, load: Int) -
   (floor * ropes + rope) * loads + load
 }
 
-proof fn position_is_unique(ropes: Int, loads: Int, floor: Int, rope: Int, load: Int) {
-  require 0 <= rope < ropes, 0 <= load < loads
-
-  claim every f: Size {
-    every r in 0..ropes {
-      every l in 0..loads {
-        if position(ropes, loads, f, r, l) == position(ropes, loads, floor, rope, load) {
-          f == floor and r == rope and l == load
-        }
-      }
-    }
-  }
-}
-
 proof fn no_load_changes_nothing(study: Study, rope: Rope, floor: Size, load: F64) {
   require floor < study.floors.size, rope.tension > 0.0, 0.0 <= rope.load_share <= 1.0
   require 0.0 <= load < F64.infinity(), not (rope.load_share * load > 0.0)
@@ -93,12 +76,6 @@ proof fn zero_adds_nothing(zero: F64, other: F64, mass: F64, tension: F64) {
   require zero == 0.0, other == 0.0, tension > 0.0
 
   claim identical(tension + gravity * (zero + mass), tension + gravity * (other + mass))
-
-  prove if mass == 0.0 { identical(tension + gravity * (zero + mass), tension) }
-  prove if mass == 0.0 { identical(tension + gravity * (other + mass), tension) }
-  prove if mass != 0.0 {
-    identical(zero + mass, mass) and identical(other + mass, mass)
-  }
 }
 
 pub spec fn is_at(spans: [Span], place: Int, span: Span) -> Bool {

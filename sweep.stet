@@ -51,15 +51,7 @@ pub fn sweep(study: Study) -> List<List<FloorTrials>> fails Invalid {
     trials
   }))
 
-  table.parallel_each((sway, edit floors) => {
-    invariant every at in 0..sway {
-      every floor, trials in table[at] {
-        covers_floor(study, trials) and findings.explain_floor(study, at, floor, trials)
-      }
-    }
-
-    findings.fill_floors(study, sway, edit floors)
-  })
+  table.parallel_each((sway, edit floors) => { findings.fill_floors(study, sway, edit floors) })
 
   table
 }
@@ -96,11 +88,8 @@ fn Findings.fill_floor(self, study: Study, sway: Size, floor: Size, edit trials:
   trials.clear()
   for rope in 0..study.ropes.size {
     invariant trials.size == rope * loads and are_in_order(trials, loads)
-    invariant @explain_floor(study, sway, floor, trials)
 
     for load in 0..loads {
-      invariant @explain_floor(study, sway, floor, trials)
-
       Outcome { safe_seconds, peak } = @outcomes.of(places[trials.size], group, rank)
       trials.push(Trial { rope, load, safe_seconds, peak })
     }

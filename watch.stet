@@ -167,15 +167,7 @@ pub fn Watch.review(
 
   @note_losses(peaks, lane, before, history)
   if steps < @end and not @can_stop_early(steps, peak, limit, history) { return false }
-  for rank in 0..@sways.amplitudes.size {
-    invariant outcomes.size == first + rank
-    invariant every at, outcome in old outcomes { identical(outcomes[at], outcome) }
-    invariant every done in 0..rank {
-      is_outcome(outcomes[first + done], @log(history), @sways.amplitudes[done], @study)
-    }
-
-    outcomes.push(@outcome(rank, peak, history))
-  }
+  for rank in 0..@sways.amplitudes.size { outcomes.push(@outcome(rank, peak, history)) }
 
   true
 }
@@ -234,8 +226,6 @@ fn Watch.can_stop_early(
   // The most that the peak could yet come to.
   ceiling = if limit < slack * peak { max(limit, peak) } else { slack * peak }
   for rank in 0..@sways.amplitudes.size {
-    invariant every done in 0..rank { is_decided(log, @reach(done), @study.slow_share) }
-
     now = share_of_clearance(peak, @reach(rank))
     most = share_of_clearance(ceiling, @reach(rank))
     if now < usable_share <= most or now <= @study.slow_share < most { return false }

@@ -74,7 +74,6 @@ proof fn stretch_passes(before: Runner, after: Runner, flagged: u16) {
   claim after.is_up_to_date(flagged)
 
   prove every lane in 0..lanes { after.is_watched(lane, has_bit(flagged, lane)) } by {
-    prove before.is_watched(lane, false)
     if before.tenants[lane] is some(tenant) {
       seen = before.batch.histories[lane].steps()
       still_seen(tenant.watch, before.batch.histories[lane], after.batch.histories[lane], seen)

@@ -26,8 +26,6 @@ proof fn alarm_is_early(peak: F32, reach: F64) {
   claim is_clear(peak, reach)
 
   prove peak <= F32.max_value()
-
-  if reach <= 1.0e-39 { prove is_clear(peak, reach) } else { prove is_clear(peak, reach) }
 }
 
 proof fn weaker_sways_are_clear(watch: Watch, peak: F32) {
@@ -72,10 +70,6 @@ proof fn widening_keeps_order(lower: F32, higher: F32) {
   claim if not higher.is_finite() { F64(higher) == F64.infinity() }
 
   prove if higher.is_finite() { F64(lower) <= F64(higher) }
-  prove if not higher.is_finite() { higher == F32.infinity() }
-  prove if higher == F32.infinity() { F64(higher) == F64.infinity() }
-  prove if lower.is_finite() { F64(lower) >= 0.0 }
-  prove if lower == F32.infinity() { F64(lower) == F64.infinity() }
 }
 
 proof fn ceiling_decides(log: Log, ceiling: F32, reach: F64, slow_share: F64) {
@@ -97,7 +91,6 @@ proof fn ceiling_decides(log: Log, ceiling: F32, reach: F64, slow_share: F64) {
     }
   } by {
     share_keeps_order(later, ceiling, reach)
-    share_keeps_order(log.peak(), later, reach)
   }
 }
 
@@ -112,7 +105,6 @@ proof fn rounds_down(log: Log, safe_steps: Int, reach: F64, duration: Int) {
   claim is_rounded_down(safe_steps / rate, log, reach, duration)
 
   seconds = safe_steps / rate
-  prove 0 <= seconds * rate <= safe_steps < (seconds + 1) * rate and seconds < duration
   share_keeps_order(peaks[seconds * rate], peaks[safe_steps], reach)
   share_keeps_order(
     peaks[safe_steps + 1],

@@ -6,6 +6,7 @@
 - **What is the rope doing when the car arrives?** Here it hangs still in its shaft, as the tower passes through upright. Swing that a rope brings from another floor isn't counted, so waiting times can't be chained from one restricted floor to the next.
 - **Does the tower sway in one direction?** Here it does, in one mode. A tower with two axes needs a study for each, and the stricter of the two answers.
 - **Must every sway strength have a lane of its own?** The spec has each lane integrate one car position, load and sway strength. Here every peak does come from integrating a chain in a lane, but strengths that share a period are scaled from one run, since the motion is linear. A model with nonlinear ropes couldn't do that, or stop early as this does.
+- **How close must a chain be to a continuous rope?** The spec only compares it with the plain version. Here it has to stay within the 2% margin, and gets a finer grid where it wouldn't. A rope that passes through the ground gets no more than 800 segments for that reason, so it may be further out in a sway that's wider than its clearance, above all in a tower whose shape is under 1.
 
 ## Rules that must always hold
 1. A floor is offered for parking only if every rope keeps its clearance there, with every tested load.
@@ -19,5 +20,6 @@
 - Floors have to be listed from the lowest, at least 1 mm apart, and sways by rising amplitude. They're refused and not sorted, since their positions are their numbers.
 - `stop_time` can't be longer than `duration`, or a floor could be both avoided and offered for parking.
 - `duration` can't be over 2^56 s, the most that a waiting time can hold.
+- A rope's grid depends on the study's duration and on its strongest sway. So changing either can move a peak by a percent or so, and with it a wait, in the weaker sways too.
 - A floor can be both slow and offered for parking. The way to a parking floor may lead past avoided floors.
 - A rope that would need over 65,536 segments or 2^24 steps a second is refused, as is one whose shaft moves about 10^38 times its clearance. These come from mistaken units, or from a tension of next to nothing, such as a millionth of a newton.

@@ -51,7 +51,7 @@ That study has one rope, but a real one should list every span. demo/main.stet h
 Each level also answers for all the weaker sways. To see which rope and load restrict a floor, read `table.trials[sway][floor]`.
 
 ## The model
-A rope is a chain of points whose tension grows with height, and whose ends move with the shaft. The tower sways as a sine wave, and the car stands still. Swing is measured from the rope's place in the bending shaft. A rope counts as having lost its clearance at 98% of it, to allow for the chain's error.
+A rope is a chain of points whose tension grows with height, and whose ends move with the shaft. The tower sways as a sine wave, and the car stands still. Swing is measured from the rope's place in the bending shaft. A rope counts as having lost its clearance at 98% of it, to allow for the chain's error. A rope gets more points and steps where that error would otherwise be larger: with little damping near a resonance, with almost no tension, and in a sway that's wide for its clearance.
 
 Only the loads and periods that you list are tested, and a resonance can be narrow, so list loads closely. NOTES.md has the model's other assumptions, which an engineer should read before relying on a table.
 
@@ -60,24 +60,40 @@ Sixteen chains run side by side in F32 lanes, on all cores. Two things save most
 - A rope's motion is proportional to the sway's amplitude, so sways that have the same period share a chain. So do ropes that hang alike.
 - A chain stops once a bound on its motion shows that the rest of the duration can't raise its peak by more than 1 part in 20,000, nor take it past its clearance or the slow share. Where the steps keep falling on the same phases of the sway, as they do every 31 s for a period of 6.2 s, they may always miss the crest that the bound allows for. So a chain also stops one such cycle after its ringing has died. Most stop within a minute. A rope with no damping, or with so much that it might not ring, runs for the whole duration, which can take hundreds of times as long.
 
-bench/main.stet runs twelve studies of 40 to 160 floors, with 550,000 trials of an hour in all. With AVX-512 they take about 40 ms on four cores or 115 ms on one, in 7 MB. With AVX2 they take about three times as long. To repeat them 100 times: `stet build bench/main.stet -o tmp/bench && tmp/bench 100`.
+bench/main.stet runs twelve studies of 40 to 160 floors, with 550,000 trials of an hour in all. With AVX-512 they take about 40 ms on four cores or 115 ms on one, in 8 MB. With AVX2 they take about three times as long. To repeat them 100 times: `stet build bench/main.stet -o tmp/bench && tmp/bench 100`.
 
 ## What's proved
-These hold for any table that's returned. They take each trial's safe seconds and peak swing as given, and working those out is only tested.
-- A table is only returned for a study that makes sense, as `is_sound` in study.stet spells out. Such a study is only refused if one of its ropes is too extreme to simulate.
-- There's a trial for every sway, floor, rope and load.
+The proofs start from the peak that a lane reports after each step. From there to the table, these hold for any table that's returned.
+
+**Studies**
+- A table is only returned for a study that makes sense, as `is_sound` in study.stet spells out. Such a study is only refused if one of its ropes is too extreme to simulate. That ordinary ropes aren't is only tested.
+
+**Trials** (outcome.stet has the exact words)
+- There's a trial for every sway, floor, rope and load. It comes from a lane that was started for that rope's span at that floor and load, at that sway's period, and is scaled by that sway's amplitude. Ropes share a run only if their spans are the same in every way.
+- A lane's peak never falls. A trial's safe seconds are rounded down: the peak is under 98% of the clearance at every step in them. Unless they're the whole duration, it has reached 98% a second later. A trial's peak is the lane's at the end of the duration, or where the chain stopped.
+- A chain stops early only if its bound is down to within 1 part in 20,000 of its peak, or it has run a whole cycle of the sway's phases since its ringing died. Even then it goes on if a rise of that much, within its bound, could take it past 98% or the slow share. The bound, and when the ringing has died, are only tested.
+- A rope whose upper end doesn't move isn't run, and is safe for the whole duration.
+
+**The table**
 - A floor is offered for parking exactly when it allows parking and every trial there, in that sway and each weaker one, lasts the whole duration.
 - A waiting time is the shortest of those trials' safe seconds, and `avoid` and `slow` are as described above. `floors_to_avoid` lists exactly the avoided floors.
+- So while a car waits or parks as a level allows, no rope's lane reaches 98% of its clearance at any step that's run, with any load, in that sway or a weaker one.
 - A stronger measured sway never gets a longer wait, lifts an `avoid` or a `slow`, or opens a floor for parking.
 - A car is sent to the nearest parking floor, and to none only if there's none. Heights are compared to the nearest millimetre.
 - A measured sway gets the weakest level that's at least as strong. It gets none exactly when it's negative, NaN or stronger than every level.
 
-## What's only tested
-- Every point of a rope stays within 0.1% of its peak swing of a plain F64 version (tests/plain.tests), on generated ropes and through an hour of undamped resonance.
-- Each trial matches the plain version for its own rope, floor, load and sway, and the second in which a rope loses its clearance isn't counted.
-- The plain version stays inside the bound that lets a chain stop, and a chain that stops early gets the trial that the plain version does from the whole duration, on generated ropes and in resonance.
-- The plain version matches known motions of continuous ropes, and the 2% margin covers the difference from a finer chain, on generated ropes over their first 30 s, and through hundreds of periods beside resonances with little or no damping.
-- A refusal names the right field, and ordinary ropes aren't too extreme to simulate.
-- The benchmark's totals are those of running every trial in full, on one core or several, with or without AVX-512.
+**The vector code**
+- The inner loop, which takes two steps in one pass, gives each point of each lane exactly what two plain F32 steps would. No point swings beyond the extremes that it reports. The rest of the vector code is only tested.
 
-Some indexes and sums are checked at run time, and would panic on a bug in the package.
+## What's only tested
+That a lane's peaks are those of the rope that it was started for is tested, and not proved. That covers a span's tension and length, the choice of grid, the points' masses and forces, loading them into a lane, the sway's angle and the damping.
+- Every point of a rope stays within 0.1% of its peak swing of a plain F64 version (tests/plain.tests), on generated ropes and through an hour of undamped resonance. A rope's motion doesn't depend on its lane or its neighbors.
+- Each trial matches the plain version for its own rope, floor, load and sway, even among ropes that differ in just one way.
+- The plain version stays inside the bound that lets a chain stop. A chain that stops early, by its bound or by its cycle, gets the same wait as it does from the whole duration, and a peak within 6 parts in 100,000.
+- The plain version matches known motions of continuous ropes.
+- The 2% margin covers the difference from a chain three times as fine (tests/margin.tests). That's tested on generated ropes, for hundreds of periods beside resonances with little or no damping, with almost no tension, in a violent sway's first second, and where a rope passes through the ground. The rules that choose a finer grid are estimates, and no test runs an undamped rope for over an hour.
+- A refusal names the right field.
+- The benchmark's totals are those of running every trial in full, on one core or several, with or without AVX-512. All the tests also run on the processor's real vector instructions.
+
+## What's checked at run time
+That every chain was run, that every sway has a group, and some indexes and sums. Each would panic on a bug in the package.

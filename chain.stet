@@ -21,7 +21,8 @@ const min_ringing_segments = 16
 const violent_reach = 2.0
 const min_violent_steps_per_second = 12
 
-// The bend at the ground only asks for more where the shaft moves by over the clearance.
+// The bend in the shaft at the ground would only call for more segments than this in a sway that's
+// wider than the clearance.
 const max_ground_segments = 400
 
 // The chain blows up if a wave can cross more than one segment in a step. Just under one, its
@@ -37,7 +38,7 @@ pub type Segments = Int where min_segments <= it <= max_segments
 pub type StepsPerSecond = Int where 1 <= it <= max_steps_per_second
 
 // How finely a rope is divided in space and in time. A second is a whole number of steps, so a
-// waiting time is a count of seconds, and needs no rounding.
+// waiting time is rounded down by dividing one whole number by another.
 pub data Grid { segments: Segments, steps_per_second: StepsPerSecond }
 
 // One rope as it hangs with the car at one floor, and with one load.

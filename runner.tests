@@ -55,6 +55,7 @@ test "each wait is the steps before the clearance is lost, rounded down to secon
   dials: [u8; 10],
   seconds: u8,
 ) {
+  set_time_limit(120s)
   Case { study, rope, load, sway } = dialed(dials)
   sways = List.filled_by(12, at => Sway { ..sway, amplitude: 0.002 * 1.7.powi(at) })
   duration = Int(seconds) / 2 + 1

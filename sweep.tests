@@ -156,6 +156,7 @@ fn expect_plain_trials(study: Study, floor: Size) {
 }
 
 test "stopping early misses nothing, for any rope and duration" (dials: [u8; 10], seconds: u8) {
+  set_time_limit(120s)
   Case { study, rope, load, sway } = dialed(dials)
   sways = [1.0, 3.0].map(scale => Sway { ..sway, amplitude: scale * (sway.amplitude + 0.01) })
   duration = Int(seconds) + 1

@@ -1,0 +1,51 @@
+// Ropes that only just reach their shafts, and that too coarse a grid would pass as safe. Each sway
+// is the weakest, to four figures, that takes a very fine chain to its clearance in the duration.
+
+import ../ropesway { Floor, Rope, Study, Sway, Table, Tower }
+
+// It's 1 kg/m, so its tension is the square of a wave's speed at its lower end.
+fn rope_of(bottom: F64, top: F64, speed: F64, damping: F64) -> Rope {
+  Rope {
+    name: "rope",
+    lower: :fixed(bottom),
+    upper: :fixed(top),
+    mass_per_metre: 1.0,
+    tension: speed * speed,
+    clearance: 0.3,
+    damping,
+  }
+}
+
+fn expect_no_parking(tower: Tower, rope: Rope, sway: Sway, duration: Int) {
+  table = Table.of(Study {
+    tower,
+    floors: [Floor { height: 0.0 }],
+    ropes: [rope],
+    loads: [0.0],
+    sways: [sway],
+    duration,
+    stop_time: 1,
+  })
+
+  expect not table.levels[0].rules[0].may_park
+  expect 0.98 < table.trials[0][0][0].peak < 1.02
+}
+
+test "a slack rope whose end whips into the shaft after ten minutes closes the floor" {
+  set_time_limit(120s)
+  expect_no_parking(
+    Tower { height: 60.0, shape: 2.19 },
+    rope_of(13.86, 46.32, 1.028, 0.0001),
+    Sway { amplitude: 0.1202, period: 4.2689 },
+    595,
+  )
+}
+
+test "so does a slack rope that builds up to it near a resonance" {
+  expect_no_parking(
+    Tower { height: 86.47, shape: 1.93 },
+    rope_of(38.36, 81.47, 0.181, 0.001059),
+    Sway { amplitude: 0.01675, period: 9.9965 },
+    89,
+  )
+}

@@ -1,0 +1,115 @@
+// Draws ropes of the kinds that are hardest for a chain, and checks that no car may wait until one
+// reaches its shaft. The argument multiplies how many are drawn.
+
+import parallel
+import random { Rng }
+import ropesway { Floor, Rope, Study, Sway, Table, Tower }
+import ./fine { Case, gravity, whole }
+
+const clearance = 0.3
+
+table Kind           | draws: Int {
+  ordinary           | 300
+  whipping           | 200
+  slack_in_resonance | 300
+}
+
+fn draw(kind: Kind, edit rng: Rng) -> Case {
+  match kind {
+    :ordinary => draw_case(edit rng, half_waves: (0.05, 5.0), slackness: (0.005, 3.0))
+    :whipping => {
+      case = draw_case(edit rng, half_waves: (1.5, 3.8), slackness: (12.0, 80.0))
+      Case { ..case, damping: 0.0, duration: whole(case.period * between(edit rng, 150.0, 300.0)) }
+    }
+    :slack_in_resonance => {
+      case = draw_case(edit rng, half_waves: (0.78, 0.92), slackness: (60.0, 200.0))
+      Case {
+        ..case,
+        damping: case.damping / 20.0,
+        duration: whole(case.period * between(edit rng, 6.0, 30.0)),
+      }
+    }
+  }
+}
+
+// So many half waves of the sway fit on the rope, and a wave gains `slackness` times its first
+// speed on the way up.
+fn draw_case(edit rng: Rng, half_waves: (F64, F64), slackness: (F64, F64)) -> Case {
+  period = between(edit rng, 2.0, 12.0)
+  travel_time = period / 2.0 * between(edit rng, half_waves.0, half_waves.1)
+  speed = gravity / 2.0 * travel_time / between(edit rng, slackness.0, slackness.1)
+  bottom = between(edit rng, 0.1, 200.0)
+  Case {
+    bottom,
+    top: bottom + travel_time * (speed + gravity / 4.0 * travel_time),
+    speed,
+    damping: between(edit rng, 0.001, 0.1),
+    shape: between(edit rng, 1.0, 2.5),
+    period,
+    duration: whole(period * between(edit rng, 1.0, 30.0)),
+  }
+}
+
+// Each power of ten is as likely as another.
+fn between(edit rng: Rng, low: F64, high: F64) -> F64 { low * (high / low).pow(rng.float()) }
+
+// For each second in which the fine rope swings wider than before, there's a sway that takes it to
+// its shaft just then. Describes the first of those that a car is allowed to wait through.
+fn find_catch(case: Case) -> Text? {
+  var sways = List<Sway>(), seconds = List<Int>()
+  for at, peak in case.peaks() {
+    amplitude = clearance / peak
+    if amplitude <= 5.0 * clearance and (sways.is_empty() or amplitude < sways[0].amplitude) {
+      sways.insert(0, Sway { amplitude, period: case.period })
+      seconds.insert(0, at + 1)
+    }
+  }
+
+  if sways.is_empty() { return none }
+  table = Table.of(study_of(case, sways)) catch e { return "{case} is refused: {e}" }
+  for at, level in table.levels {
+    wait = level.rules[0].safe_wait
+    if wait >= seconds[at] {
+      return "{case} catches by {seconds[at]} s at {level.amplitude} m, but may wait {wait} s"
+    }
+  }
+
+  none
+}
+
+fn study_of(case: Case, sways: [Sway]) -> Study {
+  rope = Rope {
+    name: "drawn",
+    lower: :fixed(case.bottom),
+    upper: :fixed(case.top),
+    mass_per_metre: 1.0,
+    tension: case.speed * case.speed,
+    clearance,
+    damping: case.damping,
+  }
+
+  Study {
+    tower: Tower { height: case.top, shape: case.shape },
+    floors: [Floor { height: 0.0 }],
+    ropes: [rope],
+    loads: [0.0],
+    sways,
+    duration: case.duration,
+    stop_time: 1,
+  }
+}
+
+fn main() -> u8 {
+  times = Env.args().first()?.to_int() else 1
+  var status: u8 = 0
+  for kind in Kind.all {
+    var rng = random.new(1)
+    cases = List.filled_by(times * kind.draws, _ => draw(kind, edit rng))
+    catches = parallel.filled_by(cases.size, at => find_catch(cases[at])).filter_map(it => it)
+    Console.print("{kind.name}: {catches.size} of {cases.size} ropes catch")
+    for description in catches.first_items(3) { Console.print("  {description}") }
+    if not catches.is_empty() { status = 1 }
+  }
+
+  status
+}

@@ -22,4 +22,4 @@
 - `duration` can't be over 2^56 s, the most that a waiting time can hold.
 - A rope's grid depends on the study's duration and on its strongest sway. So changing either can move a peak by a percent or so, and with it a wait, in the weaker sways too.
 - A floor can be both slow and offered for parking. The way to a parking floor may lead past avoided floors.
-- A rope that would need over 65,536 segments or 2^24 steps a second is refused, as is one whose shaft moves about 10^38 times its clearance. These come from mistaken units, or from a tension of next to nothing, such as a millionth of a newton.
+- A rope that would need over 65,536 segments or 2^24 steps a second is refused, as is one whose shaft moves about 10^38 times its clearance. These come from mistaken units, or from a tension of next to nothing: a millionth of a newton, or a thousandth in a rope with no damping.

@@ -4,7 +4,7 @@
 // are spaced so that a wave takes the same time to cross each segment. That puts more of them where
 // the rope is slack, and lets one time step suit all of them.
 
-import ./drift { is_out_of_tune, overtones_drift }
+import ./drift { is_out_of_tune, overtones_drift, whips_out_of_time }
 import ./study { Rope, Study, Sway }
 
 pub const gravity = 9.80665
@@ -115,6 +115,7 @@ pub fn Span.grid(self, study: Study, period: F64) -> Grid? {
 
   if overtones_drift(self, period, study.duration) { grid = try finer(grid, @travel_time) }
   while is_out_of_tune(self, period, study.duration, grid)
+      or whips_out_of_time(self, period, study.duration, grid)
       or @is_too_slack_for(grid)
       or @misses_the_ground_on(grid, study)
       or @starts_too_slowly_on(grid, study) {

@@ -5,7 +5,7 @@
 // to a simple ratio with the sway. Few ropes are, so only those pay for a finer grid. The constants
 // here come from comparing many ropes with much finer chains, as tests/margin.tests does.
 
-import math { pi }
+import math { pi, tau }
 import ./chain { Grid, Span, gravity }
 
 // How much of its peak a chain may miss by being out of tune. It's half of a clearance's margin.
@@ -36,18 +36,29 @@ pub fn is_out_of_tune(span: Span, period: F64, duration: Int, grid: Grid) -> Boo
 
 // About how far out the chain's mode nearest to the sway is, as a share of its frequency. Some of
 // that comes from a wave crossing less than a segment in each step, and some from the rope's
-// weight.
+// weight. In a very slack rope, most comes from the lowest segment, whose tension varies the most.
 fn mistuning(span: Span, period: F64, grid: Grid) -> F64 {
   segments = F64(grid.segments)
   crossed = segments / (span.travel_time * F64(grid.steps_per_second))
   turn = pi * max(span.half_waves(period), 1.0)
-  ((1.0 - crossed * crossed) * turn * turn + 1.5 * heaviness(span)) / (24.0 * segments * segments)
+  heavy = heaviness(span)
+  from_weight = heavy * (1.5 + 0.04 * heavy)
+  ((1.0 - crossed * crossed) * turn * turn + from_weight) / (24.0 * segments * segments)
 }
 
 // A long rope's overtones are a large part of its swing, and are further out of tune. If they ring
 // for 300 periods, their crests line up at other times than a continuous rope's do.
 pub fn overtones_drift(span: Span, period: F64, duration: Int) -> Bool {
   span.damping < 1.0 / 1200.0 and F64(duration) > 300.0 * period and span.half_waves(period) > 1.0
+}
+
+// The slack end of a long rope cracks like a whip whenever many overtones line up, so its peak
+// depends on their tuning at any period of sway. The chain may only fall a little behind while they
+// ring, and less the slacker the rope is.
+pub fn whips_out_of_time(span: Span, period: F64, duration: Int, grid: Grid) -> Bool {
+  if span.half_waves(period) <= 1.0 { return false }
+  ringing_periods = 1.0 / max(period / F64(duration), tau * span.damping)
+  mistuning(span, period, grid) * ringing_periods * min(heaviness(span), 10.0) > 0.1
 }
 
 // How much the wave speed changes along the rope, squared, over the product of those at its ends.

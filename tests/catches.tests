@@ -49,3 +49,30 @@ test "so does a slack rope that builds up to it near a resonance" {
     89,
   )
 }
+
+test "a rope that's held at the ground, and catches just above it, closes the floor" {
+  expect_no_parking(
+    Tower { height: 654.2, shape: 0.326 },
+    rope_of(0.0, 172.19, 176.4, 0.0065),
+    Sway { amplitude: 1.547, period: 3.096 },
+    13,
+  )
+}
+
+test "so does one that catches at the ground in a sway much narrower than its clearance" {
+  expect_no_parking(
+    Tower { height: 218.0, shape: 0.1 },
+    rope_of(-24.64, 213.03, 15.0, 0.0035),
+    Sway { amplitude: 0.04676, period: 6.68 },
+    36,
+  )
+}
+
+test "so does one that catches near the top of a tower that bends sharply there" {
+  expect_no_parking(
+    Tower { height: 70.8, shape: 8.76 },
+    rope_of(25.01, 65.8, 217.093, 0.021),
+    Sway { amplitude: 1.25, period: 12.0 },
+    2,
+  )
+}

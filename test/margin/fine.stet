@@ -14,6 +14,9 @@ pub data Case {
   shape: F64,
   period: F64,
   duration: Size,
+
+  // The greatest amplitude of sway to try it in.
+  strongest: F64,
 }
 
 fn Case.speed_at(self, height: F64) -> F64 {

@@ -12,6 +12,9 @@ table Kind           | draws: Int {
   ordinary           | 300
   whipping           | 200
   slack_in_resonance | 300
+  from_the_ground    | 500
+  through_the_ground | 4000
+  steep              | 2000
 }
 
 fn draw(kind: Kind, edit rng: Rng) -> Case {
@@ -29,6 +32,33 @@ fn draw(kind: Kind, edit rng: Rng) -> Case {
         duration: whole(case.period * between(edit rng, 6.0, 30.0)),
       }
     }
+    :from_the_ground => draw_bent(edit rng, depth: 0.0, shapes: (0.05, 2.5))
+    :through_the_ground => {
+      case = draw_bent(edit rng, depth: 0.95 * rng.float(), shapes: (0.05, 2.5))
+
+      // NOTES.md leaves a wider sway in so sharp a bend open.
+      if case.shape < 0.6 {
+        Case { ..case, strongest: min(case.strongest, clearance) }
+      } else {
+        case
+      }
+    }
+    :steep => draw_bent(edit rng, depth: 0.0, shapes: (2.5, 100.0))
+  }
+}
+
+// A rope that has a share of its length underground. A shaft's bend matters most while the rope
+// swings no wider than the shaft moves, and the grid that it calls for goes by the strongest sway.
+fn draw_bent(edit rng: Rng, depth: F64, shapes: (F64, F64)) -> Case {
+  case = draw_case(edit rng, half_waves: (0.1, 2.5), slackness: (0.01, 3.0))
+  length = case.top - case.bottom
+  Case {
+    ..case,
+    bottom: -depth * length,
+    top: (1.0 - depth) * length,
+    shape: between(edit rng, shapes.0, shapes.1),
+    duration: whole(case.period * between(edit rng, 1.0, 6.0)),
+    strongest: clearance * between(edit rng, 0.15, 5.0),
   }
 }
 
@@ -47,6 +77,7 @@ fn draw_case(edit rng: Rng, half_waves: (F64, F64), slackness: (F64, F64)) -> Ca
     shape: between(edit rng, 1.0, 2.5),
     period,
     duration: whole(period * between(edit rng, 1.0, 30.0)),
+    strongest: 5.0 * clearance,
   }
 }
 
@@ -59,7 +90,7 @@ fn find_catch(case: Case) -> Text? {
   var sways = List<Sway>(), seconds = List<Int>()
   for at, peak in case.peaks() {
     amplitude = clearance / peak
-    if amplitude <= 5.0 * clearance and (sways.is_empty() or amplitude < sways[0].amplitude) {
+    if amplitude <= case.strongest and (sways.is_empty() or amplitude < sways[0].amplitude) {
       sways.insert(0, Sway { amplitude, period: case.period })
       seconds.insert(0, at + 1)
     }

@@ -6,7 +6,7 @@
 - **What is the rope doing when the car arrives?** Here it hangs still in its shaft, as the tower passes through upright. Swing that a rope brings from another floor isn't counted, so waiting times can't be chained from one restricted floor to the next.
 - **Does the tower sway in one direction?** Here it does, in one mode. A tower with two axes needs a study for each, and the stricter of the two answers.
 - **Must every sway strength have a lane of its own?** The spec has each lane integrate one car position, load and sway strength. Here every peak does come from integrating a chain in a lane, but strengths that share a period are scaled from one run, since the motion is linear. A model with nonlinear ropes couldn't do that, or stop early as this does.
-- **How close must a chain be to a continuous rope?** The spec only compares it with the plain version. Here it has to stay within the 2% margin, and gets a finer grid where it wouldn't. A rope that passes through the ground gets no more than 800 segments for that reason, so it may be further out in a sway that's wider than its clearance, above all in a tower whose shape is under 1.
+- **How close must a chain be to a continuous rope?** The spec only compares it with the plain version. Here it has to stay within the 2% margin, and gets a finer grid where it wouldn't. A bend in the shaft earns no more than 800 segments, so a rope that passes through the ground can be further out in a sway that's wider than its clearance. With a tower shape of 0.1 and a sway of four clearances, its first second's swing is up to 8% short. No such case is known with a shape of 0.6 or more, in sways of up to five clearances. The alternative is to refuse lower shapes.
 
 ## Rules that must always hold
 1. A floor is offered for parking only if every rope keeps its clearance there, with every tested load.

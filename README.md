@@ -51,7 +51,7 @@ That study has one rope, but a real one should list every span. demo/main.stet h
 Each level also answers for all the weaker sways. To see which rope and load restrict a floor, read `table.trials[sway][floor]`.
 
 ## The model
-A rope is a chain of points whose tension grows with height, and whose ends move with the shaft. The tower sways as a sine wave, and the car stands still. Swing is measured from the rope's place in the bending shaft. A rope counts as having lost its clearance at 98% of it, to allow for the chain's error. A rope gets more points and steps where that error would otherwise be larger: with little damping near a resonance, with almost no tension, and in a sway that's wide for its clearance.
+A rope is a chain of points whose tension grows with height, and whose ends move with the shaft. The tower sways as a sine wave, and the car stands still. Swing is measured from the rope's place in the bending shaft. A rope counts as having lost its clearance at 98% of it, to allow for the chain's error. A rope gets more points and steps where that error would otherwise be larger: with little damping near a resonance, with almost no tension, in a sway that's wide for its clearance, and where its shaft bends sharply.
 
 Only the loads and periods that you list are tested, and a resonance can be narrow, so list loads closely. NOTES.md has the model's other assumptions, which an engineer should read before relying on a table.
 

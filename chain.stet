@@ -21,9 +21,10 @@ const min_ringing_segments = 16
 const violent_reach = 2.0
 const min_violent_steps_per_second = 12
 
-// The bend in the shaft at the ground would only call for more segments than this in a sway that's
-// wider than the clearance.
-const max_ground_segments = 400
+// How much of its clearance a rope may lose unseen, where the shaft bends between two points. A
+// sharp enough bend would call for any number of segments, so it gets no more after this many.
+const max_unseen_share = 0.005
+const max_bend_segments = 400
 
 // The chain blows up if a wave can cross more than one segment in a step. Just under one, its
 // frequencies are at their most accurate.
@@ -117,7 +118,7 @@ pub fn Span.grid(self, study: Study, period: F64) -> Grid? {
   while is_out_of_tune(self, period, study.duration, grid)
       or whips_out_of_time(self, period, study.duration, grid)
       or @is_too_slack_for(grid)
-      or @misses_the_ground_on(grid, study)
+      or @misses_a_bend_on(grid, study)
       or @starts_too_slowly_on(grid, study) {
     decreases max_steps_per_second - grid.steps_per_second
 
@@ -132,12 +133,27 @@ fn Span.is_too_slack_for(self, grid: Grid) -> Bool {
   gravity / 2.0 * @travel_time > @bottom_speed * F64(grid.segments)
 }
 
-// The shaft bends at the ground, and more sharply the lower the tower's shape is. A rope may swing
-// most right there, between two points. This keeps what's missed to about 1% of the clearance.
-fn Span.misses_the_ground_on(self, grid: Grid, study: Study) -> Bool {
-  if @bottom >= 0.0 or grid.segments >= max_ground_segments { return false }
-  sharpness = min(0.5 / (@shape * @shape), 4.0)
-  F64(grid.segments) < 100.0 * sharpness * @reach(study.strongest_amplitude())
+// A swing is only measured at the points, but it may be widest between two, where the shaft bends.
+// That's sharpest at the ground or at the lower end if the tower's shape is under 2, and otherwise
+// at the upper end.
+fn Span.misses_a_bend_on(self, grid: Grid, study: Study) -> Bool {
+  if grid.segments >= max_bend_segments { return false }
+  height = if @shape < 2.0 { max(@bottom, 0.0) } else { @top }
+  speed = (@bottom_speed * @bottom_speed + gravity * (height - @bottom)).sqrt()
+  half_segment = 0.5 * speed * @travel_time / F64(grid.segments)
+
+  // The ground may fall anywhere in a segment, and the middle is about the worst place for it.
+  var middle = height
+  if height == @bottom { middle += half_segment }
+  if height == @top { middle -= half_segment }
+
+  chord = 0.5 * (@lean_at(middle - half_segment) + @lean_at(middle + half_segment))
+  (chord - @lean_at(middle)).abs() * @reach(study.strongest_amplitude()) > max_unseen_share
+}
+
+// How far the shaft moves at a height, as a share of how far the upper end does.
+fn Span.lean_at(self, height: F64) -> F64 {
+  if height > 0.0 { (height / @top).pow(@shape) } else { 0.0 }
 }
 
 fn Span.starts_too_slowly_on(self, grid: Grid, study: Study) -> Bool {

@@ -76,3 +76,22 @@ test "so does one that catches near the top of a tower that bends sharply there"
     2,
   )
 }
+
+test "an undamped rope that rings three times in eight sways closes the floor" {
+  set_time_limit(120s)
+  expect_no_parking(
+    Tower { height: 540.0, shape: 2.46 },
+    rope_of(30.2, 535.0, 126.55, 0.0),
+    Sway { amplitude: 0.1006, period: 2.790645 },
+    811,
+  )
+}
+
+test "so does one that rings nine times in five" {
+  expect_no_parking(
+    Tower { height: 206.1, shape: 1.01 },
+    rope_of(108.1, 201.1, 138.81, 0.0),
+    Sway { amplitude: 0.4559, period: 2.384914 },
+    249,
+  )
+}

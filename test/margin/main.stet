@@ -12,6 +12,7 @@ table Kind           | draws: Int {
   ordinary           | 300
   whipping           | 200
   slack_in_resonance | 300
+  in_step            | 1000
   from_the_ground    | 500
   through_the_ground | 4000
   steep              | 2000
@@ -32,6 +33,7 @@ fn draw(kind: Kind, edit rng: Rng) -> Case {
         duration: whole(case.period * between(edit rng, 6.0, 30.0)),
       }
     }
+    :in_step => draw_in_step(edit rng)
     :from_the_ground => draw_bent(edit rng, depth: 0.0, shapes: (0.05, 2.5))
     :through_the_ground => {
       case = draw_bent(edit rng, depth: 0.95 * rng.float(), shapes: (0.05, 2.5))
@@ -45,6 +47,15 @@ fn draw(kind: Kind, edit rng: Rng) -> Case {
     }
     :steep => draw_bent(edit rng, depth: 0.0, shapes: (2.5, 100.0))
   }
+}
+
+// A taut rope with no damping, that rings very nearly a whole number of times in a few sways. Their
+// crests come together or drift apart over the duration.
+fn draw_in_step(edit rng: Rng) -> Case {
+  (rings, sways) = (F64(2 + rng.below(8)), F64(2 + rng.below(7)))
+  half_waves = sways / rings * (1.0 + 0.0008 * (rng.float() - 0.5))
+  case = draw_case(edit rng, half_waves: (half_waves, half_waves), slackness: (0.002, 0.05))
+  Case { ..case, damping: 0.0, duration: whole(case.period * 300.0), strongest: 2.0 * clearance }
 }
 
 // A rope that has a share of its length underground. A shaft's bend matters most while the rope

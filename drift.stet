@@ -3,7 +3,8 @@
 // A chain's natural frequencies are a few parts in 100,000 out. That only matters where the peak
 // swing depends sharply on them: with little damping, in a long sway, and close to a resonance or
 // to a simple ratio with the sway. Few ropes are, so only those pay for a finer grid. The constants
-// here come from comparing many ropes with much finer chains, as tests/margin.tests does.
+// here come from comparing many ropes with much finer chains, as tests/margin.tests and
+// test/margin.sh do.
 
 import math { pi, tau }
 import ./chain { Grid, Span, gravity }
@@ -28,7 +29,7 @@ pub fn is_out_of_tune(span: Span, period: F64, duration: Int, grid: Grid) -> Boo
   // other. That matters less the larger the numbers are, and only while the ringing lasts. A rope
   // whose frequency is 32 times the sway's hardly rings at all.
   if needed <= 8.0 * span.damping or half_waves <= 1.0 / 32.0 { return false }
-  [1.0, 2.0, 3.0].any(sways => {
+  [1.0, 2.0, 3.0, 4.0, 5.0, 6.0, 7.0, 8.0].any(sways => {
     rings = max((sways / half_waves).round_half_even(), 2.0)
     ((half_waves * rings / sways - 1.0).abs() - doubt) * rings * sways < needed
   })

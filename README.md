@@ -48,12 +48,12 @@ That study has one rope, but a real one should list every span. demo/main.stet h
 | `rules[floor].may_park` | Every rope keeps its clearance for the whole duration, and the floor `allows_parking` |
 | `parking[floor]` | The nearest floor by height where a car may park, if any. A tie goes to the lower |
 
-Each level also answers for all the weaker sways. To see which rope and load restrict a floor, read `table.trials[sway][floor]`.
+Each level also answers for the weaker sways that you list, each at its own period. To see which rope and load restrict a floor, read `table.trials[sway][floor]`.
 
 ## The model
 A rope is a chain of points whose tension grows with height, and whose ends move with the shaft. The tower sways as a sine wave, and the car stands still. Swing is measured from the rope's place in the bending shaft. A rope counts as having lost its clearance at 98% of it, to allow for the chain's error. A rope gets more points and steps where that error would otherwise be larger: with little damping near a resonance, with almost no tension, in a sway that's wide for its clearance, and where its shaft bends sharply.
 
-Only the loads and periods that you list are tested, and a resonance can be narrow, so list loads closely. NOTES.md has the model's other assumptions, which an engineer should read before relying on a table.
+Only the loads and periods that you list are tested, and a resonance can be narrow, so list loads closely. A period that's 2% out can put a rope into its shaft at a parking floor. If the tower's period is uncertain, run a study for each, and follow the strictest. NOTES.md has the model's other assumptions, which an engineer should read before relying on a table.
 
 ## Speed
 Sixteen chains run side by side in F32 lanes, on all cores. Two things save most of the work:
@@ -79,7 +79,7 @@ The proofs start from the peak that a lane reports after each step. From there t
 **The table**
 - A floor is offered for parking exactly when it allows parking and every trial there, in that sway and each weaker one, lasts the whole duration.
 - A waiting time is the shortest of those trials' safe seconds, and `avoid` and `slow` are as described above. `floors_to_avoid` lists exactly the avoided floors.
-- So while a car waits or parks as a level allows, no rope's lane reaches 98% of its clearance at any step that's run, with any load, in that sway or a weaker one.
+- So while a car waits or parks as a level allows, no rope's lane reaches 98% of its clearance at any step that's run, with any load, in that sway or a weaker one that's listed.
 - A stronger measured sway never gets a longer wait, lifts an `avoid` or a `slow`, or opens a floor for parking.
 - A car is sent to the nearest parking floor, and to none only if there's none. Heights are compared to the nearest millimetre.
 - A measured sway gets the weakest level that's at least as strong. It gets none exactly when it's negative, NaN or stronger than every level.
@@ -88,13 +88,13 @@ The proofs start from the peak that a lane reports after each step. From there t
 - The inner loop, which takes two steps in one pass, gives each point of each lane exactly what two plain F32 steps would. No point swings beyond the extremes that it reports. The rest of the vector code is only tested.
 
 ## What's only tested
-That a lane's peaks are those of the rope that it was started for is tested, and not proved. That covers a span's tension and length, the choice of grid, the points' masses and forces, loading them into a lane, the sway's angle and the damping.
+That a lane's peaks are those of the rope that it was started for is tested, and not proved. That covers a span's tension and length, how far its upper end moves for its clearance, the choice of grid, the points' masses and forces, loading them into a lane, the sway's angle and the damping.
 - Every point of a rope stays within 0.1% of its peak swing of a plain F64 version (tests/plain.tests), on generated ropes and through an hour of undamped resonance. A rope's motion doesn't depend on its lane or its neighbors.
 - Each trial matches the plain version for its own rope, floor, load and sway, even among ropes that differ in just one way.
 - The plain version stays inside the bound that lets a chain stop. A chain that stops early, by its bound or by its cycle, gets the same wait as it does from the whole duration, and a peak within 6 parts in 100,000.
 - The plain version matches known motions of continuous ropes.
 - The 2% margin covers the difference from a chain three times as fine (tests/margin.tests). That's tested on generated ropes, for hundreds of periods beside resonances with little or no damping, with almost no tension, in a violent sway's first second, and where a rope passes through the ground. The rules that choose a finer grid are estimates, and no test runs an undamped rope for over an hour.
-- No car may wait until a nearly continuous rope reaches its shaft (test/margin.sh). That's tested at every second, on drawn ropes of the kinds that are hardest for a chain.
+- No car may wait until a nearly continuous rope reaches its shaft (test/margin.sh). That's tested at every second, on drawn ropes that are slack, that ring in step with the sway, or whose shafts bend sharply. NOTES.md has the known exception, at the ground in a very wide sway.
 - A refusal names the right field.
 - The benchmark's totals are those of running every trial in full, on one core or several, with or without AVX-512. All the tests also run on the processor's real vector instructions.
 

@@ -18,7 +18,8 @@ pub data Rule {
   may_park: Bool,
 }
 
-// The rules for any sway up to an amplitude. Both lists have an item for each floor.
+// The rules for one of the study's sways and for all its weaker ones, each at its own period. Both
+// lists have an item for each floor.
 pub data Level {
   amplitude: F64,
   rules: List<Rule>,

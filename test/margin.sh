@@ -5,5 +5,5 @@ set -e
 work=$(mktemp -d)
 trap 'rm -rf "$work"' EXIT
 
-stet build test/margin/main.stet -o "$work/margin"
+stet build margin/main.stet -o "$work/margin"
 "$work/margin"

@@ -53,6 +53,8 @@ Each level also answers for the weaker sways that you list, each at its own peri
 ## The model
 A rope is a chain of points whose tension grows with height, and whose ends move with the shaft. The tower sways as a sine wave, and the car stands still. Swing is measured from the rope's place in the bending shaft. A rope counts as having lost its clearance at 98% of it, to allow for the chain's error. A rope gets more points and steps where that error would otherwise be larger: with little damping near a resonance, with almost no tension, in a sway that's wide for its clearance, and where its shaft bends sharply.
 
+That has one known limit. Where a rope passes through the ground, its shaft has a corner, which earns it no more than 800 segments. So it can be more than 2% out there, if the tower bends sharply at the ground and the sway is wider than the clearance. With a tower shape of 0.1 and a sway of four clearances, its first second's swing is up to 8% short. With a shape of 0.6 or more and up to five clearances, the only known case is a rope that's nine tenths underground, at 2.5%.
+
 Only the loads and periods that you list are tested, and a resonance can be narrow, so list loads closely. A period that's 2% out can put a rope into its shaft at a parking floor. If the tower's period is uncertain, run a study for each, and follow the strictest. NOTES.md has the model's other assumptions, which an engineer should read before relying on a table.
 
 ## Speed
@@ -94,7 +96,7 @@ That a lane's peaks are those of the rope that it was started for is tested, and
 - The plain version stays inside the bound that lets a chain stop. A chain that stops early, by its bound or by its cycle, gets the same wait as it does from the whole duration, and a peak within 6 parts in 100,000.
 - The plain version matches known motions of continuous ropes.
 - The 2% margin covers the difference from a chain three times as fine (tests/margin.tests). That's tested on generated ropes, for hundreds of periods beside resonances with little or no damping, with almost no tension, in a violent sway's first second, and where a rope passes through the ground. The rules that choose a finer grid are estimates, and no test runs an undamped rope for over an hour.
-- No car may wait until a nearly continuous rope reaches its shaft (test/margin.sh). That's tested at every second, on drawn ropes that are slack, that ring in step with the sway, or whose shafts bend sharply. NOTES.md has the known exception, at the ground in a very wide sway.
+- No car may wait until a nearly continuous rope reaches its shaft (test/margin.sh). That's tested at every second, on drawn ropes that are slack, that ring in step with the sway, or whose shafts bend sharply. It leaves out the known limit at the ground.
 - A refusal names the right field.
 - The benchmark's totals are those of running every trial in full, on one core or several, with or without AVX-512. All the tests also run on the processor's real vector instructions.
 

@@ -38,8 +38,8 @@ fn draw(kind: Kind, edit rng: Rng) -> Case {
     :through_the_ground => {
       case = draw_bent(edit rng, depth: 0.95 * rng.float(), shapes: (0.05, 2.5))
 
-      // NOTES.md leaves a wider sway in so sharp a bend open. For the same reason, about one in
-      // 30,000 of the others catches, if it's nearly all underground.
+      // README.md gives a wider sway in so sharp a bend as a limit. For the same reason, about one
+      // in 30,000 of the others catches, if it's nearly all underground.
       if case.shape < 0.6 {
         Case { ..case, strongest: min(case.strongest, clearance) }
       } else {

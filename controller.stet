@@ -1,5 +1,6 @@
 // Turns the ropes' trials into the table that an elevator controller follows.
 
+import ./causes { Cause, find_causes }
 import ./study { Millimetres, Study, rises }
 import ./sweep { FloorTrials, Trial }
 
@@ -18,14 +19,17 @@ pub data Rule {
   may_park: Bool,
 }
 
-// The rules for one of the study's sways and for all its weaker ones, each at its own period. Both
-// lists have an item for each floor.
+// The rules for one of the study's sways and for all its weaker ones, each at its own period. Each
+// list has an item for each floor.
 pub data Level {
   amplitude: F64,
   rules: List<Rule>,
 
   // The nearest floor where a car may park, which may be the one that it's at.
   parking: List<Int?>,
+
+  // Why a floor is slow. Other floors have none.
+  causes: List<Cause?>,
 }
 
 pub fn Level.floors_to_avoid(self) -> List<Int> {
@@ -57,6 +61,7 @@ pub fn decide(study: Study, heights: [Millimetres], trials: [List<FloorTrials>])
     judge_floors(study, trials[sway], edit rules)
   })
 
+  causes = find_causes(study, trials)
   var levels = List<Level>()
   for sway, alone in judged {
     invariant levels.size == sway
@@ -66,7 +71,12 @@ pub fn decide(study: Study, heights: [Millimetres], trials: [List<FloorTrials>])
     })
 
     parking = nearest_parking(heights, rules)
-    levels.push(Level { amplitude: study.sways[sway].amplitude, rules, parking })
+    levels.push(Level {
+      amplitude: study.sways[sway].amplitude,
+      rules,
+      parking,
+      causes: causes[sway],
+    })
   }
 
   levels

@@ -3,6 +3,7 @@
 
 pub module
 
+import ./causes
 import ./controller { decide, follows_trials, never_relaxes, sends_to_nearest }
 import ./study as inputs
 import ./sweep as sweeps
@@ -17,6 +18,7 @@ pub type Invalid = inputs.Invalid
 pub type Trial = sweeps.Trial
 pub type Level = controller.Level
 pub type Rule = controller.Rule
+pub type Cause = causes.Cause
 
 pub type Table {
   // A level for each of the study's sways, from the weakest.

@@ -41,6 +41,18 @@ pub fn small_study() -> Study {
   }
 }
 
+// README.md's example, with one sway. It closes floors 72 to 75.
+pub fn readme_study() -> Study {
+  Study {
+    tower: Tower { height: 310.0 },
+    floors: List.filled_by(76, floor => Floor { height: 4.0 * F64(floor) }),
+    ropes: [Rope { ..compensation_rope(), upper: :car(-1.0), clearance: 0.35, damping: 0.015 }],
+    loads: [0.0, 800.0, 1600.0],
+    sways: [Sway { amplitude: 0.05, period: 6.0 }],
+    duration: 1800,
+  }
+}
+
 pub data Case { study: Study, rope: Rope, load: F64, sway: Sway }
 
 // A rope with the car at floor 1, whose numbers are each set by a dial.

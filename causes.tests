@@ -1,0 +1,56 @@
+import ./ropesway { Table }
+import ./study { Floor, Sway }
+import ./tests/samples { readme_study, small_study }
+
+// Takes the safe seconds and the peak of each sway's trials at one floor, with two ropes and two
+// loads, for 40 s. Returns the sway, rope and load that each level blames.
+fn blamed(sways: [[(Size, F64); 4]]) -> List<(Int, Int, Int)?> {
+  study = Study {
+    ..small_study(),
+    floors: [Floor { height: 0.0 }],
+    sways: List.filled_by(sways.size, at => Sway { amplitude: F64(at), period: 6.0 }),
+  }
+
+  trials = sways.map(outcomes => {
+    List.filled(1, List.filled_by(4, at => {
+      Trial { rope: at / 2, load: at % 2, safe_seconds: outcomes[at].0, peak: outcomes[at].1 }
+    }))
+  })
+
+  find_causes(study, trials)
+    .map(floors => floors[0].map(cause => { (Int(cause.sway), Int(cause.rope), Int(cause.load)) }))
+}
+
+const calm: (Size, F64) = (40, 0.5)
+
+test "the trial that sets the wait is the cause, though another swings wider" {
+  expect blamed([[(40, 0.9), (30, 5.0), (29, 1.0), (31, 9.0)]]) == [(0, 1, 0)]
+}
+
+test "if every rope keeps its clearance, the widest swing is the cause" {
+  expect blamed([[calm, calm, calm, calm], [(40, 0.6), (40, 0.8), (40, 0.7), calm]])
+    == [none, (1, 0, 1)]
+}
+
+test "a tie goes to the weakest sway, then the first rope, then the first load" {
+  worst: (Size, F64) = each((40, 0.7), (12, 3.0))
+  expect blamed([[calm, worst, worst, worst], [worst, calm, calm, calm]]) == [(0, 0, 1), (0, 0, 1)]
+  expect blamed([[calm, calm, worst, worst]]) == [(0, 1, 0)]
+  expect blamed([[(12, 1.0), (12, 2.0), calm, calm]]) == [(0, 0, 0)]
+}
+
+test "a stronger sway is only the cause where it's the worse" {
+  var study = readme_study()
+  study.sways.push(Sway { amplitude: 0.06, period: 7.0 })
+  level = Table.of(study).levels[1]
+  expect level.rules[74].safe_wait == 53
+  expect level.rules[70].slow and level.rules[70].may_park
+  expect level.causes[each(70, 74)]
+    == Cause { sway: 0, rope: 0, load: 0, period: 6.0, tension: 2500.0 }
+  expect level.causes[10] is none
+  expect level.causes.map(cause => cause is not none) == level.rules.map(rule => rule.slow)
+
+  study.sways[1].period = 6.01
+  expect Table.of(study).levels[1].causes[74]
+    == Cause { sway: 1, rope: 0, load: 0, period: 6.01, tension: 2500.0 }
+}

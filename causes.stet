@@ -2,6 +2,7 @@
 
 import parallel
 import ./study { Study }
+import ./survey { Setting, Settings, TrialId }
 import ./sweep { FloorTrials, Trial }
 
 // The trial that restricts a floor the most, and the period and tension at which it does.
@@ -21,7 +22,11 @@ pub data Cause {
 data Culprit { sway: Size, trial: Trial }
 
 // Returns a list for each level, with each floor's cause if it's slow.
-pub fn find_causes(study: Study, trials: [List<FloorTrials>]) -> List<List<Cause?>> {
+pub fn find_causes(
+  study: Study,
+  trials: [List<FloorTrials>],
+  settings: Settings,
+) -> List<List<Cause?>> {
   alone = parallel.map(trials, floors => floors.map(at_floor => worst_of(study, at_floor)))
 
   var culprits: List<Culprit?> = List.filled(study.floors.size, none)
@@ -29,11 +34,16 @@ pub fn find_causes(study: Study, trials: [List<FloorTrials>]) -> List<List<Cause
   for sway, floors in alone {
     for floor, worst in floors {
       trial = worst else continue
-      if culprits[floor] is some(weaker) and not is_worse(study, trial, weaker.trial) { continue }
+      if culprits[floor] is some(weaker) and not trial.is_worse_than(weaker.trial, study) {
+        continue
+      }
+
       culprits[floor] = Culprit { sway, trial }
     }
 
-    causes.push(culprits.map(culprit => culprit.map(found => describe(study, found))))
+    causes.push(List.filled_by(culprits.size, floor => {
+      culprits[floor].map(culprit => describe(study, settings, floor, culprit))
+    }))
   }
 
   causes
@@ -44,20 +54,16 @@ fn worst_of(study: Study, trials: [Trial]) -> Trial? {
   harmless = Trial { rope: 0, load: 0, safe_seconds: study.duration, peak: study.slow_share }
   var worst = harmless
   for trial in trials {
-    if is_worse(study, trial, worst) { worst = trial }
+    if trial.is_worse_than(worst, study) { worst = trial }
   }
 
-  if is_worse(study, worst, harmless) { worst } else { none }
+  if worst.is_worse_than(harmless, study) { worst } else { none }
 }
 
-// A swing only counts between trials that last the whole duration.
-fn is_worse(study: Study, trial: Trial, other: Trial) -> Bool {
-  trial.safe_seconds < other.safe_seconds
-    or (other.safe_seconds >= study.duration and trial.peak > other.peak)
-}
-
-fn describe(study: Study, culprit: Culprit) -> Cause {
+fn describe(study: Study, settings: Settings, floor: Size, culprit: Culprit) -> Cause {
   sway = culprit.sway
   Trial { rope, load, .. } = culprit.trial
-  Cause { sway, rope, load, period: study.sways[sway].period, tension: study.ropes[rope].tension }
+  own = Setting { period: study.sways[sway].period, tension: study.ropes[rope].tension }
+  setting = settings.get(TrialId { sway, floor, rope, load }) else own
+  Cause { sway, rope, load, period: setting.period, tension: setting.tension }
 }

@@ -17,7 +17,7 @@ fn blamed(sways: [[(Size, F64); 4]]) -> List<(Int, Int, Int)?> {
     }))
   })
 
-  find_causes(study, trials)
+  find_causes(study, trials, Map())
     .map(floors => floors[0].map(cause => { (Int(cause.sway), Int(cause.rope), Int(cause.load)) }))
 }
 

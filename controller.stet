@@ -2,6 +2,7 @@
 
 import ./causes { Cause, find_causes }
 import ./study { Millimetres, Study, rises }
+import ./survey { Settings }
 import ./sweep { FloorTrials, Trial }
 
 // What a car may do at one floor.
@@ -19,8 +20,8 @@ pub data Rule {
   may_park: Bool,
 }
 
-// The rules for one of the study's sways and for all its weaker ones, each at its own period. Each
-// list has an item for each floor.
+// The rules for one of the study's sways and for all its weaker ones, each over its own periods.
+// Each list has an item for each floor.
 pub data Level {
   amplitude: F64,
   rules: List<Rule>,
@@ -41,7 +42,12 @@ pub fn Level.floors_to_avoid(self) -> List<Int> {
 
 // Returns a level for each of the study's sways. Each answers for the weaker sways too, since a
 // stronger one at another period can miss a resonance that they hit.
-pub fn decide(study: Study, heights: [Millimetres], trials: [List<FloorTrials>]) -> List<Level> {
+pub fn decide(
+  study: Study,
+  heights: [Millimetres],
+  trials: [List<FloorTrials>],
+  settings: Settings = Map(),
+) -> List<Level> {
   require heights.size == study.floors.size, trials.size == study.sways.size
   proved require rises(heights)
   proved require every floors in trials { floors.size == study.floors.size }
@@ -61,7 +67,7 @@ pub fn decide(study: Study, heights: [Millimetres], trials: [List<FloorTrials>])
     judge_floors(study, trials[sway], edit rules)
   })
 
-  causes = find_causes(study, trials)
+  causes = find_causes(study, trials, settings)
   var levels = List<Level>()
   for sway, alone in judged {
     invariant levels.size == sway

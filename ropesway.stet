@@ -6,6 +6,7 @@ pub module
 import ./causes
 import ./controller { decide, follows_trials, never_relaxes, sends_to_nearest }
 import ./study as inputs
+import ./survey { Survey }
 import ./sweep as sweeps
 
 pub type Study = inputs.Study
@@ -14,6 +15,7 @@ pub type Floor = inputs.Floor
 pub type Rope = inputs.Rope
 pub type End = inputs.End
 pub type Sway = inputs.Sway
+pub type Range = inputs.Range
 pub type Invalid = inputs.Invalid
 pub type Trial = sweeps.Trial
 pub type Level = controller.Level
@@ -53,8 +55,8 @@ pub fn Table.of(study: Study) -> Table fails Invalid {
     }
   }
 
-  trials = sweeps.sweep(study)
-  Table { levels: decide(study, study.floor_heights(), trials), trials }
+  Survey { trials, settings } = Survey.of(study)
+  Table { levels: decide(study, study.floor_heights(), trials, settings), trials }
 }
 
 // Returns the level to follow when the top of the tower is measured to sway by `amplitude`, which

@@ -34,7 +34,23 @@ pub data Tower { height: F64, shape: F64 = 1.5 }
 pub data Floor { height: F64, allows_parking: Bool = true }
 
 // The top of the tower moves `amplitude` to each side, and back again every `period`.
-pub data Sway { amplitude: F64, period: F64 }
+pub data Sway {
+  amplitude: F64,
+  period: F64,
+
+  // The shortest and longest that the period may be, if it's only known roughly.
+  periods: Range? = none,
+}
+
+// Both ends count, and they may be equal.
+pub data Range { low: F64, high: F64 }
+
+pub fn Range.has(self, value: F64) -> Bool { @low <= value <= @high }
+
+internal fn Sway.period_range(self) -> Range { @periods else Range { low: @period, high: @period } }
+
+// Whether there's more than one period to answer for.
+pub fn is_rough(sway: Sway) -> Bool { sway.period_range().low < sway.period_range().high }
 
 // Where one end of a rope is held. The counterweight is level with the highest floor when the car
 // is at the lowest, and the other way round.
@@ -123,8 +139,13 @@ pub spec fn are_sound_sways(sways: [Sway]) -> Bool {
   sways.size > 0 and every at, sway in sways {
     is_amount(sway.amplitude)
       and is_positive(sway.period)
+      and is_sound_range(sway.periods, sway.period)
       and every weaker in 0..at { sways[weaker].amplitude < sway.amplitude }
   }
+}
+
+spec fn is_sound_range(range: Range?, own: F64) -> Bool {
+  if range is some(ends) { 0.0 < ends.low <= own <= ends.high < F64.infinity() } else { true }
 }
 
 spec fn is_positive(value: F64) -> Bool { 0.0 < value < F64.infinity() }
@@ -181,6 +202,10 @@ pub spec fn rises(heights: [Millimetres]) -> Bool {
   }
 }
 
+internal fn Study.without_ranges(self) -> Study {
+  Study { ..self, sways: @sways.map(sway => Sway { ..sway, periods: none }) }
+}
+
 // The study has to have been checked.
 internal fn Study.strongest_amplitude(self) -> F64 { @sways[@sways.size - 1].amplitude }
 
@@ -224,10 +249,17 @@ fn check_sways(sways: [Sway]) fails Invalid {
   for at, sway in sways {
     check_not_negative("sways[{at}].amplitude", sway.amplitude)
     check_positive("sways[{at}].period", sway.period)
+    if sway.periods is some(range) { check_range("sways[{at}].periods", range, sway.period) }
 
     is_stronger = at == 0 or sway.amplitude > sways[at - 1].amplitude
     check_that(is_stronger, "sways[{at}].amplitude", "must be above the one before it")
   }
+}
+
+fn check_range(field: Str, range: Range, own: F64) fails Invalid {
+  are_positive = [range.low, range.high].all(end => end.is_finite() and end > 0.0)
+  check_that(are_positive, field, "must have ends that are finite numbers above 0")
+  check_that(range.has(own), field, "must contain {own}")
 }
 
 fn check_positive(field: Str, value: F64) fails Invalid {

@@ -75,3 +75,18 @@ test "the counterweight goes down as the car goes up" {
   expect study.height_of(:counterweight(1.0), 6) == -9.0
   expect study.height_of(:fixed(7.0), 3) == 7.0
 }
+
+test "a range of periods has to be finite, above 0 and around the sway's own" {
+  (low, high) = each(
+    (6.3, 6.5),
+    (6.0, 6.1),
+    (6.5, 6.0),
+    (F64.nan(), 6.5),
+    (6.0, F64.nan()),
+    (0.0, 6.5),
+    (-1.0, 6.5),
+    (6.0, F64.infinity()),
+  )
+  expect blamed((edit s) => { s.sways[1].periods = Range { low, high } }) == "sways[1].periods"
+  expect blamed((edit s) => { s.sways[1].periods = Range { low: 6.2, high: 6.2 } }) is none
+}

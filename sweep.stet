@@ -1,4 +1,5 @@
-// Sways every rope of a study, at every floor, with every load and every strength of sway.
+// Sways every rope of a study, at every floor, with every load and every strength of sway. It
+// only tries their own periods and tensions, and survey.stet covers the ranges.
 
 import ./chain { Chain, Span }
 import ./groups { group_sways }
@@ -7,7 +8,8 @@ import ./runs { Outcomes, run_all }
 import ./spans { list_spans, position }
 import ./study { Invalid, Study, is_sound }
 
-// What one rope did with one load, at one floor and strength of sway.
+// What one rope did with one load, at one floor and strength of sway. In a table, it has the
+// shortest time and the widest swing over any ranges.
 pub data Trial {
   // Positions in the study's lists.
   rope: Size,
@@ -18,6 +20,12 @@ pub data Trial {
 
   // Its widest swing in the whole duration, as a share of its clearance.
   peak: F64,
+}
+
+// A swing only counts between trials that last the whole duration.
+internal fn Trial.is_worse_than(self, other: Trial, study: Study) -> Bool {
+  @safe_seconds < other.safe_seconds
+    or (other.safe_seconds >= study.duration and @peak > other.peak)
 }
 
 // A trial for each rope and load.

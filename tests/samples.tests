@@ -53,6 +53,26 @@ pub fn readme_study() -> Study {
   }
 }
 
+// The demo's study.
+pub fn shuttle_study() -> Study {
+  study = readme_study()
+  hoist = Rope { ..hoist_rope(), tension: 9000.0, clearance: 0.3, damping: 0.01 }
+  Study {
+    ..study,
+    ropes: [
+      hoist,
+      Rope { ..hoist, lower: :counterweight(4.0), tension: 10_000.0, load_share: 0.0 },
+      study.ropes[0],
+      Rope { ..study.ropes[0], upper: :counterweight(-1.0) },
+    ],
+    loads: [0.0, 400.0, 800.0, 1200.0, 1600.0],
+    sways: [(0.02, 6.0), (0.05, 6.05), (0.1, 6.1), (0.2, 6.2)].map(((amplitude, period)) => Sway {
+      amplitude,
+      period,
+    }),
+  }
+}
+
 pub data Case { study: Study, rope: Rope, load: F64, sway: Sway }
 
 // A rope with the car at floor 1, whose numbers are each set by a dial.

@@ -1,0 +1,60 @@
+// Checks the worked cases whose ranges take too many steps for a test that isn't optimized.
+
+import ropesway { Floor, Level, Range, Rope, Study, Sway, Table, Tower }
+
+type Unmet { expectation: Text }
+
+Unmet is Shown {
+  fn text(self) -> Text { "expected that {@expectation}" }
+}
+
+fn check(holds: Bool, expectation: Str) {
+  if not holds { fail Unmet { expectation } }
+}
+
+// README.md's example, with one sway.
+fn readme_study() -> Study {
+  compensation = Rope {
+    name: "compensation",
+    lower: :fixed(-5.0),
+    upper: :car(-1.0),
+    mass_per_metre: 2.0,
+    tension: 2500.0,
+    clearance: 0.35,
+    damping: 0.015,
+  }
+
+  Study {
+    tower: Tower { height: 310.0 },
+    floors: List.filled_by(76, floor => Floor { height: 4.0 * F64(floor) }),
+    ropes: [compensation],
+    loads: [0.0, 800.0, 1600.0],
+    sways: [Sway { amplitude: 0.05, period: 6.0 }],
+    duration: 1800,
+  }
+}
+
+fn closed(level: Level) -> List<Int> {
+  List.filled_by(level.rules.size, floor => floor).filter(floor => not level.rules[floor].may_park)
+}
+
+fn from_floor(first: Int) -> List<Int> { List.filled_by(76 - first, at => first + at) }
+
+fn narrow_resonance() {
+  var study = readme_study()
+  study.ropes[0].damping = 0.002
+  for period in [5.7, 6.0, 6.15, 6.6] {
+    study.sways = [Sway { amplitude: 0.005, period }]
+    check(Table.of(study).trials[0][72][0].peak < 0.25, "{period} s misses the resonance")
+  }
+
+  study.sways = [Sway { amplitude: 0.005, period: 6.0, periods: Range { low: 5.7, high: 6.6 } }]
+  table = Table.of(study)
+  level = table.levels[0]
+  check(closed(level) == from_floor(70), "the resonance closes floors 70 to 75")
+  check(596 <= level.rules[72].safe_wait <= 757, "the wait in it is from 596 to 757 s")
+  check(1.19 < table.trials[0][72][0].peak < 1.25, "its swing is 1.22 of the clearance")
+  check(level.causes[72] is some(cause) and 5.86 < cause.period < 5.90, "it's near 5.877 s")
+}
+
+fn main() { narrow_resonance() }

@@ -1,0 +1,35 @@
+import ./tests/samples { small_study }
+
+type Dials = List<[u8; 2]> where 1 <= it.size <= 4
+
+// Its sways' ranges may overlap, nest, touch or lie apart.
+fn study_of(dials: Dials, damping: u8) -> Study {
+  var study = Study { ..small_study(), duration: 1800 }
+  study.ropes[0].damping = F64(damping) / 5000.0
+  study.sways = List.filled_by(dials.size, at => {
+    low = 5.0 + F64(dials[at][0]) / 128.0
+    high = low + F64(dials[at][1]) / 256.0
+    Sway { amplitude: F64(at), period: low, periods: Range { low, high } }
+  })
+
+  study
+}
+
+test "each range is tried from end to end, in steps well inside a resonance" (
+  dials: Dials,
+  damping: u8,
+) {
+  study = study_of(dials, damping)
+  periods = plan_passes(study, 0).map(pass => pass.period)
+  ranges = study.sways.map(sway => sway.period_range()).filter(range => range.low < range.high)
+  expect periods.all(period => ranges.any(range => range.has(period)))
+
+  for range in ranges {
+    inside = periods.filter(period => range.has(period))
+    expect inside.first() == range.low and inside.last() == range.high
+    for at in 1..inside.size {
+      allowed = max(study.ropes[0].damping / 4.0, inside[at] / 18_000.0)
+      expect 0.0 < (inside[at] / inside[at - 1]).ln() <= 1.0001 * allowed
+    }
+  }
+}

@@ -1,0 +1,53 @@
+// What ranges do to a table. cases/main.stet has the cases that are too slow to be here.
+
+import ../ropesway { Invalid, Level, Range, Study, Table }
+import ./samples { readme_study, shuttle_study }
+
+fn with_periods(take study: Study, low: F64, high: F64) -> Study {
+  study.sways[0].periods = Range { low, high }
+  study
+}
+
+fn closed(level: Level) -> List<Int> {
+  List.filled_by(level.rules.size, floor => floor).filter(floor => not level.rules[floor].may_park)
+}
+
+fn from_floor(first: Int) -> List<Int> { List.filled_by(76 - first, at => first + at) }
+
+test "a range of periods closes the floors that resonate anywhere in it" {
+  expect closed(Table.of(readme_study()).levels[0]) == from_floor(72)
+
+  level = Table.of(with_periods(readme_study(), 5.7, 6.3)).levels[0]
+  expect closed(level).filter(floor => floor != 67) == from_floor(68)
+  expect 53 <= level.rules[68].safe_wait <= 65
+  expect level.rules[65].slow and not level.rules[62].slow
+}
+
+test "a sway's range restricts its own level, and not a weaker one that's inside it" {
+  var study = shuttle_study()
+  before = Table.of(study)
+  study.sways[1].periods = Range { low: 6.0, high: 6.1 }
+  table = Table.of(study)
+  expect table.levels[0] == before.levels[0] and table.trials[0] == before.trials[0]
+
+  level = table.levels[1]
+  expect level.rules[62].avoid and not level.rules[62].may_park
+  expect 20 <= level.rules[62].safe_wait <= 25
+  expect level.parking[62] == 61
+  cause = level.causes[62] else panic("a closed floor is slow")
+  expect (cause.sway, cause.rope, cause.load) == (1, 1, 0) and cause.tension == 10_000.0
+}
+
+test "a range with equal ends changes nothing" {
+  table = Table.of(with_periods(readme_study(), 6.0, 6.0))
+  exact = Table.of(readme_study())
+  expect table.levels == exact.levels and table.trials == exact.trials
+}
+
+test "a range that makes no sense is refused by its field" {
+  (low, high) = each((6.1, 6.3), (6.3, 5.7), (F64.nan(), 6.3))
+  expect Table.of(with_periods(readme_study(), low, high)) fails Invalid {
+    field: "sways[0].periods",
+    ..,
+  }
+}

@@ -63,7 +63,7 @@ pub fn whips_out_of_time(span: Span, period: F64, duration: Int, grid: Grid) -> 
 }
 
 // How much the wave speed changes along the rope, squared, over the product of those at its ends.
-fn heaviness(span: Span) -> F64 {
+pub fn heaviness(span: Span) -> F64 {
   gain = gravity / 2.0 * span.travel_time
   gain * gain / (span.bottom_speed * (span.bottom_speed + gain))
 }

@@ -1,47 +1,69 @@
-// Chooses the periods to try a rope at, so that nothing much worse lies between them.
+// Chooses the periods and tensions to try a rope at, so that nothing much worse lies between them.
+//
+// A swing depends sharply on how the rope's frequencies compare with the sway's. But more tension
+// raises all of them by nearly the same share, so it does much the same as a longer period. The
+// settings that are tried therefore form a ladder. Its two rails have closely spaced tensions, at
+// the shortest and the longest period, and its rungs have closely spaced periods, at a few
+// tensions. Any other setting is tuned like a nearby one on the ladder.
 //
 // The constants here are estimates, which come from comparing many ropes with ones that were tried
 // far more closely.
 
+import ./chain { Span }
+import ./drift { heaviness }
 import ./study { Range, Rope, Study, Sway, is_rough }
 
 // In a pass, a rope gets only this share of its clearance. The rest covers the wider swing that it
-// may have between two passes, which was under 2% in those comparisons.
+// may have at a setting that isn't tried, which was under 2% in those comparisons.
 pub const tried_share = 0.95
 
-// One rope at one period, at every floor, and with every load and strength of sway.
-pub data Pass { rope: Size, period: F64 }
+// One rope at one period and several tensions, at every floor, and with every load and strength of
+// sway.
+pub data Pass { rope: Size, period: F64, tensions: List<F64> }
 
-// The pass as a study that has no ranges.
+// This only bounds the memory that a pass takes.
+const max_tensions_per_pass = 16
+
+// The pass as a study that has no ranges, with a rope for each tension.
 pub fn Pass.study(self, whole: Study) -> Study {
   rope = whole.ropes[@rope]
+  clearance = tried_share * rope.clearance
   Study {
     ..whole,
-    ropes: [Rope { ..rope, clearance: tried_share * rope.clearance }],
+    ropes: @tensions.map(tension => Rope { ..rope, tension, tensions: none, clearance }),
     sways: whole.sways.map(sway => Sway { amplitude: sway.amplitude, period: @period }),
   }
 }
 
-// Covers every sway's range, with both of its ends. Where ranges overlap, their sways share passes.
+// Covers a rope's range in every sway's. Where those overlap, the sways share passes.
 pub fn plan_passes(study: Study, at: Size) -> List<Pass> {
   rope = study.ropes[at]
-  ranges = study.sways.filter(sway => is_rough(sway)).map(sway => sway.period_range())
+  ranges = study.sways.filter(sway => is_rough(sway, rope)).map(sway => sway.period_range())
   var ends = ranges.map(range => range.low) + ranges.map(range => range.high)
   ends.sort_by(period => period)
   ends.dedup()
 
   var passes = List<Pass>()
   for nth, end in ends {
-    passes.push(Pass { rope: at, period: end })
+    // A frequency goes up no faster than the root of the tension.
+    step = step_for(rope, end, study.duration)
+    add_passes(edit passes, at, end, across(rope.tension_range(), 2.0 * step))
 
     next = ends.get(nth + 1) else break
     if not ranges.any(range => range.has(end) and range.has(next)) { continue }
-    for period in between(Range { low: end, high: next }, step_for(rope, end, study.duration)) {
-      passes.push(Pass { rope: at, period })
+    rungs = across(rope.tension_range(), rung_step(study, rope, step))
+    for period in between(Range { low: end, high: next }, step) {
+      add_passes(edit passes, at, period, rungs)
     }
   }
 
   passes
+}
+
+fn add_passes(edit passes: List<Pass>, rope: Size, period: F64, all_tensions: [F64]) {
+  for tensions in all_tensions.chunks(max_tensions_per_pass) {
+    passes.push(Pass { rope, period, tensions })
+  }
 }
 
 // Even a rope that hardly rings has a swing that curves with the period.
@@ -51,6 +73,23 @@ const max_step = 0.02
 // damping, unless the sway ends before it has grown that sharp.
 fn step_for(rope: Rope, period: F64, duration: Int) -> F64 {
   min(max(rope.damping / 4.0, period / F64(duration) / 10.0), max_step)
+}
+
+// How far apart two rungs' tensions may be. The more of a rope's tension comes from its own weight,
+// the more a change of tension moves its frequencies apart, which no change of period does.
+fn rung_step(study: Study, rope: Rope, step: F64) -> F64 {
+  slackest = Rope { ..rope, tension: rope.tension_range().low }
+  var heaviest = 0.0
+  for floor in 0..study.floors.size {
+    heaviest = max(heaviest, heaviness(Span.of(study, slackest, floor)))
+  }
+
+  min(step / min(heaviest / 40.0, 0.2), 2.0 * max_step)
+}
+
+fn across(range: Range, step: F64) -> List<F64> {
+  if range.low == range.high { return [range.low] }
+  [range.low] + between(range, step) + [range.high]
 }
 
 // Divides a range into equal ratios, with logarithms of at most `step`. The ends are left out.

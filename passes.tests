@@ -33,3 +33,22 @@ test "each range is tried from end to end, in steps well inside a resonance" (
     }
   }
 }
+
+// The tensions that are tried at a period.
+fn tensions_at(passes: [Pass], period: F64) -> List<F64> {
+  passes.filter(pass => pass.period == period).flat_map(pass => pass.tensions)
+}
+
+test "tensions are close together on the rails, and there are more rungs if the rope is slack" {
+  (tension, rungs) = each((60_000.0, 7), (1.0, 22))
+  var study = study_of([[0, 64]], 40)
+  study.ropes[0].tension = tension
+  study.ropes[0].tensions = Range { low: 0.9 * tension, high: 1.1 * tension }
+  passes = plan_passes(study, 0)
+  for pass in passes {
+    tensions = tensions_at(passes, pass.period)
+    expect tensions.first() == 0.9 * tension and tensions.last() == 1.1 * tension
+    expect tensions.is_sorted()
+    expect tensions.size == if pass.period == 5.0 or pass.period == 5.25 { 52 } else { rungs }
+  }
+}

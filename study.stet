@@ -49,8 +49,15 @@ pub fn Range.has(self, value: F64) -> Bool { @low <= value <= @high }
 
 internal fn Sway.period_range(self) -> Range { @periods else Range { low: @period, high: @period } }
 
-// Whether there's more than one period to answer for.
-pub fn is_rough(sway: Sway) -> Bool { sway.period_range().low < sway.period_range().high }
+internal fn Rope.tension_range(self) -> Range {
+  @tensions else Range { low: @tension, high: @tension }
+}
+
+// Whether there's more than one period or tension to answer for.
+pub fn is_rough(sway: Sway, rope: Rope) -> Bool {
+  sway.period_range().low < sway.period_range().high
+    or rope.tension_range().low < rope.tension_range().high
+}
 
 // Where one end of a rope is held. The counterweight is level with the highest floor when the car
 // is at the lowest, and the other way round.
@@ -68,6 +75,9 @@ pub data Rope {
 
   // The tension at the lower end, when that end is at its lowest and the car is empty.
   tension: F64,
+
+  // The least and greatest that it may be, if it's only known roughly.
+  tensions: Range? = none,
 
   // The share of the car's load that this rope carries, such as 1/8 for one of eight hoist ropes.
   load_share: F64 = 0.0,
@@ -126,6 +136,7 @@ pub spec fn millimetres(floor: Floor) -> Int? {
 spec fn is_sound_rope(study: Study, rope: Rope) -> Bool {
   is_positive(rope.mass_per_metre)
     and is_positive(rope.tension)
+    and is_sound_range(rope.tensions, rope.tension)
     and 0.0 <= rope.load_share <= 1.0
     and is_amount(rope.trailing_mass_per_metre)
     and is_positive(rope.clearance)
@@ -203,7 +214,11 @@ pub spec fn rises(heights: [Millimetres]) -> Bool {
 }
 
 internal fn Study.without_ranges(self) -> Study {
-  Study { ..self, sways: @sways.map(sway => Sway { ..sway, periods: none }) }
+  Study {
+    ..self,
+    ropes: @ropes.map(rope => Rope { ..rope, tensions: none }),
+    sways: @sways.map(sway => Sway { ..sway, periods: none }),
+  }
 }
 
 // The study has to have been checked.
@@ -226,6 +241,7 @@ fn Study.check_rope(self, field: Str, rope: Rope) fails Invalid {
 
   check_positive("{field}.mass_per_metre", rope.mass_per_metre)
   check_positive("{field}.tension", rope.tension)
+  if rope.tensions is some(range) { check_range("{field}.tensions", range, rope.tension) }
   check_that(0.0 <= rope.load_share <= 1.0, "{field}.load_share", "must be from 0 to 1")
   check_not_negative("{field}.trailing_mass_per_metre", rope.trailing_mass_per_metre)
   check_positive("{field}.clearance", rope.clearance)

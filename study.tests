@@ -90,3 +90,15 @@ test "a range of periods has to be finite, above 0 and around the sway's own" {
   expect blamed((edit s) => { s.sways[1].periods = Range { low, high } }) == "sways[1].periods"
   expect blamed((edit s) => { s.sways[1].periods = Range { low: 6.2, high: 6.2 } }) is none
 }
+
+test "so does a range of tensions, around the rope's own" {
+  (low, high) = each(
+    (2600.0, 2750.0),
+    (2750.0, 2250.0),
+    (0.0, 2750.0),
+    (2250.0, F64.infinity()),
+    (2250.0, F64.nan()),
+  )
+  expect blamed((edit s) => { s.ropes[1].tensions = Range { low, high } }) == "ropes[1].tensions"
+  expect blamed((edit s) => { s.ropes[1].tensions = Range { low: 2500.0, high: 2500.0 } }) is none
+}

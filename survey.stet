@@ -1,5 +1,5 @@
-// Finds each trial's worst over the ranges. It starts from the sways' own periods, and each pass
-// can only make a trial worse.
+// Finds each trial's worst over the ranges. It starts from the study's own periods and tensions,
+// and each pass can only make a trial worse.
 
 import ./passes { Pass, plan_passes, tried_share }
 import ./study { Invalid, Study, is_rough }
@@ -38,13 +38,13 @@ fn run_pass(study: Study, pass: Pass) -> List<List<FloorTrials>> fails Invalid {
 
 fn Survey.take_in(edit self, study: Study, pass: Pass, found: [List<FloorTrials>]) {
   for sway, floors in found {
-    if not is_rough(study.sways[sway]) { continue }
+    if not is_rough(study.sways[sway], study.ropes[pass.rope]) { continue }
     if not study.sways[sway].period_range().has(pass.period) { continue }
 
     for floor, trials in floors {
       for tried in trials {
         id = TrialId { sway, floor, rope: pass.rope, load: tried.load }
-        setting = Setting { period: pass.period, tension: study.ropes[pass.rope].tension }
+        setting = Setting { period: pass.period, tension: pass.tensions[tried.rope] }
         @note(study, id, Trial { ..tried, peak: tried_share * tried.peak }, setting)
       }
     }

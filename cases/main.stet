@@ -57,4 +57,18 @@ fn narrow_resonance() {
   check(level.causes[72] is some(cause) and 5.86 < cause.period < 5.90, "it's near 5.877 s")
 }
 
-fn main() { narrow_resonance() }
+fn both_ranges() {
+  var study = readme_study()
+  study.sways[0].periods = Range { low: 5.7, high: 6.3 }
+  study.ropes[0].tensions = Range { low: 2250.0, high: 2750.0 }
+  level = Table.of(study).levels[0]
+  surely_closed = closed(level).filter(floor => floor != 33 and floor != 34)
+  check(surely_closed == from_floor(65), "both ranges together close floors 65 to 75")
+  check(level.parking[65..].all(floor => floor == 64), "a car there is sent to 64")
+  check(53 <= level.rules[66].safe_wait <= 73, "the wait at floor 66 is from 53 to 73 s")
+}
+
+fn main() {
+  narrow_resonance()
+  both_ranges()
+}

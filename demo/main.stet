@@ -1,6 +1,7 @@
-// Prints the controller table for a shuttle elevator in a 310 m tower.
+// Prints the controller table for a shuttle elevator in a 310 m tower. With the argument `rough`,
+// its periods are only known within 5%, and its tensions within 10%.
 
-import ropesway { Floor, Level, Rope, Study, Sway, Table, Tower }
+import ropesway { Floor, Level, Range, Rope, Study, Sway, Table, Tower }
 
 // The car has eight hoist ropes and six compensation ropes, which are held taut by a sheave in the
 // pit. Each set has a span on the car's side and another on the counterweight's.
@@ -53,6 +54,16 @@ fn shuttle() -> Study {
   }
 }
 
+fn roughly(take study: Study) -> Study {
+  for edit sway in study.sways { sway.periods = around(sway.period, 0.05) }
+  for edit rope in study.ropes { rope.tensions = around(rope.tension, 0.1) }
+  study
+}
+
+fn around(value: F64, share: F64) -> Range {
+  Range { low: (1.0 - share) * value, high: (1.0 + share) * value }
+}
+
 fn describe(level: Level, floor: Size) -> Text {
   rule = level.rules[floor]
   if rule.may_park {
@@ -64,7 +75,7 @@ fn describe(level: Level, floor: Size) -> Text {
 }
 
 fn main() {
-  study = shuttle()
+  study = if Env.args().any(arg => arg == "rough") { roughly(shuttle()) } else { shuttle() }
   table = Table.of(study)
 
   Console.print("Where a car can't park, it slows down. \"40 s -> 12\" means that it may wait for")

@@ -1,10 +1,15 @@
 // What ranges do to a table. cases/main.stet has the cases that are too slow to be here.
 
-import ../ropesway { Invalid, Level, Range, Study, Table }
-import ./samples { readme_study, shuttle_study }
+import ../ropesway { Invalid, Level, Range, Rope, Study, Table }
+import ./samples { readme_study, shuttle_study, small_study }
 
 fn with_periods(take study: Study, low: F64, high: F64) -> Study {
   study.sways[0].periods = Range { low, high }
+  study
+}
+
+fn with_tensions(take study: Study, low: F64, high: F64) -> Study {
+  study.ropes[0].tensions = Range { low, high }
   study
 }
 
@@ -23,6 +28,24 @@ test "a range of periods closes the floors that resonate anywhere in it" {
   expect level.rules[65].slow and not level.rules[62].slow
 }
 
+test "so does a range of tensions" {
+  level = Table.of(with_tensions(readme_study(), 2250.0, 2750.0)).levels[0]
+  expect closed(level) == from_floor(69)
+  expect level.parking[69..].all(floor => floor == 68)
+  expect 56 <= level.rules[70].safe_wait <= 65
+}
+
+test "load and trailing mass add to any tension in the range" {
+  // This rope is short, so it only bows, and the least tension is the worst.
+  var study = small_study()
+  study.ropes = [Rope { ..study.ropes[0], clearance: 30.0 }]
+  least = Table.of(study).trials[1][5]
+
+  study.ropes[0].tension = 6300.0
+  ranged = Table.of(with_tensions(study, 6000.0, 9000.0)).trials[1][5]
+  for load in 0..2 { expect 0.9999 < ranged[load].peak / least[load].peak < 1.02 }
+}
+
 test "a sway's range restricts its own level, and not a weaker one that's inside it" {
   var study = shuttle_study()
   before = Table.of(study)
@@ -39,7 +62,7 @@ test "a sway's range restricts its own level, and not a weaker one that's inside
 }
 
 test "a range with equal ends changes nothing" {
-  table = Table.of(with_periods(readme_study(), 6.0, 6.0))
+  table = Table.of(with_tensions(with_periods(readme_study(), 6.0, 6.0), 2500.0, 2500.0))
   exact = Table.of(readme_study())
   expect table.levels == exact.levels and table.trials == exact.trials
 }
@@ -48,6 +71,12 @@ test "a range that makes no sense is refused by its field" {
   (low, high) = each((6.1, 6.3), (6.3, 5.7), (F64.nan(), 6.3))
   expect Table.of(with_periods(readme_study(), low, high)) fails Invalid {
     field: "sways[0].periods",
+    ..,
+  }
+
+  (least, greatest) = each((0.0, 2750.0), (2250.0, F64.infinity()))
+  expect Table.of(with_tensions(readme_study(), least, greatest)) fails Invalid {
+    field: "ropes[0].tensions",
     ..,
   }
 }

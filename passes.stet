@@ -11,7 +11,7 @@
 
 import ./chain { Span }
 import ./drift { heaviness }
-import ./study { Range, Rope, Study, Sway, is_rough }
+import ./study { Invalid, Range, Rope, Study, Sway, is_rough }
 
 // In a pass, a rope gets only this share of its clearance. The rest covers the wider swing that it
 // may have at a setting that isn't tried, which was under 2% in those comparisons.
@@ -35,13 +35,39 @@ pub fn Pass.study(self, whole: Study) -> Study {
   }
 }
 
+// With less damping than this, the steps get smaller without end as the duration grows.
+const next_to_no_damping = 0.002
+const max_steps = 1000.0
+
+pub fn check_widths(study: Study) fails Invalid {
+  for at, rope in study.ropes {
+    if rope.damping >= next_to_no_damping { continue }
+    for level, sway in study.sways {
+      periods = sway.period_range()
+      width = max(width_of(periods), width_of(rope.tension_range()) / 2.0)
+      if width > max_steps * step_for(rope, periods.low, study.duration) {
+        fail Invalid {
+          field: "ropes[{at}]",
+          reason: "has too little damping to cover such wide ranges in sways[{level}]",
+        }
+      }
+    }
+  }
+}
+
+// A rope that's too extreme to simulate shows it at the ends of the ranges.
+pub fn corner_passes(study: Study, at: Size) -> List<Pass> {
+  rope = study.ropes[at]
+  Range { low, high } = rope.tension_range()
+  range_ends(rough_ranges(study, rope))
+    .map(period => Pass { rope: at, period, tensions: [low, high] })
+}
+
 // Covers a rope's range in every sway's. Where those overlap, the sways share passes.
 pub fn plan_passes(study: Study, at: Size) -> List<Pass> {
   rope = study.ropes[at]
-  ranges = study.sways.filter(sway => is_rough(sway, rope)).map(sway => sway.period_range())
-  var ends = ranges.map(range => range.low) + ranges.map(range => range.high)
-  ends.sort_by(period => period)
-  ends.dedup()
+  ranges = rough_ranges(study, rope)
+  ends = range_ends(ranges)
 
   var passes = List<Pass>()
   for nth, end in ends {
@@ -58,6 +84,18 @@ pub fn plan_passes(study: Study, at: Size) -> List<Pass> {
   }
 
   passes
+}
+
+// The periods of each sway in which a rope has more than one setting.
+fn rough_ranges(study: Study, rope: Rope) -> List<Range> {
+  study.sways.filter(sway => is_rough(sway, rope)).map(sway => sway.period_range())
+}
+
+fn range_ends(ranges: [Range]) -> List<F64> {
+  var ends = ranges.map(range => range.low) + ranges.map(range => range.high)
+  ends.sort_by(period => period)
+  ends.dedup()
+  ends
 }
 
 fn add_passes(edit passes: List<Pass>, rope: Size, period: F64, all_tensions: [F64]) {

@@ -1,7 +1,7 @@
 // Finds each trial's worst over the ranges. It starts from the study's own periods and tensions,
 // and each pass can only make a trial worse.
 
-import ./passes { Pass, plan_passes, tried_share }
+import ./passes { Pass, check_widths, corner_passes, plan_passes, tried_share }
 import ./study { Invalid, Study, is_rough }
 import ./sweep { FloorTrials, Trial, sweep }
 
@@ -18,8 +18,11 @@ pub data Survey { trials: List<List<FloorTrials>>, settings: Settings }
 
 pub fn Survey.of(study: Study) -> Survey fails Invalid {
   study.check()
+  check_widths(study)
   var survey = Survey { trials: sweep(study.without_ranges()), settings: Map() }
   for rope in 0..study.ropes.size {
+    // An end that's in the wrong units is refused before all the steps to it are planned.
+    for pass in corner_passes(study, rope) { _ = run_pass(study, pass) }
     for pass in plan_passes(study, rope) { survey.take_in(study, pass, run_pass(study, pass)) }
   }
 

@@ -68,7 +68,20 @@ fn both_ranges() {
   check(53 <= level.rules[66].safe_wait <= 73, "the wait at floor 66 is from 53 to 73 s")
 }
 
+fn least_damping() {
+  var study = readme_study()
+  study.ropes[0].damping = 0.002
+  study.sways[0].periods = Range { low: 5.4, high: 6.6 }
+  study.ropes[0].tensions = Range { low: 2250.0, high: 2750.0 }
+  half_hour = Table.of(study).levels[0]
+
+  study.duration = Size.largest()
+  ever = Table.of(study).levels[0]
+  check(closed(ever) == closed(half_hour), "a damping of 0.002 is covered for any duration")
+}
+
 fn main() {
   narrow_resonance()
   both_ranges()
+  least_damping()
 }

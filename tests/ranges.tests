@@ -80,3 +80,15 @@ test "a range that makes no sense is refused by its field" {
     ..,
   }
 }
+
+test "ranges that are too wide for an undamped rope are refused before anything is run" {
+  var study = with_periods(Study { ..readme_study(), duration: Size.largest() }, 5.7, 6.3)
+  study.ropes.push(Rope { ..study.ropes[0], damping: 0.0 })
+  expect Table.of(study) fails Invalid { field: "ropes[1]", .. }
+}
+
+test "so are ranges whose ends are too extreme to simulate" {
+  var study = with_periods(small_study(), each(1.0e-300, 6.0), 6.0)
+  study.ropes[0].tensions = Range { low: 1.0e-300, high: 1.0e300 }
+  expect Table.of(study) fails Invalid { field: "ropes[0]", .. }
+}

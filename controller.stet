@@ -1,7 +1,7 @@
 // Turns the ropes' trials into the table that an elevator controller follows.
 
 import ./causes { Cause, find_causes }
-import ./study { Millimetres, Study, rises }
+import ./study { Millimetres, Range, Study, rises }
 import ./survey { Settings }
 import ./sweep { FloorTrials, Trial }
 
@@ -24,6 +24,9 @@ pub data Rule {
 // Each list has an item for each floor.
 pub data Level {
   amplitude: F64,
+
+  // Its own sway's range. Without one, both ends are that sway's period.
+  periods: Range,
   rules: List<Rule>,
 
   // The nearest floor where a car may park, which may be the one that it's at.
@@ -79,6 +82,7 @@ pub fn decide(
     parking = nearest_parking(heights, rules)
     levels.push(Level {
       amplitude: study.sways[sway].amplitude,
+      periods: study.sways[sway].period_range(),
       rules,
       parking,
       causes: causes[sway],

@@ -14,6 +14,14 @@ pub proof fn stronger_sway_never_relaxes(table: Table, weaker: F64, stronger: F6
   }
 }
 
+pub proof fn nor_does_it_at_one_period(table: Table, weaker: F64, stronger: F64, period: F64) {
+  require 0.0 <= weaker <= stronger
+
+  claim if table.for_sway_at(stronger, period) is some(strict) {
+    table.for_sway_at(weaker, period) is some(lenient) and is_as_strict(strict, lenient)
+  }
+}
+
 // The harm to rule out is a rope that catches while a car is doing as it was told.
 pub fn obeying_the_table_is_safe(study: Study, sway: Size, from: Size) -> Bool {
   require sway < study.sways.size, from < study.floors.size

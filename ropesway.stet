@@ -79,3 +79,26 @@ pub fn Table.for_sway(self, amplitude: F64) -> read Level? {
   if amplitude < 0.0 { return none }
   @levels.first_where(level => level.amplitude >= amplitude)
 }
+
+// Like `for_sway`, but for a measured period too. It returns the level of the weakest sway that's
+// at least that strong and whose range has the period, or none if there's no such sway.
+pub fn Table.for_sway_at(self, amplitude: F64, period: F64) -> read Level? {
+  claim (result is not none)
+    == (amplitude >= 0.0 and @levels.any(level => covers_reading(level, amplitude, period)))
+  claim if result is some(chosen) {
+    covers_reading(chosen, amplitude, period) and any level in @levels { identical(level, chosen) }
+  }
+
+  claim if result is some(chosen) {
+    every level in @levels {
+      not covers_reading(level, amplitude, period) or chosen.amplitude <= level.amplitude
+    }
+  }
+
+  if amplitude < 0.0 { return none }
+  @levels.first_where(level => level.amplitude >= amplitude and level.periods.has(period))
+}
+
+spec fn covers_reading(level: Level, amplitude: F64, period: F64) -> Bool {
+  amplitude <= level.amplitude and level.periods.low <= period <= level.periods.high
+}

@@ -1,6 +1,6 @@
 import ./chain { Chain }
 import ./tests/plain { PlainRope }
-import ./tests/samples { small_study }
+import ./tests/samples { readme_study, small_study }
 
 test "a measured sway gets the weakest level that covers it" {
   table = Table.of(small_study())
@@ -9,6 +9,31 @@ test "a measured sway gets the weakest level that covers it" {
   expect table.for_sway(0.041)?.amplitude == 0.15
   expect table.for_sway(0.15)?.amplitude == 0.15
   expect table.for_sway(each(0.151, -0.01, F64.nan(), F64.infinity())) is none
+}
+
+test "with a measured period, it gets the weakest whose range has that period" {
+  table = Table.of(Study {
+    ..readme_study(),
+    sways: [
+      Sway { amplitude: 0.05, period: 6.0, periods: Range { low: 5.7, high: 6.3 } },
+      Sway { amplitude: 0.1, period: 6.2, periods: Range { low: 6.0, high: 6.6 } },
+    ],
+  })
+
+  for period in [5.7, 6.3] { expect table.for_sway_at(0.03, period)?.amplitude == 0.05 }
+  expect table.for_sway_at(0.03, 6.5)?.amplitude == 0.1
+  for period in [6.7, F64.nan(), -6.0] { expect table.for_sway_at(0.03, period) is none }
+  expect table.for_sway_at(0.08, 6.0)?.amplitude == 0.1
+  expect table.for_sway_at(0.08, 5.8) is none
+  for amplitude in [0.11, -0.01, F64.nan()] { expect table.for_sway_at(amplitude, 6.0) is none }
+  expect table.for_sway(0.03)?.amplitude == 0.05
+}
+
+test "a sway without a range only has its own period" {
+  table = Table.of(small_study())
+  expect table.for_sway_at(0.0, 6.0)?.amplitude == 0.04
+  expect table.for_sway_at(0.0, 6.2)?.amplitude == 0.15
+  expect table.for_sway_at(0.0, 6.1) is none and table.for_sway_at(0.05, 6.0) is none
 }
 
 test "a study that makes no sense gets no table" {

@@ -3,10 +3,10 @@
 
 import parallel
 import random { Rng }
-import ropesway { Floor, Rope, Study, Sway, Table, Tower }
+import ropesway { Floor, Level, Rope, Study, Sway, Table, Tower }
 import ./fine { Case, gravity, whole }
 
-const clearance = 0.3
+pub const clearance = 0.3
 
 table Kind           | draws: Int {
   ordinary           | 300
@@ -76,7 +76,7 @@ fn draw_bent(edit rng: Rng, depth: F64, shapes: (F64, F64)) -> Case {
 
 // So many half waves of the sway fit on the rope, and a wave gains `slackness` times its first
 // speed on the way up.
-fn draw_case(edit rng: Rng, half_waves: (F64, F64), slackness: (F64, F64)) -> Case {
+pub fn draw_case(edit rng: Rng, half_waves: (F64, F64), slackness: (F64, F64)) -> Case {
   period = between(edit rng, 2.0, 12.0)
   travel_time = period / 2.0 * between(edit rng, half_waves.0, half_waves.1)
   speed = gravity / 2.0 * travel_time / between(edit rng, slackness.0, slackness.1)
@@ -94,11 +94,18 @@ fn draw_case(edit rng: Rng, half_waves: (F64, F64), slackness: (F64, F64)) -> Ca
 }
 
 // Each power of ten is as likely as another.
-fn between(edit rng: Rng, low: F64, high: F64) -> F64 { low * (high / low).pow(rng.float()) }
+pub fn between(edit rng: Rng, low: F64, high: F64) -> F64 { low * (high / low).pow(rng.float()) }
+
+fn find_catch(case: Case) -> Text? {
+  (sways, seconds) = sways_to_catch(case)
+  if sways.is_empty() { return none }
+  table = Table.of(study_of(case, sways)) catch e { return "{case} is refused: {e}" }
+  first_catch(case, table.levels, seconds)
+}
 
 // For each second in which the fine rope swings wider than before, there's a sway that takes it to
-// its shaft just then. Describes the first of those that a car is allowed to wait through.
-fn find_catch(case: Case) -> Text? {
+// its shaft just then. Returns those from the weakest, and their seconds.
+pub fn sways_to_catch(case: Case) -> (List<Sway>, List<Int>) {
   var sways = List<Sway>(), seconds = List<Int>()
   for at, peak in case.peaks() {
     amplitude = clearance / peak
@@ -108,9 +115,12 @@ fn find_catch(case: Case) -> Text? {
     }
   }
 
-  if sways.is_empty() { return none }
-  table = Table.of(study_of(case, sways)) catch e { return "{case} is refused: {e}" }
-  for at, level in table.levels {
+  (sways, seconds)
+}
+
+// Describes the first of those that a car is allowed to wait through.
+pub fn first_catch(case: Case, levels: [Level], seconds: [Int]) -> Text? {
+  for at, level in levels {
     wait = level.rules[0].safe_wait
     if wait >= seconds[at] {
       return "{case} catches by {seconds[at]} s at {level.amplitude} m, but may wait {wait} s"
@@ -120,7 +130,7 @@ fn find_catch(case: Case) -> Text? {
   none
 }
 
-fn study_of(case: Case, sways: [Sway]) -> Study {
+pub fn study_of(case: Case, sways: [Sway]) -> Study {
   rope = Rope {
     name: "drawn",
     lower: :fixed(case.bottom),

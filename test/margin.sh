@@ -7,3 +7,6 @@ trap 'rm -rf "$work"' EXIT
 
 stet build margin/main.stet -o "$work/margin"
 "$work/margin"
+
+stet build margin/ranges.stet -o "$work/ranges"
+"$work/ranges"

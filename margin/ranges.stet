@@ -57,8 +57,9 @@ fn Rough.at(self, period: F64, tension: F64) -> Case {
   Case { ..@case, period, speed: tension.sqrt() }
 }
 
-// The widest swing among a thousand settings, in a study that has no ranges.
-fn Rough.worst(self) -> Case {
+// The worst of a thousand settings, in a study that has no ranges, and its peak for each metre of
+// sway.
+fn Rough.worst(self) -> (Case, F64) {
   var rng = random.new(@seed)
   periods = scatter(edit rng, @periods, if @tensions.low == @tensions.high { 1024 } else { 32 })
   tensions = scatter(edit rng, @tensions, 1024 / periods.size)
@@ -79,7 +80,7 @@ fn Rough.worst(self) -> Case {
     }
   }
 
-  worst
+  (worst, widest)
 }
 
 fn scatter(edit rng: Rng, range: Range, count: Size) -> List<F64> {
@@ -88,7 +89,7 @@ fn scatter(edit rng: Rng, range: Range, count: Size) -> List<F64> {
 }
 
 fn Rough.find_fault(self) -> Text? {
-  worst = @worst()
+  (worst, swing) = @worst()
   (sways, seconds) = sways_to_catch(worst)
   if sways.is_empty() { return none }
 
@@ -104,7 +105,13 @@ fn Rough.find_fault(self) -> Text? {
   table = Table.of(study) catch e { return "{self} is refused: {e}" }
   if first_catch(worst, table.levels[1..], seconds) is some(fault) { return "{self}: {fault}" }
 
+  // The package allows 5% for the settings that it doesn't try, and should need under half of it.
   peak = table.trials[0][0][0].peak
+  missed = swing * amplitudes[0] / peak
+  if missed > 1.025 {
+    return "{self} swings {missed} times as wide between the settings"
+  }
+
   widest = max(0.5, @share_at_cause(table.levels[0], @case.duration))
   if not (0.9 * widest < peak < 1.1 * widest) { return "{self} swings {widest}, and not {peak}" }
 

@@ -57,6 +57,7 @@ pub fn decide(
 
   claim result.size == study.sways.size
   claim every sway, level in result { identical(level.amplitude, study.sways[sway].amplitude) }
+  claim every sway, level in result { identical(level.periods, study.sways[sway].period_range()) }
   claim every sway, level in result { follows_trials(study, level.rules, trials, sway) }
   claim every level in result { sends_to_nearest(heights, level) }
   claim never_relaxes(result)

@@ -11,7 +11,7 @@
 
 import ./chain { Span }
 import ./drift { heaviness }
-import ./study { Invalid, Range, Rope, Study, Sway, is_rough }
+import ./study { Invalid, Range, Rope, Study, Sway, is_rough, is_sound }
 
 // In a pass, a rope gets only this share of its clearance. The rest covers the wider swing that it
 // may have at a setting that isn't tried, which was under 2% in those comparisons.
@@ -24,10 +24,35 @@ pub data Pass { rope: Size, period: F64, tensions: List<F64> }
 // This only bounds the memory that a pass takes.
 const max_tensions_per_pass = 16
 
+// It's inside its rope's range, and inside that of a sway in which the rope has several settings.
+pub spec fn Pass.is_in_range(self, study: Study) -> Bool {
+  @rope < study.ropes.size
+    and is_wanted(study, study.ropes[@rope], @period)
+    and @tensions.size > 0
+    and every tension in @tensions { study.ropes[@rope].tension_range().has(tension) }
+}
+
+spec fn is_wanted(study: Study, rope: Rope, period: F64) -> Bool {
+  any sway in study.sways { is_rough(sway, rope) and sway.period_range().has(period) }
+}
+
+// A trial that has just one setting keeps its exact answer, though another sway's pass may match
+// it.
+pub fn Pass.counts_for(self, study: Study, sway: Size) -> Bool {
+  require @rope < study.ropes.size, sway < study.sways.size
+
+  is_rough(study.sways[sway], study.ropes[@rope]) and study.sways[sway].period_range().has(@period)
+}
+
 // The pass as a study that has no ranges, with a rope for each tension.
 pub fn Pass.study(self, whole: Study) -> Study {
+  require @rope < whole.ropes.size
+
+  claim if is_sound(whole) and @is_in_range(whole) { is_sound(result) }
+
   rope = whole.ropes[@rope]
-  clearance = tried_share * rope.clearance
+  clearance = rope.clearance * tried_share
+  proof some_clearance_is_left(rope.clearance)
   Study {
     ..whole,
     ropes: @tensions.map(tension => Rope { ..rope, tension, tensions: none, clearance }),
@@ -35,17 +60,47 @@ pub fn Pass.study(self, whole: Study) -> Study {
   }
 }
 
+proof fn some_clearance_is_left(clearance: F64) {
+  claim if 0.0 < clearance < F64.infinity() { 0.0 < clearance * tried_share < F64.infinity() }
+
+  if 0.0 < clearance < F64.infinity() {
+    scaling_keeps_order(tried_share, 5.0e-324, clearance)
+    scaling_keeps_order(tried_share, clearance, F64.max_value())
+  }
+}
+
+proof fn scaling_keeps_order(share: F64, lower: F64, higher: F64) {
+  require 0.0 < share <= 1.0, 0.0 < lower <= higher < F64.infinity()
+
+  claim lower * share <= higher * share
+}
+
 // With less damping than this, the steps get smaller without end as the duration grows.
 const next_to_no_damping = 0.002
 const max_steps = 1000.0
 
+pub spec fn is_too_wide(study: Study) -> Bool {
+  any rope in study.ropes {
+    rope.damping < 0.002
+      and any sway in study.sways { takes_too_many_steps(sway, rope, study.duration) }
+  }
+}
+
+fn takes_too_many_steps(sway: Sway, rope: Rope, duration: Int) -> Bool {
+  periods = sway.period_range()
+  width = max(width_of(periods), width_of(rope.tension_range()) / 2.0)
+  is_rough(sway, rope) and width > max_steps * step_for(rope, periods.low, duration)
+}
+
 pub fn check_widths(study: Study) fails Invalid {
+  proved require is_sound(study)
+
+  claim fails == is_too_wide(study)
+
   for at, rope in study.ropes {
     if rope.damping >= next_to_no_damping { continue }
     for level, sway in study.sways {
-      periods = sway.period_range()
-      width = max(width_of(periods), width_of(rope.tension_range()) / 2.0)
-      if width > max_steps * step_for(rope, periods.low, study.duration) {
+      if takes_too_many_steps(sway, rope, study.duration) {
         fail Invalid {
           field: "ropes[{at}]",
           reason: "has too little damping to cover such wide ranges in sways[{level}]",
@@ -57,6 +112,10 @@ pub fn check_widths(study: Study) fails Invalid {
 
 // A rope that's too extreme to simulate shows it at the ends of the ranges.
 pub fn corner_passes(study: Study, at: Size) -> List<Pass> {
+  proved require is_sound(study) and at < study.ropes.size
+
+  claim every pass in result { pass.is_in_range(study) }
+
   rope = study.ropes[at]
   Range { low, high } = rope.tension_range()
   range_ends(rough_ranges(study, rope))
@@ -65,21 +124,29 @@ pub fn corner_passes(study: Study, at: Size) -> List<Pass> {
 
 // Covers a rope's range in every sway's. Where those overlap, the sways share passes.
 pub fn plan_passes(study: Study, at: Size) -> List<Pass> {
+  proved require is_sound(study) and at < study.ropes.size
+
+  claim every pass in result { pass.is_in_range(study) }
+
   rope = study.ropes[at]
   ranges = rough_ranges(study, rope)
   ends = range_ends(ranges)
 
   var passes = List<Pass>()
   for nth, end in ends {
+    invariant every pass in passes { pass.is_in_range(study) }
+
     // A frequency goes up no faster than the root of the tension.
     step = step_for(rope, end, study.duration)
-    add_passes(edit passes, at, end, across(rope.tension_range(), 2.0 * step))
+    passes.append(passes_at(at, end, across(rope.tension_range(), 2.0 * step)))
 
     next = ends.get(nth + 1) else break
     if not ranges.any(range => range.has(end) and range.has(next)) { continue }
     rungs = across(rope.tension_range(), rung_step(study, rope, step))
     for period in between(Range { low: end, high: next }, step) {
-      add_passes(edit passes, at, period, rungs)
+      invariant every pass in passes { pass.is_in_range(study) }
+
+      passes.append(passes_at(at, period, rungs))
     }
   }
 
@@ -88,20 +155,37 @@ pub fn plan_passes(study: Study, at: Size) -> List<Pass> {
 
 // The periods of each sway in which a rope has more than one setting.
 fn rough_ranges(study: Study, rope: Rope) -> List<Range> {
+  claim every range in result {
+    any sway in study.sways {
+      is_rough(sway, rope) and identical(range, sway.period_range())
+    }
+  }
+
   study.sways.filter(sway => is_rough(sway, rope)).map(sway => sway.period_range())
 }
 
 fn range_ends(ranges: [Range]) -> List<F64> {
+  claim every end in result {
+    any range in ranges { identical(end, range.low) or identical(end, range.high) }
+  }
+
   var ends = ranges.map(range => range.low) + ranges.map(range => range.high)
   ends.sort_by(period => period)
   ends.dedup()
   ends
 }
 
-fn add_passes(edit passes: List<Pass>, rope: Size, period: F64, all_tensions: [F64]) {
-  for tensions in all_tensions.chunks(max_tensions_per_pass) {
-    passes.push(Pass { rope, period, tensions })
+fn passes_at(rope: Size, period: F64, all_tensions: [F64]) -> List<Pass> {
+  claim every pass in result {
+    pass.rope == rope
+      and identical(pass.period, period)
+      and pass.tensions.size > 0
+      and every tension in pass.tensions {
+        any given in all_tensions { identical(tension, given) }
+      }
   }
+
+  all_tensions.chunks(max_tensions_per_pass).map(tensions => Pass { rope, period, tensions })
 }
 
 // Even a rope that hardly rings has a swing that curves with the period.
@@ -126,15 +210,24 @@ fn rung_step(study: Study, rope: Rope, step: F64) -> F64 {
 }
 
 fn across(range: Range, step: F64) -> List<F64> {
+  claim if range.low <= range.high {
+    every value in result { range.has(value) }
+  }
+
   if range.low == range.high { return [range.low] }
   [range.low] + between(range, step) + [range.high]
 }
 
 // Divides a range into equal ratios, with logarithms of at most `step`. The ends are left out.
 fn between(range: Range, step: F64) -> List<F64> {
+  claim every value in result { range.low < value < range.high }
+
   (start, width) = (range.low.ln(), width_of(range))
   steps = (width / step).ceil().to_int() else panic("a range has a modest number of steps")
-  List.filled_by(max(steps - 1, 0), at => (start + width * F64(at + 1) / F64(steps)).exp())
+  values = List.filled_by(max(steps - 1, 0), at => (start + width * F64(at + 1) / F64(steps)).exp())
+
+  // In a range that's only a few roundings wide, one can land outside.
+  values.filter(value => range.low < value < range.high)
 }
 
 fn width_of(range: Range) -> F64 { range.high.ln() - range.low.ln() }

@@ -51,21 +51,21 @@ pub proof fn no_chain_catches(
   require weaker <= sway < study.sways.size, floor < study.floors.size
   require rope < study.ropes.size, load < study.loads.size
 
-  claim if Table.of(study) returns table and run_study(study) returns findings {
+  claim if Table.of(study) returns table and run_study(study.without_ranges()) returns findings {
     rule = table.levels[sway].rules[floor]
     seconds = if rule.may_park { study.duration } else { rule.safe_wait }
     findings.get(study, weaker, floor, rope, load) is some((_, log))
       and is_clear_for(seconds, log, study.sways[weaker].amplitude)
   }
 
-  if Table.of(study) returns table and run_study(study) returns findings {
+  if Table.of(study) returns table and run_study(study.without_ranges()) returns findings {
     rule = table.levels[sway].rules[floor]
     seconds = if rule.may_park { study.duration } else { rule.safe_wait }
     trial = table.trials[weaker][floor][rope * study.loads.size + load]
     prove trial.rope == rope and trial.load == load
     prove seconds <= trial.safe_seconds
     if findings.get(study, weaker, floor, rope, load) is some((outcome, log)) {
-      outcome_is_safe(outcome, log, study.sways[weaker].amplitude, study, seconds)
+      outcome_is_safe(outcome, log, study.sways[weaker].amplitude, study.without_ranges(), seconds)
     }
   }
 }

@@ -5,8 +5,9 @@ pub module
 
 import ./causes
 import ./controller { decide, follows_trials, never_relaxes, sends_to_nearest }
+import ./passes { plan_passes }
 import ./study as inputs
-import ./survey { Survey }
+import ./survey { Survey, has_passes, is_beyond_reach, only_worsen }
 import ./sweep as sweeps
 
 pub type Study = inputs.Study
@@ -38,18 +39,28 @@ pub type Table {
 // numbers of floors, ropes, loads and sways.
 pub fn Table.of(study: Study) -> Table fails Invalid {
   claim if succeeds { inputs.is_sound(study) }
-  claim if fails { not inputs.is_sound(study) or sweeps.is_too_extreme(study) }
+  claim if fails { not inputs.is_sound(study) or is_beyond_reach(study) }
   claim if succeeds {
     result.levels.size == study.sways.size and sweeps.covers(study, result.trials)
   }
 
   claim if succeeds {
-    sweeps.run_study(study) returns findings and findings.explain(study, result.trials)
+    exact = study.without_ranges()
+    sweeps.sweep(exact) returns own
+      and sweeps.run_study(exact) returns findings
+      and findings.explain(exact, own)
+      and sweeps.covers(study, own)
+      and only_worsen(study, result.trials, own)
+  }
+
+  claim if succeeds {
+    every rope in 0..study.ropes.size { has_passes(study, result.trials, plan_passes(study, rope)) }
   }
 
   claim if succeeds {
     every sway, level in result.levels {
       identical(level.amplitude, study.sways[sway].amplitude)
+        and identical(level.periods, study.sways[sway].period_range())
         and follows_trials(study, level.rules, result.trials, sway)
         and sends_to_nearest(study.floor_heights(), level)
     }

@@ -213,7 +213,15 @@ pub spec fn rises(heights: [Millimetres]) -> Bool {
   }
 }
 
+pub spec fn has_no_ranges(study: Study) -> Bool {
+  (every rope in study.ropes { rope.tensions is none })
+    and every sway in study.sways { sway.periods is none }
+}
+
 internal fn Study.without_ranges(self) -> Study {
+  claim if is_sound(self) { is_sound(result) }
+  claim if has_no_ranges(self) { identical(result, self) }
+
   Study {
     ..self,
     ropes: @ropes.map(rope => Rope { ..rope, tensions: none }),

@@ -1,9 +1,11 @@
 // Finds each trial's worst over the ranges. It starts from the study's own periods and tensions,
 // and each pass can only make a trial worse.
 
-import ./passes { Pass, check_widths, corner_passes, plan_passes, tried_share }
-import ./study { Invalid, Study, is_rough }
-import ./sweep { FloorTrials, Trial, sweep }
+part proofs/survey
+
+import ./passes { Pass, check_widths, corner_passes, is_too_wide, plan_passes, tried_share }
+import ./study { Invalid, Study, is_rough, is_sound }
+import ./sweep { FloorTrials, Trial, covers, is_too_extreme, sweep }
 
 pub data Setting { period: F64, tension: F64 }
 
@@ -17,20 +19,60 @@ pub type Settings = Map<TrialId, Setting>
 pub data Survey { trials: List<List<FloorTrials>>, settings: Settings }
 
 pub fn Survey.of(study: Study) -> Survey fails Invalid {
+  claim if succeeds { is_sound(study) and covers(study, result.trials) }
+  claim if succeeds {
+    sweep(study.without_ranges()) returns own and result.builds_on(study, own)
+  }
+
+  claim if succeeds {
+    every rope in 0..study.ropes.size { has_passes(study, result.trials, plan_passes(study, rope)) }
+  }
+
+  claim if fails { not is_sound(study) or is_beyond_reach(study) }
+
   study.check()
   check_widths(study)
   var survey = Survey { trials: sweep(study.without_ranges()), settings: Map() }
+  spec own = survey.trials
   for rope in 0..study.ropes.size {
+    invariant covers(study, survey.trials) and survey.builds_on(study, own)
+    invariant every done in 0..rope { has_passes(study, survey.trials, plan_passes(study, done)) }
+
     // An end that's in the wrong units is refused before all the steps to it are planned.
     for pass in corner_passes(study, rope) { _ = run_pass(study, pass) }
-    for pass in plan_passes(study, rope) { survey.take_in(study, pass, run_pass(study, pass)) }
+    survey.run_passes(study, plan_passes(study, rope))
   }
 
   survey
 }
 
+fn Survey.run_passes(edit self, study: Study, passes: [Pass]) fails Invalid {
+  proved require is_sound(study) and covers(study, @trials)
+  proved require every pass in passes { pass.is_in_range(study) }
+
+  claim if succeeds {
+    @follows(old self, study) and has_passes(study, @trials, passes)
+  }
+
+  claim if fails { is_beyond_reach(study) }
+
+  for at, pass in passes {
+    invariant @follows(old self, study) and has_passes(study, @trials, passes[..at])
+
+    @take_in(study, pass, run_pass(study, pass))
+  }
+}
+
 fn run_pass(study: Study, pass: Pass) -> List<List<FloorTrials>> fails Invalid {
-  // The study has been checked, so there's only one reason to refuse it.
+  proved require is_sound(study) and pass.is_in_range(study)
+
+  claim if succeeds {
+    sweep(pass.study(study)) returns found and identical(result, found)
+  }
+
+  claim if succeeds { covers(pass.study(study), result) }
+  claim if fails { is_beyond_reach(study) }
+
   sweep(pass.study(study)) catch _ {
     fail Invalid {
       field: "ropes[{pass.rope}]",
@@ -40,21 +82,66 @@ fn run_pass(study: Study, pass: Pass) -> List<List<FloorTrials>> fails Invalid {
 }
 
 fn Survey.take_in(edit self, study: Study, pass: Pass, found: [List<FloorTrials>]) {
-  for sway, floors in found {
-    if not is_rough(study.sways[sway], study.ropes[pass.rope]) { continue }
-    if not study.sways[sway].period_range().has(pass.period) { continue }
+  proved require covers(study, @trials) and pass.is_in_range(study)
+  proved require covers(pass.study(study), found)
 
+  claim @follows(old self, study) and has_taken_in(study, @trials, pass, found)
+
+  for sway, floors in found {
+    invariant @follows(old self, study) and has_taken_in(study, @trials, pass, found[..sway])
+
+    if not pass.counts_for(study, sway) { continue }
     for floor, trials in floors {
-      for tried in trials {
-        id = TrialId { sway, floor, rope: pass.rope, load: tried.load }
-        setting = Setting { period: pass.period, tension: pass.tensions[tried.rope] }
-        @note(study, id, Trial { ..tried, peak: tried_share * tried.peak }, setting)
+      invariant @follows(old self, study) and has_taken_in(study, @trials, pass, found[..sway])
+      invariant every done in 0..floor {
+        has_trials(study, @trials[sway][done], pass, floors[done])
       }
+
+      @take_in_floor(study, pass, sway, floor, trials)
     }
   }
 }
 
+fn Survey.take_in_floor(
+  edit self,
+  study: Study,
+  pass: Pass,
+  sway: Size,
+  floor: Size,
+  found: [Trial],
+) {
+  proved require covers(study, @trials) and pass.is_in_range(study)
+  proved require sway < study.sways.size
+    and floor < study.floors.size
+    and pass.counts_for(study, sway)
+  proved require every tried in found { tried.load < study.loads.size }
+
+  claim @follows(old self, study) and has_trials(study, @trials[sway][floor], pass, found)
+
+  for at, tried in found {
+    invariant @follows(old self, study)
+      and has_trials(study, @trials[sway][floor], pass, found[..at])
+
+    id = TrialId { sway, floor, rope: pass.rope, load: tried.load }
+    setting = Setting { period: pass.period, tension: pass.tensions[tried.rope] }
+    @note(study, id, Trial { ..tried, peak: tried_share * tried.peak }, setting)
+  }
+}
+
 fn Survey.note(edit self, study: Study, id: TrialId, tried: Trial, setting: Setting) {
+  proved require covers(study, @trials)
+    and id.floor < study.floors.size
+    and id.load < study.loads.size
+  proved require setting.is_in_range(study, id.sway, id.rope)
+  proved require is_rough(study.sways[id.sway], study.ropes[id.rope])
+
+  claim @follows(old self, study)
+  claim allows_for(
+    @trials[id.sway][id.floor][id.rope * study.loads.size + id.load],
+    tried.safe_seconds,
+    tried.peak,
+  )
+
   edit trial = @trials[id.sway][id.floor][id.rope * study.loads.size + id.load]
   if tried.is_worse_than(trial, study) { @settings[id] = setting }
   trial.safe_seconds = min(trial.safe_seconds, tried.safe_seconds)

@@ -1,0 +1,90 @@
+// What it takes for a survey to be right.
+
+part of survey
+
+// It has the trials of the study without its ranges, except that those with ranges may be worse.
+pub spec fn Survey.builds_on(self, study: Study, own: [List<FloorTrials>]) -> Bool {
+  covers(study, @trials)
+    and covers(study, own)
+    and are_in_range(study, @settings)
+    and only_worsen(study, @trials, own)
+}
+
+spec fn Survey.follows(self, before: Survey, study: Study) -> Bool {
+  covers(study, @trials)
+    and covers(study, before.trials)
+    and only_worsen(study, @trials, before.trials)
+    and (are_in_range(study, @settings) or not are_in_range(study, before.settings))
+}
+
+pub spec fn only_worsen(
+  study: Study,
+  table: [List<FloorTrials>],
+  before: [List<FloorTrials>],
+) -> Bool {
+  every sway, floors in table {
+    every floor, trials in floors {
+      every at, trial in trials {
+        was = before[sway][floor][at]
+        identical(trial, was)
+          or (study.ropes.get(trial.rope) is some(rope)
+            and is_rough(study.sways[sway], rope)
+            and trial.rope == was.rope
+            and trial.safe_seconds <= was.safe_seconds
+            and (identical(trial.peak, was.peak) or trial.peak > was.peak))
+      }
+    }
+  }
+}
+
+pub spec fn are_in_range(study: Study, settings: Settings) -> Bool {
+  every id, setting in settings { setting.is_in_range(study, id.sway, id.rope) }
+}
+
+pub spec fn Setting.is_in_range(self, study: Study, sway: Size, rope: Size) -> Bool {
+  sway < study.sways.size
+    and rope < study.ropes.size
+    and study.sways[sway].period_range().has(@period)
+    and study.ropes[rope].tension_range().has(@tension)
+}
+
+// Each of the passes was swept, and no trial is any better than what it found.
+pub spec fn has_passes(study: Study, table: [List<FloorTrials>], passes: [Pass]) -> Bool {
+  every pass in passes {
+    sweep(pass.study(study)) returns found and has_taken_in(study, table, pass, found)
+  }
+}
+
+pub spec fn has_taken_in(
+  study: Study,
+  table: [List<FloorTrials>],
+  pass: Pass,
+  found: [List<FloorTrials>],
+) -> Bool {
+  found.size <= table.size
+    and found.size <= study.sways.size
+    and pass.rope < study.ropes.size
+    and every sway, floors in found {
+      not pass.counts_for(study, sway)
+        or (floors.size == table[sway].size
+          and every floor, tried in floors { has_trials(study, table[sway][floor], pass, tried) })
+    }
+}
+
+pub spec fn has_trials(study: Study, trials: [Trial], pass: Pass, found: [Trial]) -> Bool {
+  every tried in found {
+    trials.get(pass.rope * study.loads.size + tried.load) is some(trial)
+      and allows_for(trial, tried.safe_seconds, 0.95 * tried.peak)
+  }
+}
+
+pub spec fn allows_for(trial: Trial, safe_seconds: Int, peak: F64) -> Bool {
+  trial.safe_seconds <= safe_seconds and not (peak > trial.peak)
+}
+
+// The reasons to refuse a study that makes sense.
+pub spec fn is_beyond_reach(study: Study) -> Bool {
+  is_too_wide(study) or is_too_extreme(study.without_ranges()) or any pass: Pass {
+    pass.is_in_range(study) and is_too_extreme(pass.study(study))
+  }
+}

@@ -1,8 +1,8 @@
 // Finds why each slow floor is restricted.
 
 import parallel
-import ./study { Study }
-import ./survey { Setting, Settings, TrialId }
+import ./study { Study, is_sound }
+import ./survey { Setting, Settings, TrialId, are_in_range }
 import ./sweep { FloorTrials, Trial }
 
 // The trial that restricts a floor the most, and the period and tension at which it does.
@@ -18,8 +18,8 @@ pub data Cause {
   tension: F64,
 }
 
-// The trial that restricts a floor the most, and its sway.
-data Culprit { sway: Size, trial: Trial }
+// A trial at some floor, by its sway and its position there.
+data Culprit { sway: Size, at: Size }
 
 // Returns a list for each level, with each floor's cause if it's slow.
 pub fn find_causes(
@@ -27,43 +27,188 @@ pub fn find_causes(
   trials: [List<FloorTrials>],
   settings: Settings,
 ) -> List<List<Cause?>> {
-  alone = parallel.map(trials, floors => floors.map(at_floor => worst_of(study, at_floor)))
+  proved require every floors in trials { floors.size == study.floors.size }
+
+  claim result.size == trials.size
+  claim every level, causes in result { are_causes(study, trials, level, causes) }
+  claim if is_sound(study) and are_in_range(study, settings) {
+    every causes in result { are_possible(study, causes) }
+  }
+
+  alone = parallel.map(trials, floors => worst_by_floor(study, floors))
 
   var culprits: List<Culprit?> = List.filled(study.floors.size, none)
   var causes = List<List<Cause?>>()
-  for sway, floors in alone {
-    for floor, worst in floors {
-      trial = worst else continue
-      if culprits[floor] is some(weaker) and not trial.is_worse_than(weaker.trial, study) {
-        continue
-      }
-
-      culprits[floor] = Culprit { sway, trial }
+  for sway, worsts in alone {
+    invariant causes.size == sway and culprits.size == study.floors.size
+    invariant every floor, culprit in culprits {
+      is_culprit(study, trials, sway - 1, floor, culprit)
     }
 
+    invariant every level, done in causes { are_causes(study, trials, level, done) }
+    invariant if is_sound(study) and are_in_range(study, settings) {
+      every done in causes { are_possible(study, done) }
+    }
+
+    culprits = List.filled_by(culprits.size, floor => {
+      worse_of(study, trials, sway, floor, culprits[floor], worsts[floor])
+    })
+
     causes.push(List.filled_by(culprits.size, floor => {
-      culprits[floor].map(culprit => describe(study, settings, floor, culprit))
+      describe(study, trials, settings, floor, culprits[floor])
     }))
   }
 
   causes
 }
 
-// Returns the first of the worst trials, unless none of them makes its floor slow.
-fn worst_of(study: Study, trials: [Trial]) -> Trial? {
-  harmless = Trial { rope: 0, load: 0, safe_seconds: study.duration, peak: study.slow_share }
-  var worst = harmless
-  for trial in trials {
-    if trial.is_worse_than(worst, study) { worst = trial }
-  }
+fn worst_by_floor(study: Study, floors: [FloorTrials]) -> List<Size?> {
+  claim result.size == floors.size
+  claim every floor, worst in result { is_worst(study, floors[floor], worst) }
 
-  if worst.is_worse_than(harmless, study) { worst } else { none }
+  floors.map(trials => worst_of(study, trials))
 }
 
-fn describe(study: Study, settings: Settings, floor: Size, culprit: Culprit) -> Cause {
-  sway = culprit.sway
-  Trial { rope, load, .. } = culprit.trial
+// Returns the position of the first of the worst trials, unless none of them makes its floor slow.
+fn worst_of(study: Study, trials: [Trial]) -> Size? {
+  claim is_worst(study, trials, result)
+
+  var found: Size? = none
+  var worst = Trial { rope: 0, load: 0, safe_seconds: study.duration, peak: study.slow_share }
+  for at, trial in trials {
+    invariant is_worst(study, trials[..at], found)
+    invariant if found is some(index) {
+      identical(worst, trials[index])
+    } else {
+      worst.safe_seconds == study.duration and identical(worst.peak, study.slow_share)
+    }
+
+    if trial.is_worse_than(worst, study) { (found, worst) = (at, trial) }
+  }
+
+  found
+}
+
+// Chooses between the weaker sways' culprit and this sway's worst trial.
+fn worse_of(
+  study: Study,
+  trials: [List<FloorTrials>],
+  sway: Size,
+  floor: Size,
+  weaker: Culprit?,
+  worst: Size?,
+) -> Culprit? {
+  proved require sway < trials.size and every floors in trials { floor < floors.size }
+  proved require is_culprit(study, trials, sway - 1, floor, weaker)
+  proved require is_worst(study, trials[sway][floor], worst)
+
+  claim is_culprit(study, trials, sway, floor, result)
+
+  at = worst else return weaker
+  if weaker is some(other)
+      and not trials[sway][floor][at].is_worse_than(trials[other.sway][floor][other.at], study) {
+    return weaker
+  }
+
+  Culprit { sway, at }
+}
+
+fn describe(
+  study: Study,
+  trials: [List<FloorTrials>],
+  settings: Settings,
+  floor: Size,
+  culprit: Culprit?,
+) -> Cause? {
+  Culprit { sway, at } = try culprit
+  Trial { rope, load, .. } = trials[sway][floor][at]
   own = Setting { period: study.sways[sway].period, tension: study.ropes[rope].tension }
   setting = settings.get(TrialId { sway, floor, rope, load }) else own
   Cause { sway, rope, load, period: setting.period, tension: setting.tension }
+}
+
+// Each floor's cause names the first of the worst trials in a level's sway and the weaker ones.
+pub spec fn are_causes(
+  study: Study,
+  trials: [List<FloorTrials>],
+  level: Int,
+  causes: [Cause?],
+) -> Bool {
+  causes.size == study.floors.size and every floor, cause in causes {
+    if cause is some(named) {
+      named.sway <= level and any at, trial in trials[named.sway][floor] {
+        trial.rope == named.rope
+          and trial.load == named.load
+          and is_first_worst(study, trials, level, floor, named.sway, at)
+      }
+    } else {
+      is_culprit(study, trials, level, floor, none)
+    }
+  }
+}
+
+pub spec fn are_possible(study: Study, causes: [Cause?]) -> Bool {
+  every cause in causes {
+    if cause is some(named) {
+      Setting { period: named.period, tension: named.tension }.is_in_range(
+        study, named.sway, named.rope,
+      )
+    }
+  }
+}
+
+spec fn is_culprit(
+  study: Study,
+  trials: [List<FloorTrials>],
+  level: Int,
+  floor: Int,
+  culprit: Culprit?,
+) -> Bool {
+  if culprit is some(found) {
+    return is_first_worst(study, trials, level, floor, found.sway, found.at)
+  }
+
+  every sway in 0..level + 1 {
+    every trial in trials[sway][floor] { not restricts(study, trial) }
+  }
+}
+
+spec fn is_first_worst(
+  study: Study,
+  trials: [List<FloorTrials>],
+  level: Int,
+  floor: Int,
+  sway: Int,
+  at: Int,
+) -> Bool {
+  0 <= sway <= level
+    and trials[sway][floor].get(at) is some(worst)
+    and restricts(study, worst)
+    and every other_sway in 0..level + 1 {
+      every other_at, other in trials[other_sway][floor] {
+        outranks(study, worst, other, other_sway < sway or (other_sway == sway and other_at < at))
+      }
+    }
+}
+
+spec fn is_worst(study: Study, trials: [Trial], found: Size?) -> Bool {
+  at = found else return every trial in trials { not restricts(study, trial) }
+  trials.get(at) is some(worst)
+    and restricts(study, worst)
+    and every other_at, other in trials { outranks(study, worst, other, other_at < at) }
+}
+
+spec fn restricts(study: Study, trial: Trial) -> Bool {
+  trial.safe_seconds < study.duration or trial.peak > study.slow_share
+}
+
+// It has the shorter wait, or the wider swing if both last. The other wins a tie if it's earlier.
+spec fn outranks(study: Study, trial: Trial, other: Trial, is_earlier: Bool) -> Bool {
+  if trial.safe_seconds < study.duration {
+    trial.safe_seconds < other.safe_seconds
+      or (trial.safe_seconds == other.safe_seconds and not is_earlier)
+  } else {
+    other.safe_seconds >= study.duration
+      and not (other.peak > trial.peak or (other.peak == trial.peak and is_earlier))
+  }
 }

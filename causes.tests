@@ -1,5 +1,5 @@
 import ./ropesway { Table }
-import ./study { Floor, Sway }
+import ./study { Floor, Range, Sway }
 import ./tests/samples { readme_study, small_study }
 
 // Takes the safe seconds and the peak of each sway's trials at one floor, with two ropes and two
@@ -53,4 +53,38 @@ test "a stronger sway is only the cause where it's the worse" {
   study.sways[1].period = 6.01
   expect Table.of(study).levels[1].causes[74]
     == Cause { sway: 1, rope: 0, load: 0, period: 6.01, tension: 2500.0 }
+}
+
+test "with ranges, a cause's period and tension give the wait, or else the widest swing" {
+  var study = Study { ..small_study(), slow_share: 0.2 }
+  study.sways[0].periods = Range { low: 5.6, high: 6.4 }
+  study.ropes[0].tensions = Range { low: 5500.0, high: 6500.0 }
+  table = Table.of(study)
+
+  var waits = 0, swings = 0
+  for level in table.levels {
+    for floor, found in level.causes {
+      cause = found else continue
+      at = cause.rope * study.loads.size + cause.load
+      trial = table.trials[cause.sway][floor][at]
+
+      // Over ranges, a rope only has 95% of its clearance.
+      share = if cause.sway == 1 and cause.rope == 1 { 1.0 } else { 0.95 }
+      var exact = study.without_ranges()
+      exact.sways[cause.sway].period = cause.period
+      exact.ropes[cause.rope].tension = cause.tension
+      exact.ropes[cause.rope].clearance *= share
+      again = Table.of(exact).trials[cause.sway][floor][at]
+
+      expect again.safe_seconds == level.rules[floor].safe_wait
+      if again.safe_seconds < study.duration {
+        waits += 1
+      } else {
+        expect (again.peak * share / trial.peak - 1.0).abs() < 1.0e-4
+        swings += 1
+      }
+    }
+  }
+
+  expect waits >= 2 and swings >= 2
 }

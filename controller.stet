@@ -1,8 +1,8 @@
 // Turns the ropes' trials into the table that an elevator controller follows.
 
-import ./causes { Cause, find_causes }
-import ./study { Millimetres, Range, Study, rises }
-import ./survey { Settings }
+import ./causes { Cause, are_causes, are_possible, find_causes }
+import ./study { Millimetres, Range, Study, is_sound, rises }
+import ./survey { Settings, are_in_range }
 import ./sweep { FloorTrials, Trial }
 
 // What a car may do at one floor.
@@ -61,6 +61,10 @@ pub fn decide(
   claim every sway, level in result { follows_trials(study, level.rules, trials, sway) }
   claim every level in result { sends_to_nearest(heights, level) }
   claim never_relaxes(result)
+  claim every sway, level in result { are_causes(study, trials, sway, level.causes) }
+  claim if is_sound(study) and are_in_range(study, settings) {
+    every level in result { are_possible(study, level.causes) }
+  }
 
   // The lists are allocated on the thread that frees them, or the memory is slow to be reused.
   blank = Rule { safe_wait: 0, avoid: true, slow: true, may_park: false }

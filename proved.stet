@@ -22,6 +22,14 @@ pub proof fn nor_does_it_at_one_period(table: Table, weaker: F64, stronger: F64,
   }
 }
 
+pub proof fn only_slow_floors_have_causes(study: Study, sway: Size, floor: Size) {
+  require sway < study.sways.size, floor < study.floors.size
+
+  claim if Table.of(study) returns table {
+    (table.levels[sway].causes[floor] is not none) == table.levels[sway].rules[floor].slow
+  }
+}
+
 // The harm to rule out is a rope that catches while a car is doing as it was told.
 pub fn obeying_the_table_is_safe(study: Study, sway: Size, from: Size) -> Bool {
   require sway < study.sways.size, from < study.floors.size

@@ -3,7 +3,7 @@
 
 pub module
 
-import ./causes
+import ./causes { are_causes, are_possible }
 import ./controller { decide, follows_trials, never_relaxes, sends_to_nearest }
 import ./passes { plan_passes }
 import ./study as inputs
@@ -63,6 +63,8 @@ pub fn Table.of(study: Study) -> Table fails Invalid {
         and identical(level.periods, study.sways[sway].period_range())
         and follows_trials(study, level.rules, result.trials, sway)
         and sends_to_nearest(study.floor_heights(), level)
+        and are_causes(study, result.trials, sway, level.causes)
+        and are_possible(study, level.causes)
     }
   }
 

@@ -24,8 +24,8 @@ pub data Trial {
 
 // A swing only counts between trials that last the whole duration.
 internal fn Trial.is_worse_than(self, other: Trial, study: Study) -> Bool {
-  @safe_seconds < other.safe_seconds
-    or (other.safe_seconds >= study.duration and @peak > other.peak)
+  both_last = min(@safe_seconds, other.safe_seconds) >= study.duration
+  if both_last { @peak > other.peak } else { @safe_seconds < other.safe_seconds }
 }
 
 // A trial for each rope and load.

@@ -1,9 +1,12 @@
 // Rules about a table as a controller meets it.
 
-import ./controller { is_as_strict }
+import ./controller { Level, follows_trials, is_as_strict }
 import ./outcome { Log, Outcome, is_outcome, share }
+import ./passes { Pass, plan_passes }
 import ./ropesway { Study, Table }
-import ./sweep { run_study }
+import ./study { has_no_ranges, is_sound }
+import ./survey { has_passes, has_taken_in, has_trials, only_worsen }
+import ./sweep { FloorTrials, covers, run_study, sweep }
 import ./watch { share_keeps_order }
 
 pub proof fn stronger_sway_never_relaxes(table: Table, weaker: F64, stronger: F64) {
@@ -19,6 +22,75 @@ pub proof fn nor_does_it_at_one_period(table: Table, weaker: F64, stronger: F64,
 
   claim if table.for_sway_at(stronger, period) is some(strict) {
     table.for_sway_at(weaker, period) is some(lenient) and is_as_strict(strict, lenient)
+  }
+}
+
+// `Table.of` starts with the sweep, so that returns whenever it does.
+pub proof fn ranges_never_relax(exact: Study, rough: Study, sway: Size) {
+  require has_no_ranges(exact), identical(rough.without_ranges(), exact), sway < exact.sways.size
+
+  claim if sweep(exact) returns _
+      and Table.of(exact) returns before
+      and Table.of(rough) returns after {
+    is_as_strict(after.levels[sway], before.levels[sway])
+  }
+
+  prove identical(exact.without_ranges(), exact)
+
+  if sweep(exact) returns own and Table.of(exact) returns before and Table.of(rough) returns after {
+    (lenient, strict) = (before.levels[sway], after.levels[sway])
+    worse_trials_are_stricter(exact, rough, own, before.trials, after.trials, lenient, strict, sway)
+  }
+}
+
+proof fn worse_trials_are_stricter(
+  exact: Study,
+  rough: Study,
+  own: [List<FloorTrials>],
+  before: [List<FloorTrials>],
+  after: [List<FloorTrials>],
+  lenient: Level,
+  strict: Level,
+  sway: Size,
+) {
+  require has_no_ranges(exact), identical(rough.without_ranges(), exact), sway < exact.sways.size
+  require covers(exact, own), covers(exact, before), covers(rough, after), covers(rough, own)
+  require only_worsen(exact, before, own), only_worsen(rough, after, own)
+  require follows_trials(exact, lenient.rules, before, sway),
+    follows_trials(rough, strict.rules, after, sway)
+
+  claim is_as_strict(strict, lenient)
+
+  prove identical(rough.floors, exact.floors) and identical(rough.slow_share, exact.slow_share)
+  prove rough.duration == exact.duration and rough.stop_time == exact.stop_time
+
+  exact_trials_are_kept(exact, before, own)
+  prove every weaker, floors in before {
+    every floor, trials in floors {
+      every at, trial in trials {
+        after[weaker][floor][at].safe_seconds <= trial.safe_seconds
+          and (after[weaker][floor][at].peak > exact.slow_share
+            or not (trial.peak > exact.slow_share))
+      }
+    }
+  }
+}
+
+// A study without ranges has just the trials of its own periods and tensions.
+pub proof fn exact_trials_are_kept(
+  study: Study,
+  table: [List<FloorTrials>],
+  own: [List<FloorTrials>],
+) {
+  require has_no_ranges(study),
+    covers(study, table),
+    covers(study, own),
+    only_worsen(study, table, own)
+
+  claim every sway, floors in table {
+    every floor, trials in floors {
+      every at, trial in trials { identical(trial, own[sway][floor][at]) }
+    }
   }
 }
 
@@ -74,6 +146,50 @@ pub proof fn no_chain_catches(
     prove seconds <= trial.safe_seconds
     if findings.get(study, weaker, floor, rope, load) is some((outcome, log)) {
       outcome_is_safe(outcome, log, study.sways[weaker].amplitude, study.without_ranges(), seconds)
+    }
+  }
+}
+
+// And the same at each period and tension that's tried in the ranges, with 95% of the clearance.
+pub proof fn no_tried_chain_catches(
+  study: Study,
+  sway: Size,
+  weaker: Size,
+  floor: Size,
+  pass: Pass,
+  tension: Size,
+  load: Size,
+) {
+  require is_sound(study), weaker <= sway < study.sways.size, floor < study.floors.size
+  require pass.rope < study.ropes.size, pass.counts_for(study, weaker)
+  require any planned in plan_passes(study, pass.rope) { identical(planned, pass) }
+  require tension < pass.tensions.size, load < study.loads.size
+
+  spec tried = pass.study(study)
+  claim if Table.of(study) returns table
+      and run_study(tried) returns findings
+      and sweep(tried) returns _ {
+    rule = table.levels[sway].rules[floor]
+    seconds = if rule.may_park { study.duration } else { rule.safe_wait }
+    findings.get(tried, weaker, floor, tension, load) is some((_, log))
+      and is_clear_for(seconds, log, study.sways[weaker].amplitude)
+  }
+
+  if Table.of(study) returns table
+      and run_study(tried) returns findings
+      and sweep(tried) returns found {
+    rule = table.levels[sway].rules[floor]
+    seconds = if rule.may_park { study.duration } else { rule.safe_wait }
+    trial = found[weaker][floor][tension * study.loads.size + load]
+    prove trial.rope == tension and trial.load == load
+    prove has_passes(study, table.trials, plan_passes(study, pass.rope))
+    prove has_taken_in(study, table.trials, pass, found)
+    prove has_trials(study, table.trials[weaker][floor], pass, found[weaker][floor])
+    prove table.trials[weaker][floor][pass.rope * study.loads.size + load].safe_seconds
+      <= trial.safe_seconds
+    prove seconds <= trial.safe_seconds
+    if findings.get(tried, weaker, floor, tension, load) is some((outcome, log)) {
+      outcome_is_safe(outcome, log, study.sways[weaker].amplitude, tried, seconds)
     }
   }
 }

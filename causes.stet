@@ -76,7 +76,6 @@ fn worst_of(study: Study, trials: [Trial]) -> Size? {
   var found: Size? = none
   var worst = Trial { rope: 0, load: 0, safe_seconds: study.duration, peak: study.slow_share }
   for at, trial in trials {
-    invariant is_worst(study, trials[..at], found)
     invariant if found is some(index) {
       identical(worst, trials[index])
     } else {

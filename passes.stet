@@ -63,10 +63,7 @@ pub fn Pass.study(self, whole: Study) -> Study {
 proof fn some_clearance_is_left(clearance: F64) {
   claim if 0.0 < clearance < F64.infinity() { 0.0 < clearance * tried_share < F64.infinity() }
 
-  if 0.0 < clearance < F64.infinity() {
-    scaling_keeps_order(tried_share, 5.0e-324, clearance)
-    scaling_keeps_order(tried_share, clearance, F64.max_value())
-  }
+  if 0.0 < clearance < F64.infinity() { scaling_keeps_order(tried_share, 5.0e-324, clearance) }
 }
 
 proof fn scaling_keeps_order(share: F64, lower: F64, higher: F64) {
@@ -144,8 +141,6 @@ pub fn plan_passes(study: Study, at: Size) -> List<Pass> {
     if not ranges.any(range => range.has(end) and range.has(next)) { continue }
     rungs = across(rope.tension_range(), rung_step(study, rope, step))
     for period in between(Range { low: end, high: next }, step) {
-      invariant every pass in passes { pass.is_in_range(study) }
-
       passes.append(passes_at(at, period, rungs))
     }
   }

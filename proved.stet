@@ -64,7 +64,6 @@ proof fn worse_trials_are_stricter(
   prove identical(rough.floors, exact.floors) and identical(rough.slow_share, exact.slow_share)
   prove rough.duration == exact.duration and rough.stop_time == exact.stop_time
 
-  exact_trials_are_kept(exact, before, own)
   prove every weaker, floors in before {
     every floor, trials in floors {
       every at, trial in trials {
@@ -182,11 +181,7 @@ pub proof fn no_tried_chain_catches(
     seconds = if rule.may_park { study.duration } else { rule.safe_wait }
     trial = found[weaker][floor][tension * study.loads.size + load]
     prove trial.rope == tension and trial.load == load
-    prove has_passes(study, table.trials, plan_passes(study, pass.rope))
-    prove has_taken_in(study, table.trials, pass, found)
     prove has_trials(study, table.trials[weaker][floor], pass, found[weaker][floor])
-    prove table.trials[weaker][floor][pass.rope * study.loads.size + load].safe_seconds
-      <= trial.safe_seconds
     prove seconds <= trial.safe_seconds
     if findings.get(tried, weaker, floor, tension, load) is some((outcome, log)) {
       outcome_is_safe(outcome, log, study.sways[weaker].amplitude, tried, seconds)

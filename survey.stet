@@ -88,8 +88,6 @@ fn Survey.take_in(edit self, study: Study, pass: Pass, found: [List<FloorTrials>
   claim @follows(old self, study) and has_taken_in(study, @trials, pass, found)
 
   for sway, floors in found {
-    invariant @follows(old self, study) and has_taken_in(study, @trials, pass, found[..sway])
-
     if not pass.counts_for(study, sway) { continue }
     for floor, trials in floors {
       invariant @follows(old self, study) and has_taken_in(study, @trials, pass, found[..sway])

@@ -49,6 +49,14 @@ pub fn Pass.study(self, whole: Study) -> Study {
   require @rope < whole.ropes.size
 
   claim if is_sound(whole) and @is_in_range(whole) { is_sound(result) }
+  claim every at, sway in result.sways {
+    identical(sway, Sway { amplitude: whole.sways[at].amplitude, period: @period })
+  }
+
+  claim result.ropes.size == @tensions.size and every at, tried in result.ropes {
+    identical(tried.tension, @tensions[at])
+      and identical(tried.clearance, whole.ropes[@rope].clearance * 0.95)
+  }
 
   rope = whole.ropes[@rope]
   clearance = rope.clearance * tried_share

@@ -10,7 +10,7 @@ None.
 4. A car is sent to the nearest floor where it may park, and is told that there's none only if there's none.
 5. Rope motion matches the plain version within tolerance. A chain may stop early only where the rest of the duration couldn't change a waiting time or a restriction.
 6. A study that makes no sense, or a sway stronger than any that was tested, never gets an answer that looks safe.
-7. While a car waits or parks as the table allows, no rope reaches its shaft at any period and tension in the ranges, including those between the ones that are tried.
+7. While a car waits or parks as the table allows, no rope reaches its shaft at any period and tension in the ranges, including those between the ones that are tried. README.md gives the one accepted limit, at the ground.
 8. Adding ranges to a study that had none never lengthens a wait, lifts a restriction or opens a floor.
 9. At one measured period, a stronger sway never relaxes a restriction. A period that no strong enough sway covers never gets a level.
 
@@ -23,11 +23,13 @@ None.
 - Over ranges, a wait is at least the whole seconds for which every rope stays under 90% of its clearance, and a trial's swing is within a tenth of the true widest.
 - A range has to contain its sway's own period or its rope's own tension, and its ends have to be finite and above 0. If they're equal, it's the same as no range.
 - Ranges may be refused as too wide for a rope with next to no damping, but never for a damping of 0.002 or more.
+- Sways whose ranges overlap share the periods that are tried. So changing one's range can move another's peaks by a percent or so, and with them a wait, unless that one has no range to cover.
+- Where several periods and tensions give a trial the same whole seconds, its cause has just one of them, which is its own if that's among them.
 - Each slow floor has a cause, and no other floor does. It's the trial that sets the wait, or if the wait is the whole duration, the one that swings widest. Ties go to the weakest sway, then the first rope, then the first load.
 - Floors have to be listed from the lowest, at least 1 mm apart, and sways by rising amplitude. They're refused and not sorted, since their positions are their numbers.
 - `stop_time` can't be longer than `duration`, or a floor could be both avoided and offered for parking.
 - `duration` can't be over 2^56 s, the most that a waiting time can hold.
 - A rope's grid depends on the study's duration and on its strongest sway. So changing either can move a peak by a percent or so, and with it a wait, in the weaker sways too.
-- The slow share has no margin, so a continuous rope may swing up to 2% past it at a floor that isn't slow.
+- The slow share has no margin, so a continuous rope may swing up to 2% past it at a floor that isn't slow, or about 4% somewhere in a range.
 - A floor can be both slow and offered for parking. The way to a parking floor may lead past avoided floors.
-- A rope that would need over 65,536 segments or 2^24 steps a second is refused, as is one whose shaft moves about 10^38 times its clearance. These come from mistaken units, or from a tension of next to nothing: a millionth of a newton, or a thousandth in a rope with no damping.
+- A rope that would need over 65,536 segments or 2^24 steps a second is refused, as is one whose shaft moves about 10^38 times its clearance. These come from mistaken units, or from a tension of next to nothing: a millionth of a newton, or a thousandth in a rope with no damping. The same goes for any period and tension in a range.

@@ -47,15 +47,41 @@ That study has one rope, but a real one should list every span. demo/main.stet h
 | `rules[floor].slow` | A rope loses its clearance, or swings through more than `slow_share` of it, half by default |
 | `rules[floor].may_park` | Every rope keeps its clearance for the whole duration, and the floor `allows_parking` |
 | `parking[floor]` | The nearest floor by height where a car may park, if any. A tie goes to the lower |
+| `causes[floor]` | For a slow floor, the sway, rope, load, period and tension that set its wait. If that's the whole duration, those that swing widest |
 
-Each level also answers for the weaker sways that you list, each at its own period. To see which rope and load restrict a floor, read `table.trials[sway][floor]`.
+Each level also answers for the weaker sways that you list, each at its own period or over its own range. To see what every rope and load does at a floor, read `table.trials[sway][floor]`.
+
+## Ranges
+Nobody knows a tower's period or a rope's tension exactly, and a period that's 2% out can put a rope into its shaft at a parking floor. So give a sway its shortest and longest period, and a rope its least and greatest tension. The table then answers for every period and tension in them, in any combination. With `Range` added to the imports above:
+
+```stet
+  rough = Table.of(Study {
+    tower: Tower { height: 310.0 },
+    floors: List.filled_by(76, floor => Floor { height: 4.0 * F64(floor) }),
+    ropes: [Rope { ..compensation, tensions: Range { low: 2250.0, high: 2750.0 } }],
+    loads: [0.0, 800.0, 1600.0],
+    sways: [Sway { amplitude: 0.05, period: 6.0, periods: Range { low: 5.7, high: 6.3 } }],
+    duration: 1800,
+  })
+
+  // The tower is measured to sway by 0.03 m, every 5.9 s.
+  if rough.for_sway_at(0.03, 5.9) is some(found) and found.causes[66] is some(cause) {
+    Console.print("Floor 66 is restricted by {cause.period} s at {cause.tension} N.")
+  }
+```
+
+`for_sway_at` returns the level of the weakest sway that's at least that strong and whose range contains the period, or none. A sway without a range contains only its own period. `for_sway` goes by the amplitude alone.
+
+Each trial has its shortest safe time and its widest swing over the ranges. The package chooses how closely to try them, and allows for what lies between by counting a rope's clearance as lost at 93% of it there. So a wait is a little cautious, but it's at least the whole seconds for which every rope stays under 90%. Periods are tried a step apart, which is a share of the period: a quarter of the rope's damping, or a tenth of the period over the duration if that's more, and at most 2%. Tensions are two steps apart at the ends of a range of periods, and further apart inside it.
+
+**The limit.** If a rope's damping is under 0.002, a range may take at most 1,000 steps, or the study is refused, naming the rope. That is, neither `ln(longest / shortest)` nor `ln(greatest / least) / 2` may be over 1,000 times the step at the shortest period. For a rope with no damping in a sway of 6 s, that allows periods within about 14% either way for half an hour, 7% for an hour or 1% for eight hours, and tensions within nearly twice as much.
 
 ## The model
 A rope is a chain of points whose tension grows with height, and whose ends move with the shaft. The tower sways as a sine wave, and the car stands still. Swing is measured from the rope's place in the bending shaft. A rope counts as having lost its clearance at 98% of it, to allow for the chain's error. A rope gets more points and steps where that error would otherwise be larger: with little damping near a resonance, with almost no tension, in a sway that's wide for its clearance, and where its shaft bends sharply.
 
 That has one known limit. Where a rope passes through the ground, its shaft has a corner, which earns it no more than 800 segments. So it can be more than 2% out there, if the tower bends sharply at the ground and the sway is wider than the clearance. With a tower shape of 0.1 and a sway of four clearances, its first second's swing is up to 8% short. With a shape of 0.6 or more and up to five clearances, the only known case is a rope that's nine tenths underground, at 2.5%.
 
-Only the loads and periods that you list are tested, and a resonance can be narrow, so list loads closely. A period that's 2% out can put a rope into its shaft at a parking floor. If the tower's period is uncertain, run a study for each, and follow the strictest. NOTES.md has the model's other assumptions, which an engineer should read before relying on a table.
+Only the loads that you list are tested, and a resonance can be narrow, so list loads closely. NOTES.md has the model's other assumptions, which an engineer should read before relying on a table.
 
 ## Speed
 Sixteen chains run side by side in F32 lanes, on all cores. Two things save most of the work:
@@ -64,27 +90,35 @@ Sixteen chains run side by side in F32 lanes, on all cores. Two things save most
 
 A rope with next to no tension needs thousands of points. At a hundredth of a newton, a study can take minutes, so give a hanging cable the weight of its loop.
 
+Ranges multiply the work, by more the less damping a rope has. With periods within 5% and tensions within 10%, the demo takes half a second on four cores: `tmp/demo rough`. With no damping, it takes minutes. With a damping of 0.002 and both within 10%, it takes about 15 s.
+
 bench/main.stet runs twelve studies of 40 to 160 floors, with 550,000 trials of an hour in all. With AVX-512 they take about 40 ms on four cores or 115 ms on one, in 8 MB. With AVX2 they take about three times as long. To repeat them 100 times: `stet build bench/main.stet -o tmp/bench && tmp/bench 100`.
 
 ## What's proved
 The proofs start from the peak that a lane reports after each step. From there to the table, these hold for any table that's returned.
 
 **Studies**
-- A table is only returned for a study that makes sense, as `is_sound` in study.stet spells out. Such a study is only refused if one of its ropes is too extreme to simulate. That ordinary ropes aren't is only tested.
+- A table is only returned for a study that makes sense, as `is_sound` in study.stet spells out. Such a study is only refused if one of its ropes is too extreme to simulate somewhere in the ranges, or if they're too wide for a rope whose damping is under 0.002. That ordinary ropes aren't too extreme is only tested, and so is where the limit on width falls.
 
-**Trials** (outcome.stet has the exact words)
+**Trials at one period and tension** (outcome.stet has the exact words)
 - There's a trial for every sway, floor, rope and load. It comes from a lane that was started for that rope's span at that floor and load, at that sway's period, and is scaled by that sway's amplitude. Ropes share a run only if their spans are the same in every way.
 - A lane's peak never falls. A trial's safe seconds are rounded down: the peak is under 98% of the clearance at every step in them. Unless they're the whole duration, it has reached 98% a second later. A trial's peak is the lane's at the end of the duration, or where the chain stopped.
 - A chain stops early only if its bound is down to within 1 part in 20,000 of its peak, or it has run a whole cycle of the sway's phases since its ringing died. Even then it goes on if a rise of that much, within its bound, could take it past 98% or the slow share. The bound, and when the ringing has died, are only tested.
 - A rope whose upper end doesn't move isn't run, and is safe for the whole duration.
 
+**Ranges** (proofs/survey.stet has the exact words)
+- A trial with no range to cover is exactly the one for its own period and tension. Any other has no more safe seconds than that, and no less of a peak.
+- Nor is it better than what's found at any period and tension that's tried for it, with 95% of the clearance. All that are tried are in the ranges. That they cover those closely enough, and that a trial is no worse than what's found, are only tested.
+- Adding ranges to a study that had none never lengthens a wait, lifts an `avoid` or a `slow`, or opens a floor.
+
 **The table**
 - A floor is offered for parking exactly when it allows parking and every trial there, in that sway and each weaker one, lasts the whole duration.
 - A waiting time is the shortest of those trials' safe seconds, and `avoid` and `slow` are as described above. `floors_to_avoid` lists exactly the avoided floors.
-- So while a car waits or parks as a level allows, no rope's lane reaches 98% of its clearance at any step that's run, with any load, in that sway or a weaker one that's listed.
-- A stronger measured sway never gets a longer wait, lifts an `avoid` or a `slow`, or opens a floor for parking.
+- So while a car waits or parks as a level allows, no rope's lane reaches 98% of its clearance at any step that's run, with any load, in that sway or a weaker one that's listed. That holds at each period and tension that's tried.
+- A stronger measured sway never gets a longer wait, lifts an `avoid` or a `slow`, or opens a floor for parking. That holds by amplitude alone, and at any one measured period.
 - A car is sent to the nearest parking floor, and to none only if there's none. Heights are compared to the nearest millimetre.
-- A measured sway gets the weakest level that's at least as strong. It gets none exactly when it's negative, NaN or stronger than every level.
+- A measured sway gets the weakest level that's at least as strong. It gets none exactly when it's negative, NaN or stronger than every level. With a period, it gets the weakest of those whose range has the period, and none if there's no such level.
+- A floor has a cause exactly when it's slow. It names the trial with the shortest wait, or with the widest swing if all last the duration. A tie goes to the weakest sway, then the first rope, then the first load. Its period and tension are in their ranges, but that they're the ones which gave the wait or the swing is only tested.
 
 **The vector code**
 - The inner loop, which takes two steps in one pass, gives each point of each lane exactly what two plain F32 steps would. No point swings beyond the extremes that it reports. The rest of the vector code is only tested.
@@ -97,6 +131,7 @@ That a lane's peaks are those of the rope that it was started for is tested, and
 - The plain version matches known motions of continuous ropes.
 - The 2% margin covers the difference from a chain three times as fine (tests/margin.tests). That's tested on generated ropes, for hundreds of periods beside resonances with little or no damping, with almost no tension, in a violent sway's first second, and where a rope passes through the ground. The rules that choose a finer grid are estimates, and no test runs an undamped rope for over an hour.
 - No car may wait until a nearly continuous rope reaches its shaft (test/margin.sh). That's tested at every second, on drawn ropes that are slack, that ring in step with the sway, or whose shafts bend sharply. It leaves out the known limit at the ground.
+- Nor may it at the worst of a thousand settings in a rope's ranges (margin/ranges.stet, on 1,200 drawn ropes). The widest swing there is within 2.5% of the trial's, of the 5% that's allowed for. And a wait only ends where such a rope reaches 90% of its clearance, at the cause's period and tension. The steps are estimates, and these ranges are up to 8% wide in period and 16% in tension, for up to 150 periods.
 - A refusal names the right field.
 - The benchmark's totals are those of running every trial in full, on one core or several, with or without AVX-512. All the tests also run on the processor's real vector instructions.
 

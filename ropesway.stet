@@ -35,8 +35,8 @@ pub type Table {
     every weaker in 0..stronger { @levels[weaker].amplitude < level.amplitude }
   }
 
-// Runs a study, on all cores. The time that it takes grows with the study's duration, and with its
-// numbers of floors, ropes, loads and sways.
+// Runs a study, on all cores. The time that it takes grows with the study's duration, with its
+// numbers of floors, ropes, loads and sways, and with the widths of its ranges.
 pub fn Table.of(study: Study) -> Table fails Invalid {
   claim if succeeds { inputs.is_sound(study) }
   claim if fails { not inputs.is_sound(study) or is_beyond_reach(study) }

@@ -131,7 +131,7 @@ That a lane's peaks are those of the rope that it was started for is tested, and
 - The plain version matches known motions of continuous ropes.
 - The 2% margin covers the difference from a chain three times as fine (tests/margin.tests). That's tested on generated ropes, for hundreds of periods beside resonances with little or no damping, with almost no tension, in a violent sway's first second, and where a rope passes through the ground. The rules that choose a finer grid are estimates, and no test runs an undamped rope for over an hour.
 - No car may wait until a nearly continuous rope reaches its shaft (test/margin.sh). That's tested at every second, on drawn ropes that are slack, that ring in step with the sway, or whose shafts bend sharply. It leaves out the known limit at the ground.
-- Nor may it at the worst of a thousand settings in a rope's ranges (margin/ranges.stet, on 1,200 drawn ropes). The widest swing there is within 2.5% of the trial's, of the 5% that's allowed for. And a wait only ends where such a rope reaches 90% of its clearance, at the cause's period and tension. The steps are estimates, and these ranges are up to 8% wide in period and 16% in tension, for up to 150 periods.
+- Nor may it at the worst of a thousand settings in a rope's ranges (test/ranges.sh, on 1,200 drawn ropes). The widest swing there is within 2.5% of the trial's, of the 5% that's allowed for. And a wait only ends where such a rope reaches 90% of its clearance, at the cause's period and tension. The steps are estimates, and these ranges are up to 8% wide in period and 16% in tension, for up to 150 periods.
 - A refusal names the right field.
 - The benchmark's totals are those of running every trial in full, on one core or several, with or without AVX-512. All the tests also run on the processor's real vector instructions.
 

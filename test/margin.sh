@@ -7,6 +7,3 @@ trap 'rm -rf "$work"' EXIT
 
 stet build margin/main.stet -o "$work/margin"
 "$work/margin"
-
-stet build margin/ranges.stet -o "$work/ranges"
-"$work/ranges"

@@ -1,7 +1,7 @@
 # Notes
 
 ## Open questions about the spec
-None.
+- May a stronger sway's shorter stop time reopen a floor that a weaker level avoids? The ticket on stop times says that a wait which equals a level's stop time is enough. But SPEC.md and rule 3 say that stronger sway never relaxes a restriction, and the ticket doesn't lift that. So for now the floor stays avoided. In README.md's first example, with 60 s for the first sway and 15 s for the second, the second level avoids floors 73 to 75 as the first does, though their waits there are over 15 s.
 
 ## Rules that must always hold
 1. A floor is offered for parking only if every rope keeps its clearance there, with every tested load.
@@ -13,6 +13,8 @@ None.
 7. While a car waits or parks as the table allows, no rope reaches its shaft at any period and tension in the ranges, including those between the ones that are tried. README.md gives the one accepted limit, at the ground.
 8. Adding ranges to a study that had none never lengthens a wait, lifts a restriction or opens a floor.
 9. At one measured period, a stronger sway never relaxes a restriction. A period that no strong enough sway covers never gets a level.
+10. At a floor that a level doesn't avoid, every rope keeps its clearance for the whole of that level's stop time.
+11. A stop time changes no trial, wait, slow floor, parking floor or cause.
 
 ## Other rules
 - A car slows down by how far a rope swings while the car stands still. So the table says where to slow down, and not to what speed.
@@ -27,7 +29,8 @@ None.
 - Where several periods and tensions give a trial the same whole seconds, its cause has just one of them, which is its own if that's among them.
 - Each slow floor has a cause, and no other floor does. It's the trial that sets the wait, or if the wait is the whole duration, the one that swings widest. Ties go to the weakest sway, then the first rope, then the first load.
 - Floors have to be listed from the lowest, at least 1 mm apart, and sways by rising amplitude. They're refused and not sorted, since their positions are their numbers.
-- `stop_time` can't be longer than `duration`, or a floor could be both avoided and offered for parking.
+- A level's stop time is its sway's, or the study's if that sway gives none. It avoids a floor whose wait is shorter than that, whichever sway sets the wait, and any floor that a weaker level avoids.
+- A stop time has to be from 1 to `duration`, or a floor could be both avoided and offered for parking. The study's own is checked first, even if every sway gives one.
 - `duration` can't be over 2^56 s, the most that a waiting time can hold.
 - A rope's grid depends on the study's duration and on its strongest sway. So changing either can move a peak by a percent or so, and with it a wait, in the weaker sways too.
 - The slow share has no margin, so a continuous rope may swing up to 2% past it at a floor that isn't slow, or about 4% somewhere in a range.

@@ -19,7 +19,8 @@ pub data Study {
   // How many seconds the sway lasts. A parking floor has to be safe for all of them.
   duration: Int,
 
-  // How many seconds an ordinary stop takes. A floor that isn't safe for that long is avoided.
+  // How many seconds an ordinary stop takes, in a sway that doesn't give its own. A floor that
+  // isn't safe for that long is avoided.
   stop_time: Int = 30,
 
   // Cars slow down at a floor where a rope swings through more than this share of its clearance.
@@ -40,6 +41,9 @@ pub data Sway {
 
   // The shortest and longest that the period may be, if it's only known roughly.
   periods: Range? = none,
+
+  // How many seconds a stop takes in this sway, if that isn't the study's stop time.
+  stop_time: Int? = none,
 }
 
 // Both ends count, and they may be equal.
@@ -115,6 +119,9 @@ pub spec fn is_sound(study: Study) -> Bool {
     and (every load in study.loads { is_amount(load) })
     and are_sound_sways(study.sways)
     and 1 <= study.stop_time <= study.duration <= 1 << 56
+    and (every sway in study.sways {
+      if sway.stop_time is some(seconds) { 1 <= seconds <= study.duration }
+    })
     and 0.0 < study.slow_share <= 1.0
 }
 
@@ -178,7 +185,11 @@ pub fn Study.check(self) fails Invalid {
   check_sways(@sways)
   check_that(@duration >= 1, "duration", "must be at least 1")
   check_that(@duration <= Size.largest(), "duration", "is more seconds than a table can hold")
-  check_that(1 <= @stop_time <= @duration, "stop_time", "must be from 1 to the duration")
+  @check_stop_time("stop_time", @stop_time)
+  for at, sway in @sways {
+    if sway.stop_time is some(seconds) { @check_stop_time("sways[{at}].stop_time", seconds) }
+  }
+
   check_that(0.0 < @slow_share <= 1.0, "slow_share", "must be above 0 and at most 1")
 }
 
@@ -264,6 +275,10 @@ fn Study.check_rope(self, field: Str, rope: Rope) fails Invalid {
       }
     }
   }
+}
+
+fn Study.check_stop_time(self, field: Str, seconds: Int) fails Invalid {
+  check_that(1 <= seconds <= @duration, field, "must be from 1 to the duration")
 }
 
 fn check_sways(sways: [Sway]) fails Invalid {

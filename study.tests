@@ -56,6 +56,19 @@ test "a stop has to fit in the duration" {
   expect blamed((edit s) => { s.stop_time = 40 }) is none
 }
 
+test "so does a sway's own, which is refused by its name" {
+  expect blamed((edit s) => { s.sways[1].stop_time = each(0, -1, 41) }) == "sways[1].stop_time"
+  expect blamed((edit s) => { s.sways[0].stop_time = each(1, 40) }) is none
+}
+
+test "the study's own duration and stop time are blamed first, though every sway gives one" {
+  var study = small_study()
+  seconds = each(0, 15)
+  for edit sway in study.sways { sway.stop_time = seconds }
+  expect Study { ..study, stop_time: 0 }.check() fails Invalid { field: "stop_time", .. }
+  expect Study { ..study, duration: 0 }.check() fails Invalid { field: "duration", .. }
+}
+
 test "a rope has to have some length at every floor" {
   var study = small_study()
   study.ropes[0].upper = :fixed(304.0)

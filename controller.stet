@@ -10,7 +10,8 @@ pub data Rule {
   // How many whole seconds it may stand here. It's never more than the study's duration.
   safe_wait: Size,
 
-  // It shouldn't stop here, because even an ordinary stop is too long.
+  // It shouldn't stop here, because even an ordinary stop is too long, in this level or a weaker
+  // one.
   avoid: Bool,
 
   // It has to slow down here.
@@ -27,6 +28,9 @@ pub data Level {
 
   // Its own sway's range. Without one, both ends are that sway's period.
   periods: Range,
+
+  // How many seconds a stop takes. It's its own sway's, or the study's if that sway gives none.
+  stop_time: Int,
   rules: List<Rule>,
 
   // The nearest floor where a car may park, which may be the one that it's at.
@@ -58,6 +62,7 @@ pub fn decide(
   claim result.size == study.sways.size
   claim every sway, level in result { identical(level.amplitude, study.sways[sway].amplitude) }
   claim every sway, level in result { identical(level.periods, study.sways[sway].period_range()) }
+  claim every sway, level in result { level.stop_time == study.stop_time_in(sway) }
   claim every sway, level in result { follows_trials(study, level.rules, trials, sway) }
   claim every level in result { sends_to_nearest(heights, level) }
   claim never_relaxes(result)
@@ -70,9 +75,9 @@ pub fn decide(
   blank = Rule { safe_wait: 0, avoid: true, slow: true, may_park: false }
   var judged = trials.map(floors => List.filled(floors.size, blank))
   judged.parallel_each((sway, edit rules) => {
-    invariant every at in 0..sway { are_judged(study, judged[at], trials[at]) }
+    invariant every at in 0..sway { are_judged(study, at, judged[at], trials[at]) }
 
-    judge_floors(study, trials[sway], edit rules)
+    judge_floors(study, sway, trials[sway], edit rules)
   })
 
   causes = find_causes(study, trials, settings)
@@ -80,14 +85,17 @@ pub fn decide(
   for sway, alone in judged {
     invariant levels.size == sway
 
+    stop_time = study.stop_time_in(sway)
     rules = List.filled_by(alone.size, floor => {
-      if sway == 0 { alone[floor] } else { stricter(alone[floor], levels[sway - 1].rules[floor]) }
+      if sway == 0 { return alone[floor] }
+      tighten(alone[floor], levels[sway - 1].rules[floor], stop_time)
     })
 
     parking = nearest_parking(heights, rules)
     levels.push(Level {
       amplitude: study.sways[sway].amplitude,
       periods: study.sways[sway].period_range(),
+      stop_time,
       rules,
       parking,
       causes: causes[sway],
@@ -97,32 +105,32 @@ pub fn decide(
   levels
 }
 
-fn judge_floors(study: Study, floors: [FloorTrials], edit rules: [Rule]) {
-  require floors.size == study.floors.size, rules.size == floors.size
+fn judge_floors(study: Study, sway: Size, floors: [FloorTrials], edit rules: [Rule]) {
+  require sway < study.sways.size, floors.size == study.floors.size, rules.size == floors.size
 
-  claim are_judged(study, rules, floors)
+  claim are_judged(study, sway, rules, floors)
 
-  for floor in 0..floors.size { rules[floor] = judge(study, floor, floors[floor]) }
+  for floor in 0..floors.size { rules[floor] = judge(study, sway, floor, floors[floor]) }
 }
 
-spec fn are_judged(study: Study, rules: [Rule], floors: [FloorTrials]) -> Bool {
-  every floor, rule in rules { is_judged(study, floor, rule, floors[floor]) }
+spec fn are_judged(study: Study, sway: Size, rules: [Rule], floors: [FloorTrials]) -> Bool {
+  every floor, rule in rules { is_judged(study, sway, floor, rule, floors[floor]) }
 }
 
-spec fn is_judged(study: Study, floor: Int, rule: Rule, trials: [Trial]) -> Bool {
+spec fn is_judged(study: Study, sway: Size, floor: Int, rule: Rule, trials: [Trial]) -> Bool {
   (every trial in trials { rule.safe_wait <= trial.safe_seconds })
     and (any trial in trials { rule.safe_wait == trial.safe_seconds })
-    and rule.avoid == (rule.safe_wait < study.stop_time)
+    and rule.avoid == (rule.safe_wait < study.stop_time_in(sway))
     and rule.may_park == (study.floors[floor].allows_parking and rule.safe_wait >= study.duration)
     and rule.slow
       == (rule.safe_wait < study.duration or any trial in trials { trial.peak > study.slow_share })
 }
 
 // The rule that one strength of sway calls for at one floor.
-fn judge(study: Study, floor: Size, trials: FloorTrials) -> Rule {
-  require floor < study.floors.size
+fn judge(study: Study, sway: Size, floor: Size, trials: FloorTrials) -> Rule {
+  require sway < study.sways.size, floor < study.floors.size
 
-  claim is_judged(study, floor, result, trials)
+  claim is_judged(study, sway, floor, result, trials)
 
   first = trials.first() else panic("a study has ropes and loads")
   var safe_wait = first.safe_seconds, swings_widely = false
@@ -134,18 +142,21 @@ fn judge(study: Study, floor: Size, trials: FloorTrials) -> Rule {
   is_clear = safe_wait >= study.duration
   Rule {
     safe_wait,
-    avoid: safe_wait < study.stop_time,
+    avoid: safe_wait < study.stop_time_in(sway),
     slow: not is_clear or swings_widely,
     may_park: is_clear and study.floors[floor].allows_parking,
   }
 }
 
-fn stricter(a: Rule, b: Rule) -> Rule {
+// Adds the weaker level's restrictions to a sway's own. The weaker level's wait may be too short
+// for this sway's stop, and a floor that it avoids stays avoided, however short this sway's stop
+// is.
+fn tighten(own: Rule, weaker: Rule, stop_time: Int) -> Rule {
   Rule {
-    safe_wait: min(a.safe_wait, b.safe_wait),
-    avoid: a.avoid or b.avoid,
-    slow: a.slow or b.slow,
-    may_park: a.may_park and b.may_park,
+    safe_wait: min(own.safe_wait, weaker.safe_wait),
+    avoid: own.avoid or weaker.avoid or weaker.safe_wait < stop_time,
+    slow: own.slow or weaker.slow,
+    may_park: own.may_park and weaker.may_park,
   }
 }
 
@@ -188,7 +199,7 @@ pub spec fn follows_trials(
   rules.size == study.floors.size and every floor, rule in rules {
     lasts(trials, sway, floor, rule.safe_wait)
       and not lasts(trials, sway, floor, rule.safe_wait + 1)
-      and rule.avoid == (rule.safe_wait < study.stop_time)
+      and rule.avoid == is_too_short_for_a_stop(study, trials, sway, floor)
       and rule.may_park == (study.floors[floor].allows_parking and rule.safe_wait >= study.duration)
       and rule.slow
         == (rule.safe_wait < study.duration or swings_past(trials, sway, floor, study.slow_share))
@@ -200,6 +211,18 @@ pub spec fn follows_trials(
 pub spec fn lasts(trials: [List<FloorTrials>], sway: Int, floor: Int, seconds: Int) -> Bool {
   every weaker in 0..sway + 1 {
     every trial in trials[weaker][floor] { trial.safe_seconds >= seconds }
+  }
+}
+
+// In this level or a weaker one, the wait at this floor is shorter than that level's stop time.
+spec fn is_too_short_for_a_stop(
+  study: Study,
+  trials: [List<FloorTrials>],
+  sway: Int,
+  floor: Int,
+) -> Bool {
+  any level in 0..sway + 1 {
+    not lasts(trials, level, floor, study.sways[level].stop_time else study.stop_time)
   }
 }
 

@@ -24,23 +24,23 @@ fn decide_from(study: Study, seconds: [List<Size>]) -> List<Level> {
 
 test "the worst load decides" {
   study = study_of([0.0], 1)
-  expect judge(study, 0, [trial(40, 0.1), trial(39, 1.0), trial(40, 0.2)])
+  expect judge(study, 0, 0, [trial(40, 0.1), trial(39, 1.0), trial(40, 0.2)])
     == Rule { safe_wait: 39, avoid: false, slow: true, may_park: false }
 }
 
 test "a floor is avoided when an ordinary stop is too long" {
   study = study_of([0.0], 1)
-  expect judge(study, 0, [trial(9, 3.0)]).avoid
-  expect not judge(study, 0, [trial(10, 3.0)]).avoid
+  expect judge(study, 0, 0, [trial(9, 3.0)]).avoid
+  expect not judge(study, 0, 0, [trial(10, 3.0)]).avoid
 }
 
 test "a car slows down where a rope swings widely, though it may park there" {
   study = study_of([0.0], 1)
-  expect judge(study, 0, [trial(40, 0.5)])
+  expect judge(study, 0, 0, [trial(40, 0.5)])
     == Rule { safe_wait: 40, avoid: false, slow: false, may_park: true }
-  expect judge(study, 0, [trial(40, 0.1), trial(40, 0.51)])
+  expect judge(study, 0, 0, [trial(40, 0.1), trial(40, 0.51)])
     == Rule { safe_wait: 40, avoid: false, slow: true, may_park: true }
-  expect judge(Study { ..study, slow_share: 1.0 }, 0, [trial(39, 0.99)]).slow
+  expect judge(Study { ..study, slow_share: 1.0 }, 0, 0, [trial(39, 0.99)]).slow
 }
 
 test "a stronger sway that misses a resonance keeps the weaker one's restrictions" {

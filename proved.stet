@@ -114,7 +114,7 @@ pub fn obeying_the_table_is_safe(study: Study, sway: Size, from: Size) -> Bool {
   }
 
   level.rules[from].avoid
-    or table.trials[sway][from].all(trial => trial.safe_seconds >= study.stop_time)
+    or table.trials[sway][from].all(trial => trial.safe_seconds >= level.stop_time)
 }
 
 // The same harm, down to the steps of each rope's own chain. While a car waits as long as a level

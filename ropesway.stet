@@ -61,6 +61,7 @@ pub fn Table.of(study: Study) -> Table fails Invalid {
     every sway, level in result.levels {
       identical(level.amplitude, study.sways[sway].amplitude)
         and identical(level.periods, study.sways[sway].period_range())
+        and level.stop_time == (study.sways[sway].stop_time else study.stop_time)
         and follows_trials(study, level.rules, result.trials, sway)
         and sends_to_nearest(study.floor_heights(), level)
         and are_causes(study, result.trials, sway, level.causes)

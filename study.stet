@@ -243,6 +243,12 @@ internal fn Study.without_ranges(self) -> Study {
 // The study has to have been checked.
 internal fn Study.strongest_amplitude(self) -> F64 { @sways[@sways.size - 1].amplitude }
 
+internal fn Study.stop_time_in(self, sway: Size) -> Int {
+  require sway < @sways.size
+
+  @sways[sway].stop_time else @stop_time
+}
+
 // The height of a rope's end when the car is at a floor.
 internal fn Study.height_of(self, end: End, floor: Size) -> F64 {
   require floor < @floors.size

@@ -1,0 +1,83 @@
+// What a sway's own stop time does to a table.
+
+import ../ropesway { Invalid, Study, Sway, Table }
+import ./samples { readme_study }
+
+// README.md's first example, with a stop time or none for each of its sways.
+fn with_stops(first: Int?, second: Int?) -> Study {
+  Study {
+    ..readme_study(),
+    sways: [
+      Sway { amplitude: 0.05, period: 6.0, stop_time: first },
+      Sway { amplitude: 0.1, period: 6.1, stop_time: second },
+    ],
+  }
+}
+
+fn avoided(table: Table) -> List<List<Int>> { table.levels.map(level => level.floors_to_avoid()) }
+
+fn from_floor(first: Int) -> List<Int> { List.filled_by(76 - first, at => first + at) }
+
+test "a sway that gives no stop time has the study's" {
+  table = Table.of(with_stops(none, none))
+  expect table.levels.map(level => level.stop_time) == [30, 30]
+  expect avoided(table) == [[], from_floor(70)]
+}
+
+test "a shorter stop opens floors for stopping, but not for parking" {
+  table = Table.of(with_stops(none, 15))
+  expect avoided(table) == [[], []]
+  expect table.for_sway(0.03)?.stop_time == 30 and table.for_sway(0.08)?.stop_time == 15
+
+  level = table.levels[1]
+  expect level.rules[72].safe_wait == 20 and level.rules[72].slow and not level.rules[72].may_park
+  expect level.parking[72] == 67
+}
+
+test "a wait that equals the stop time is enough, and a second less isn't" {
+  expect avoided(Table.of(with_stops(none, 20))) == [[], []]
+  expect avoided(Table.of(with_stops(none, 21))) == [[], from_floor(70)]
+  expect avoided(Table.of(with_stops(none, 32))) == [[], from_floor(69)]
+  expect avoided(Table.of(with_stops(none, 33))) == [[], from_floor(68)]
+}
+
+test "a sway doesn't get a weaker one's stop time" {
+  table = Table.of(with_stops(60, none))
+  expect table.levels.map(level => level.stop_time) == [60, 30]
+  expect avoided(table) == [from_floor(73), from_floor(70)]
+}
+
+test "a wait that a weaker sway sets has to last for the stronger one's stop" {
+  var study = with_stops(none, none)
+  study.sways[1] = Sway { amplitude: 0.06, period: 7.0, stop_time: 60 }
+  table = Table.of(study)
+  expect avoided(table) == [[], from_floor(73)]
+
+  level = table.levels[1]
+  expect level.rules[73..].map(rule => rule.safe_wait) == [56, 53, 53]
+  expect level.causes[73..].all(cause => cause?.sway == 0)
+}
+
+test "a shorter stop doesn't reopen a floor that a weaker level avoids" {
+  table = Table.of(with_stops(60, 15))
+  expect table.levels[1].stop_time == 15
+  expect table.levels[1].rules.all(rule => rule.safe_wait >= 15)
+  expect avoided(table) == [from_floor(73), from_floor(73)]
+}
+
+test "a stop time may be from 1 s to the duration" {
+  expect Table.of(with_stops(none, each(0, -1, 1801))) fails Invalid {
+    field: "sways[1].stop_time",
+    ..,
+  }
+
+  expect avoided(Table.of(with_stops(none, 1))) == [[], []]
+  expect avoided(Table.of(with_stops(none, 1800))) == [[], [31, 32] + from_floor(68)]
+}
+
+test "the study's own stop time is checked, though no sway has it" {
+  expect Table.of(Study { ..with_stops(15, 15), stop_time: 0 }) fails Invalid {
+    field: "stop_time",
+    ..,
+  }
+}

@@ -1,6 +1,7 @@
 // Checks the worked cases whose ranges take too many steps for a test that isn't optimized.
 
 import ropesway { Floor, Level, Range, Rope, Study, Sway, Table, Tower }
+import ../demo/main as demo
 
 type Unmet { expectation: Text }
 
@@ -80,8 +81,24 @@ fn least_damping() {
   check(closed(ever) == closed(half_hour), "a damping of 0.002 is covered for any duration")
 }
 
+fn short_stops_in_a_storm() {
+  var study = demo.roughly(demo.shuttle())
+  usual = Table.of(study)
+  check(usual.levels[3].rules.all(rule => rule.avoid), "stops of 30 s avoid every floor in a storm")
+
+  study.sways[3].stop_time = 15
+  table = Table.of(study)
+  level = table.levels[3]
+  rest = from_floor(0).filter(floor => floor < 32 or floor > 45)
+  check(level.floors_to_avoid() == rest, "stops of 15 s avoid every floor but 32 to 45")
+  check(level.parking.all(floor => floor is none), "there's still nowhere to park")
+  check(table.levels[..3] == usual.levels[..3], "the weaker levels stay as they were")
+  check(table.trials == usual.trials, "so do all the trials")
+}
+
 fn main() {
   narrow_resonance()
   both_ranges()
   least_damping()
+  short_stops_in_a_storm()
 }

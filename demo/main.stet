@@ -5,7 +5,7 @@ import ropesway { Floor, Level, Range, Rope, Study, Sway, Table, Tower }
 
 // The car has eight hoist ropes and six compensation ropes, which are held taut by a sheave in the
 // pit. Each set has a span on the car's side and another on the counterweight's.
-fn shuttle() -> Study {
+pub fn shuttle() -> Study {
   hoist = Rope {
     name: "hoist, car side",
     lower: :car(4.0),
@@ -54,7 +54,7 @@ fn shuttle() -> Study {
   }
 }
 
-fn roughly(take study: Study) -> Study {
+pub fn roughly(take study: Study) -> Study {
   for edit sway in study.sways { sway.periods = around(sway.period, 0.05) }
   for edit rope in study.ropes { rope.tensions = around(rope.tension, 0.1) }
   study

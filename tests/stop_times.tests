@@ -1,7 +1,7 @@
 // What a sway's own stop time does to a table.
 
-import ../ropesway { Invalid, Study, Sway, Table }
-import ./samples { readme_study }
+import ../ropesway { Invalid, Level, Range, Rule, Study, Sway, Table }
+import ./samples { readme_study, small_study }
 
 // README.md's first example, with a stop time or none for each of its sways.
 fn with_stops(first: Int?, second: Int?) -> Study {
@@ -80,4 +80,49 @@ test "the study's own stop time is checked, though no sway has it" {
     field: "stop_time",
     ..,
   }
+}
+
+// The small study lasts 40 s.
+type StopTime = Int where 1 <= it <= 40
+
+// The strongest sway misses a resonance that the others hit, so they set some of its waits.
+fn three_sways() -> Study {
+  var study = small_study()
+  study.sways.push(Sway { amplitude: 0.16, period: 9.0 })
+  study
+}
+
+test "stop times change only the floors to avoid" (usual: StopTime, stops: [StopTime?; 3]) {
+  expect_only_avoiding_changes(three_sways(), usual, stops)
+}
+
+test "it's the same with ranges" {
+  var study = three_sways()
+  study.sways[1].periods = Range { low: 6.1, high: 6.3 }
+  study.ropes[1].tensions = Range { low: 2450.0, high: 2550.0 }
+  expect_only_avoiding_changes(study, 20, [each(none, 40), each(none, 1), each(none, 1, 40)])
+}
+
+fn expect_only_avoiding_changes(take study: Study, usual: StopTime, stops: [StopTime?; 3]) {
+  before = Table.of(study)
+  study.stop_time = usual
+  for at, seconds in stops { study.sways[at].stop_time = seconds }
+  table = Table.of(study)
+
+  expect table.trials == before.trials
+  expect table.levels.map(apart_from_stops) == before.levels.map(apart_from_stops)
+
+  var is_avoided = List.filled(study.floors.size, false)
+  for at, level in table.levels {
+    expect level.stop_time == (stops[at] else usual)
+    for floor, rule in level.rules {
+      if rule.safe_wait < level.stop_time { is_avoided[floor] = true }
+    }
+
+    expect level.rules.map(rule => rule.avoid) == is_avoided
+  }
+}
+
+fn apart_from_stops(level: Level) -> Level {
+  Level { ..level, stop_time: 0, rules: level.rules.map(rule => Rule { ..rule, avoid: false }) }
 }

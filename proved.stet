@@ -1,6 +1,6 @@
 // Rules about a table as a controller meets it.
 
-import ./controller { Level, follows_trials, is_as_strict }
+import ./controller { Level, follows_trials, is_as_strict, lasts }
 import ./outcome { Log, Outcome, is_outcome, share }
 import ./passes { Pass, plan_passes }
 import ./ropesway { Study, Table }
@@ -117,7 +117,23 @@ pub fn obeying_the_table_is_safe(study: Study, sway: Size, from: Size) -> Bool {
     or table.trials[sway][from].all(trial => trial.safe_seconds >= level.stop_time)
 }
 
-// The same harm, down to the steps of each rope's own chain. While a car waits as long as a level
+// Where a car may stop, its stop ends within the wait, in that level's sway and in each weaker one.
+// And it's never sent to park where it may not stop.
+pub proof fn stops_are_safe(study: Study, sway: Size, floor: Size) {
+  require sway < study.sways.size, floor < study.floors.size
+
+  claim if Table.of(study) returns table {
+    level = table.levels[sway]
+    rule = level.rules[floor]
+    1 <= level.stop_time <= study.duration and if rule.avoid {
+      not rule.may_park
+    } else {
+      level.stop_time <= rule.safe_wait and lasts(table.trials, sway, floor, level.stop_time)
+    }
+  }
+}
+
+// The first harm, down to the steps of each rope's own chain. While a car waits as long as a level
 // allows, no rope with any load loses its clearance, in that level's sway or in a weaker one.
 pub proof fn no_chain_catches(
   study: Study,

@@ -42,14 +42,27 @@ That study has one rope, but a real one should list every span. demo/main.stet h
 
 | In a level | Meaning |
 |-|-|
+| `stop_time` | The seconds that a stop takes: its sway's `stop_time`, or else the study's, which is 30 by default |
 | `rules[floor].safe_wait` | The whole seconds for which every rope keeps its clearance, up to the study's `duration` |
-| `rules[floor].avoid` | That's less than `stop_time`, which is 30 s by default |
+| `rules[floor].avoid` | That's less than the level's `stop_time`, or a weaker level avoids the floor |
 | `rules[floor].slow` | A rope loses its clearance, or swings through more than `slow_share` of it, half by default |
 | `rules[floor].may_park` | Every rope keeps its clearance for the whole duration, and the floor `allows_parking` |
 | `parking[floor]` | The nearest floor by height where a car may park, if any. A tie goes to the lower |
 | `causes[floor]` | For a slow floor, the sway, rope, load, period and tension that set its wait. If that's the whole duration, those that swing widest |
 
 Each level also answers for the weaker sways that you list, each at its own period or over its own range. To see what every rope and load does at a floor, read `table.trials[sway][floor]`.
+
+## Stop times
+A controller may close its doors early in a storm. So a sway can give its own stop time, from 1 s to the duration, which may be shorter or longer than the study's. A sway that gives none has the study's. In the example above, the second level avoids floors 70 to 75, but with these sways it avoids none:
+
+```stet
+    sways: [
+      Sway { amplitude: 0.05, period: 6.0 },
+      Sway { amplitude: 0.1, period: 6.1, stop_time: 15 },
+    ],
+```
+
+Set the doors by `level.stop_time`, since the floors that a level leaves open may be safe for no longer. A stop time changes only which floors are avoided. A stronger sway never relaxes a restriction, so its shorter stop doesn't reopen a floor that a weaker level avoids. To open that floor, shorten the weaker sway's stop too.
 
 ## Ranges
 Nobody knows a tower's period or a rope's tension exactly, and a period that's 2% out can put a rope into its shaft at a parking floor. So give a sway its shortest and longest period, and a rope its least and greatest tension. The table then answers for every period and tension in them, in any combination. With `Range` added to the imports above:
@@ -114,7 +127,8 @@ The proofs start from the peak that a lane reports after each step. From there t
 **The table**
 - A floor is offered for parking exactly when it allows parking and every trial there, in that sway and each weaker one, lasts the whole duration.
 - A waiting time is the shortest of those trials' safe seconds, and `avoid` and `slow` are as described above. `floors_to_avoid` lists exactly the avoided floors.
-- So while a car waits or parks as a level allows, no rope's lane reaches 98% of its clearance at any step that's run, with any load, in that sway or a weaker one that's listed. That holds at each period and tension that's tried.
+- A level's stop time is its sway's, or else the study's. At a floor that it doesn't avoid, every trial in that sway and each weaker one lasts for all of that time. No floor is both avoided and offered for parking.
+- So while a car stops, waits or parks as a level allows, no rope's lane reaches 98% of its clearance at any step that's run, with any load, in that sway or a weaker one that's listed. That holds at each period and tension that's tried.
 - A stronger measured sway never gets a longer wait, lifts an `avoid` or a `slow`, or opens a floor for parking. That holds by amplitude alone, and at any one measured period.
 - A car is sent to the nearest parking floor, and to none only if there's none. Heights are compared to the nearest millimetre.
 - A measured sway gets the weakest level that's at least as strong. It gets none exactly when it's negative, NaN or stronger than every level. With a period, it gets the weakest of those whose range has the period, and none if there's no such level.
@@ -132,6 +146,7 @@ That a lane's peaks are those of the rope that it was started for is tested, and
 - The 2% margin covers the difference from a chain three times as fine (tests/margin.tests). That's tested on generated ropes, for hundreds of periods beside resonances with little or no damping, with almost no tension, in a violent sway's first second, and where a rope passes through the ground. The rules that choose a finer grid are estimates, and no test runs an undamped rope for over an hour.
 - No car may wait until a nearly continuous rope reaches its shaft (test/margin.sh). That's tested at every second, on drawn ropes that are slack, that ring in step with the sway, or whose shafts bend sharply. It leaves out the known limit at the ground.
 - Nor may it at the worst of a thousand settings in a rope's ranges (test/ranges.sh, on 1,200 drawn ropes). The widest swing there is within 2.5% of the trial's, of the 5% that's allowed for. And a wait only ends where such a rope reaches 90% of its clearance, at the cause's period and tension. The steps are estimates, and these ranges are up to 8% wide in period and 16% in tension, for up to 150 periods.
+- A stop time changes no trial, and so no wait, slow floor, parking floor or cause, with or without ranges (tests/stop_times.tests).
 - A refusal names the right field.
 - The benchmark's totals are those of running every trial in full, on one core or several, with or without AVX-512. All the tests also run on the processor's real vector instructions.
 

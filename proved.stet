@@ -125,11 +125,12 @@ pub proof fn stops_are_safe(study: Study, sway: Size, floor: Size) {
   claim if Table.of(study) returns table {
     level = table.levels[sway]
     rule = level.rules[floor]
-    1 <= level.stop_time <= study.duration and if rule.avoid {
-      not rule.may_park
-    } else {
-      level.stop_time <= rule.safe_wait and lasts(table.trials, sway, floor, level.stop_time)
-    }
+    1 <= level.stop_time <= study.duration
+      and if rule.avoid {
+        not rule.may_park
+      } else {
+        level.stop_time <= rule.safe_wait and lasts(table.trials, sway, floor, level.stop_time)
+      }
   }
 }
 

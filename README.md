@@ -108,31 +108,40 @@ Ranges multiply the work, by more the less damping a rope has. With periods with
 bench/main.stet runs twelve studies of 40 to 160 floors, with 550,000 trials of an hour in all. With AVX-512 they take about 40 ms on four cores or 115 ms on one, in 8 MB. With AVX2 they take about three times as long. To repeat them 100 times: `stet build bench/main.stet -o tmp/bench && tmp/bench 100`.
 
 ## What's proved
-The proofs start from the peak that a lane reports after each step. From there to the table, these hold for any table that's returned.
+What's proved is that the table follows from the simulated swings. That those are a real rope's swings is only tested, as the next section says.
+
+The rules below hold for any table that's returned. They cover only the loads and sways that you list, and a car that arrives with its ropes still, as the tower passes through upright. With another load, or at another moment, a rope can catch even at a parking floor. REVIEWS.md has examples.
+
+A *trial* is the result for one rope, floor, load and sway. It has its *safe seconds*, for which the rope keeps its clearance, and its *peak*, which is the widest swing.
+
+**The table**
+- While a car stops, waits or parks as a level allows, no simulated rope reaches 98% of its clearance, in that level's sway or a weaker one. That's proved for the steps that are run, at each period and tension that's tried. Most runs stop early, as described under Trials.
+- A waiting time is the shortest safe time of the floor's trials, in that sway and each weaker one.
+- A floor is offered for parking exactly when it allows parking and all those trials last the whole duration.
+- `avoid` and `slow` mean just what "Using it" says, and `floors_to_avoid` lists exactly the avoided floors. No floor is both avoided and offered for parking.
+- A level's stop time is its sway's, or else the study's. At a floor that it doesn't avoid, the wait is at least that long.
+- A car is sent to the nearest parking floor, and to none only if there's none. Heights are compared to the nearest millimetre.
+- A measured sway gets the weakest level that's at least as strong. It gets none exactly when it's negative, NaN or stronger than every level. With a measured period, only the levels whose range has that period count.
+- A stronger measured sway never gets a longer wait, lifts an `avoid` or a `slow`, or opens a floor for parking. That holds by amplitude alone, and at any one measured period.
+- A floor has a cause exactly when it's slow. It names the trial with the shortest wait, or with the widest swing if all last the duration. A tie goes to the weakest sway, then the first rope, then the first load. Its period and tension are in their ranges, but that they're the ones which gave the wait or the swing is only tested.
 
 **Studies**
-- A table is only returned for a study that makes sense, as `is_sound` in study.stet spells out. Such a study is only refused if one of its ropes is too extreme to simulate somewhere in the ranges, or if they're too wide for a rope whose damping is under 0.002. That ordinary ropes aren't too extreme is only tested, and so is where the limit on width falls.
+- A table is only returned for a study that makes sense, as `is_sound` in study.stet spells out. That doesn't check units, so a clearance in millimetres is accepted.
+- A study that makes sense is refused for just two reasons: a rope is too extreme to simulate, or the ranges are too wide for a rope whose damping is under 0.002. Where those two limits fall, and so that ordinary ropes are accepted, is only tested.
 
 **Trials at one period and tension** (outcome.stet has the exact words)
-- There's a trial for every sway, floor, rope and load. It comes from a lane that was started for that rope's span at that floor and load, at that sway's period, and is scaled by that sway's amplitude. Ropes share a run only if their spans are the same in every way.
-- A lane's peak never falls. A trial's safe seconds are rounded down: the peak is under 98% of the clearance at every step in them. Unless they're the whole duration, it has reached 98% a second later. A trial's peak is the lane's at the end of the duration, or where the chain stopped.
-- A chain stops early only if its bound is down to within 1 part in 20,000 of its peak, or it has run a whole cycle of the sway's phases since its ringing died. Even then it goes on if a rise of that much, within its bound, could take it past 98% or the slow share. The bound, and when the ringing has died, are only tested.
+- There's a trial for every sway, floor, rope and load. It comes from a run that was started for that rope, floor and load, at that sway's period, and is scaled by that sway's amplitude. Ropes share a run only if they hang alike in every way.
+- Safe seconds are rounded down: the swing is under 98% of the clearance at every step in them. Unless they're the whole duration, it has reached 98% a second later.
+- A trial's peak is the greatest that its run reported, by the end of the duration or until it stopped.
+- A run stops early in just two cases. Either a bound says that its peak can't grow by more than 1 part in 20,000, or the ringing from its start has died and it has since been through a whole cycle of the sway's phases. Even then it goes on if so small a rise could take it past 98% or the slow share. That the bound is right, and that the ringing has died, are only tested.
 - A rope whose upper end doesn't move isn't run, and is safe for the whole duration.
 
 **Ranges** (proofs/survey.stet has the exact words)
-- A trial with no range to cover is exactly the one for its own period and tension. Any other has no more safe seconds than that, and no less of a peak.
-- Nor is it better than what's found at any period and tension that's tried for it, with 95% of the clearance. All that are tried are in the ranges. That they cover those closely enough, and that a trial is no worse than what's found, are only tested.
+- A trial with no range to cover is exactly the one for its own period and tension. A trial with a range is never better than that, in safe seconds or in peak.
+- Nor is it better than the run at any period and tension that's tried for it, which gets 95% of the clearance. All that are tried are in the ranges.
 - Adding ranges to a study that had none never lengthens a wait, lifts an `avoid` or a `slow`, or opens a floor.
 
-**The table**
-- A floor is offered for parking exactly when it allows parking and every trial there, in that sway and each weaker one, lasts the whole duration.
-- A waiting time is the shortest of those trials' safe seconds, and `avoid` and `slow` are as described above. `floors_to_avoid` lists exactly the avoided floors.
-- A level's stop time is its sway's, or else the study's. At a floor that it doesn't avoid, every trial in that sway and each weaker one lasts for all of that time. No floor is both avoided and offered for parking.
-- So while a car stops, waits or parks as a level allows, no rope's lane reaches 98% of its clearance at any step that's run, with any load, in that sway or a weaker one that's listed. That holds at each period and tension that's tried.
-- A stronger measured sway never gets a longer wait, lifts an `avoid` or a `slow`, or opens a floor for parking. That holds by amplitude alone, and at any one measured period.
-- A car is sent to the nearest parking floor, and to none only if there's none. Heights are compared to the nearest millimetre.
-- A measured sway gets the weakest level that's at least as strong. It gets none exactly when it's negative, NaN or stronger than every level. With a period, it gets the weakest of those whose range has the period, and none if there's no such level.
-- A floor has a cause exactly when it's slow. It names the trial with the shortest wait, or with the widest swing if all last the duration. A tie goes to the weakest sway, then the first rope, then the first load. Its period and tension are in their ranges, but that they're the ones which gave the wait or the swing is only tested.
+That the table is safe *throughout* the ranges is only tested. The proofs don't say that enough periods and tensions are tried, or that each try keeps the rest of your study, such as the rope's mass and damping. Nor do they say that a wait isn't shorter than it needs to be.
 
 **The vector code**
 - The inner loop, which takes two steps in one pass, gives each point of each lane exactly what two plain F32 steps would. No point swings beyond the extremes that it reports. The rest of the vector code is only tested.

@@ -53,6 +53,13 @@ pub fn readme_study() -> Study {
   }
 }
 
+// README.md's example, with both of its sways.
+pub fn whole_readme_study() -> Study {
+  var study = readme_study()
+  study.sways.push(Sway { amplitude: 0.1, period: 6.1 })
+  study
+}
+
 // The demo's study.
 pub fn shuttle_study() -> Study {
   study = readme_study()

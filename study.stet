@@ -110,7 +110,7 @@ pub type Millimetres = Int where -(1 << 53) <= it <= 1 << 53
 // A study that makes sense. This says again what `check` tests, so that a slip in either is
 // noticed.
 pub spec fn is_sound(study: Study) -> Bool {
-  is_positive(study.tower.height)
+  0.0 < study.tower.height <= 2000.0
     and is_positive(study.tower.shape)
     and are_sound_floors(study.floors)
     and study.ropes.size > 0
@@ -146,8 +146,8 @@ spec fn is_sound_rope(study: Study, rope: Rope) -> Bool {
     and is_sound_range(rope.tensions, rope.tension)
     and 0.0 <= rope.load_share <= 1.0
     and is_amount(rope.trailing_mass_per_metre)
-    and is_positive(rope.clearance)
-    and 0.0 <= rope.damping <= 1.0
+    and 0.0 < rope.clearance <= 5.0
+    and 0.0 <= rope.damping <= 0.2
     and every floor in 0..study.floors.size {
       is_positive(study.height_of(rope.upper, floor) - study.height_of(rope.lower, floor))
     }
@@ -156,8 +156,9 @@ spec fn is_sound_rope(study: Study, rope: Rope) -> Bool {
 pub spec fn are_sound_sways(sways: [Sway]) -> Bool {
   sways.size > 0 and every at, sway in sways {
     is_amount(sway.amplitude)
-      and is_positive(sway.period)
+      and 0.5 <= sway.period <= 60.0
       and is_sound_range(sway.periods, sway.period)
+      and (if sway.periods is some(ends) { 0.5 <= ends.low and ends.high <= 60.0 })
       and every weaker in 0..at { sways[weaker].amplitude < sway.amplitude }
   }
 }

@@ -9,7 +9,7 @@
 3. Stronger sway never relaxes a restriction. No wait gets longer, no floor stops being avoided or slow, and no floor opens for parking.
 4. A car is sent to the nearest floor where it may park, and is told that there's none only if there's none.
 5. Rope motion matches the plain version within tolerance. A chain may stop early only where the rest of the duration couldn't change a waiting time or a restriction.
-6. A study that makes no sense, or a sway stronger than any that was tested, never gets an answer that looks safe.
+6. A study that makes no sense, or a sway stronger than any that was tested, never gets an answer that looks safe. A study outside README.md's limits on units never gets a table.
 7. While a car waits or parks as the table allows, no rope reaches its shaft at any period and tension in the ranges, including those between the ones that are tried. README.md gives the one accepted limit, at the ground.
 8. Adding ranges to a study that had none never lengthens a wait, lifts a restriction or opens a floor.
 9. At one measured period, a stronger sway never relaxes a restriction. A period that no strong enough sway covers never gets a level.

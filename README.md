@@ -40,6 +40,14 @@ fn main() {
 
 That study has one rope, but a real one should list every span. demo/main.stet has four, and prints a whole table: `stet build demo/main.stet -o tmp/demo && tmp/demo`. study.stet describes each input. If one makes no sense, `Table.of` fails with an `Invalid` that names it.
 
+These are refused as mistaken units, though the limits themselves are accepted:
+- a clearance over 5 m
+- a tower over 2,000 m high
+- a period, or an end of a range of periods, under 0.5 s or over 60 s
+- a damping over 0.2, where 0.01 is 1%
+
+A mistake inside these limits isn't caught, such as a damping of 0.1 that's meant as 0.1%.
+
 | In a level | Meaning |
 |-|-|
 | `stop_time` | The seconds that a stop takes: its sway's `stop_time`, or else the study's, which is 30 by default |
@@ -126,7 +134,7 @@ A *trial* is the result for one rope, floor, load and sway. It has its *safe sec
 - A floor has a cause exactly when it's slow. It names the trial with the shortest wait, or with the widest swing if all last the duration. A tie goes to the weakest sway, then the first rope, then the first load. Its period and tension are in their ranges, but that they're the ones which gave the wait or the swing is only tested.
 
 **Studies**
-- A table is only returned for a study that makes sense, as `is_sound` in study.stet spells out. That doesn't check units, so a clearance in millimetres is accepted.
+- A table is only returned for a study that makes sense, as `is_sound` in study.stet spells out. That includes the limits on units above.
 - A study that makes sense is refused for just two reasons: a rope is too extreme to simulate, or the ranges are too wide for a rope whose damping is under 0.002. Where those two limits fall, and so that ordinary ropes are accepted, is only tested.
 
 **Trials at one period and tension** (outcome.stet has the exact words)

@@ -72,5 +72,5 @@ test "a lightly damped rope doesn't stop short in resonance" {
 test "a chain whose ringing has died goes on through all the phases of the sway" {
   // The steps slowly move through the crest. They take 250 periods to repeat, or 1,000, which is
   // too many to count as a cycle.
-  expect_nothing_missed(study_of(each(7.004, 6.996, 7.001, 6.999), each(0.15, 0.25, 0.3), 900), 0)
+  expect_nothing_missed(study_of(each(7.004, 6.996, 7.001, 6.999), each(0.1, 0.15, 0.2), 900), 0)
 }

@@ -93,7 +93,7 @@ pub data Rope {
   // How far the rope can move sideways in its shaft before it catches on something.
   clearance: F64,
 
-  // The rope's damping ratio at the frequency of the sway.
+  // The rope's damping ratio at the frequency of the sway, such as 0.01 for 1%.
   damping: F64,
 }
 
@@ -170,10 +170,16 @@ spec fn is_sound_range(range: Range?, own: F64) -> Bool {
 spec fn is_positive(value: F64) -> Bool { 0.0 < value < F64.infinity() }
 spec fn is_amount(value: F64) -> Bool { 0.0 <= value < F64.infinity() }
 
+// Anything beyond these comes from mistaken units, and would make every floor look safe.
+const max_tower_height = 2000.0
+const max_clearance = 5.0
+const max_damping = 0.2
+const possible_periods = Range { low: 0.5, high: 60.0 }
+
 pub fn Study.check(self) fails Invalid {
   claim succeeds == is_sound(self)
 
-  check_positive("tower.height", @tower.height)
+  check_length("tower.height", @tower.height, max_tower_height)
   check_positive("tower.shape", @tower.shape)
   _ = @floor_heights()
 
@@ -270,8 +276,12 @@ fn Study.check_rope(self, field: Str, rope: Rope) fails Invalid {
   if rope.tensions is some(range) { check_range("{field}.tensions", range, rope.tension) }
   check_that(0.0 <= rope.load_share <= 1.0, "{field}.load_share", "must be from 0 to 1")
   check_not_negative("{field}.trailing_mass_per_metre", rope.trailing_mass_per_metre)
-  check_positive("{field}.clearance", rope.clearance)
-  check_that(0.0 <= rope.damping <= 1.0, "{field}.damping", "must be from 0 to 1")
+  check_length("{field}.clearance", rope.clearance, max_clearance)
+  check_that(
+    0.0 <= rope.damping <= max_damping,
+    "{field}.damping",
+    "must be from 0 to {max_damping}",
+  )
 
   for floor in 0..@floors.size {
     length = @height_of(rope.upper, floor) - @height_of(rope.lower, floor)
@@ -294,18 +304,31 @@ fn check_sways(sways: [Sway]) fails Invalid {
   check_that(not sways.is_empty(), "sways", "is empty")
   for at, sway in sways {
     check_not_negative("sways[{at}].amplitude", sway.amplitude)
-    check_positive("sways[{at}].period", sway.period)
-    if sway.periods is some(range) { check_range("sways[{at}].periods", range, sway.period) }
+    check_periods("sways[{at}]", sway)
 
     is_stronger = at == 0 or sway.amplitude > sways[at - 1].amplitude
     check_that(is_stronger, "sways[{at}].amplitude", "must be above the one before it")
   }
 }
 
+fn check_periods(field: Str, sway: Sway) fails Invalid {
+  limits = "from {possible_periods.low} to {possible_periods.high} s"
+  check_that(possible_periods.has(sway.period), "{field}.period", "must be {limits}")
+
+  range = sway.periods else return
+  are_possible = possible_periods.has(range.low) and possible_periods.has(range.high)
+  check_that(are_possible, "{field}.periods", "must have ends {limits}")
+  check_range("{field}.periods", range, sway.period)
+}
+
 fn check_range(field: Str, range: Range, own: F64) fails Invalid {
   are_positive = [range.low, range.high].all(end => end.is_finite() and end > 0.0)
   check_that(are_positive, field, "must have ends that are finite numbers above 0")
   check_that(range.has(own), field, "must contain {own}")
+}
+
+fn check_length(field: Str, metres: F64, limit: F64) fails Invalid {
+  check_that(0.0 < metres <= limit, field, "must be above 0 and at most {limit} m")
 }
 
 fn check_positive(field: Str, value: F64) fails Invalid {

@@ -181,7 +181,7 @@ fn ringing_study(period: F64, damping: F64, duration: Int) -> Study {
 }
 
 test "nor does it in resonance or near it, with any damping" {
-  expect_plain_trials(ringing_study(each(6.9, 7.0, 7.02, 7.3), each(0.0, 0.01, 1.0), 1500), 1)
+  expect_plain_trials(ringing_study(each(6.9, 7.0, 7.02, 7.3), each(0.0, 0.01, 0.2), 1500), 1)
 }
 
 test "a rope that's still gaining swing is judged at the duration's last step" {

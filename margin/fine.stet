@@ -5,7 +5,7 @@ import math { tau }
 
 pub const gravity = 9.80665
 
-// A rope whose upper end is at the top of the tower. `speed` is a wave's, at its lower end.
+// `speed` is a wave's, at the rope's lower end.
 pub data Case {
   bottom: F64,
   top: F64,
@@ -15,7 +15,7 @@ pub data Case {
   period: F64,
   duration: Size,
 
-  // The greatest amplitude of sway to try it in.
+  // The farthest that its upper end may move, in a sway that it's tried in.
   strongest: F64,
 }
 
@@ -23,7 +23,10 @@ fn Case.speed_at(self, height: F64) -> F64 {
   (@speed * @speed + gravity * (height - @bottom)).sqrt()
 }
 
-fn Case.lean_at(self, height: F64) -> F64 { (max(height, 0.0) / @top).pow(@shape) }
+// The tower's top is at the rope's upper end, unless that's higher than a study allows.
+pub fn Case.tower_height(self) -> F64 { min(@top, 2000.0) }
+
+pub fn Case.lean_at(self, height: F64) -> F64 { (max(height, 0.0) / @tower_height()).pow(@shape) }
 
 // A place that's `along` of the way up a segment.
 data Probe { segment: Size, along: F64, lean: F64 }

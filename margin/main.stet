@@ -109,7 +109,8 @@ pub fn sways_to_catch(case: Case) -> (List<Sway>, List<Int>) {
   var sways = List<Sway>(), seconds = List<Int>()
   for at, peak in case.peaks() {
     amplitude = clearance / peak
-    if amplitude <= case.strongest and (sways.is_empty() or amplitude < sways[0].amplitude) {
+    is_tried = amplitude * case.lean_at(case.top) <= case.strongest
+    if is_tried and (sways.is_empty() or amplitude < sways[0].amplitude) {
       sways.insert(0, Sway { amplitude, period: case.period })
       seconds.insert(0, at + 1)
     }
@@ -142,7 +143,7 @@ pub fn study_of(case: Case, sways: [Sway]) -> Study {
   }
 
   Study {
-    tower: Tower { height: case.top, shape: case.shape },
+    tower: Tower { height: case.tower_height(), shape: case.shape },
     floors: [Floor { height: 0.0 }],
     ropes: [rope],
     loads: [0.0],

@@ -38,7 +38,7 @@ fn draw(kind: Kind, edit rng: Rng) -> Rough {
 
   case.duration = whole(case.period * between(edit rng, 3.0, 150.0))
   if kind == :undamped { case.damping = 0.0 }
-  if kind == :deadened { case.damping *= 10.0 }
+  if kind == :deadened { case.damping = between(edit rng, 0.02, 0.2) }
 
   // A third have only a range of periods, and a third only one of tensions.
   which = rng.below(3)

@@ -38,7 +38,7 @@ test "so does a range of tensions" {
 test "load and trailing mass add to any tension in the range" {
   // This rope is short, so it only bows, and the least tension is the worst.
   var study = small_study()
-  study.ropes = [Rope { ..study.ropes[0], clearance: 30.0 }]
+  study.ropes = [Rope { ..study.ropes[0], clearance: 5.0 }]
   least = Table.of(study).trials[1][5]
 
   study.ropes[0].tension = 6300.0
@@ -88,7 +88,7 @@ test "ranges that are too wide for an undamped rope are refused before anything 
 }
 
 test "so are ranges whose ends are too extreme to simulate" {
-  var study = with_periods(small_study(), each(1.0e-300, 6.0), 6.0)
+  var study = with_periods(small_study(), each(0.5, 6.0), 6.0)
   study.ropes[0].tensions = Range { low: 1.0e-300, high: 1.0e300 }
   expect Table.of(study) fails Invalid { field: "ropes[0]", .. }
 }

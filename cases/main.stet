@@ -1,4 +1,4 @@
-// Checks the worked cases whose ranges take too many steps for a test that isn't optimized.
+// Checks the worked cases that take too many steps for a test that isn't optimized.
 
 import ropesway { Floor, Level, Range, Rope, Study, Sway, Table, Tower }
 import ../demo/main as demo
@@ -96,9 +96,34 @@ fn short_stops_in_a_storm() {
   check(table.trials == usual.trials, "so do all the trials")
 }
 
+fn no_damping() {
+  var study = readme_study()
+  study.tower = Tower { height: 350.0, shape: 2.0 }
+  study.floors = List.filled_by(85, floor => Floor { height: 4.0 * F64(floor) })
+  study.ropes = [
+    Rope {
+      ..study.ropes[0],
+      upper: :car(-2.0),
+      mass_per_metre: 1.5,
+      tension: 3490.0,
+      clearance: 0.3,
+      damping: 0.0,
+    },
+  ]
+
+  study.loads = [0.0]
+  study.sways = [Sway { amplitude: 0.115, period: 6.6 }]
+  for duration in [1920, 1980] {
+    rule = Table.of(Study { ..study, duration }).levels[0].rules[84]
+    check(not rule.may_park, "an undamped rope closes floor 84 in {duration} s")
+    check(8 <= rule.safe_wait <= 1886, "the wait there is from 8 to 1,886 s")
+  }
+}
+
 fn main() {
   narrow_resonance()
   both_ranges()
   least_damping()
   short_stops_in_a_storm()
+  no_damping()
 }

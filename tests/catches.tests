@@ -95,3 +95,45 @@ test "so does one that rings nine times in five" {
     249,
   )
 }
+
+// This one rings three times in five sways, and is heavy enough for that to be hard to tell.
+fn undamped_study(duration: Int) -> Study {
+  rope = Rope {
+    name: "compensation",
+    lower: :fixed(-5.0),
+    upper: :car(-2.0),
+    mass_per_metre: 1.5,
+    tension: 3490.0,
+    clearance: 0.3,
+    damping: 0.0,
+  }
+
+  Study {
+    tower: Tower { height: 350.0, shape: 2.0 },
+    floors: List.filled_by(85, floor => Floor { height: 4.0 * F64(floor) }),
+    ropes: [rope],
+    loads: [0.0],
+    sways: [Sway { amplitude: 0.115, period: 6.6 }],
+    duration,
+  }
+}
+
+test "an undamped rope that reaches its shaft in the 1,887th second closes the floor" {
+  // The other floors would only add time. cases/main.stet has them all.
+  var study = undamped_study(each(1920, 1980))
+  study.floors = [study.floors[84]]
+  rule = Table.of(study).levels[0].rules[0]
+  expect not rule.may_park and 8 <= rule.safe_wait <= 1886
+}
+
+test "so does one that reaches it in the 1,909th" {
+  var study = undamped_study(1920)
+  study.tower.height = 450.0
+  study.floors = [Floor { height: 0.0 }]
+  study.ropes = [
+    Rope { ..study.ropes[0], lower: :fixed(33.0), upper: :fixed(441.0), tension: 4060.0 },
+  ]
+  study.sways = [Sway { amplitude: 0.106, period: 7.32 }]
+  rule = Table.of(study).levels[0].rules[0]
+  expect not rule.may_park and 8 <= rule.safe_wait <= 1908
+}

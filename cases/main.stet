@@ -114,7 +114,8 @@ fn no_damping() {
   study.loads = [0.0]
   study.sways = [Sway { amplitude: 0.115, period: 6.6 }]
   for duration in [1920, 1980] {
-    rule = Table.of(Study { ..study, duration }).levels[0].rules[84]
+    study.duration = duration
+    rule = Table.of(study).levels[0].rules[84]
     check(not rule.may_park, "an undamped rope closes floor 84 in {duration} s")
     check(8 <= rule.safe_wait <= 1886, "the wait there is from 8 to 1,886 s")
   }

@@ -8,14 +8,18 @@ import ./fine { Case, gravity, whole }
 
 pub const clearance = 0.3
 
-table Kind           | draws: Int {
-  ordinary           | 300
-  whipping           | 200
-  slack_in_resonance | 300
-  in_step            | 1000
-  from_the_ground    | 500
-  through_the_ground | 4000
-  steep              | 2000
+// A rope counts as having caught at `limit` of its clearance. One that rings for long only uses up
+// the whole margin when its crests line up just so, which few draws would find. So it gets less.
+table Kind           | draws: Int | limit: F64 {
+  ordinary           | 300        | 1.0
+  whipping           | 200        | 0.9925
+  slack_in_resonance | 300        | 1.0
+  in_step            | 1000       | 0.9925
+  heavy_in_step      | 1000       | 0.9925
+  ringing            | 500        | 0.9925
+  from_the_ground    | 500        | 1.0
+  through_the_ground | 4000       | 1.0
+  steep              | 2000       | 1.0
 }
 
 fn draw(kind: Kind, edit rng: Rng) -> Case {
@@ -33,7 +37,13 @@ fn draw(kind: Kind, edit rng: Rng) -> Case {
         duration: whole(case.period * between(edit rng, 6.0, 30.0)),
       }
     }
-    :in_step => draw_in_step(edit rng)
+    :in_step => draw_in_step(edit rng, spread: 0.0008, slackness: (0.002, 0.05))
+    :heavy_in_step => draw_in_step(edit rng, spread: 0.004, slackness: (0.05, 1.0))
+    :ringing => {
+      case = draw_case(edit rng, half_waves: (0.2, 4.0), slackness: (0.02, 3.0))
+      damping = if rng.below(2) == 0 { 0.0 } else { case.damping / 50.0 }
+      Case { ..case, damping, duration: whole(case.period * between(edit rng, 30.0, 400.0)) }
+    }
     :from_the_ground => draw_bent(edit rng, depth: 0.0, shapes: (0.05, 2.5))
     :through_the_ground => {
       case = draw_bent(edit rng, depth: 0.95 * rng.float(), shapes: (0.05, 2.5))
@@ -50,12 +60,12 @@ fn draw(kind: Kind, edit rng: Rng) -> Case {
   }
 }
 
-// A taut rope with no damping, that rings very nearly a whole number of times in a few sways. Their
+// A rope with no damping, that rings very nearly a whole number of times in a few sways. Their
 // crests come together or drift apart over the duration.
-fn draw_in_step(edit rng: Rng) -> Case {
+fn draw_in_step(edit rng: Rng, spread: F64, slackness: (F64, F64)) -> Case {
   (rings, sways) = (F64(2 + rng.below(8)), F64(2 + rng.below(7)))
-  half_waves = sways / rings * (1.0 + 0.0008 * (rng.float() - 0.5))
-  case = draw_case(edit rng, half_waves: (half_waves, half_waves), slackness: (0.002, 0.05))
+  half_waves = sways / rings * (1.0 + spread * (rng.float() - 0.5))
+  case = draw_case(edit rng, half_waves: (half_waves, half_waves), slackness: slackness)
   Case { ..case, damping: 0.0, duration: whole(case.period * 300.0), strongest: 2.0 * clearance }
 }
 
@@ -96,19 +106,19 @@ pub fn draw_case(edit rng: Rng, half_waves: (F64, F64), slackness: (F64, F64)) -
 // Each power of ten is as likely as another.
 pub fn between(edit rng: Rng, low: F64, high: F64) -> F64 { low * (high / low).pow(rng.float()) }
 
-fn find_catch(case: Case) -> Text? {
-  (sways, seconds) = sways_to_catch(case)
+fn find_catch(case: Case, limit: F64) -> Text? {
+  (sways, seconds) = sways_to_catch(case, limit)
   if sways.is_empty() { return none }
   table = Table.of(study_of(case, sways)) catch e { return "{case} is refused: {e}" }
   first_catch(case, table.levels, seconds)
 }
 
 // For each second in which the fine rope swings wider than before, there's a sway that takes it to
-// its shaft just then. Returns those from the weakest, and their seconds.
-pub fn sways_to_catch(case: Case) -> (List<Sway>, List<Int>) {
+// `limit` of its clearance just then. Returns those from the weakest, and their seconds.
+pub fn sways_to_catch(case: Case, limit: F64 = 1.0) -> (List<Sway>, List<Int>) {
   var sways = List<Sway>(), seconds = List<Int>()
   for at, peak in case.peaks() {
-    amplitude = clearance / peak
+    amplitude = limit * clearance / peak
     is_tried = amplitude * case.lean_at(case.top) <= case.strongest
     if is_tried and (sways.is_empty() or amplitude < sways[0].amplitude) {
       sways.insert(0, Sway { amplitude, period: case.period })
@@ -159,7 +169,8 @@ fn main() -> u8 {
   for kind in Kind.all {
     var rng = random.new(1)
     cases = List.filled_by(times * kind.draws, _ => draw(kind, edit rng))
-    catches = parallel.filled_by(cases.size, at => find_catch(cases[at])).filter_map(it => it)
+    catches =
+      parallel.filled_by(cases.size, at => find_catch(cases[at], kind.limit)).filter_map(it => it)
     Console.print("{kind.name}: {catches.size} of {cases.size} ropes catch")
     for description in catches.first_items(3) { Console.print("  {description}") }
     if not catches.is_empty() { status = 1 }

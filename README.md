@@ -98,9 +98,9 @@ Each trial has its shortest safe time and its widest swing over the ranges. The 
 **The limit.** If a rope's damping is under 0.002, a range may take at most 1,000 steps, or the study is refused, naming the rope. That is, neither `ln(longest / shortest)` nor `ln(greatest / least) / 2` may be over 1,000 times the step at the shortest period. For a rope with no damping in a sway of 6 s, that allows periods within about 14% either way for half an hour, 7% for an hour or 1% for eight hours, and tensions within nearly twice as much.
 
 ## The model
-A rope is a chain of points whose tension grows with height, and whose ends move with the shaft. The tower sways as a sine wave, and the car stands still. Swing is measured from the rope's place in the bending shaft. A rope counts as having lost its clearance at 98% of it, to allow for the chain's error. A rope gets more points and steps where that error would otherwise be larger: with little damping near a resonance, with almost no tension, in a sway that's wide for its clearance, and where its shaft bends sharply.
+A rope is a chain of points whose tension grows with height, and whose ends move with the shaft. The tower sways as a sine wave, and the car stands still. Swing is measured from the rope's place in the bending shaft. A rope counts as having lost its clearance at 98% of it, to allow for the chain's error. A rope gets more points and steps where that error would otherwise be larger: when it rings for long with little damping, near a resonance, with almost no tension, in a sway that's wide for its clearance, and where its shaft bends sharply.
 
-That has one known limit. Where a rope passes through the ground, its shaft has a corner, which earns it no more than 800 segments. So it can be more than 2% out there, if the tower bends sharply at the ground and the sway is wider than the clearance. With a tower shape of 0.1 and a sway of four clearances, its first second's swing is up to 8% short. With a shape of 0.6 or more and up to five clearances, the only known case is a rope that's nine tenths underground, at 2.5%.
+That has one known limit. Where a rope passes through the ground, its shaft has a corner, which earns it no more than about 800 segments. So it can be more than 2% out there, if the tower bends sharply at the ground and the sway is wider than the clearance. With a tower shape of 0.1 and a sway of four clearances, its first second's swing is up to 8% short. With a shape of 0.6 or more and up to five clearances, the only known case is a rope that's nine tenths underground, at 2.5%.
 
 Only the loads that you list are tested, and a resonance can be narrow, so list loads closely. NOTES.md has the model's other assumptions, which an engineer should read before relying on a table.
 
@@ -161,7 +161,7 @@ That a lane's peaks are those of the rope that it was started for is tested, and
 - The plain version stays inside the bound that lets a chain stop. A chain that stops early, by its bound or by its cycle, gets the same wait as it does from the whole duration, and a peak within 6 parts in 100,000.
 - The plain version matches known motions of continuous ropes.
 - The 2% margin covers the difference from a chain three times as fine (tests/margin.tests). That's tested on generated ropes, for hundreds of periods beside resonances with little or no damping, with almost no tension, in a violent sway's first second, and where a rope passes through the ground. The rules that choose a finer grid are estimates, and no test runs an undamped rope for over an hour.
-- No car may wait until a nearly continuous rope reaches its shaft (test/margin.sh). That's tested at every second, on drawn ropes that are slack, that ring in step with the sway, or whose shafts bend sharply. It leaves out the known limit at the ground.
+- No car may wait until a nearly continuous rope reaches its shaft (test/margin.sh). That's tested at every second, on drawn ropes that are slack, that ring for hundreds of periods, or whose shafts bend sharply. Those that ring get only 99.25% of their clearance. It leaves out the known limit at the ground.
 - Nor may it at the worst of a thousand settings in a rope's ranges (test/ranges.sh, on 1,200 drawn ropes). The widest swing there is within 2.5% of the trial's, of the 5% that's allowed for. And a wait only ends where such a rope reaches 90% of its clearance, at the cause's period and tension. The steps are estimates, and these ranges are up to 8% wide in period and 16% in tension, for up to 150 periods.
 - A stop time changes no trial, and so no wait, slow floor, parking floor or cause, with or without ranges (tests/stop_times.tests).
 - A refusal names the right field.

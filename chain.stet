@@ -4,7 +4,8 @@
 // are spaced so that a wave takes the same time to cross each segment. That puts more of them where
 // the rope is slack, and lets one time step suit all of them.
 
-import ./drift { is_out_of_tune, overtones_drift, whips_out_of_time }
+import math { pi }
+import ./drift { falls_out_of_step, is_out_of_tune }
 import ./study { Rope, Study, Sway }
 
 pub const gravity = 9.80665
@@ -24,11 +25,11 @@ const min_violent_steps_per_second = 12
 // How much of its clearance a rope may lose unseen, where the shaft bends between two points. A
 // sharp enough bend would call for any number of segments, so it gets no more after this many.
 const max_unseen_share = 0.005
-const max_bend_segments = 400
+const max_bend_segments = 800
 
 // The chain blows up if a wave can cross more than one segment in a step. Just under one, its
 // frequencies are at their most accurate.
-const max_segments_per_step = 0.98
+const max_segments_per_step = 0.998
 
 // These only bound memory and time. A rope at either limit is under a millimetre or over 100 km, or
 // has next to no tension.
@@ -114,9 +115,9 @@ pub fn Span.grid(self, study: Study, period: F64) -> Grid? {
   var grid = try choose_grid(@travel_time, period)
   if @top_lean == 0.0 { return grid }  // Nothing shakes it.
 
-  if overtones_drift(self, period, study.duration) { grid = try finer(grid, @travel_time) }
+  rings_widely = not @stays_near_its_place(study, period)
   while is_out_of_tune(self, period, study.duration, grid)
-      or whips_out_of_time(self, period, study.duration, grid)
+      or (rings_widely and falls_out_of_step(self, period, study.duration, grid))
       or @is_too_slack_for(grid)
       or @misses_a_bend_on(grid, study)
       or @starts_too_slowly_on(grid, study) {
@@ -126,6 +127,15 @@ pub fn Span.grid(self, study: Study, period: F64) -> Grid? {
   }
 
   grid
+}
+
+// Keeping a short rope's ringing in step takes a very fine grid, and only changes its peak by a few
+// percent. That isn't worth it if the peak is under a tenth of the clearance. Such a rope swings by
+// at most about twice what it bows, from being flung out and from the bend in its shaft.
+fn Span.stays_near_its_place(self, study: Study, period: F64) -> Bool {
+  half_waves = @half_waves(period)
+  bow = (pi * half_waves).powi(2) / 8.0 + (1.0 - @lean_at(@bottom))
+  half_waves < 0.25 and 2.0 * bow * @reach(study.strongest_amplitude()) < 0.1
 }
 
 // A segment has one stiffness, which won't do if a wave's speed more than doubles along it.
@@ -170,25 +180,24 @@ pub fn Chain.of(study: Study, rope: Rope, floor: Size, load: F64, sway: Sway) ->
   Chain { span, period: sway.period, grid: try span.grid(study, sway.period) }
 }
 
-// The rate goes up by doubling, so nearby periods mostly give a rope the same grid.
 fn choose_grid(travel_time: F64, period: F64) -> Grid? {
   only_bows = travel_time * min_steps_per_period <= period
-  needed = F64(if only_bows { min_segments } else { min_ringing_segments })
-  segments_per_rate = travel_time * max_segments_per_step
-
-  var rate = try (min_steps_per_period / period).ceil().to_int(1, max_steps_per_second)
-  while segments_per_rate * F64(rate) < needed {
-    decreases max_steps_per_second - rate
-
-    if rate > max_steps_per_second / 2 { return none }
-    rate *= 2
-  }
-
-  grid_at(rate, travel_time)
+  needed = if only_bows { min_segments } else { min_ringing_segments }
+  for_sway = try (min_steps_per_period / period).ceil().to_int(1, max_steps_per_second)
+  grid_at(max(for_sway, try rate_for(needed, travel_time)), travel_time)
 }
 
+// It has about 3% more segments.
 fn finer(grid: Grid, travel_time: F64) -> Grid? {
-  grid_at(try StepsPerSecond.of(2 * grid.steps_per_second), travel_time)
+  rate = try rate_for(grid.segments + 2 * (grid.segments / 64 + 1), travel_time)
+  grid_at(try StepsPerSecond.of(max(rate, grid.steps_per_second + 1)), travel_time)
+}
+
+// The lowest rate that allows so many segments, which is also the one that keeps them best in tune.
+// The thousandth is for rounding.
+fn rate_for(segments: Int, travel_time: F64) -> StepsPerSecond? {
+  rate = (F64(segments) + 0.001) / (travel_time * max_segments_per_step)
+  rate.ceil().to_int(1, max_steps_per_second)
 }
 
 // The number of segments is even, which puts a point in the middle, where a short rope swings most.

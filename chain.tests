@@ -6,16 +6,17 @@ fn grid_of(rope: Rope, floor: Size, sway: Sway = Sway { amplitude: 0.1, period: 
 }
 
 test "a long rope gets more points, and a short one more steps" {
-  expect grid_of(compensation_rope(), 0) == Grid { segments: 58, steps_per_second: 10 }
-  expect grid_of(compensation_rope(), 6) == Grid { segments: 16, steps_per_second: 160 }
+  expect grid_of(compensation_rope(), 0) == Grid { segments: 60, steps_per_second: 10 }
+  expect grid_of(compensation_rope(), 6) == Grid { segments: 16, steps_per_second: 143 }
 }
 
-test "only a lightly damped rope that's near resonance for a long time pays for a finer grid" {
+test "only a lightly damped rope that rings for a long time pays for a finer grid" {
   // At floor 3, this rope resonates at a period of about 7.02 s.
-  expect rate_of(0.0, 7.02, 3600) == 20
-  expect rate_of(0.001, 7.02, 3600) == 20
+  expect rate_of(0.0, 7.02, 3600) == 19
+  expect rate_of(0.001, 7.02, 3600) == 11
   expect rate_of(0.01, 7.02, 3600) == 10
-  expect rate_of(0.0, 7.5, 3600) == 9
+  expect rate_of(0.0, 7.5, 3600) == 19
+  expect rate_of(0.01, 7.5, 3600) == 9
   expect rate_of(0.0, 7.02, 300) == 10
 }
 

@@ -121,10 +121,29 @@ fn no_damping() {
   }
 }
 
+fn worst_arrival() {
+  levels = Table.of(demo.shuttle()).levels
+  for floor in [27, 50] {
+    rule = levels[3].rules[floor]
+    check(rule.avoid and not rule.may_park, "0.2 m closes floor {floor}, and it's avoided")
+    check(5 <= rule.safe_wait <= 6, "the wait at floor {floor} is 5 or 6 s")
+  }
+
+  check(levels[3].rules[46..48].all(rule => rule.may_park), "floors 46 and 47 stay open")
+  check(closed(levels[2]).has(20) and closed(levels[2]).has(57), "0.1 m closes floors 20 and 57")
+  check(9 <= levels[2].rules[20].safe_wait <= 11, "the wait at floor 20 is from 9 to 11 s")
+  check(closed(levels[1]).has(62), "0.05 m closes floor 62")
+  check(
+    closed(levels[0]) == [4, 5, 6, 7, 8, 9, 10, 11, 12, 66, 67, 68, 69],
+    "0.02 m closes floors 4 to 12 and 66 to 69",
+  )
+}
+
 fn main() {
   narrow_resonance()
   both_ranges()
   least_damping()
   short_stops_in_a_storm()
   no_damping()
+  worst_arrival()
 }

@@ -1,7 +1,7 @@
 import ./beads { beads_of }
 import ./chain { Chain }
 import ./study { Rope, Study, Sway }
-import ./tests/plain { PlainRope }
+import ./tests/plain { WorstArrival }
 import ./tests/samples { Case, compensation_rope, dialed, small_study }
 
 // As a share of the rope's peak swing so far.
@@ -18,7 +18,7 @@ fn batch_of(chain: Chain) -> Batch {
 fn expect_plain_motion(study: Study, rope: Rope, floor: Size, load: F64, sway: Sway, seconds: Int) {
   chain = Chain.of(study, rope, floor, load, sway) else panic("an ordinary rope")
   metres = chain.span.reach(sway.amplitude) * rope.clearance
-  var batch = batch_of(chain), plain = PlainRope(study, rope, floor, load, sway, chain.grid)
+  var batch = batch_of(chain), plain = WorstArrival(study, rope, floor, load, sway, chain.grid)
   for _ in 0..(seconds * chain.grid.steps_per_second).ceil_div(stretch) {
     batch.advance()
     for peak in batch.peaks {
@@ -30,7 +30,7 @@ fn expect_plain_motion(study: Study, rope: Rope, floor: Size, load: F64, sway: S
     }
 
     for point in 0..=chain.grid.segments {
-      expect (F64(batch.offset(0, point)) * metres - plain.offset(point)).abs()
+      expect (F64(batch.offset(0, point)) * metres - plain.upright.offset(point)).abs()
         <= tolerance * plain.peak
     }
   }

@@ -1,7 +1,7 @@
 import ./beads { beads_of }
 import ./chain { Chain }
 import ./study { Rope, Study, Sway }
-import ./tests/plain { PlainRope }
+import ./tests/plain { WorstArrival }
 import ./tests/samples { Case, between, compensation_rope, dialed, small_study }
 
 fn envelope_of(chains: [Chain]) -> Envelope { Envelope.of(beads_of(chains), Shaking.of(chains)) }
@@ -14,7 +14,7 @@ fn closest_approach(case: Case, floor: Size, seconds: Int) -> F64 {
   metres = chain.span.reach(sway.amplitude) * rope.clearance
   drag = Shaking.of([chain]).drag[0]
 
-  var plain = PlainRope(study, rope, floor, load, sway, chain.grid), left = 1.0, closest = 0.0
+  var plain = WorstArrival(study, rope, floor, load, sway, chain.grid), left = 1.0, closest = 0.0
   for _ in 0..seconds * chain.grid.steps_per_second {
     swing = plain.step()
     left *= ((1.0 - drag) / (1.0 + drag)).sqrt()

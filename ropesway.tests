@@ -1,5 +1,5 @@
 import ./chain { Chain }
-import ./tests/plain { PlainRope }
+import ./tests/plain { WorstArrival }
 import ./tests/samples { readme_study, small_study }
 
 test "a measured sway gets the weakest level that covers it" {
@@ -58,7 +58,7 @@ fn expect_clear(study: Study, floor: Size, sway: Sway, seconds: Int) {
   for rope in study.ropes {
     for load in study.loads {
       grid = Chain.of(study, rope, floor, load, sway)?.grid else panic("an ordinary rope")
-      var plain = PlainRope(study, rope, floor, load, sway, grid)
+      var plain = WorstArrival(study, rope, floor, load, sway, grid)
       for _ in 0..seconds { plain.advance_second() }
       expect plain.peak < rope.clearance
     }

@@ -1,5 +1,5 @@
 import ./study { Rope, Sway }
-import ./tests/plain { PlainRope }
+import ./tests/plain { WorstArrival }
 import ./tests/samples { Case, dialed, hoist_rope, small_study }
 
 test "each trial is what the plain version finds for its own rope, floor, load and sway" {
@@ -106,7 +106,7 @@ fn expect_plain_trial(study: Study, sway: Sway, floor: Size, trial: Trial) {
   rope = study.ropes[trial.rope]
   load = study.loads[trial.load]
   grid = Chain.of(study, rope, floor, load, sway)?.grid else panic("an ordinary rope")
-  var plain = PlainRope(study, rope, floor, load, sway, grid)
+  var plain = WorstArrival(study, rope, floor, load, sway, grid)
   for second in 1..=study.duration {
     plain.advance_second()
 

@@ -1,5 +1,6 @@
 // Draws ropes of the kinds that are hardest for a chain, and checks that no car may wait until one
-// reaches its shaft. The argument multiplies how many are drawn.
+// reaches its shaft, and that none is kept from waiting by one that's well clear. The argument
+// multiplies how many are drawn.
 
 import parallel
 import random { Rng }
@@ -106,18 +107,31 @@ pub fn draw_case(edit rng: Rng, half_waves: (F64, F64), slackness: (F64, F64)) -
 // Each power of ten is as likely as another.
 pub fn between(edit rng: Rng, low: F64, high: F64) -> F64 { low * (high / low).pow(rng.float()) }
 
-fn find_catch(case: Case, limit: F64) -> Text? {
-  (sways, seconds) = sways_to_catch(case, limit)
+fn find_fault(case: Case, limit: F64) -> Text? {
+  peaks = case.peaks()
+  (sways, seconds) = sways_to_catch(case, peaks, limit)
   if sways.is_empty() { return none }
   table = Table.of(study_of(case, sways)) catch e { return "{case} is refused: {e}" }
-  first_catch(case, table.levels, seconds)
+  first_catch(case, table.levels, seconds) else first_short_wait(case, table.levels, peaks)
+}
+
+// Describes the first wait that ends while the fine rope is still under 90% of its clearance.
+fn first_short_wait(case: Case, levels: [Level], peaks: [F64]) -> Text? {
+  for level in levels {
+    wait = level.rules[0].safe_wait
+    if peaks.get(wait) is some(peak) and peak * level.amplitude < 0.9 * clearance {
+      return "{case} is still clear after its wait of {wait} s at {level.amplitude} m"
+    }
+  }
+
+  none
 }
 
 // For each second in which the fine rope swings wider than before, there's a sway that takes it to
 // `limit` of its clearance just then. Returns those from the weakest, and their seconds.
-pub fn sways_to_catch(case: Case, limit: F64 = 1.0) -> (List<Sway>, List<Int>) {
+pub fn sways_to_catch(case: Case, peaks: [F64], limit: F64 = 1.0) -> (List<Sway>, List<Int>) {
   var sways = List<Sway>(), seconds = List<Int>()
-  for at, peak in case.peaks() {
+  for at, peak in peaks {
     amplitude = limit * clearance / peak
     is_tried = amplitude * case.lean_at(case.top) <= case.strongest
     if is_tried and (sways.is_empty() or amplitude < sways[0].amplitude) {
@@ -169,11 +183,11 @@ fn main() -> u8 {
   for kind in Kind.all {
     var rng = random.new(1)
     cases = List.filled_by(times * kind.draws, _ => draw(kind, edit rng))
-    catches =
-      parallel.filled_by(cases.size, at => find_catch(cases[at], kind.limit)).filter_map(it => it)
-    Console.print("{kind.name}: {catches.size} of {cases.size} ropes catch")
-    for description in catches.first_items(3) { Console.print("  {description}") }
-    if not catches.is_empty() { status = 1 }
+    faults =
+      parallel.filled_by(cases.size, at => find_fault(cases[at], kind.limit)).filter_map(it => it)
+    Console.print("{kind.name}: {faults.size} of {cases.size} ropes get a wrong table")
+    for description in faults.first_items(3) { Console.print("  {description}") }
+    if not faults.is_empty() { status = 1 }
   }
 
   status

@@ -90,7 +90,7 @@ fn scatter(edit rng: Rng, range: Range, count: Size) -> List<F64> {
 
 fn Rough.find_fault(self) -> Text? {
   (worst, swing) = @worst()
-  (sways, seconds) = sways_to_catch(worst)
+  (sways, seconds) = sways_to_catch(worst, worst.peaks())
   if sways.is_empty() { return none }
 
   // In the first sway, the widest swing is about half of the clearance.

@@ -1,7 +1,10 @@
 // A car may arrive at any moment of the sway. cases/main.stet has the demo's cases.
 
-import ../ropesway { Table }
-import ./samples { whole_readme_study }
+import math { pi }
+import ../chain { Chain }
+import ../ropesway { Study, Table }
+import ./plain { PlainRope }
+import ./samples { Case, dialed, whole_readme_study }
 
 test "a wait is for the worst moment of arrival" {
   var study = whole_readme_study()
@@ -9,4 +12,27 @@ test "a wait is for the worst moment of arrival" {
   level = Table.of(study).levels[1]
   expect level.rules[72].safe_wait == 19 and level.rules[72].avoid
   expect level.rules[67].may_park
+}
+
+test "a trial has the worst of many arrivals, for any rope" (dials: [u8; 10]) {
+  set_time_limit(120s)
+  Case { study, rope, load, sway } = dialed(dials)
+  alone = Study { ..study, ropes: [rope], loads: [load], sways: [sway], duration: 10 }
+  trial = Table.of(alone).trials[0][1][0]
+  grid = Chain.of(alone, rope, 1, load, sway)?.grid else panic("an ordinary rope")
+
+  // The other half of the sway mirrors this one.
+  var widest = 0.0
+  for twelfth in 0..12 {
+    var plain = PlainRope(alone, rope, 1, load, sway, grid, pi * F64(twelfth) / 12.0)
+    for second in 1..=alone.duration {
+      plain.advance_second()
+      expect second > trial.safe_seconds or plain.peak < 0.981 * rope.clearance
+    }
+
+    widest = max(widest, plain.peak / rope.clearance)
+  }
+
+  // One of those is within 7.5 degrees of the worst, which costs under 1%.
+  expect 0.99 * trial.peak <= widest <= 1.001 * trial.peak
 }

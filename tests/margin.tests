@@ -4,7 +4,7 @@
 import math { tau }
 import ../chain { Chain, Grid }
 import ../study { Floor, Rope, Study, Sway, Tower }
-import ./plain { PlainRope }
+import ./plain { WorstArrival }
 import ./samples { between, compensation_rope }
 
 const clearance = 0.3
@@ -40,8 +40,8 @@ fn peaks_of(take study: Study, sway: Sway, duration: Int) -> List<(F64, F64)> {
   grid = Chain.of(study, rope, 0, 0.0, sway)?.grid else panic("an ordinary rope")
   finer = Grid { segments: 3 * grid.segments, steps_per_second: 3 * grid.steps_per_second }
 
-  var usual = PlainRope(study, rope, 0, 0.0, sway, grid), peaks = List<(F64, F64)>()
-  var fine = PlainRope(study, rope, 0, 0.0, sway, finer)
+  var usual = WorstArrival(study, rope, 0, 0.0, sway, grid), peaks = List<(F64, F64)>()
+  var fine = WorstArrival(study, rope, 0, 0.0, sway, finer)
   for _ in 0..duration {
     usual.advance_second()
     fine.advance_second()

@@ -5,13 +5,13 @@ import math { pi, tau }
 import ../chain { Chain, Grid }
 import ../study { Floor, Rope, Study, Sway, Tower }
 import ../watch { usable_share }
-import ./plain { PlainRope }
+import ./plain { PlainRope, WorstArrival }
 import ./samples { Case, compensation_rope, dialed, small_study }
 
 const length = 300.0
 
 // The peak swing of a rope that runs from the ground to the top of a leaning tower.
-fn peak_swing(tension: F64, damping: F64, period: F64, seconds: Int) -> F64 {
+fn peak_swing(tension: F64, damping: F64, period: F64, seconds: Int, arrival: F64 = 0.0) -> F64 {
   rope = Rope { ..compensation_rope(), lower: :fixed(0.0), upper: :fixed(length), tension, damping }
   study = Study {
     ..small_study(),
@@ -21,7 +21,7 @@ fn peak_swing(tension: F64, damping: F64, period: F64, seconds: Int) -> F64 {
 
   sway = Sway { amplitude: 1.0, period }
   chain = Chain.of(study, rope, 0, 0.0, sway) else panic("an ordinary rope")
-  var plain = PlainRope(study, rope, 0, 0.0, sway, chain.grid)
+  var plain = PlainRope(study, rope, 0, 0.0, sway, chain.grid, arrival)
   for _ in 0..seconds { plain.advance_second() }
   plain.peak
 }
@@ -50,6 +50,9 @@ test "a rope that's far from resonance just bows" {
 
   expected = bows.max() else panic("there are 100")
   expect (peak_swing(taut, 1.0, 20.0, 10) / expected - 1.0).abs() < 0.02
+
+  // If the tower is furthest over, all that force comes at once, and the rope goes twice as far.
+  expect (peak_swing(taut, 0.0, 20.0, 1, pi / 2.0) / (2.0 * expected) - 1.0).abs() < 0.02
 }
 
 test "a heavy rope resonates where a continuous one does" {
@@ -67,8 +70,8 @@ test "a grid four times as fine finds the same peak swing" {
   grid = Chain.of(study, rope, floor, 800.0, sway)?.grid else panic("an ordinary rope")
   finer = Grid { segments: 4 * grid.segments, steps_per_second: 4 * grid.steps_per_second }
 
-  var usual = PlainRope(study, rope, floor, 800.0, sway, grid)
-  var fine = PlainRope(study, rope, floor, 800.0, sway, finer)
+  var usual = WorstArrival(study, rope, floor, 800.0, sway, grid)
+  var fine = WorstArrival(study, rope, floor, 800.0, sway, finer)
   for _ in 0..40 {
     usual.advance_second()
     fine.advance_second()
@@ -91,8 +94,8 @@ fn expect_covered(dials: [u8; 10], seconds: Int) {
   grid = Chain.of(study, rope, 1, load, sway)?.grid else panic("an ordinary rope")
   finer = Grid { segments: 3 * grid.segments, steps_per_second: 3 * grid.steps_per_second }
 
-  var usual = PlainRope(study, rope, 1, load, sway, grid)
-  var fine = PlainRope(study, rope, 1, load, sway, finer)
+  var usual = WorstArrival(study, rope, 1, load, sway, grid)
+  var fine = WorstArrival(study, rope, 1, load, sway, finer)
   for _ in 0..seconds {
     usual.advance_second()
     fine.advance_second()

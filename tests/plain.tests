@@ -2,7 +2,7 @@
 // with the shaft. It works in F64 and in metres from upright, one rope at a time. All that it takes
 // from the package is the study, and how finely to divide the rope and the time.
 
-import math { tau }
+import math { pi, tau }
 import ../chain { Grid }
 import ../study { End, Rope, Study, Sway }
 
@@ -12,6 +12,9 @@ pub type PlainRope {
   grid: Grid,
   sway: Sway,
   damping: F64,
+
+  // The sway's angle when the car arrives. At 0, the tower is passing through upright.
+  arrival: F64,
 
   // For each segment, the sideways force for each metre that its ends are apart.
   stiffness: List<F64>,
@@ -35,6 +38,7 @@ pub fn PlainRope.new(
   load: F64,
   sway: Sway,
   grid: Grid,
+  arrival: F64,
 ) -> PlainRope {
   bottom = end_height(study, rope.lower, floor)
   top = end_height(study, rope.upper, floor)
@@ -62,18 +66,30 @@ pub fn PlainRope.new(
   tower = study.tower
   shaft_amplitude = heights.map(z => sway.amplitude * (max(z, 0.0) / tower.height).pow(tower.shape))
 
-  // The rope starts out moving with its shaft.
-  phase_before = phase(sway, grid, -1)
-  PlainRope {
+  var plain = PlainRope {
     grid,
     sway,
     damping: rope.damping,
+    arrival,
     stiffness,
     mass,
-    position: List.filled(heights.size, 0.0),
-    previous: shaft_amplitude.map(amplitude => amplitude * phase_before),
+    position: shaft_amplitude.map(amplitude => amplitude * arrival.sin()),
+    previous: [],
     shaft_amplitude,
   }
+
+  plain.previous = plain.step_before_arrival()
+  plain
+}
+
+// The rope starts out in its shaft and moving with it, but the forces on it already act.
+fn PlainRope.step_before_arrival(self) -> List<F64> {
+  dt = 1.0 / F64(@grid.steps_per_second)
+  travel = (@phase(1) - @phase(-1)) / 2.0
+  List.filled_by(@position.size, i => {
+    if i == 0 or i == @grid.segments { return @shaft_amplitude[i] * @phase(-1) }
+    @position[i] - @shaft_amplitude[i] * travel + dt * dt / 2.0 * @force(i) / @mass[i]
+  })
 }
 
 fn end_height(study: Study, end: End, floor: Size) -> F64 {
@@ -85,8 +101,13 @@ fn end_height(study: Study, end: End, floor: Size) -> F64 {
   }
 }
 
-fn phase(sway: Sway, grid: Grid, step: Int) -> F64 {
-  (tau * F64(step) / F64(grid.steps_per_second) / sway.period).sin()
+fn PlainRope.phase(self, step: Int) -> F64 {
+  (@arrival + tau * F64(step) / F64(@grid.steps_per_second) / @sway.period).sin()
+}
+
+inline fn PlainRope.force(self, i: Int) -> F64 {
+  @stiffness[i] * (@position[i + 1] - @position[i])
+    + @stiffness[i - 1] * (@position[i - 1] - @position[i])
 }
 
 pub fn PlainRope.advance_second(edit self) {
@@ -97,15 +118,13 @@ pub fn PlainRope.advance_second(edit self) {
 pub fn PlainRope.step(edit self) -> F64 {
   dt = 1.0 / F64(@grid.steps_per_second)
   drag = @damping * tau / @sway.period * dt
-  before = phase(@sway, @grid, @steps - 1)
-  after = phase(@sway, @grid, @steps + 1)
+  before = @phase(@steps - 1)
+  after = @phase(@steps + 1)
 
   // Newton's law by central differences, with drag on a point's speed relative to the shaft.
   var next = @shaft_amplitude.map(amplitude => amplitude * after), swing = 0.0
   for i in 1..@grid.segments {
-    force = @stiffness[i] * (@position[i + 1] - @position[i])
-      + @stiffness[i - 1] * (@position[i - 1] - @position[i])
-    undamped = 2.0 * @position[i] - @previous[i] + dt * dt * force / @mass[i]
+    undamped = 2.0 * @position[i] - @previous[i] + dt * dt * @force(i) / @mass[i]
     shaft_travel = @shaft_amplitude[i] * (after - before)
     next[i] = (undamped + drag * (@previous[i] + shaft_travel)) / (1.0 + drag)
     swing = max(swing, (next[i] - @shaft_amplitude[i] * after).abs())
@@ -119,5 +138,50 @@ pub fn PlainRope.step(edit self) -> F64 {
 
 // How far a point is from its place in the shaft.
 pub fn PlainRope.offset(self, point: Size) -> F64 {
-  @position[point] - @shaft_amplitude[point] * phase(@sway, @grid, @steps)
+  @position[point] - @shaft_amplitude[point] * @phase(@steps)
+}
+
+// One rope, for every moment that its car could arrive. Its motion is linear, so at any angle it's
+// the cosine's share of the first of these, and the sine's share of the second.
+pub type WorstArrival {
+  pub readonly upright: PlainRope,
+  pub readonly leaning: PlainRope,
+
+  // The farthest that any point could have been from its place in the shaft.
+  pub readonly peak: F64 = 0.0,
+}
+
+pub fn WorstArrival.new(
+  study: Study,
+  rope: Rope,
+  floor: Size,
+  load: F64,
+  sway: Sway,
+  grid: Grid,
+) -> WorstArrival {
+  WorstArrival {
+    upright: PlainRope(study, rope, floor, load, sway, grid, 0.0),
+    leaning: PlainRope(study, rope, floor, load, sway, grid, pi / 2.0),
+  }
+}
+
+pub fn WorstArrival.advance_second(edit self) {
+  for _ in 0..@upright.grid.steps_per_second { _ = @step() }
+}
+
+// Returns how far the widest point could then be from its place in the shaft.
+pub fn WorstArrival.step(edit self) -> F64 {
+  _ = @upright.step()
+  _ = @leaning.step()
+  (sine, cosine) = (@upright.phase(@upright.steps), @leaning.phase(@leaning.steps))
+
+  var square = 0.0
+  for i, amplitude in @upright.shaft_amplitude {
+    first = @upright.position[i] - amplitude * sine
+    second = @leaning.position[i] - amplitude * cosine
+    square = max(square, first * first + second * second)
+  }
+
+  @peak = max(@peak, square.sqrt())
+  square.sqrt()
 }

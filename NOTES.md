@@ -19,7 +19,7 @@
 ## Other rules
 - A car slows down by how far a rope swings while the car stands still. So the table says where to slow down, and not to what speed.
 - "Parked" means for the study's `duration`. A rope with little damping can go on gaining swing for many minutes, so the duration has no default, and should cover the storm.
-- When a car arrives, its ropes hang still in their shafts, and the tower is passing through upright. Swing that a rope brings from another floor isn't counted, so waiting times can't be chained from one restricted floor to the next.
+- When a car arrives, its ropes hang still in their shafts, at whatever moment of the sway is worst for each trial. Swing that a rope brings from another floor isn't counted, so waiting times can't be chained from one restricted floor to the next.
 - The tower sways in one direction, in one mode. A tower with two axes needs a study for each, and the stricter of the two answers.
 - Strengths of sway that share a period are scaled from one lane's run, since the motion is linear.
 - Over ranges, a wait is at least the whole seconds for which every rope stays under 90% of its clearance, and a trial's swing is within a tenth of the true widest.

@@ -98,14 +98,15 @@ Each trial has its shortest safe time and its widest swing over the ranges. The 
 **The limit.** If a rope's damping is under 0.002, a range may take at most 1,000 steps, or the study is refused, naming the rope. That is, neither `ln(longest / shortest)` nor `ln(greatest / least) / 2` may be over 1,000 times the step at the shortest period. For a rope with no damping in a sway of 6 s, that allows periods within about 14% either way for half an hour, 7% for an hour or 1% for eight hours, and tensions within nearly twice as much.
 
 ## The model
-A rope is a chain of points whose tension grows with height, and whose ends move with the shaft. The tower sways as a sine wave, and the car stands still. Swing is measured from the rope's place in the bending shaft. A rope counts as having lost its clearance at 98% of it, to allow for the chain's error. A rope gets more points and steps where that error would otherwise be larger: when it rings for long with little damping, near a resonance, with almost no tension, in a sway that's wide for its clearance, and where its shaft bends sharply.
+A rope is a chain of points whose tension grows with height, and whose ends move with the shaft. The tower sways as a sine wave, and the car stands still. It may arrive at any moment of the sway, with its ropes hanging still in their shafts, and every trial is for the worst moment. Swing is measured from the rope's place in the bending shaft. A rope counts as having lost its clearance at 98% of it, to allow for the chain's error. A rope gets more points and steps where that error would otherwise be larger: when it rings for long with little damping, near a resonance, with almost no tension, in a sway that's wide for its clearance, and where its shaft bends sharply.
 
-That has one known limit. Where a rope passes through the ground, its shaft has a corner, which earns it no more than about 800 segments. So it can be more than 2% out there, if the tower bends sharply at the ground and the sway is wider than the clearance. With a tower shape of 0.1 and a sway of four clearances, its first second's swing is up to 8% short. With a shape of 0.6 or more and up to five clearances, the only known case is a rope that's nine tenths underground, at 2.5%.
+That has one known limit. Where a rope passes through the ground, its shaft has a corner, which earns it no more than about 800 segments. So it can be more than 2% out there, if the tower bends sharply at the ground and the sway is wider than the clearance. With a tower shape under 0.6 and a sway of five clearances, a swing has been up to 4% short. Under 0.25, the shaft is nearly a step there, and a rope that reaches the ground can be about 10% out either way in a narrower sway too.
 
 Only the loads that you list are tested, and a resonance can be narrow, so list loads closely. NOTES.md has the model's other assumptions, which an engineer should read before relying on a table.
 
 ## Speed
-Sixteen chains run side by side in F32 lanes, on all cores. Two things save most of the work:
+Sixteen chains run side by side in F32 lanes, on all cores. Three things save most of the work:
+- A lane follows just two moments of arrival, from which the worst of all is worked out at each step.
 - A rope's motion is proportional to the sway's amplitude, so sways that have the same period share a chain. So do ropes that hang alike.
 - A chain stops once a bound on its motion shows that the rest of the duration can't raise its peak by more than 1 part in 20,000, nor take it past its clearance or the slow share. Where the steps keep falling on the same phases of the sway, as they do every 31 s for a period of 6.2 s, they may always miss the crest that the bound allows for. So a chain also stops one such cycle after its ringing has died. Most stop within a minute. A rope with no damping, or with so much that it might not ring, runs for the whole duration, which can take hundreds of times as long.
 
@@ -118,7 +119,7 @@ bench/main.stet runs twelve studies of 40 to 160 floors, with 550,000 trials of 
 ## What's proved
 What's proved is that the table follows from the simulated swings. That those are a real rope's swings is only tested, as the next section says.
 
-The rules below hold for any table that's returned. They cover only the loads and sways that you list, and a car that arrives with its ropes still, as the tower passes through upright. With another load, or at another moment, a rope can catch even at a parking floor. REVIEWS.md has examples.
+The rules below hold for any table that's returned. They cover only the loads and sways that you list, and a car that arrives with its ropes still. With another load, a rope can catch even at a parking floor. REVIEWS.md has examples.
 
 A *trial* is the result for one rope, floor, load and sway. It has its *safe seconds*, for which the rope keeps its clearance, and its *peak*, which is the widest swing.
 
@@ -152,16 +153,17 @@ A *trial* is the result for one rope, floor, load and sway. It has its *safe sec
 That the table is safe *throughout* the ranges is only tested. The proofs don't say that enough periods and tensions are tried, or that each try keeps the rest of your study, such as the rope's mass and damping. Nor do they say that a wait isn't shorter than it needs to be.
 
 **The vector code**
-- The inner loop, which takes two steps in one pass, gives each point of each lane exactly what two plain F32 steps would. No point swings beyond the extremes that it reports. The rest of the vector code is only tested.
+- The inner loop gives each point of each lane exactly what a plain F32 step would, for both of the arrivals that it follows. The squares of a point's two offsets never add up to more than it reports. The rest of the vector code is only tested.
 
 ## What's only tested
 That a lane's peaks are those of the rope that it was started for is tested, and not proved. That covers a span's tension and length, how far its upper end moves for its clearance, the choice of grid, the points' masses and forces, loading them into a lane, the sway's angle and the damping.
 - Every point of a rope stays within 0.1% of its peak swing of a plain F64 version (tests/plain.tests), on generated ropes and through an hour of undamped resonance. A rope's motion doesn't depend on its lane or its neighbors.
+- Any moment of arrival is a mix of two, a quarter of a period apart. A trial has the worst of twelve plain ropes that arrive at different moments (tests/arrival.tests).
 - Each trial matches the plain version for its own rope, floor, load and sway, even among ropes that differ in just one way.
 - The plain version stays inside the bound that lets a chain stop. A chain that stops early, by its bound or by its cycle, gets the same wait as it does from the whole duration, and a peak within 6 parts in 100,000.
 - The plain version matches known motions of continuous ropes.
 - The 2% margin covers the difference from a chain three times as fine (tests/margin.tests). That's tested on generated ropes, for hundreds of periods beside resonances with little or no damping, with almost no tension, in a violent sway's first second, and where a rope passes through the ground. The rules that choose a finer grid are estimates, and no test runs an undamped rope for over an hour.
-- No car may wait until a nearly continuous rope reaches its shaft (test/margin.sh). That's tested at every second, on drawn ropes that are slack, that ring for hundreds of periods, or whose shafts bend sharply. Those that ring get only 99.25% of their clearance. It leaves out the known limit at the ground.
+- No car may wait until a nearly continuous rope reaches its shaft, and no wait ends while it's under 90% of its clearance (margin/main.stet). That's tested at every second, on drawn ropes that are slack, that ring for hundreds of periods, or whose shafts bend sharply. Those that ring get only 99.25% of their clearance. It leaves out the known limit at the ground.
 - Nor may it at the worst of a thousand settings in a rope's ranges (test/ranges.sh, on 1,200 drawn ropes). The widest swing there is within 2.5% of the trial's, of the 5% that's allowed for. And a wait only ends where such a rope reaches 90% of its clearance, at the cause's period and tension. The steps are estimates, and these ranges are up to 8% wide in period and 16% in tension, for up to 150 periods.
 - A stop time changes no trial, and so no wait, slow floor, parking floor or cause, with or without ranges (tests/stop_times.tests).
 - A refusal names the right field.

@@ -1,5 +1,9 @@
 // Integrates sixteen chains side by side, one in each SIMD lane. Each lane has its own time step
 // and its own clock, so a new chain can start in one while the others go on.
+//
+// A car may arrive at any moment of the sway. A rope's motion is linear, so that motion is always a
+// mix of just two, by the cosine and sine of the sway's angle at the time. Each lane has both, and
+// the widest that any mix takes a point is the root of the sum of their squares.
 
 part proofs/batch
 
@@ -12,15 +16,28 @@ const doublings = 5
 
 pub type Lane = Int where 0 <= it < lanes
 
+// The car arrives as the tower passes through upright, or as it's furthest over. The first is
+// driven by the sine of the angle since then, and the second by its cosine.
+pub type Arrival = upright | leaning
+
+const ones: Row = [1.0; lanes]
+
 // What a step adds to a point's velocity: `below` and `above` times how far each neighbor is to one
-// side of it, and `push` times the sine of the sway's angle.
+// side of it, and `push` times the sway's drive.
 type Pull { below: Row = zeros, above: Row = zeros, push: Row = zeros }
 
 // Offsets are from a point's own place in the moving shaft, and velocities are per step.
 type Motion { offset: Row = zeros, velocity: Row = zeros }
 
 // One point of every chain.
-type Point { motion: Motion = Motion {}, pull: Pull = Pull {} }
+type Point { upright: Motion = Motion {}, leaning: Motion = Motion {}, pull: Pull = Pull {} }
+
+fn Point.motion(self, arrival: Arrival) -> Motion {
+  match arrival {
+    :upright => @upright
+    :leaning => @leaning
+  }
+}
 
 // The sine and cosine of an angle in each lane. They're F64s because the sway's angle is turned
 // millions of times, and F32s would drift.
@@ -50,6 +67,7 @@ pub type Lineup {
   pub readonly chains: ProofOnly<List<Chain>>,
   pulls: List<Pull>,
   pace: Pace,
+  onset: Row,
 
   // The share of a chain's ringing that's left after a stretch.
   pub readonly fading: WideRow,
@@ -60,7 +78,7 @@ pub simd fn Lineup.of(beads: Beads, shaking: Shaking) -> Lineup {
 
   claim identical(result.chains, shaking.chains)
 
-  var pace = Pace {}, fading = wide_zeros, damped = zeros, flinging = zeros
+  var pace = Pace {}, fading = wide_zeros, damped = zeros, flinging = zeros, onset = zeros
   for k in 0..lanes {
     drag = shaking.drag[k]
     kept = (1.0 - drag) / (1.0 + drag)
@@ -75,6 +93,7 @@ pub simd fn Lineup.of(beads: Beads, shaking: Shaking) -> Lineup {
     pace.nudge_imaginary[k] = F32(growth * sine)
     damped[k] = F32(growth / (1.0 + drag))
     flinging[k] = F32(shaking.flinging[k])
+    onset[k] = F32((1.0 + drag) / 2.0)
 
     var all_undone = undo, all_kept = kept
     for _ in 0..doublings {
@@ -103,7 +122,7 @@ pub simd fn Lineup.of(beads: Beads, shaking: Shaking) -> Lineup {
     pulls.push(pull)
   }
 
-  Lineup { chains: shaking.chains, pulls, pace, fading }
+  Lineup { chains: shaking.chains, pulls, pace, onset, fading }
 }
 
 // What a lane has done since it was last started. It's only kept in proofs. `peaks[n]` is the peak
@@ -143,13 +162,14 @@ pub type Batch {
   // What has yet to be taken off the points. In a lane that was just started or stopped, it's all.
   excess: Shares = Shares {},
 
-  // The farthest that any point of each chain had swung, after each step of the last stretch. As an
-  // array, it would have the loop over the steps unrolled, which is slower.
+  // The share of its drive that the next step gets. From rest, a force moves a point half as far.
+  onset: Row = ones,
+
+  // The farthest that any point of each chain could have swung, after each step of the last
+  // stretch. As an array, it would have the loop over the steps unrolled, which is slower.
   pub readonly peaks: List<Row>,
   pub readonly histories: ProofOnly<List<History>>,
 }
-  // The points are climbed in pairs.
-  claim (@points.size == 0 or @points.size % 2 == 1) and every count in @segments { count % 2 == 0 }
   claim @peaks.size == stretch and @histories.size == lanes
   claim every lane in 0..lanes {
     @histories[lane].rises()
@@ -164,9 +184,9 @@ pub fn Batch.new() -> Batch {
   }
 }
 
-// The chain starts out hanging still in its shaft, as the tower passes through upright.
+// The chain starts out hanging still in its shaft.
 pub fn Batch.start(edit self, lane: Lane, lineup: Lineup, from: Lane, segments: Size) {
-  require segments >= 2, segments % 2 == 0
+  require segments >= 2
   proved require from < lineup.chains.size and segments == lineup.chains[from].grid.segments
 
   spec fresh = History { chain: lineup.chains[from], peaks: [0.0] }
@@ -189,6 +209,7 @@ pub fn Batch.start(edit self, lane: Lane, lineup: Lineup, from: Lane, segments: 
   @pace.turn.cosine[lane] = lineup.pace.turn.cosine[from]
   @pace.excess.offset[lane] = lineup.pace.excess.offset[from]
   @pace.excess.velocity[lane] = lineup.pace.excess.velocity[from]
+  @onset[lane] = lineup.onset[from]
   @sway.sine[lane] = 0.0
   @sway.cosine[lane] = 1.0
   @peaks[stretch - 1][lane] = 0.0
@@ -205,8 +226,6 @@ pub fn Batch.stop(edit self, lane: Lane) {
 }
 
 fn Batch.reset(edit self, lane: Lane, segments: Size) {
-  proved require segments % 2 == 0
-
   @excess.offset[lane] = 1.0
   @excess.velocity[lane] = 1.0
   before = replace(edit @segments[lane], segments)
@@ -224,11 +243,21 @@ fn Batch.reset(edit self, lane: Lane, segments: Size) {
 }
 
 // How far a point is from its place in the shaft. Point 0 is the rope's lower end.
-pub fn Batch.offset(self, lane: Lane, point: Size) -> F32 {
-  less(@points[point].motion.offset[lane], @excess.offset[lane])
+pub fn Batch.offset(self, lane: Lane, arrival: Arrival, point: Size) -> F32 {
+  less(@points[point].motion(arrival).offset[lane], @excess.offset[lane])
 }
 
 inline fn less(value: F32, share: F32) -> F32 { (-share).mul_add(value, value) }
+
+inline fn Motion.less(self, excess: Shares) -> Motion {
+  var offset = @offset, velocity = @velocity
+  for k in 0..lanes {
+    offset[k] = less(offset[k], excess.offset[k])
+    velocity[k] = less(velocity[k], excess.velocity[k])
+  }
+
+  Motion { offset, velocity }
+}
 
 // Takes a stretch of steps. Some lane has to have a chain.
 pub simd fn Batch.advance(edit self) {
@@ -240,13 +269,8 @@ pub simd fn Batch.advance(edit self) {
 
   excess = replace(edit @excess, @pace.excess)
   for edit point in @points {
-    var offset = point.motion.offset, velocity = point.motion.velocity
-    for k in 0..lanes {
-      offset[k] = less(offset[k], excess.offset[k])
-      velocity[k] = less(velocity[k], excess.velocity[k])
-    }
-
-    point.motion = Motion { offset, velocity }
+    point.upright = point.upright.less(excess)
+    point.leaning = point.leaning.less(excess)
   }
 
   var sine = zeros, cosine = zeros, sway = @sway
@@ -261,21 +285,18 @@ pub simd fn Batch.advance(edit self) {
 
   @sway = sway
   growth = copy @pace.growth
-  var peak = @peaks[stretch - 1], scale = [F32(1); lanes]
-  for at in 0..@peaks.size - 1 by 2 {
+  var peak = @peaks[stretch - 1], scale = ones, onset = replace(edit @onset, ones)
+  for at in 0..@peaks.size {
     invariant every lane in 0..lanes {
       rises_to(old @peaks[stretch - 1][lane], @peaks[..at], lane, peak[lane])
     }
 
-    first_drive = copy sine
+    var eased = zeros
+    for k in 0..lanes { eased[k] = cosine[k] * onset[k] }
+    onset = ones
+    note_swing(take_step(edit @points, growth, sine, eased), @pace.loss, edit scale, edit peak)
     nudge(edit sine, edit cosine, @pace)
-    (first, second) = step_twice(edit @points, growth, first_drive, sine)
-    nudge(edit sine, edit cosine, @pace)
-
-    note_swing(first, @pace.loss, edit scale, edit peak)
     @peaks[at] = peak
-    note_swing(second, @pace.loss, edit scale, edit peak)
-    @peaks[at + 1] = peak
   }
 
   @histories =
@@ -305,102 +326,40 @@ inline fn nudge(edit sine: Row, edit cosine: Row, pace: Pace) {
   }
 }
 
-inline fn note_swing(step: Step, loss: Row, edit scale: Row, edit peak: Row) {
+inline fn note_swing(square: Row, loss: Row, edit scale: Row, edit peak: Row) {
   claim every lane in 0..lanes { (old peak)[lane].is_nan() or peak[lane] >= (old peak)[lane] }
 
   for k in 0..lanes {
     scale[k] = less(scale[k], loss[k])
-    peak[k] = larger(larger(step.highest[k], -step.lowest[k]) * scale[k], peak[k])
+    peak[k] = larger(square[k].sqrt() * scale[k], peak[k])
   }
 }
 
-// One leapfrog step, on its way up the chains.
-type Step {
-  drive: Row,
-
-  // The gap to the point below, before that moved.
-  gap_below: Row = zeros,
-
-  // The extremes of the offsets so far.
-  highest: Row = zeros,
-  lowest: Row = zeros,
-}
-
-// Two steps, of which the second follows a point behind the first, so that each point is loaded and
-// stored once for both.
-type Climb {
-  growth: Row,
-  first: Step,
-  second: Step,
-
-  // The point that's had only the first step, and the unmoved offset of the one above it.
-  behind: Point,
-  ahead: Row,
-}
-
-inline fn step_twice(
-  edit points: [Point],
-  growth: Row,
-  first_drive: Row,
-  second_drive: Row,
-) -> (Step, Step) {
+// Takes one leapfrog step, and returns the square of the widest swing after it.
+inline fn take_step(edit points: [Point], growth: Row, sine: Row, cosine: Row) -> Row {
   require points.size >= 3
-  proved require points.size == 0 or points.size % 2 == 1
 
-  // In each lane, it's exactly two plain steps, and their extremes leave out no point.
-  spec job = TwoSteps { points: old points, growth, first_drive, second_drive }
-  claim every lane in 0..lanes {
-    every at in 1..points.size - 1 {
-      is_spot(points[at].motion, lane, job.twice(lane, at))
-        and result.0.includes(lane, job.once(lane, at).offset)
-        and result.1.includes(lane, job.twice(lane, at).offset)
-    }
+  // In each lane, it's exactly a plain step for each arrival, and the swing leaves out no point.
+  spec job = Job { points: old points, growth, sine, cosine }
+  claim every at in 1..points.size - 1 { job.is_done_at(at, points[at], result) }
+
+  var upright = Climb(points[1].upright, sine), leaning = Climb(points[1].leaning, cosine)
+  var widest = zeros
+  for at in 1..points.size - 1 {
+    invariant points.size == job.points.size and every lane in 0..lanes { widest[lane] >= 0.0 }
+    invariant upright.is_at(at, job, :upright) and leaning.is_at(at, job, :leaning)
+    invariant every above in at..points.size { identical(points[above], job.point(above)) }
+    invariant every below in 1..at { job.is_done_at(below, points[below], widest) }
+
+    pull = loaded(points[at].pull)
+    first = upright.pass(points[at].upright.velocity, pull, points[at + 1].upright.offset, growth)
+    second = leaning.pass(points[at].leaning.velocity, pull, points[at + 1].leaning.offset, growth)
+    widen(edit widest, first, second)
+    points[at].upright = first
+    points[at].leaning = second
   }
 
-  var first = Step { drive: first_drive, gap_below: points[1].motion.offset }
-  pull = loaded(points[1].pull)
-  motion = first.move(points[1].motion, pull, points[2].motion.offset, growth)
-  second = Step { drive: second_drive, gap_below: motion.offset }
-  var climb = Climb {
-    growth,
-    first,
-    second,
-    behind: Point { motion, pull },
-    ahead: points[2].motion.offset,
-  }
-
-  // Going by twos saves moving the rows that are carried from one register to another.
-  last = points.size - 2
-  var at = 2
-  while at < last {
-    invariant at % 2 == 0 and at <= last + 1 and climb.is_at(at, points, job)
-
-    climb.pass(edit points, at, proof_only(job))
-    climb.pass(edit points, at + 1, proof_only(job))
-    at += 2
-  }
-
-  points[last].motion = climb.second.move(climb.behind.motion, climb.behind.pull, zeros, growth)
-  (climb.first, climb.second)
-}
-
-inline fn Climb.pass(edit self, edit points: [Point], at: Int, job: ProofOnly<TwoSteps>) {
-  require 1 <= at < points.size - 1
-  proved require @is_at(at, points, job)
-
-  claim @is_at(at + 1, points, job)
-
-  pull = loaded(points[at].pull)
-  above = copy points[at + 1].motion.offset
-  motion = @first.move(
-    Motion { offset: @ahead, velocity: points[at].motion.velocity },
-    pull,
-    above,
-    @growth,
-  )
-  points[at - 1].motion = @second.move(@behind.motion, @behind.pull, motion.offset, @growth)
-  @behind = Point { motion, pull }
-  @ahead = above
+  widest
 }
 
 // A plain copy would be read from the list again at each use.
@@ -415,32 +374,57 @@ inline fn loaded(pull: Pull) -> Pull {
   Pull { below, above, push }
 }
 
-inline fn Step.move(
+// One arrival's step, on its way up the chains.
+type Climb {
+  drive: Row,
+
+  // The offset of the next point, and its gap to the one below, before either moved.
+  offset: Row,
+  gap_below: Row,
+}
+
+inline fn Climb.new(lowest: Motion, drive: Row) -> Climb {
+  Climb { drive, offset: lowest.offset, gap_below: lowest.offset }
+}
+
+// Moves the next point.
+inline fn Climb.pass(
   edit self,
-  motion: Motion,
+  velocity: Row,
   pull: Pull,
   offset_above: Row,
   growth: Row,
 ) -> Motion {
-  claim identical(@drive, old @drive)
+  claim identical(@drive, old @drive) and identical(@offset, offset_above)
   claim every lane in 0..lanes {
-    @has_moved(old self, lane, motion, pull, offset_above, growth, result)
+    spot = Spot { offset: (old @offset)[lane], velocity: velocity[lane] }
+    moved = leap(spot, (old @gap_below)[lane], @gap_below[lane], pull, lane, @drive, growth)
+    identical(@gap_below[lane], offset_above[lane] - spot.offset) and is_spot(result, lane, moved)
   }
 
-  var offset = motion.offset, velocity = motion.velocity, gap = @gap_below
-  var highest = @highest, lowest = @lowest
+  var offset = @offset, speed = velocity, gap = @gap_below
   for k in 0..lanes {
-    velocity[k] = pull.push[k].mul_add(@drive[k], velocity[k])
-    velocity[k] = (-pull.below[k]).mul_add(gap[k], velocity[k])
+    speed[k] = pull.push[k].mul_add(@drive[k], speed[k])
+    speed[k] = (-pull.below[k]).mul_add(gap[k], speed[k])
     gap[k] = offset_above[k] - offset[k]
-    velocity[k] = pull.above[k].mul_add(gap[k], velocity[k])
-    offset[k] = growth[k].mul_add(offset[k], velocity[k])
-    highest[k] = larger(offset[k], highest[k])
-    lowest[k] = if offset[k] < lowest[k] { offset[k] } else { lowest[k] }
+    speed[k] = pull.above[k].mul_add(gap[k], speed[k])
+    offset[k] = growth[k].mul_add(offset[k], speed[k])
   }
 
+  @offset = offset_above
   @gap_below = gap
-  @highest = highest
-  @lowest = lowest
-  Motion { offset, velocity }
+  Motion { offset, velocity: speed }
+}
+
+inline fn widen(edit widest: Row, upright: Motion, leaning: Motion) {
+  claim every lane in 0..lanes {
+    if (old widest)[lane] >= 0.0 {
+      widest[lane] >= (old widest)[lane] and is_within(upright, leaning, lane, widest)
+    }
+  }
+
+  for k in 0..lanes {
+    square = upright.offset[k].mul_add(upright.offset[k], leaning.offset[k] * leaning.offset[k])
+    widest[k] = larger(square, widest[k])
+  }
 }

@@ -23,15 +23,20 @@ fn expect_plain_motion(study: Study, rope: Rope, floor: Size, load: F64, sway: S
     batch.advance()
     for peak in batch.peaks {
       _ = plain.step()
-
-      // In its first step the rope hasn't moved, and the plain version's peak is just rounding.
-      expect (F64(peak[0]) * metres - plain.peak).abs()
-        <= max(tolerance * plain.peak, 1.0e-15 * metres)
+      expect (F64(peak[0]) * metres - plain.peak).abs() <= tolerance * plain.peak
     }
 
     for point in 0..=chain.grid.segments {
-      expect (F64(batch.offset(0, point)) * metres - plain.upright.offset(point)).abs()
-        <= tolerance * plain.peak
+      for arrival in Arrival.all {
+        offset = if arrival == :upright {
+          plain.upright.offset(point)
+        } else {
+          plain.leaning.offset(point)
+        }
+
+        expect (F64(batch.offset(0, arrival, point)) * metres - offset).abs()
+          <= tolerance * plain.peak
+      }
     }
   }
 }
@@ -78,7 +83,9 @@ test "a rope's motion doesn't depend on its lane, its neighbors or what ran befo
     expect together.peaks.all(peak => peak[lane] > 0.0)
     expect together.peaks.map(peak => peak[lane]) == alone.peaks.map(peak => peak[0])
     for point in 0..=chains[at].grid.segments {
-      expect together.offset(lane, point) == alone.offset(0, point)
+      for arrival in Arrival.all {
+        expect together.offset(lane, arrival, point) == alone.offset(0, arrival, point)
+      }
     }
   }
 }

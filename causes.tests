@@ -43,7 +43,7 @@ test "a stronger sway is only the cause where it's the worse" {
   var study = readme_study()
   study.sways.push(Sway { amplitude: 0.06, period: 7.0 })
   level = Table.of(study).levels[1]
-  expect level.rules[74].safe_wait == 53
+  expect level.rules[74].safe_wait == 52
   expect level.rules[70].slow and level.rules[70].may_park
   expect level.causes[each(70, 74)]
     == Cause { sway: 0, rope: 0, load: 0, period: 6.0, tension: 2500.0 }

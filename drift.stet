@@ -3,7 +3,7 @@
 // A chain's natural frequencies are a few parts in 100,000 out. That only matters where the peak
 // swing depends sharply on them, which takes little damping and a long sway. Few ropes have both,
 // so only those pay for a finer grid. The constants here come from comparing many ropes with much
-// finer chains, as tests/margin.tests and test/margin.sh do.
+// finer chains, as tests/margin.tests and margin/main.stet do.
 
 import math { pi, tau }
 import ./chain { Grid, Span, gravity }

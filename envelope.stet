@@ -5,10 +5,11 @@
 // rate.
 //
 // With K for the chain's stiffness and f for the sway's force, the steady swing is G f, where
-// G = 1 / (K - z) and z = flinging - 2i drag sine. A mode with eigenvalue λ and force f rings by
-// |f| sine / (|λ - z| sin α), where α is the angle that it advances by in a step. By Cauchy-Schwarz,
-// a point rings by at most the length of its row of G, times the root of the sum over the modes of
-// (f sine / sin α)². Neither of those needs the modes to be found.
+// G = 1 / (K - z) and z = flinging - 2i drag sine. Whenever the car arrives, a mode with eigenvalue
+// λ and force f rings by at most |f| q / |λ - z|. There q² = 1 + (sine² + drag²) / sin² α, and α is
+// the angle that the mode advances by in a step. By Cauchy-Schwarz, a point rings by at most the
+// length of its row of G, times the root of the sum over the modes of (f q)². Neither of those
+// needs the modes to be found.
 
 import ./beads { Bead, Beads, Row, Shaking, lanes, larger, zeros }
 import ./chain { Chain }
@@ -124,7 +125,7 @@ inline fn cross_segment(edit wave: Wave, tension: Complex, lower: Bead) {
   }
 }
 
-// Bounds the root of the sum over the modes of (f sine / sin α)². It's zero if the damping may be
+// Bounds the root of the sum over the modes of (f q)². It's zero if the damping may be
 // so heavy that the slowest mode creeps back without ringing, since that fades more slowly.
 //
 // 1 / sin² α is at most 1 / (λ - low) + 1 / (high - λ), where low and high are 2 ∓ 2 √(1 - drag²).
@@ -167,7 +168,8 @@ inline fn ringing_energy(beads: [Bead], shaking: Shaking) -> Row {
     sag_energy = sag_squares[k] * rounding - sag[k] * sag[k] / compliance[k]
     gaps = last_push[k].mul_add(last_push[k], gap_squares[k])
     sum = sag_energy / undamped_share + (push_squares[k] + gaps / (high - highest_mode)) / high
-    energy[k] = if undamped_share > 0.1 { F32(shaking.sine[k]) * sum.sqrt() } else { 0.0 }
+    total = square(F32(shaking.sine[k]), F32(shaking.drag[k])).mul_add(sum, push_squares[k])
+    energy[k] = if undamped_share > 0.1 { total.sqrt() } else { 0.0 }
   }
 
   energy

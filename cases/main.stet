@@ -89,8 +89,8 @@ fn short_stops_in_a_storm() {
   study.sways[3].stop_time = 15
   table = Table.of(study)
   level = table.levels[3]
-  rest = from_floor(0).filter(floor => floor < 32 or floor > 45)
-  check(level.floors_to_avoid() == rest, "stops of 15 s avoid every floor but 32 to 45")
+  rest = from_floor(0).filter(floor => floor < 34 or floor > 43)
+  check(level.floors_to_avoid() == rest, "stops of 15 s avoid every floor but 34 to 43")
   check(level.parking.all(floor => floor is none), "there's still nowhere to park")
   check(table.levels[..3] == usual.levels[..3], "the weaker levels stay as they were")
   check(table.trials == usual.trials, "so do all the trials")

@@ -1,6 +1,7 @@
 // Draws ropes of the kinds that are hardest for a chain, and checks that no car may wait until one
-// reaches its shaft, and that none is kept from waiting by one that's well clear. The argument
-// multiplies how many are drawn.
+// reaches its shaft, and that none is kept from waiting by one that's well clear. The first
+// argument multiplies how many are drawn, and a second keeps to the kinds for one of the scripts in
+// test/.
 
 import parallel
 import random { Rng }
@@ -11,16 +12,16 @@ pub const clearance = 0.3
 
 // A rope counts as having caught at `limit` of its clearance. One that rings for long only uses up
 // the whole margin when its crests line up just so, which few draws would find. So it gets less.
-table Kind           | draws: Int | limit: F64 {
-  ordinary           | 300        | 1.0
-  whipping           | 200        | 0.9925
-  slack_in_resonance | 300        | 1.0
-  in_step            | 1000       | 0.9925
-  heavy_in_step      | 1000       | 0.9925
-  ringing            | 500        | 0.9925
-  from_the_ground    | 500        | 1.0
-  through_the_ground | 4000       | 1.0
-  steep              | 2000       | 1.0
+table Kind           | draws: Int | limit: F64 | script: Str {
+  ordinary           | 300        | 1.0        | "margin"
+  whipping           | 200        | 0.9925     | "margin"
+  slack_in_resonance | 300        | 1.0        | "margin"
+  in_step            | 1000       | 0.9925     | "in_step"
+  heavy_in_step      | 1000       | 0.9925     | "heavy"
+  ringing            | 500        | 0.9925     | "margin"
+  from_the_ground    | 500        | 1.0        | "bends"
+  through_the_ground | 4000       | 1.0        | "bends"
+  steep              | 2000       | 1.0        | "bends"
 }
 
 fn draw(kind: Kind, edit rng: Rng) -> Case {
@@ -108,8 +109,10 @@ pub fn draw_case(edit rng: Rng, half_waves: (F64, F64), slackness: (F64, F64)) -
 pub fn between(edit rng: Rng, low: F64, high: F64) -> F64 { low * (high / low).pow(rng.float()) }
 
 fn find_fault(case: Case, limit: F64) -> Text? {
+  // README.md gives a shaft that's nearly a step at the ground as a limit, at any strength of sway.
+  is_stepped = case.bottom < 0.0 and case.shape < 0.25
   peaks = case.peaks()
-  (sways, seconds) = sways_to_catch(case, peaks, limit)
+  (sways, seconds) = sways_to_catch(case, peaks, if is_stepped { 1.1 } else { limit })
   if sways.is_empty() { return none }
   table = Table.of(study_of(case, sways)) catch e { return "{case} is refused: {e}" }
   first_catch(case, table.levels, seconds) else first_short_wait(case, table.levels, peaks)
@@ -178,9 +181,11 @@ pub fn study_of(case: Case, sways: [Sway]) -> Study {
 }
 
 fn main() -> u8 {
-  times = Env.args().first()?.to_int() else 1
+  args = Env.args()
+  times = args.first()?.to_int() else 1
   var status: u8 = 0
   for kind in Kind.all {
+    if args.get(1) is some(script) and script != kind.script { continue }
     var rng = random.new(1)
     cases = List.filled_by(times * kind.draws, _ => draw(kind, edit rng))
     faults =

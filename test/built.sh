@@ -6,11 +6,11 @@ trap 'rm -rf "$work"' EXIT
 
 stet build demo/main.stet -o "$work/demo"
 "$work/demo" > "$work/demo.txt"
-grep -q '^   67  *56 s -> 65  *AVOID -> 62  *AVOID -> 57  *AVOID -> 50$' "$work/demo.txt"
+grep -q '^   67  *54 s -> 65  *AVOID -> 61  *AVOID -> 56  *AVOID -> 48$' "$work/demo.txt"
 
 # With periods within 5% and tensions within 10%, it has to take under ten seconds.
 timeout 10 "$work/demo" rough > "$work/rough.txt"
-grep -q '^   67  *48 s -> 59  *AVOID -> 56  *AVOID -> 51  *AVOID -> none$' "$work/rough.txt"
+grep -q '^   67  *47 s -> 59  *AVOID -> 56  *AVOID -> 51  *AVOID -> none$' "$work/rough.txt"
 
 # The totals are the same on any number of cores, and with either width of vector. bench/totals.txt
 # is from a version that ran every trial for the whole hour.

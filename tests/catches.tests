@@ -36,7 +36,7 @@ test "a slack rope whose end whips into the shaft after ten minutes closes the f
   expect_no_parking(
     Tower { height: 60.0, shape: 2.19 },
     rope_of(13.86, 46.32, 1.028, 0.0001),
-    Sway { amplitude: 0.1202, period: 4.2689 },
+    Sway { amplitude: 0.1203, period: 4.2689 },
     595,
   )
 }
@@ -45,7 +45,7 @@ test "so does a slack rope that builds up to it near a resonance" {
   expect_no_parking(
     Tower { height: 86.47, shape: 1.93 },
     rope_of(38.36, 81.47, 0.181, 0.001059),
-    Sway { amplitude: 0.01675, period: 9.9965 },
+    Sway { amplitude: 0.01621, period: 9.9965 },
     89,
   )
 }
@@ -54,7 +54,7 @@ test "a rope that's held at the ground, and catches just above it, closes the fl
   expect_no_parking(
     Tower { height: 654.2, shape: 0.326 },
     rope_of(0.0, 172.19, 176.4, 0.0065),
-    Sway { amplitude: 1.547, period: 3.096 },
+    Sway { amplitude: 0.9017, period: 3.096 },
     13,
   )
 }
@@ -72,7 +72,7 @@ test "so does one that catches near the top of a tower that bends sharply there"
   expect_no_parking(
     Tower { height: 70.8, shape: 8.76 },
     rope_of(25.01, 65.8, 217.093, 0.021),
-    Sway { amplitude: 1.25, period: 12.0 },
+    Sway { amplitude: 0.6173, period: 12.0 },
     2,
   )
 }
@@ -91,7 +91,7 @@ test "so does one that rings nine times in five" {
   expect_no_parking(
     Tower { height: 206.1, shape: 1.01 },
     rope_of(108.1, 201.1, 138.81, 0.0),
-    Sway { amplitude: 0.4559, period: 2.384914 },
+    Sway { amplitude: 0.3582, period: 2.384914 },
     249,
   )
 }

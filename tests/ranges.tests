@@ -32,7 +32,7 @@ test "so does a range of tensions" {
   level = Table.of(with_tensions(readme_study(), 2250.0, 2750.0)).levels[0]
   expect closed(level) == from_floor(69)
   expect level.parking[69..].all(floor => floor == 68)
-  expect 56 <= level.rules[70].safe_wait <= 65
+  expect 54 <= level.rules[70].safe_wait <= 64
 }
 
 test "load and trailing mass add to any tension in the range" {
@@ -56,7 +56,7 @@ test "a sway's range restricts its own level, and not a weaker one that's inside
   level = table.levels[1]
   expect level.rules[62].avoid and not level.rules[62].may_park
   expect 20 <= level.rules[62].safe_wait <= 25
-  expect level.parking[62] == 61
+  expect level.parking[62] == 60
   cause = level.causes[62] else panic("a closed floor is slow")
   expect (cause.sway, cause.rope, cause.load) == (1, 1, 0) and cause.tension == 10_000.0
 }

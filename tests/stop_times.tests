@@ -30,39 +30,39 @@ test "a shorter stop opens floors for stopping, but not for parking" {
   expect table.for_sway(0.03)?.stop_time == 30 and table.for_sway(0.08)?.stop_time == 15
 
   level = table.levels[1]
-  expect level.rules[72].safe_wait == 20 and level.rules[72].slow and not level.rules[72].may_park
+  expect level.rules[72].safe_wait == 19 and level.rules[72].slow and not level.rules[72].may_park
   expect level.parking[72] == 67
 }
 
 test "a wait that equals the stop time is enough, and a second less isn't" {
-  expect avoided(Table.of(with_stops(none, 20))) == [[], []]
-  expect avoided(Table.of(with_stops(none, 21))) == [[], from_floor(70)]
-  expect avoided(Table.of(with_stops(none, 32))) == [[], from_floor(69)]
-  expect avoided(Table.of(with_stops(none, 33))) == [[], from_floor(68)]
+  expect avoided(Table.of(with_stops(none, 19))) == [[], []]
+  expect avoided(Table.of(with_stops(none, 20))) == [[], from_floor(70)]
+  expect avoided(Table.of(with_stops(none, 31))) == [[], from_floor(69)]
+  expect avoided(Table.of(with_stops(none, 32))) == [[], from_floor(68)]
 }
 
 test "a sway doesn't get a weaker one's stop time" {
   table = Table.of(with_stops(60, none))
   expect table.levels.map(level => level.stop_time) == [60, 30]
-  expect avoided(table) == [from_floor(73), from_floor(70)]
+  expect avoided(table) == [from_floor(72), from_floor(70)]
 }
 
 test "a wait that a weaker sway sets has to last for the stronger one's stop" {
   var study = with_stops(none, none)
   study.sways[1] = Sway { amplitude: 0.06, period: 7.0, stop_time: 60 }
   table = Table.of(study)
-  expect avoided(table) == [[], from_floor(73)]
+  expect avoided(table) == [[], from_floor(72)]
 
   level = table.levels[1]
-  expect level.rules[73..].map(rule => rule.safe_wait) == [56, 53, 53]
-  expect level.causes[73..].all(cause => cause?.sway == 0)
+  expect level.rules[72..].map(rule => rule.safe_wait) == [56, 54, 52, 53]
+  expect level.causes[72..].all(cause => cause?.sway == 0)
 }
 
 test "a shorter stop doesn't reopen a floor that a weaker level avoids" {
   table = Table.of(with_stops(60, 15))
   expect table.levels[1].stop_time == 15
   expect table.levels[1].rules.all(rule => rule.safe_wait >= 15)
-  expect avoided(table) == [from_floor(73), from_floor(73)]
+  expect avoided(table) == [from_floor(72), from_floor(72)]
 }
 
 test "a stop time may be from 1 s to the duration" {

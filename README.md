@@ -108,7 +108,7 @@ Only the loads that you list are tested, and a resonance can be narrow, so list 
 Sixteen chains run side by side in F32 lanes, on all cores. Three things save most of the work:
 - A lane follows just two moments of arrival, from which the worst of all is worked out at each step.
 - A rope's motion is proportional to the sway's amplitude, so sways that have the same period share a chain. So do ropes that hang alike.
-- A chain stops once a bound on its motion shows that the rest of the duration can't raise its peak by more than 1 part in 20,000, nor take it past its clearance or the slow share. Where the steps keep falling on the same phases of the sway, as they do every 31 s for a period of 6.2 s, they may always miss the crest that the bound allows for. So a chain also stops one such cycle after its ringing has died. Most stop within a minute. A rope with no damping, or with so much that it might not ring, runs for the whole duration, which can take hundreds of times as long.
+- A chain stops once a bound on its motion shows that the rest of the duration can't raise its peak by more than 1 part in 20,000, nor take it past its clearance or the slow share. It also stops once its ringing has died. Most stop within a minute. A rope with no damping, or with so much that it might not ring, runs for the whole duration, which can take hundreds of times as long.
 
 A rope with next to no tension needs thousands of points. At a hundredth of a newton, a study can take minutes, so give a hanging cable the weight of its loop.
 
@@ -142,7 +142,7 @@ A *trial* is the result for one rope, floor, load and sway. It has its *safe sec
 - There's a trial for every sway, floor, rope and load. It comes from a run that was started for that rope, floor and load, at that sway's period, and is scaled by that sway's amplitude. Ropes share a run only if they hang alike in every way.
 - Safe seconds are rounded down: the swing is under 98% of the clearance at every step in them. Unless they're the whole duration, it has reached 98% a second later.
 - A trial's peak is the greatest that its run reported, by the end of the duration or until it stopped.
-- A run stops early in just two cases. Either a bound says that its peak can't grow by more than 1 part in 20,000, or the ringing from its start has died and it has since been through a whole cycle of the sway's phases. Even then it goes on if so small a rise could take it past 98% or the slow share. That the bound is right, and that the ringing has died, are only tested.
+- A run stops early in just two cases. Either a bound says that its peak can't grow by more than 1 part in 20,000, or the ringing from its start has died. Even then it goes on if so small a rise could take it past 98% or the slow share. That the bound is right, and that the ringing has died, are only tested.
 - A rope whose upper end doesn't move isn't run, and is safe for the whole duration.
 
 **Ranges** (proofs/survey.stet has the exact words)
@@ -160,7 +160,7 @@ That a lane's peaks are those of the rope that it was started for is tested, and
 - Every point of a rope stays within 0.1% of its peak swing of a plain F64 version (tests/plain.tests), on generated ropes and through an hour of undamped resonance. A rope's motion doesn't depend on its lane or its neighbors.
 - Any moment of arrival is a mix of two, a quarter of a period apart. A trial has the worst of twelve plain ropes that arrive at different moments (tests/arrival.tests).
 - Each trial matches the plain version for its own rope, floor, load and sway, even among ropes that differ in just one way.
-- The plain version stays inside the bound that lets a chain stop. A chain that stops early, by its bound or by its cycle, gets the same wait as it does from the whole duration, and a peak within 6 parts in 100,000.
+- The plain version stays inside the bound that lets a chain stop. A chain that stops early, by its bound or as its ringing dies, gets the same wait as it does from the whole duration, and a peak within 6 parts in 100,000.
 - The plain version matches known motions of continuous ropes.
 - The 2% margin covers the difference from a chain three times as fine (tests/margin.tests). That's tested on generated ropes, for hundreds of periods beside resonances with little or no damping, with almost no tension, in a violent sway's first second, and where a rope passes through the ground. The rules that choose a finer grid are estimates, and no test runs an undamped rope for over an hour.
 - No car may wait until a nearly continuous rope reaches its shaft, and no wait ends while it's under 90% of its clearance (margin/main.stet). That's tested at every second, on drawn ropes that are slack, that ring for hundreds of periods, or whose shafts bend sharply. Those that ring get only 99.25% of their clearance. It leaves out the known limit at the ground.

@@ -8,30 +8,6 @@ pub type SwayGroup {
 
   // From the weakest.
   pub readonly amplitudes: List<F64>,
-
-  // After this many seconds, the steps fall on the same phases of the sway again.
-  pub readonly cycle: F64?,
-}
-  claim if @cycle is some(seconds) { is_cycle(seconds, @period) }
-
-// It's a whole number of periods, and a whole number of seconds but for rounding.
-pub spec fn is_cycle(seconds: F64, period: F64) -> Bool {
-  (any periods in 1..257 { identical(seconds, period * F64(periods)) })
-    and (seconds - seconds.round_half_even()).abs() <= 4.0 * F64.epsilon() * seconds
-}
-
-// A longer cycle's phases are so close together that one is within 1 part in 20,000 of the crest.
-const max_periods_per_cycle = 256
-
-fn SwayGroup.new(period: F64) -> SwayGroup {
-  for periods in 1..=max_periods_per_cycle {
-    seconds = period * F64(periods)
-    if (seconds - seconds.round_half_even()).abs() <= 4.0 * F64.epsilon() * seconds {
-      return SwayGroup { period, amplitudes: [], cycle: seconds }
-    }
-  }
-
-  SwayGroup { period, amplitudes: [], cycle: none }
 }
 
 pub spec fn SwayGroup.rises_to(self, strongest: F64) -> Bool {
@@ -51,7 +27,8 @@ pub fn group_sways(study: Study) -> (List<SwayGroup>, List<(Int, Int)>) {
   var periods = study.sways.map(sway => sway.period)
   periods.sort_by(period => period)
   periods.dedup()
-  var groups = periods.map(period => SwayGroup(period)), seats = List<(Int, Int)>()
+  var groups = periods.map(period => SwayGroup { period, amplitudes: [] })
+  var seats = List<(Int, Int)>()
   for level, sway in study.sways {
     invariant seats.size == level
     invariant every at in 0..level { is_seated(groups, seats[at], study.sways[at]) }

@@ -3,15 +3,14 @@
 
 import ./batch { History, stretch }
 import ./chain { Chain }
-import ./groups { is_cycle }
 import ./study { Study }
 import ./watch { Bound, steps_to_die }
 
 pub data Outcome { safe_seconds: Size, peak: F64 }
 
-// All that's known of a chain's run when it stops: its lane's peaks, the bound that it started
-// with, and the cycle of its sway's phases, if there's one.
-pub spec data Log { chain: Chain, history: History, bound: Bound, cycle: F64? }
+// All that's known of a chain's run when it stops: its lane's peaks, and the bound that it started
+// with.
+pub spec data Log { chain: Chain, history: History, bound: Bound }
 
 pub spec fn is_outcome(outcome: Outcome, log: Log, amplitude: F64, study: Study) -> Bool {
   opaque
@@ -48,18 +47,13 @@ pub spec fn Log.share_after(self, seconds: Int, reach: F64) -> F64 {
 
 pub spec fn share(peak: F32, reach: F64) -> F64 { F64(F32(F64(peak) * reach)) }
 
-// Its envelope is down to within 1 part in 20,000 of its peak, or else it has run through a whole
-// cycle since its ringing died.
+// Its envelope is down to within 1 part in 20,000 of its peak, or else its ringing has died.
 pub spec fn has_settled(log: Log) -> Bool {
-  steps = log.history.steps()
-  log.limit() <= 1.00005 * log.peak()
-    or (log.cycle is some(seconds)
-      and is_cycle(seconds, log.chain.period)
-      and repeats_by(steps, seconds, log.chain.grid.steps_per_second, log.bound))
+  log.limit() <= 1.00005 * log.peak() or has_died_by(log.history.steps(), log.bound)
 }
 
-pub spec fn repeats_by(steps: Int, cycle: F64, rate: Int, bound: Bound) -> Bool {
-  (steps_to_die(bound) + cycle * F64(rate)).ceil().to_int() is some(needed) and steps >= needed
+pub spec fn has_died_by(steps: Int, bound: Bound) -> Bool {
+  steps_to_die(bound) is some(needed) and steps >= needed
 }
 
 // No peak that a settled chain could yet come to would lose the clearance or pass the slow share,

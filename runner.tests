@@ -69,8 +69,7 @@ test "a lightly damped rope doesn't stop short in resonance" {
   expect_nothing_missed(study_of(each(7.0, 7.02, 7.0213), each(0.002, 0.02), 3600), 0)
 }
 
-test "a chain whose ringing has died goes on through all the phases of the sway" {
-  // The steps slowly move through the crest. They take 250 periods to repeat, or 1,000, which is
-  // too many to count as a cycle.
+test "a chain whose ringing has died misses nothing, wherever its steps fall in the sway" {
+  // The steps slowly move through the crest, and take 250 or 1,000 periods to repeat.
   expect_nothing_missed(study_of(each(7.004, 6.996, 7.001, 6.999), each(0.1, 0.15, 0.2), 900), 0)
 }

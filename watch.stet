@@ -6,9 +6,9 @@ part proofs/watch
 import ./batch { History, Lane, stretch }
 import ./beads { Row }
 import ./chain { Chain }
-import ./groups { SwayGroup, is_cycle }
+import ./groups { SwayGroup }
 import ./outcome {
-  Log, Outcome, has_settled, is_decided, is_outcome, is_rounded_down, repeats_by, share,
+  Log, Outcome, has_died_by, has_settled, is_decided, is_outcome, is_rounded_down, share,
 }
 import ./study { Study }
 
@@ -33,18 +33,16 @@ pub type Watch {
   pub readonly study: read Study,
   pub readonly bound: ProofOnly<Bound>,
 
-  // The step where the duration ends, and the one from which the chain only repeats itself.
+  // The step where the duration ends, and the one by which the ringing has died.
   end: Int,
-  repeats: Int,
+  steady_from: Int,
 
   // For each sway that has lost its clearance, from the strongest, how many steps it kept it for.
   safe_steps: List<Int> = [],
 }
   claim can_watch(@chain, @sways, @study) and @safe_steps.size <= @sways.amplitudes.size
   claim @end == min(@study.duration * @chain.grid.steps_per_second, too_late)
-  claim @repeats == too_late
-    or (@sways.cycle is some(cycle)
-      and repeats_by(@repeats, cycle, @chain.grid.steps_per_second, @bound))
+  claim @steady_from == too_late or has_died_by(@steady_from, @bound)
 
 pub spec fn can_watch(chain: Chain, sways: SwayGroup, study: Study) -> Bool {
   1 <= study.duration <= 1 << 56
@@ -80,7 +78,7 @@ spec fn Watch.has_losses(self, history: History, step: Int) -> Bool {
 pub spec fn Watch.is_running_at(self, step: Int) -> Bool { step < @end }
 
 pub spec fn Watch.log(self, history: History) -> Log {
-  Log { chain: @chain, history, bound: @bound, cycle: @sways.cycle }
+  Log { chain: @chain, history, bound: @bound }
 }
 
 pub fn Watch.new(chain: Chain, sways: SwayGroup, bound: Bound, study: Study) -> Watch {
@@ -90,33 +88,27 @@ pub fn Watch.new(chain: Chain, sways: SwayGroup, bound: Bound, study: Study) -> 
   claim identical(result.sways, sways) and identical(result.study, study)
   claim result.has_seen(History { chain, peaks: [0.0] }, 0) and result.is_running_at(0)
 
-  rate = chain.grid.steps_per_second
   Watch {
     chain,
     sways,
     study,
     bound: proof_only(bound),
-    end: study.duration.checked_mul(rate) else too_late,
-    repeats: steps_to_repeat(sways.cycle, rate, bound) else too_late,
+    end: study.duration.checked_mul(chain.grid.steps_per_second) else too_late,
+    steady_from: steps_to_die(bound) else too_late,
   }
 }
 
-// Where the sway's phases repeat, the steps may always miss the crest of the steady swing, so the
-// chain never reaches its envelope. But a cycle after its ringing has died, it has nothing new to
-// do.
-fn steps_to_repeat(cycle: F64?, rate: Int, bound: Bound) -> Int? {
-  seconds = try cycle
-  (steps_to_die(bound) + seconds * F64(rate)).ceil().to_int()
-}
-
-pub fn steps_to_die(bound: Bound) -> F64 {
-  // The ringing could hold one cycle's peak down and another's up. Half the slack is for rounding.
+// Rounding can keep a chain just short of its envelope for good. But once its ringing has died, it
+// has nothing new to do, since the worst arrival always has it at the crest of its steady swing.
+pub fn steps_to_die(bound: Bound) -> Int? {
+  // The ringing could hold one step's swing down and another's up. Half the slack is for rounding.
   allowed = 0.25 * (slack - 1.0) * bound.steady / bound.ringing
-  if allowed >= 1.0 { 0.0 } else { (F64(allowed).ln() / bound.fading.ln()).abs() * F64(stretch) }
+  if allowed >= 1.0 { return 0 }
+  ((F64(allowed).ln() / bound.fading.ln()).abs() * F64(stretch)).ceil().to_int()
 }
 
 // The step by which the chain has to be reviewed, whatever its peak.
-pub fn Watch.due(self) -> Int { min(@end, @repeats) }
+pub fn Watch.due(self) -> Int { min(@end, @steady_from) }
 
 // A little under the peak at which the strongest sway that's still clear loses its clearance.
 pub fn Watch.alarm(self) -> F32 {
@@ -221,7 +213,7 @@ fn Watch.can_stop_early(
     every rank in 0..@sways.amplitudes.size { is_decided(log, @reach(rank), @study.slow_share) }
   }
 
-  if steps < @repeats and not (limit <= slack * peak) { return false }
+  if steps < @steady_from and not (limit <= slack * peak) { return false }
 
   // The most that the peak could yet come to.
   ceiling = if limit < slack * peak { max(limit, peak) } else { slack * peak }

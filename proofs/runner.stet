@@ -43,7 +43,7 @@ spec fn Runner.is_quiet(self, lane: Lane) -> Bool {
 
 spec fn empty_log(chain: Chain) -> Log {
   bound = Bound { steady: 0.0, extra: 0.0, ringing: 0.0, fading: 0.0 }
-  Log { chain, history: History { chain: none, peaks: [] }, bound, cycle: none }
+  Log { chain, history: History { chain: none, peaks: [] }, bound }
 }
 
 proof fn stretch_passes(before: Runner, after: Runner, flagged: u16) {

@@ -1,7 +1,7 @@
 // What ranges do to a table. cases/main.stet has the cases that are too slow to be here.
 
-import ../ropesway { Invalid, Level, Range, Rope, Study, Table }
-import ./samples { readme_study, shuttle_study, small_study }
+import ../ropesway { Invalid, Range, Rope, Study, Table }
+import ./samples { closed, readme_study, shuttle_study, small_study }
 
 fn with_periods(take study: Study, low: F64, high: F64) -> Study {
   study.sways[0].periods = Range { low, high }
@@ -11,10 +11,6 @@ fn with_periods(take study: Study, low: F64, high: F64) -> Study {
 fn with_tensions(take study: Study, low: F64, high: F64) -> Study {
   study.ropes[0].tensions = Range { low, high }
   study
-}
-
-fn closed(level: Level) -> List<Int> {
-  List.filled_by(level.rules.size, floor => floor).filter(floor => not level.rules[floor].may_park)
 }
 
 fn from_floor(first: Int) -> List<Int> { List.filled_by(76 - first, at => first + at) }

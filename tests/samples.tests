@@ -1,5 +1,6 @@
 // Studies that several tests start from.
 
+import ../controller { Level }
 import ../study { Floor, Rope, Study, Sway, Tower }
 
 pub fn hoist_rope() -> Rope {
@@ -78,6 +79,11 @@ pub fn shuttle_study() -> Study {
       period,
     }),
   }
+}
+
+// The floors that aren't offered for parking.
+pub fn closed(level: Level) -> List<Int> {
+  List.filled_by(level.rules.size, floor => floor).filter(floor => not level.rules[floor].may_park)
 }
 
 pub data Case { study: Study, rope: Rope, load: F64, sway: Sway }

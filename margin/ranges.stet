@@ -1,12 +1,13 @@
-// Draws ropes with ranges, and looks for the worst period and tension in them much more closely
-// than the package does. No car may wait until a fine rope reaches its shaft there, and none may be
-// kept from waiting by one that stays under 90% of its clearance. The argument multiplies how many
-// are drawn.
+// Draws ropes with ranges, and looks for the worst period, tension and load in them much more
+// closely than the package does. No car may wait until a fine rope reaches its shaft there, and
+// none may be kept from waiting by one that stays under 90% of its clearance. The first argument
+// multiplies how many are drawn. With `loads` as a second, they carry several loads, and some have
+// no other range.
 
 import parallel
 import random { Rng }
 import ropesway { Level, Range, Rope, Study, Sway, Table }
-import ./fine { Case, whole }
+import ./fine { Case, gravity, whole }
 import ./main { between, clearance, draw_case, first_catch, study_of, sways_to_catch }
 
 table Kind     | draws: Int {
@@ -19,8 +20,21 @@ table Kind     | draws: Int {
   deadened     | 200
 }
 
-// The case has the shortest period and the least tension.
-data Rough { case: Case, periods: Range, tensions: Range, seed: u64 }
+// The case has the shortest period and the least tension, with no load.
+data Rough { case: Case, periods: Range, tensions: Range, loads: List<F64> = [0.0], seed: u64 }
+
+const load_share = 0.25
+
+// The loads are in any order, and may repeat. The heaviest adds up to 16% to the tension.
+fn draw_loaded(kind: Kind, edit rng: Rng) -> Rough {
+  var rough = draw(kind, edit rng)
+  heaviest = rough.tensions.low * between(edit rng, 0.04, 0.16) / (gravity * load_share)
+  rough.loads =
+    [heaviest] + List.filled_by(1 + rng.below(3), _ => { heaviest * F64(rng.below(8)) / 16.0 })
+
+  rng.shuffle(edit rough.loads)
+  if rng.below(3) == 0 { rough.at(rough.periods.low, rough.tensions.low) } else { rough }
+}
 
 fn draw(kind: Kind, edit rng: Rng) -> Rough {
   // A little over a resonance or a simple ratio, so that the ranges reach down through it.
@@ -53,16 +67,27 @@ fn draw(kind: Kind, edit rng: Rng) -> Rough {
   }
 }
 
-fn Rough.at(self, period: F64, tension: F64) -> Case {
-  Case { ..@case, period, speed: tension.sqrt() }
+// Only its load is still uncertain.
+fn Rough.at(self, period: F64, tension: F64) -> Rough {
+  Rough {
+    ..self,
+    periods: Range { low: period, high: period },
+    tensions: Range { low: tension, high: tension },
+  }
 }
 
-// The worst of a thousand settings, in a study that has no ranges, and its peak for each metre of
-// sway.
-fn Rough.worst(self) -> (Case, F64) {
+// The worst of so many settings, in a study that has no ranges and one load, and its peak for each
+// metre of sway. A load is just more tension.
+fn Rough.worst(self, settings: Size) -> (Case, F64) {
+  weights = @loads.map(load => gravity * load_share * load).sorted_by(weight => weight)
+  loaded = Range {
+    low: @tensions.low + weights[0],
+    high: @tensions.high + weights[weights.size - 1],
+  }
+
   var rng = random.new(@seed)
-  periods = scatter(edit rng, @periods, if @tensions.low == @tensions.high { 1024 } else { 32 })
-  tensions = scatter(edit rng, @tensions, 1024 / periods.size)
+  periods = scatter(edit rng, @periods, if loaded.low == loaded.high { settings } else { 32 })
+  tensions = scatter(edit rng, loaded, settings / periods.size)
 
   var study = study_of(@case, List.filled_by(periods.size, at => {
     Sway { amplitude: 1.0e-6 * F64(at + 1), period: periods[at] }
@@ -75,7 +100,8 @@ fn Rough.worst(self) -> (Case, F64) {
     for trial in floors[0] {
       swing = trial.peak / study.sways[at].amplitude
       if swing > widest {
-        (worst, widest) = (@at(periods[at], tensions[trial.rope]), swing)
+        worst = Case { ..@case, period: periods[at], speed: tensions[trial.rope].sqrt() }
+        widest = swing
       }
     }
   }
@@ -89,7 +115,7 @@ fn scatter(edit rng: Rng, range: Range, count: Size) -> List<F64> {
 }
 
 fn Rough.find_fault(self) -> Text? {
-  (worst, swing) = @worst()
+  (worst, swing) = @worst(1024)
   (sways, seconds) = sways_to_catch(worst, worst.peaks())
   if sways.is_empty() { return none }
 
@@ -100,13 +126,15 @@ fn Rough.find_fault(self) -> Text? {
   }))
 
   study.ropes[0].tensions = @tensions
+  study.ropes[0].load_share = load_share
+  study.loads = @loads
   study.slow_share = 0.1
 
   table = Table.of(study) catch e { return "{self} is refused: {e}" }
   if first_catch(worst, table.levels[1..], seconds) is some(fault) { return "{self}: {fault}" }
 
   // The package allows 5% for the settings that it doesn't try, and should need under half of it.
-  peak = table.trials[0][0][0].peak
+  peak = table.trials[0][0].map(trial => trial.peak).max() else panic("a floor has trials")
   missed = swing * amplitudes[0] / peak
   if missed > 1.025 {
     return "{self} swings {missed} times as wide between the settings"
@@ -125,19 +153,29 @@ fn Rough.find_fault(self) -> Text? {
   none
 }
 
-// The share of its clearance that a fine rope swings through, at the setting that a level blames.
+// The share of its clearance that a fine rope swings through, at the period and tension that a
+// level blames, and with the worst load there.
 fn Rough.share_at_cause(self, level: Level, seconds: Size) -> F64 {
   cause = level.causes[0] else panic("the floor is slow")
-  peaks = Case { ..@at(cause.period, cause.tension), duration: seconds }.peaks()
+  var blamed = @at(cause.period, cause.tension)
+  blamed.case.duration = seconds
+  peaks = blamed.worst(256).0.peaks()
   peaks[seconds - 1] * level.amplitude / clearance
 }
 
 fn main() -> u8 {
-  times = Env.args().first()?.to_int() else 1
+  args = Env.args()
+  times = args.first()?.to_int() else 1
+  has_loads = args.any(arg => arg == "loads")
   var status: u8 = 0
   for kind in Kind.all {
     var rng = random.new(1)
-    cases = List.filled_by(times * kind.draws, _ => draw(kind, edit rng))
+    cases = if has_loads {
+      List.filled_by(times * kind.draws / 2, _ => draw_loaded(kind, edit rng))
+    } else {
+      List.filled_by(times * kind.draws, _ => draw(kind, edit rng))
+    }
+
     faults = parallel.map(cases, rough => rough.find_fault()).filter_map(it => it)
     Console.print("{kind.name}: {faults.size} of {cases.size} ropes with ranges get a wrong table")
     for description in faults.first_items(3) { Console.print("  {description}") }

@@ -5,4 +5,4 @@ work=$(mktemp -d)
 trap 'rm -rf "$work"' EXIT
 
 stet build margin/ranges.stet -o "$work/ranges"
-"$work/ranges"
+"$work/ranges" 1 "$@"

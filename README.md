@@ -56,9 +56,12 @@ A mistake inside these limits isn't caught, such as a damping of 0.1 that's mean
 | `rules[floor].slow` | A rope loses its clearance, or swings through more than `slow_share` of it, half by default |
 | `rules[floor].may_park` | Every rope keeps its clearance for the whole duration, and the floor `allows_parking` |
 | `parking[floor]` | The nearest floor by height where a car may park, if any. A tie goes to the lower |
-| `causes[floor]` | For a slow floor, the sway, rope, load, period and tension that set its wait. If that's the whole duration, those that swing widest |
+| `causes[floor]` | For a slow floor, the sway, rope, load, period and tension that set its wait. If that's the whole duration, those that swing widest. Its load is the nearest listed one |
 
 Each level also answers for the weaker sways that you list, each at its own period or over its own range. To see what every rope and load does at a floor, read `table.trials[sway][floor]`.
+
+## Loads
+The table answers for every load from the lightest that you list to the heaviest, in any order, so an empty car and a full one are enough. Each listed load has a trial, which also answers for those up to halfway to its neighbors. List more only to see which load is to blame. A load adds to a rope's tension, so where a rope carries a share of it, the loads are covered as a range of tensions is, with the same caution and the same limit (see Ranges).
 
 ## Stop times
 A controller may close its doors early in a storm. So a sway can give its own stop time, from 1 s to the duration, which may be shorter or longer than the study's. A sway that gives none has the study's. In the example above, the second level avoids floors 70 to 75, but with these sways it avoids none:
@@ -93,16 +96,16 @@ Nobody knows a tower's period or a rope's tension exactly, and a period that's 2
 
 `for_sway_at` returns the level of the weakest sway that's at least that strong and whose range contains the period, or none. A sway without a range contains only its own period. `for_sway` goes by the amplitude alone.
 
-Each trial has its shortest safe time and its widest swing over the ranges. The package chooses how closely to try them, and allows for what lies between by counting a rope's clearance as lost at 93% of it there. So a wait is a little cautious, but it's at least the whole seconds for which every rope stays under 90%. Periods are tried a step apart, which is a share of the period: a quarter of the rope's damping, or a tenth of the period over the duration if that's more, and at most 2%. Tensions are two steps apart at the ends of a range of periods, and further apart inside it.
+Each trial has its shortest safe time and its widest swing over the ranges. The package chooses how closely to try them, and allows for what lies between by counting a rope's clearance as lost at 93% of it there. So a wait is a little cautious, but it's at least the whole seconds for which every rope stays under 90%. Periods are tried a step apart, which is a share of the period: a quarter of the rope's damping, or a tenth of the period over the duration if that's more, and at most 2%. Tensions, with the load added, are two steps apart at the ends of a range of periods, and further apart inside it.
 
-**The limit.** If a rope's damping is under 0.002, a range may take at most 1,000 steps, or the study is refused, naming the rope. That is, neither `ln(longest / shortest)` nor `ln(greatest / least) / 2` may be over 1,000 times the step at the shortest period. For a rope with no damping in a sway of 6 s, that allows periods within about 14% either way for half an hour, 7% for an hour or 1% for eight hours, and tensions within nearly twice as much.
+**The limit.** If a rope's damping is under 0.002, a range may take at most 1,000 steps, or the study is refused, naming the rope. That is, neither `ln(longest / shortest)` nor `ln(greatest / least) / 2` may be over 1,000 times the step at the shortest period. The same goes for its least tension with the lightest load and with the heaviest. For a rope with no damping in a sway of 6 s, that allows periods within about 14% either way for half an hour, 7% for an hour or 1% for eight hours, and tensions within nearly twice as much.
 
 ## The model
 A rope is a chain of points whose tension grows with height, and whose ends move with the shaft. The tower sways as a sine wave, and the car stands still. It may arrive at any moment of the sway, with its ropes hanging still in their shafts, and every trial is for the worst moment. Swing is measured from the rope's place in the bending shaft. A rope counts as having lost its clearance at 98% of it, to allow for the chain's error. A rope gets more points and steps where that error would otherwise be larger: when it rings for long with little damping, near a resonance, with almost no tension, in a sway that's wide for its clearance, and where its shaft bends sharply.
 
 That has one known limit. Where a rope passes through the ground, its shaft has a corner, which earns it no more than about 800 segments. So it can be more than 2% out there, if the tower bends sharply at the ground and the sway is wider than the clearance. With a tower shape under 0.6 and a sway of five clearances, a swing has been up to 4% short. Under 0.25, the shaft is nearly a step there, and a rope that reaches the ground can be about 10% out either way in a narrower sway too.
 
-Only the loads that you list are tested, and a resonance can be narrow, so list loads closely. NOTES.md has the model's other assumptions, which an engineer should read before relying on a table.
+NOTES.md has the model's other assumptions, which an engineer should read before relying on a table.
 
 ## Speed
 Sixteen chains run side by side in F32 lanes, on all cores. Three things save most of the work:
@@ -119,12 +122,12 @@ bench/main.stet runs twelve studies of 40 to 160 floors, with 550,000 trials of 
 ## What's proved
 What's proved is that the table follows from the simulated swings. That those are a real rope's swings is only tested, as the next section says.
 
-The rules below hold for any table that's returned. They cover only the loads and sways that you list, and a car that arrives with its ropes still. With another load, a rope can catch even at a parking floor. REVIEWS.md has examples.
+The rules below hold for any table that's returned. They cover only the sways that you list, and a standing car that arrived with its ropes still.
 
 A *trial* is the result for one rope, floor, load and sway. It has its *safe seconds*, for which the rope keeps its clearance, and its *peak*, which is the widest swing.
 
 **The table**
-- While a car stops, waits or parks as a level allows, no simulated rope reaches 98% of its clearance, in that level's sway or a weaker one. That's proved for the steps that are run, at each period and tension that's tried. Most runs stop early, as described under Trials.
+- While a car stops, waits or parks as a level allows, no simulated rope reaches 98% of its clearance, in that level's sway or a weaker one. That's proved for the steps that are run, at each period, tension and load that's tried. Most runs stop early, as described under Trials.
 - A waiting time is the shortest safe time of the floor's trials, in that sway and each weaker one.
 - A floor is offered for parking exactly when it allows parking and all those trials last the whole duration.
 - `avoid` and `slow` mean just what "Using it" says, and `floors_to_avoid` lists exactly the avoided floors. No floor is both avoided and offered for parking.
@@ -136,21 +139,21 @@ A *trial* is the result for one rope, floor, load and sway. It has its *safe sec
 
 **Studies**
 - A table is only returned for a study that makes sense, as `is_sound` in study.stet spells out. That includes the limits on units above.
-- A study that makes sense is refused for just two reasons: a rope is too extreme to simulate, or the ranges are too wide for a rope whose damping is under 0.002. Where those two limits fall, and so that ordinary ropes are accepted, is only tested.
+- A study that makes sense is refused for just two reasons: a rope is too extreme to simulate, or the ranges or loads are too far apart for a rope whose damping is under 0.002. Where those two limits fall, and so that ordinary ropes are accepted, is only tested.
 
-**Trials at one period and tension** (outcome.stet has the exact words)
+**Trials at one period, tension and load** (outcome.stet has the exact words)
 - There's a trial for every sway, floor, rope and load. It comes from a run that was started for that rope, floor and load, at that sway's period, and is scaled by that sway's amplitude. Ropes share a run only if they hang alike in every way.
 - Safe seconds are rounded down: the swing is under 98% of the clearance at every step in them. Unless they're the whole duration, it has reached 98% a second later.
 - A trial's peak is the greatest that its run reported, by the end of the duration or until it stopped.
 - A run stops early in just two cases. Either a bound says that its peak can't grow by more than 1 part in 20,000, or the ringing from its start has died. Even then it goes on if so small a rise could take it past 98% or the slow share. That the bound is right, and that the ringing has died, are only tested.
 - A rope whose upper end doesn't move isn't run, and is safe for the whole duration.
 
-**Ranges** (proofs/survey.stet has the exact words)
-- A trial with no range to cover is exactly the one for its own period and tension. A trial with a range is never better than that, in safe seconds or in peak.
-- Nor is it better than the run at any period and tension that's tried for it, which gets 95% of the clearance. All that are tried are in the ranges.
+**Ranges and loads** (proofs/survey.stet has the exact words)
+- A trial with no range to cover, and no other load that its rope carries, is exactly the one for its own period, tension and load. Any other is never better than that, in safe seconds or in peak.
+- Nor is it better than the run at any period, tension and load that's tried for it, which gets 95% of the clearance. All that are tried are in the ranges, and from the lightest listed load to the heaviest.
 - Adding ranges to a study that had none never lengthens a wait, lifts an `avoid` or a `slow`, or opens a floor.
 
-That the table is safe *throughout* the ranges is only tested. The proofs don't say that enough periods and tensions are tried, or that each try keeps the rest of your study, such as the rope's mass and damping. Nor do they say that a wait isn't shorter than it needs to be.
+That the table is safe *throughout* the ranges and *between* the listed loads is only tested. The proofs don't say that enough periods, tensions and loads are tried, or that a load counts for the nearest listed one, or that each try keeps the rest of your study, such as the rope's mass and damping. Nor do they say that a wait isn't shorter than it needs to be.
 
 **The vector code**
 - The inner loop gives each point of each lane exactly what a plain F32 step would, for both of the arrivals that it follows. The squares of a point's two offsets never add up to more than it reports. The rest of the vector code is only tested.
@@ -165,6 +168,7 @@ That a lane's peaks are those of the rope that it was started for is tested, and
 - The 2% margin covers the difference from a chain three times as fine (tests/margin.tests). That's tested on generated ropes, for hundreds of periods beside resonances with little or no damping, with almost no tension, in a violent sway's first second, and where a rope passes through the ground. The rules that choose a finer grid are estimates, and no test runs an undamped rope for over an hour.
 - No car may wait until a nearly continuous rope reaches its shaft, and no wait ends while it's under 90% of its clearance (margin/main.stet). That's tested at every second, on drawn ropes that are slack, that ring for hundreds of periods, or whose shafts bend sharply. Those that ring get only 99.25% of their clearance. It leaves out the known limit at the ground.
 - Nor may it at the worst of a thousand settings in a rope's ranges (test/ranges.sh, on 1,200 drawn ropes). The widest swing there is within 2.5% of the trial's, of the 5% that's allowed for. And a wait only ends where such a rope reaches 90% of its clearance, at the cause's period and tension. The steps are estimates, and these ranges are up to 8% wide in period and 16% in tension, for up to 150 periods.
+- So it is with the worst load between the listed ones, in any order, with and without ranges (test/loads.sh, on 600 drawn ropes). Their loads add up to 16% to the tension.
 - A stop time changes no trial, and so no wait, slow floor, parking floor or cause, with or without ranges (tests/stop_times.tests).
 - A refusal names the right field.
 - The benchmark's totals are those of running every trial in full, on one core or several, with or without AVX-512. All the tests also run on the processor's real vector instructions.

@@ -7,7 +7,7 @@ import ./sweep { FloorTrials, Trial }
 
 // The trial that restricts a floor the most, and the period and tension at which it does.
 pub data Cause {
-  // Positions in the study's lists.
+  // Positions in the study's lists. The load that does it may lie between this one and a neighbor.
   sway: Size,
   rope: Size,
   load: Size,

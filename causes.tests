@@ -56,7 +56,8 @@ test "a stronger sway is only the cause where it's the worse" {
 }
 
 test "with ranges, a cause's period and tension give the wait, or else the widest swing" {
-  var study = Study { ..small_study(), slow_share: 0.2 }
+  // With more loads, the one that's to blame might lie between them.
+  var study = Study { ..small_study(), loads: [800.0], slow_share: 0.2 }
   study.sways[0].periods = Range { low: 5.6, high: 6.4 }
   study.ropes[0].tensions = Range { low: 5500.0, high: 6500.0 }
   table = Table.of(study)

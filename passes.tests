@@ -4,7 +4,7 @@ type Dials = List<[u8; 2]> where 1 <= it.size <= 4
 
 // Its sways' ranges may overlap, nest, touch or lie apart.
 fn study_of(dials: Dials, damping: u8) -> Study {
-  var study = Study { ..small_study(), duration: 1800 }
+  var study = Study { ..small_study(), loads: [0.0], duration: 1800 }
   study.ropes[0].damping = F64(damping) / 5000.0
   study.sways = List.filled_by(dials.size, at => {
     low = 5.0 + F64(dials[at][0]) / 128.0
@@ -75,4 +75,49 @@ test "with next to no damping, a range may take a thousand steps" {
 test "no range is too wide for a damping of 0.002, and no duration too long without ranges" {
   expect blamed(0.002, Size.largest(), each(1.1 / 0.9, 100.0), each(1.1 / 0.9, 100.0)) is none
   expect blamed(0.0, Size.largest(), 1.0, 1.0) is none
+}
+
+type Loads = List<u8> where 1 <= it.size <= 5
+
+test "no load is more than a step from one that's tried, in any order and with any tensions" (
+  loads: Loads,
+  width: u8,
+) {
+  var study = Study { ..small_study(), loads: loads.map(load => 10.0 * F64(load)), duration: 1800 }
+  high = 6000.0 + F64(width % 4) * F64(width)
+  study.ropes[0].tensions = Range { low: 6000.0, high }
+  study.sways[0].periods = Range { low: 6.0, high: 6.0001 }
+
+  // What the rope's lower end is pulled by, for each try.
+  var pulls = List<F64>()
+  for pass in plan_passes(study, 0).filter(pass => pass.period == 6.0) {
+    for tried in pass.loads {
+      distance = (study.loads[tried.listed] - tried.mass).abs()
+      expect study.loads.all(load => distance <= (load - tried.mass).abs())
+      pulls.append(pass.tensions.map(tension => tension + 9.80665 * 0.125 * tried.mass))
+    }
+  }
+
+  pulls.sort_by(pull => pull)
+  expect pulls.first() == study.loads.min().map(load => 6000.0 + 9.80665 * 0.125 * load)
+  expect pulls.last() == study.loads.max().map(load => high + 9.80665 * 0.125 * load)
+  for at in 1..pulls.size {
+    expect (pulls[at] / pulls[at - 1]).ln() <= 1.0001 * 0.005 / 2.0
+  }
+}
+
+test "with next to no damping, loads may be a thousand steps apart" {
+  // A step is 1 part in 6,000, and a kilogram adds a 6,000th to the tension.
+  var study = Study { ..small_study(), loads: [2373.0, 0.0], duration: 3600 }
+  study.ropes[0] = Rope { ..study.ropes[0], load_share: 1.0 / 9.80665, damping: 0.0 }
+  expect check_widths(study) succeeds
+
+  study.loads[0] = 2374.0
+  expect check_widths(study) fails Invalid {
+    field: "ropes[0]",
+    reason: "has too little damping to cover loads so far apart in sways[0]",
+  }
+
+  study.ropes[0].damping = 0.002
+  expect check_widths(study) succeeds
 }

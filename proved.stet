@@ -5,7 +5,7 @@ import ./outcome { Log, Outcome, is_outcome, share }
 import ./passes { Pass, plan_passes }
 import ./ropesway { Study, Table }
 import ./study { has_no_ranges, is_sound }
-import ./survey { has_passes, has_taken_in, has_trials, only_worsen }
+import ./survey { Survey, has_passes, has_taken_in, has_trials, only_worsen }
 import ./sweep { FloorTrials, covers, run_study, sweep }
 import ./watch { share_keeps_order }
 
@@ -25,11 +25,11 @@ pub proof fn nor_does_it_at_one_period(table: Table, weaker: F64, stronger: F64,
   }
 }
 
-// `Table.of` starts with the sweep, so that returns whenever it does.
+// `Table.of` starts with the survey over the loads, so that returns whenever it does.
 pub proof fn ranges_never_relax(exact: Study, rough: Study, sway: Size) {
   require has_no_ranges(exact), identical(rough.without_ranges(), exact), sway < exact.sways.size
 
-  claim if sweep(exact) returns _
+  claim if Survey.over_loads(exact) returns _
       and Table.of(exact) returns before
       and Table.of(rough) returns after {
     is_as_strict(after.levels[sway], before.levels[sway])
@@ -37,16 +37,17 @@ pub proof fn ranges_never_relax(exact: Study, rough: Study, sway: Size) {
 
   prove identical(exact.without_ranges(), exact)
 
-  if sweep(exact) returns own and Table.of(exact) returns before and Table.of(rough) returns after {
+  if Survey.over_loads(exact) returns _
+      and Table.of(exact) returns before
+      and Table.of(rough) returns after {
     (lenient, strict) = (before.levels[sway], after.levels[sway])
-    worse_trials_are_stricter(exact, rough, own, before.trials, after.trials, lenient, strict, sway)
+    worse_trials_are_stricter(exact, rough, before.trials, after.trials, lenient, strict, sway)
   }
 }
 
 proof fn worse_trials_are_stricter(
   exact: Study,
   rough: Study,
-  own: [List<FloorTrials>],
   before: [List<FloorTrials>],
   after: [List<FloorTrials>],
   lenient: Level,
@@ -54,8 +55,8 @@ proof fn worse_trials_are_stricter(
   sway: Size,
 ) {
   require has_no_ranges(exact), identical(rough.without_ranges(), exact), sway < exact.sways.size
-  require covers(exact, own), covers(exact, before), covers(rough, after), covers(rough, own)
-  require only_worsen(exact, before, own), only_worsen(rough, after, own)
+  require covers(exact, before), covers(rough, after), covers(rough, before)
+  require only_worsen(rough, after, before)
   require follows_trials(exact, lenient.rules, before, sway),
     follows_trials(rough, strict.rules, after, sway)
 
@@ -75,20 +76,25 @@ proof fn worse_trials_are_stricter(
   }
 }
 
-// A study without ranges has just the trials of its own periods and tensions.
+// A study without ranges has just the trials of its own periods, tensions and loads, for each rope
+// that carries none of the load, or if there's only one load.
 pub proof fn exact_trials_are_kept(
   study: Study,
   table: [List<FloorTrials>],
   own: [List<FloorTrials>],
 ) {
-  require has_no_ranges(study),
+  require is_sound(study),
+    has_no_ranges(study),
     covers(study, table),
     covers(study, own),
     only_worsen(study, table, own)
 
   claim every sway, floors in table {
     every floor, trials in floors {
-      every at, trial in trials { identical(trial, own[sway][floor][at]) }
+      every at, trial in trials {
+        identical(trial, own[sway][floor][at])
+          or (study.ropes[trial.rope].load_share > 0.0 and study.loads.size > 1)
+      }
     }
   }
 }
@@ -166,7 +172,7 @@ pub proof fn no_chain_catches(
   }
 }
 
-// And the same at each period and tension that's tried in the ranges, with 95% of the clearance.
+// And the same at each period, tension and load that's tried besides, with 95% of the clearance.
 pub proof fn no_tried_chain_catches(
   study: Study,
   sway: Size,
@@ -179,7 +185,7 @@ pub proof fn no_tried_chain_catches(
   require is_sound(study), weaker <= sway < study.sways.size, floor < study.floors.size
   require pass.rope < study.ropes.size, pass.counts_for(study, weaker)
   require any planned in plan_passes(study, pass.rope) { identical(planned, pass) }
-  require tension < pass.tensions.size, load < study.loads.size
+  require tension < pass.tensions.size, load < pass.loads.size
 
   spec tried = pass.study(study)
   claim if Table.of(study) returns table
@@ -196,7 +202,7 @@ pub proof fn no_tried_chain_catches(
       and sweep(tried) returns found {
     rule = table.levels[sway].rules[floor]
     seconds = if rule.may_park { study.duration } else { rule.safe_wait }
-    trial = found[weaker][floor][tension * study.loads.size + load]
+    trial = found[weaker][floor][tension * pass.loads.size + load]
     prove trial.rope == tension and trial.load == load
     prove has_trials(study, table.trials[weaker][floor], pass, found[weaker][floor])
     prove seconds <= trial.safe_seconds

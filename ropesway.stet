@@ -5,9 +5,8 @@ pub module
 
 import ./causes { are_causes, are_possible }
 import ./controller { decide, follows_trials, never_relaxes, sends_to_nearest }
-import ./passes { plan_passes }
 import ./study as inputs
-import ./survey { Survey, has_passes, is_beyond_reach, only_worsen }
+import ./survey { Survey, has_all_passes, is_beyond_reach, only_worsen }
 import ./sweep as sweeps
 
 pub type Study = inputs.Study
@@ -36,7 +35,8 @@ pub type Table {
   }
 
 // Runs a study, on all cores. The time that it takes grows with the study's duration, with its
-// numbers of floors, ropes, loads and sways, and with the widths of its ranges.
+// numbers of floors, ropes, loads and sways, and with how far apart its loads and the ends of its
+// ranges are.
 pub fn Table.of(study: Study) -> Table fails Invalid {
   claim if succeeds { inputs.is_sound(study) }
   claim if fails { not inputs.is_sound(study) or is_beyond_reach(study) }
@@ -54,8 +54,13 @@ pub fn Table.of(study: Study) -> Table fails Invalid {
   }
 
   claim if succeeds {
-    every rope in 0..study.ropes.size { has_passes(study, result.trials, plan_passes(study, rope)) }
+    Survey.over_loads(study.without_ranges()) returns base
+      and sweeps.covers(study, base.trials)
+      and only_worsen(study, result.trials, base.trials)
+      and (identical(result.trials, base.trials) or not inputs.has_no_ranges(study))
   }
+
+  claim if succeeds { has_all_passes(study, result.trials) }
 
   claim if succeeds {
     every sway, level in result.levels {

@@ -73,10 +73,10 @@ test "a floor is closed by a middling load, though an empty car and a full one a
   }
 
   study.ropes = [Rope { ..study.ropes[0], tension: 16_000.0, load_share: 0.5 }]
-  study.loads = [0.0, 3000.0]
+  study.loads = [each(0.0, 3000.0)]
   expect Table.of(study).levels[0].rules[0].may_park
 
-  study.loads = [0.0, 3000.0, 1500.0]
+  study.loads = each([0.0, 3000.0], [0.0, 3000.0, 1500.0])
   expect not Table.of(study).levels[0].rules[0].may_park
 }
 

@@ -10,7 +10,8 @@ pub data Study {
   floors: List<Floor>,
   ropes: List<Rope>,
 
-  // The loads in the car to test. A middling load can be the worst one.
+  // Loads in the car, in any order. Each gets a trial, and the table answers for every load from
+  // the lightest to the heaviest.
   loads: List<F64>,
 
   // From the weakest to the strongest.
@@ -57,10 +58,11 @@ internal fn Rope.tension_range(self) -> Range {
   @tensions else Range { low: @tension, high: @tension }
 }
 
-// Whether there's more than one period or tension to answer for.
-pub fn is_rough(sway: Sway, rope: Rope) -> Bool {
+// Whether there's more than one period, tension or load to answer for.
+internal fn Study.is_rough(self, sway: Sway, rope: Rope) -> Bool {
   sway.period_range().low < sway.period_range().high
     or rope.tension_range().low < rope.tension_range().high
+    or (rope.load_share > 0.0 and @loads.any(load => load != @loads[0]))
 }
 
 // Where one end of a rope is held. The counterweight is level with the highest floor when the car
@@ -231,9 +233,8 @@ pub spec fn rises(heights: [Millimetres]) -> Bool {
   }
 }
 
-pub spec fn has_no_ranges(study: Study) -> Bool {
-  (every rope in study.ropes { rope.tensions is none })
-    and every sway in study.sways { sway.periods is none }
+pub fn has_no_ranges(study: Study) -> Bool {
+  study.ropes.all(rope => rope.tensions is none) and study.sways.all(sway => sway.periods is none)
 }
 
 internal fn Study.without_ranges(self) -> Study {

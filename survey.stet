@@ -1,10 +1,10 @@
-// Finds each trial's worst over the ranges. It starts from the study's own periods and tensions,
-// and each pass can only make a trial worse.
+// Finds each trial's worst over the ranges and between the loads. It starts from the study's own
+// periods, tensions and loads, and each pass can only make a trial worse.
 
 part proofs/survey
 
 import ./passes { Pass, check_widths, corner_passes, is_too_wide, plan_passes, tried_share }
-import ./study { Invalid, Study, is_rough, is_sound }
+import ./study { Invalid, Study, has_no_ranges, is_sound }
 import ./sweep { FloorTrials, Trial, covers, is_too_extreme, sweep }
 
 pub data Setting { period: F64, tension: F64 }
@@ -13,37 +13,67 @@ pub data Setting { period: F64, tension: F64 }
 pub data TrialId { sway: Size, floor: Size, rope: Size, load: Size }
 
 // What gave a trial its safe seconds, or its peak if it lasts the whole duration. A trial is left
-// out if that's its own period and tension, so a study without ranges pays nothing for this.
+// out if no pass made it worse.
 pub type Settings = Map<TrialId, Setting>
 
 pub data Survey { trials: List<List<FloorTrials>>, settings: Settings }
 
 pub fn Survey.of(study: Study) -> Survey fails Invalid {
+  spec exact = study.without_ranges()
   claim if succeeds { is_sound(study) and covers(study, result.trials) }
-  claim if succeeds {
-    sweep(study.without_ranges()) returns own and result.builds_on(study, own)
-  }
+  claim if succeeds { sweep(exact) returns own and result.builds_on(study, own) }
 
   claim if succeeds {
-    every rope in 0..study.ropes.size { has_passes(study, result.trials, plan_passes(study, rope)) }
+    Survey.over_loads(exact) returns base
+      and result.builds_on(study, base.trials)
+      and (identical(result, base) or not has_no_ranges(study))
   }
 
+  claim if succeeds { has_all_passes(study, result.trials) }
   claim if fails { not is_sound(study) or is_beyond_reach(study) }
 
   study.check()
   check_widths(study)
-  var survey = Survey { trials: sweep(study.without_ranges()), settings: Map() }
-  spec own = survey.trials
-  for rope in 0..study.ropes.size {
-    invariant covers(study, survey.trials) and survey.builds_on(study, own)
-    invariant every done in 0..rope { has_passes(study, survey.trials, plan_passes(study, done)) }
 
-    // An end that's in the wrong units is refused before all the steps to it are planned.
+  // Ranges try other loads than this does. Starting from it means that they never relax a table.
+  var survey = Survey.over_loads(study.without_ranges())
+  if has_no_ranges(study) { return survey }
+
+  // An end that's in the wrong units is refused before all the steps to it are planned.
+  for rope in 0..study.ropes.size {
     for pass in corner_passes(study, rope) { _ = run_pass(study, pass) }
-    survey.run_passes(study, plan_passes(study, rope))
   }
 
+  survey.cover(study)
   survey
+}
+
+// The study has no ranges.
+pub fn Survey.over_loads(study: Study) -> Survey fails Invalid {
+  claim if succeeds { sweep(study) returns own and result.builds_on(study, own) }
+
+  claim if succeeds { has_all_passes(study, result.trials) }
+  claim if fails {
+    not is_sound(study) or is_too_extreme(study) or has_extreme_pass(study)
+  }
+
+  var survey = Survey { trials: sweep(study), settings: Map() }
+  survey.cover(study)
+  survey
+}
+
+fn Survey.cover(edit self, study: Study) fails Invalid {
+  proved require is_sound(study) and covers(study, @trials)
+
+  claim if succeeds { @follows(old self, study) and has_all_passes(study, @trials) }
+  claim if fails { has_extreme_pass(study) }
+
+  for rope in 0..study.ropes.size {
+    invariant @follows(old self, study)
+    invariant every done in 0..rope { has_passes(study, @trials, plan_passes(study, done)) }
+
+    @run_passes(study, plan_passes(study, rope))
+  }
 }
 
 fn Survey.run_passes(edit self, study: Study, passes: [Pass]) fails Invalid {
@@ -54,7 +84,7 @@ fn Survey.run_passes(edit self, study: Study, passes: [Pass]) fails Invalid {
     @follows(old self, study) and has_passes(study, @trials, passes)
   }
 
-  claim if fails { is_beyond_reach(study) }
+  claim if fails { has_extreme_pass(study) }
 
   for at, pass in passes {
     invariant @follows(old self, study) and has_passes(study, @trials, passes[..at])
@@ -71,7 +101,7 @@ fn run_pass(study: Study, pass: Pass) -> List<List<FloorTrials>> fails Invalid {
   }
 
   claim if succeeds { covers(pass.study(study), result) }
-  claim if fails { is_beyond_reach(study) }
+  claim if fails { has_extreme_pass(study) }
 
   sweep(pass.study(study)) catch _ {
     fail Invalid {
@@ -112,7 +142,7 @@ fn Survey.take_in_floor(
   proved require sway < study.sways.size
     and floor < study.floors.size
     and pass.counts_for(study, sway)
-  proved require every tried in found { tried.load < study.loads.size }
+  proved require every tried in found { tried.load < pass.loads.size }
 
   claim @follows(old self, study) and has_trials(study, @trials[sway][floor], pass, found)
 
@@ -120,7 +150,7 @@ fn Survey.take_in_floor(
     invariant @follows(old self, study)
       and has_trials(study, @trials[sway][floor], pass, found[..at])
 
-    id = TrialId { sway, floor, rope: pass.rope, load: tried.load }
+    id = TrialId { sway, floor, rope: pass.rope, load: pass.loads[tried.load].listed }
     setting = Setting { period: pass.period, tension: pass.tensions[tried.rope] }
     @note(study, id, Trial { ..tried, peak: tried_share * tried.peak }, setting)
   }
@@ -131,7 +161,7 @@ fn Survey.note(edit self, study: Study, id: TrialId, tried: Trial, setting: Sett
     and id.floor < study.floors.size
     and id.load < study.loads.size
   proved require setting.is_in_range(study, id.sway, id.rope)
-  proved require is_rough(study.sways[id.sway], study.ropes[id.rope])
+  proved require study.is_rough(study.sways[id.sway], study.ropes[id.rope])
 
   claim @follows(old self, study)
   claim allows_for(

@@ -1,5 +1,5 @@
 // Sways every rope of a study, at every floor, with every load and every strength of sway. It
-// only tries their own periods and tensions, and survey.stet covers the ranges.
+// only tries their own periods, tensions and loads, and survey.stet covers the rest.
 
 import ./chain { Chain, Span }
 import ./groups { group_sways }
@@ -9,7 +9,7 @@ import ./spans { list_spans, position }
 import ./study { Invalid, Study, is_sound }
 
 // What one rope did with one load, at one floor and strength of sway. In a table, it has the
-// shortest time and the widest swing over any ranges.
+// shortest time and the widest swing over any ranges, and over the loads that it answers for.
 pub data Trial {
   // Positions in the study's lists.
   rope: Size,

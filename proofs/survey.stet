@@ -2,7 +2,7 @@
 
 part of survey
 
-// It has the trials of the study without its ranges, except that those with ranges may be worse.
+// It has the trials that it started from, except that those with several settings may be worse.
 pub spec fn Survey.builds_on(self, study: Study, own: [List<FloorTrials>]) -> Bool {
   covers(study, @trials)
     and covers(study, own)
@@ -28,7 +28,7 @@ pub spec fn only_worsen(
         was = before[sway][floor][at]
         identical(trial, was)
           or (study.ropes.get(trial.rope) is some(rope)
-            and is_rough(study.sways[sway], rope)
+            and study.is_rough(study.sways[sway], rope)
             and trial.rope == was.rope
             and trial.safe_seconds <= was.safe_seconds
             and (identical(trial.peak, was.peak) or trial.peak > was.peak))
@@ -46,6 +46,10 @@ pub spec fn Setting.is_in_range(self, study: Study, sway: Size, rope: Size) -> B
     and rope < study.ropes.size
     and study.sways[sway].period_range().has(@period)
     and study.ropes[rope].tension_range().has(@tension)
+}
+
+pub spec fn has_all_passes(study: Study, table: [List<FloorTrials>]) -> Bool {
+  every rope in 0..study.ropes.size { has_passes(study, table, plan_passes(study, rope)) }
 }
 
 // Each of the passes was swept, and no trial is any better than what it found.
@@ -73,7 +77,8 @@ pub spec fn has_taken_in(
 
 pub spec fn has_trials(study: Study, trials: [Trial], pass: Pass, found: [Trial]) -> Bool {
   every tried in found {
-    trials.get(pass.rope * study.loads.size + tried.load) is some(trial)
+    pass.loads.get(tried.load) is some(load)
+      and trials.get(pass.rope * study.loads.size + load.listed) is some(trial)
       and allows_for(trial, tried.safe_seconds, 0.95 * tried.peak)
   }
 }
@@ -84,7 +89,12 @@ pub spec fn allows_for(trial: Trial, safe_seconds: Int, peak: F64) -> Bool {
 
 // The reasons to refuse a study that makes sense.
 pub spec fn is_beyond_reach(study: Study) -> Bool {
-  is_too_wide(study) or is_too_extreme(study.without_ranges()) or any pass: Pass {
+  exact = study.without_ranges()
+  is_too_wide(study) or is_too_extreme(exact) or has_extreme_pass(exact) or has_extreme_pass(study)
+}
+
+pub spec fn has_extreme_pass(study: Study) -> Bool {
+  any pass: Pass {
     pass.is_in_range(study) and is_too_extreme(pass.study(study))
   }
 }

@@ -35,11 +35,12 @@ test "load and trailing mass add to any tension in the range" {
   // This rope is short, so it only bows, and the least tension is the worst.
   var study = small_study()
   study.ropes = [Rope { ..study.ropes[0], clearance: 5.0 }]
+  study.loads = [each(0.0, 1600.0)]
   least = Table.of(study).trials[1][5]
 
   study.ropes[0].tension = 6300.0
   ranged = Table.of(with_tensions(study, 6000.0, 9000.0)).trials[1][5]
-  for load in 0..2 { expect 0.9999 < ranged[load].peak / least[load].peak < 1.02 }
+  expect 0.9999 < ranged[0].peak / least[0].peak < 1.02
 }
 
 test "a sway's range restricts its own level, and not a weaker one that's inside it" {

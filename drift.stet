@@ -34,7 +34,9 @@ const max_lag = 0.25
 pub fn falls_out_of_step(span: Span, period: F64, duration: Int, grid: Grid) -> Bool {
   half_waves = span.half_waves(period)
   mode = max(half_waves, 1.0) + 2.0
-  ringing_periods = 1.0 / max(period / F64(duration), tau * span.damping)
+
+  // With damping, a lag does the most harm well before the ringing has faded.
+  ringing_periods = 1.0 / max(period / F64(duration), 4.0 * tau * span.damping)
   mistuning(span, grid, mode) * tau * ringing_periods * mode / half_waves > max_lag
 }
 

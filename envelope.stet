@@ -4,12 +4,16 @@
 // comes from starting at rest. The ringing is a sum of the chain's modes, which all fade at one
 // rate.
 //
-// With K for the chain's stiffness and f for the sway's force, the steady swing is G f, where
+// With K for the chain's stiffness and f for the sway's force, the steady swing is u = G f, where
 // G = 1 / (K - z) and z = flinging - 2i drag sine. Whenever the car arrives, a mode with eigenvalue
-// λ and force f rings by at most |f| q / |λ - z|. There q² = 1 + (sine² + drag²) / sin² α, and α is
-// the angle that the mode advances by in a step. By Cauchy-Schwarz, a point rings by at most the
-// length of its row of G, times the root of the sum over the modes of (f q)². Neither of those
-// needs the modes to be found.
+// λ rings by at most q times its share of u. There q² = 1 + lift / sin² α, where α is the angle
+// that the mode advances by in a step, and `lift` is next to nothing unless some mode is slower
+// than the sway. Cauchy-Schwarz bounds a point's ringing in two ways, and neither needs the modes
+// to be found:
+// - by the length of its row of G, times the root of the sum over the modes of (f q)²
+// - by the root of how far a unit force bends it, times that of the sum of λ (u q)²
+//
+// The second is usually the tighter, unless an overtone is near resonance.
 
 import ./beads { Bead, Beads, Row, Shaking, lanes, larger, zeros }
 import ./chain { Chain }
@@ -27,6 +31,10 @@ pub data Envelope {
 
 // Sums of squares start from this, so that one which underflows still isn't too small.
 const tiny: F32 = 1.0e-30
+
+// The slowest mode's λ × a chain's mass × its compliance. It's least, at 8.53, for eight weightless
+// segments.
+const least_slowest_mode: F32 = 8.4
 
 // The standing wave that's zero at one end of a chain, followed up or down it to some point. G's
 // entry for two points is the wave from below at the lower, times the wave from above at the upper,
@@ -66,7 +74,8 @@ pub simd fn Envelope.of(all_beads: Beads, shaking: Shaking) -> Envelope {
   }
 
   far_end = copy wave
-  energy = ringing_energy(beads, shaking)
+  modes = Modes.of(beads, shaking)
+  var above = Complex {}, strain = [tiny; lanes], inertia = [tiny; lanes]
   var steady = zeros, crest = zeros, ringing = zeros
   wave = Wave {}
   tension = Complex { real: [1.0; lanes] }
@@ -82,20 +91,32 @@ pub simd fn Envelope.of(all_beads: Beads, shaking: Shaking) -> Envelope {
         + square(low.real[k], low.imaginary[k]) * wave.squares[k]
 
       swings = (square(real, imaginary) + tiny).sqrt()
-      rings = row.sqrt() * energy[k]
+      rings = row.sqrt() * modes.forcing[k]
       steady[k] = larger(swings, steady[k])
       ringing[k] = larger(rings, ringing[k])
       crest[k] = larger(swings + rings, crest[k])
+
+      gap = square(above.real[k] - real, above.imaginary[k] - imaginary)
+      strain[k] += if beads[at].compliance[k] > 0.0 { gap / beads[at].compliance[k] } else { 0.0 }
+      inertia[k] += beads[at].mass[k] * square(real, imaginary)
+      (above.real[k], above.imaginary[k]) = (real, imaginary)
     }
 
     pass_point(edit wave, edit tension, beads[at], z)
+  }
+
+  for k in 0..lanes {
+    strain[k] += square(above.real[k], above.imaginary[k]) / beads[0].compliance[k]
+    rings = (modes.per_strain[k] * strain[k] + modes.per_inertia[k] * inertia[k]).sqrt()
+    ringing[k] = if rings < ringing[k] { rings } else { ringing[k] }
+    crest[k] = if steady[k] + rings < crest[k] { steady[k] + rings } else { crest[k] }
   }
 
   // The widest point's bound is convex in the share that's left, so it's under a straight line.
   var envelope = Envelope { chains: shaking.chains }
   for k in 0..lanes {
     scale = 1.0 / square(far_end.real[k], far_end.imaginary[k]).sqrt()
-    is_bounded = (energy[k] > 0.0) & (crest[k] * scale < F32.infinity())
+    is_bounded = (modes.forcing[k] > 0.0) & (crest[k] * scale < F32.infinity())
     envelope.steady[k] = if is_bounded { steady[k] * scale } else { F32.infinity() }
     envelope.extra[k] = if is_bounded { (crest[k] - steady[k]) * scale } else { 0.0 }
     envelope.ringing[k] = if is_bounded { ringing[k] * scale } else { F32.infinity() }
@@ -125,13 +146,22 @@ inline fn cross_segment(edit wave: Wave, tension: Complex, lower: Bead) {
   }
 }
 
-// Bounds the root of the sum over the modes of (f q)². It's zero if the damping may be
-// so heavy that the slowest mode creeps back without ringing, since that fades more slowly.
-//
+// What the two bounds need to know about the sums over a chain's modes.
+type Modes {
+  // At least the root of the sum of (f q)². It's zero if the damping may be so heavy that the
+  // slowest mode creeps back without ringing, since that fades more slowly.
+  forcing: Row = zeros,
+
+  // The second bound's square is at most so much for each unit of the sums of λ u² and of u². Those
+  // are the steady swing's strain and inertia.
+  per_strain: Row = zeros,
+  per_inertia: Row = zeros,
+}
+
 // 1 / sin² α is at most 1 / (λ - low) + 1 / (high - λ), where low and high are 2 ∓ 2 √(1 - drag²).
 // The first term sums to about the energy of the rope's sag under a steady force f. The second is
 // under a straight line in λ, so it sums to the squares of the pushes and of their differences.
-inline fn ringing_energy(beads: [Bead], shaking: Shaking) -> Row {
+inline fn Modes.of(beads: [Bead], shaking: Shaking) -> Modes {
   require beads.size >= 2
 
   var flinging = zeros, mass = zeros, compliance = zeros, shear = zeros, sag = zeros
@@ -154,25 +184,35 @@ inline fn ringing_energy(beads: [Bead], shaking: Shaking) -> Row {
   }
 
   // A step is at most 1/64 of a period, so drag is under 0.1, which gives the 1.01 and the 3.99.
-  var energy = zeros
+  var modes = Modes {}
   for k in 0..lanes {
     low = F32(1.01 * shaking.drag[k] * shaking.drag[k])
     high: F32 = 3.99
     highest_mode = 2.0 * (beads[1].below[k] + beads[1].above[k])
 
-    // The slowest mode's λ is at least 4 / (mass × compliance).
-    undamped_share = 1.0 - 0.25 * low * mass[k] * compliance[k]
+    slowest_mode = least_slowest_mode / (mass[k] * compliance[k])
+    undamped_share = 1.0 - low / slowest_mode
+
+    // No mode has a smaller sin² α than the slowest.
+    (sine, drag) = (F32(shaking.sine[k]), F32(shaking.drag[k]))
+    least_turn = larger(0.25 * (slowest_mode - low) * (high - slowest_mode), 0.0)
+    lift = larger(sine * sine - least_turn, 0.0) + drag * (sine + drag)
 
     // No stiffness is over 1, so the compliance is at least the number of terms that were rounded.
     rounding = 1.0 + 2.0 * F32.epsilon() * compliance[k]
     sag_energy = sag_squares[k] * rounding - sag[k] * sag[k] / compliance[k]
     gaps = last_push[k].mul_add(last_push[k], gap_squares[k])
     sum = sag_energy / undamped_share + (push_squares[k] + gaps / (high - highest_mode)) / high
-    total = square(F32(shaking.sine[k]), F32(shaking.drag[k])).mul_add(sum, push_squares[k])
-    energy[k] = if undamped_share > 0.1 { total.sqrt() } else { 0.0 }
+    forcing = lift.mul_add(sum, push_squares[k]).sqrt()
+    modes.forcing[k] = if undamped_share > 0.1 { forcing } else { 0.0 }
+
+    // A unit force bends no point by over a quarter of the compliance. The 1.01 is for rounding.
+    bending = 1.01 * 0.25 * compliance[k]
+    modes.per_inertia[k] = bending * lift / undamped_share * (4.0 / high)
+    modes.per_strain[k] = bending + modes.per_inertia[k] / (high - highest_mode)
   }
 
-  energy
+  modes
 }
 
 inline fn square(real: F32, imaginary: F32) -> F32 { real.mul_add(real, imaginary * imaginary) }

@@ -1,5 +1,5 @@
 import ./beads { beads_of }
-import ./chain { Chain }
+import ./chain { Chain, Grid }
 import ./study { Rope, Study, Sway }
 import ./tests/plain { WorstArrival }
 import ./tests/samples { Case, between, compensation_rope, dialed, small_study }
@@ -66,4 +66,26 @@ test "a longer neighbor doesn't change a chain's envelope" {
   alone = envelope_of([chain_at(3, 0.01)])
   beside = envelope_of([chain_at(0, 0.01), chain_at(3, 0.01)])
   expect beside.steady[1] == alone.steady[0] and beside.extra[1] == alone.extra[0]
+}
+
+test "no chain's slowest mode is slower than the bound takes it to be" (dials: [u8; 10]) {
+  Case { study, rope, load, sway } = dialed(dials)
+  chain = Chain.of(study, rope, each(0, 1), load, sway) else panic("an ordinary rope")
+  expect_no_slower_mode(chain)
+  expect_no_slower_mode(Chain { ..chain, grid: Grid { segments: 8, steps_per_second: 1 } })
+}
+
+// A standing wave that's slower than every mode never crosses zero.
+fn expect_no_slower_mode(chain: Chain) {
+  beads = beads_of([chain]).points
+  mass = beads.sum(bead => F64(bead.mass[0]))
+  compliance = beads.sum(bead => F64(bead.compliance[0]))
+  eigenvalue = F64(least_slowest_mode) / (mass * compliance)
+
+  var offset = 0.0, tension = 1.0
+  for bead in beads {
+    tension -= eigenvalue * F64(bead.mass[0]) * offset
+    offset += F64(bead.compliance[0]) * tension
+    expect offset > 0.0
+  }
 }

@@ -131,11 +131,18 @@ pub fn Span.grid(self, study: Study, period: F64) -> Grid? {
 
 // Keeping a short rope's ringing in step takes a very fine grid, and only changes its peak by a few
 // percent. That isn't worth it if the peak is under a tenth of the clearance. Such a rope swings by
-// at most about twice what it bows, from being flung out and from the bend in its shaft.
+// at most about twice what it bows.
 fn Span.stays_near_its_place(self, study: Study, period: F64) -> Bool {
   half_waves = @half_waves(period)
-  bow = (pi * half_waves).powi(2) / 8.0 + (1.0 - @lean_at(@bottom))
-  half_waves < 0.25 and 2.0 * bow * @reach(study.strongest_amplitude()) < 0.1
+  if half_waves >= 0.25 { return false }
+
+  // It's flung out by the sway, it sags as it leans, and its shaft bends away from it.
+  flung = (pi * half_waves).powi(2) / 8.0
+  lowest = @lean_at(@bottom)
+  sag = (1.0 - lowest) * gravity / 8.0 * @travel_time / @bottom_speed
+  middle = @lean_at(0.5 * (@bottom + @top))
+  bend = if @bottom < 0.0 { 1.0 } else { (lowest + 1.0 - 2.0 * middle).abs() }
+  2.0 * (flung + sag + bend) * @reach(study.strongest_amplitude()) < 0.1
 }
 
 // A segment has one stiffness, which won't do if a wave's speed more than doubles along it.

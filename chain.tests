@@ -1,5 +1,5 @@
 import ./study { Rope }
-import ./tests/samples { compensation_rope, small_study }
+import ./tests/samples { compensation_rope, hoist_rope, small_study }
 
 fn grid_of(rope: Rope, floor: Size, sway: Sway = Sway { amplitude: 0.1, period: 6.4 }) -> Grid? {
   Chain.of(small_study(), rope, floor, 0.0, sway)?.grid
@@ -18,6 +18,22 @@ test "only a lightly damped rope that rings for a long time pays for a finer gri
   expect rate_of(0.0, 7.5, 3600) == 19
   expect rate_of(0.01, 7.5, 3600) == 9
   expect rate_of(0.0, 7.02, 300) == 10
+}
+
+test "a short undamped rope only pays for one in a sway that takes it near its shaft" {
+  rope = Rope { ..hoist_rope(), damping: 0.0 }
+  segments = [0.15, 150.0].map(amplitude => {
+    sway = Sway { amplitude, period: 6.0 }
+    Chain.of(
+      Study { ..small_study(), sways: [sway], duration: 1800 },
+      rope,
+      6,
+      0.0,
+      sway,
+    )?.grid.segments
+  })
+
+  expect segments[0] == 8 and segments[1] is some(count) and count > 100
 }
 
 fn rate_of(damping: F64, period: F64, duration: Int) -> Int? {

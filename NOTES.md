@@ -1,7 +1,7 @@
 # Notes
 
 ## Open questions about the spec
-- May a stronger sway's shorter stop time reopen a floor that a weaker level avoids? The ticket on stop times says that a wait which equals a level's stop time is enough. But SPEC.md and rule 3 say that stronger sway never relaxes a restriction, and the ticket doesn't lift that. So for now the floor stays avoided. In README.md's first example, with 60 s for the first sway and 15 s for the second, the second level avoids floors 73 to 75 as the first does, though their waits there are over 15 s.
+- Should a tower shape under 0.25 be refused? Its shaft is nearly a step at the ground, and a car that arrives as the tower is furthest over sends a front along its rope that no grid resolves. A rope that reaches the ground can then be about 10% out either way, against rules 7 and 12, even in a sway that's narrower than its clearance. For now such a study gets a table, and this counts as part of the known limit at the ground.
 
 ## Rules that must always hold
 1. A floor is offered for parking only if every rope keeps its clearance there, with every load from the lightest listed to the heaviest.
@@ -18,7 +18,7 @@
 12. A wait is at least the whole seconds for which every rope stays under 90% of its clearance, in all that its level answers for.
 
 ## Other rules
-- A car slows down by how far a rope swings while the car stands still. So the table says where to slow down, and not to what speed.
+- A table answers only for a standing car. Even `slow` goes by how far a rope swings while the car stands still, so the table says where to slow down, and not to what speed or that it's then safe.
 - "Parked" means for the study's `duration`. A rope with little damping can go on gaining swing for many minutes, so the duration has no default, and should cover the storm.
 - When a car arrives, its ropes hang still in their shafts, at whatever moment of the sway is worst for each trial. Swing that a rope brings from another floor isn't counted, so waiting times can't be chained from one restricted floor to the next.
 - The tower sways in one direction, in one mode. A tower with two axes needs a study for each, and the stricter of the two answers.
@@ -35,6 +35,7 @@
 - A stop time has to be from 1 to `duration`, or a floor could be both avoided and offered for parking. The study's own is checked first, even if every sway gives one.
 - `duration` can't be over 2^56 s, the most that a waiting time can hold.
 - A rope's grid depends on the study's duration and on its strongest sway. So changing either can move a peak by a percent or so, and with it a wait, in the weaker sways too.
+- A short rope with next to no damping can have a peak that's about 4% out, if that peak is under a tenth of its clearance.
 - The slow share has no margin, so a continuous rope may swing up to 2% past it at a floor that isn't slow, or about 4% somewhere in a range or between loads.
 - A floor can be both slow and offered for parking. The way to a parking floor may lead past avoided floors.
 - A rope that would need over 65,536 segments or 2^24 steps a second is refused, as is one whose shaft moves about 10^38 times its clearance. These come from mistaken units, or from a tension of next to nothing: a millionth of a newton, or a thousandth in a rope with no damping. The same goes for any period and tension in a range.

@@ -1,6 +1,8 @@
 # ropesway
 Wind rocks a tower gently, but an elevator rope of just the wrong length can swing far enough to catch on the shaft. This package sways every rope at every car position, load and strength of sway. It returns a controller table of floors to avoid, floors to slow down at, safe waiting times and the nearest parking floor.
 
+**A table answers only for a standing car.** A wait is how long a car may stand at a floor before a rope could catch there, and it leaves no time to get away. Neither a wait nor slowing down makes it safe to leave or pass a restricted floor. A study has no speeds, so that needs an analysis of its own.
+
 ## Using it
 Add the package with `stet add PATH/TO/THIS/FOLDER lifts/ropesway`. Units are metres, kilograms, newtons and seconds, and a floor's number is its position in the list.
 
@@ -51,12 +53,14 @@ A mistake inside these limits isn't caught, such as a damping of 0.1 that's mean
 | In a level | Meaning |
 |-|-|
 | `stop_time` | The seconds that a stop takes: its sway's `stop_time`, or else the study's, which is 30 by default |
-| `rules[floor].safe_wait` | The whole seconds for which every rope keeps its clearance, up to the study's `duration` |
+| `rules[floor].safe_wait` | The whole seconds for which every rope keeps its clearance while the car stands still, up to the study's `duration` |
 | `rules[floor].avoid` | That's less than the level's `stop_time`, or a weaker level avoids the floor |
 | `rules[floor].slow` | A rope loses its clearance, or swings through more than `slow_share` of it, half by default |
 | `rules[floor].may_park` | Every rope keeps its clearance for the whole duration, and the floor `allows_parking` |
 | `parking[floor]` | The nearest floor by height where a car may park, if any. A tie goes to the lower |
 | `causes[floor]` | For a slow floor, the sway, rope, load, period and tension that set its wait. If that's the whole duration, those that swing widest. Its load is the nearest listed one |
+
+These are only for a standing car, so neither `safe_wait` nor `slow` makes it safe to leave or pass a restricted floor. In the example's second level, a car that stops at floor 69 for 30 s and then leaves for 67 can swing its rope to 111% of its clearance. Leaving 10 s early isn't a cure, and going slowly can make it worse.
 
 Each level also answers for the weaker sways that you list, each at its own period or over its own range. To see what every rope and load does at a floor, read `table.trials[sway][floor]`.
 

@@ -5,7 +5,8 @@ import ./study { Millimetres, Range, Study, is_sound, rises }
 import ./survey { Settings, are_in_range }
 import ./sweep { FloorTrials, Trial }
 
-// What a car may do at one floor.
+// What a standing car may do at one floor. Nothing here makes it safe to leave or pass one that's
+// restricted.
 pub data Rule {
   // How many whole seconds it may stand here. It's never more than the study's duration.
   safe_wait: Size,

@@ -115,13 +115,13 @@ NOTES.md has the model's other assumptions, which an engineer should read before
 Sixteen chains run side by side in F32 lanes, on all cores. Three things save most of the work:
 - A lane follows just two moments of arrival, from which the worst of all is worked out at each step.
 - A rope's motion is proportional to the sway's amplitude, so sways that have the same period share a chain. So do ropes that hang alike.
-- A chain stops once a bound on its motion shows that the rest of the duration can't raise its peak by more than 1 part in 20,000, nor take it past its clearance or the slow share. It also stops once its ringing has died. Most stop within a minute. A rope with no damping, or with so much that it might not ring, runs for the whole duration, which can take hundreds of times as long.
+- A chain stops once a bound on its motion shows that the rest of the duration can't raise its peak by more than 1 part in 20,000, nor take it past its clearance or the slow share. It also stops once its ringing has died. Most stop within a minute or two. A rope with no damping, or with so much that it might not ring, runs for the whole duration, which can take hundreds of times as long.
 
 A rope with next to no tension needs thousands of points. At a hundredth of a newton, a study can take minutes, so give a hanging cable the weight of its loop.
 
-Ranges multiply the work, by more the less damping a rope has. With periods within 5% and tensions within 10%, the demo takes half a second on four cores: `tmp/demo rough`. With no damping, it takes minutes. With a damping of 0.002 and both within 10%, it takes about 15 s.
+Ranges multiply the work, and so do loads that are far apart, by more the less damping a rope has. On four cores, the demo takes 50 ms. With periods within 5% and tensions within 10%, it takes about 1.7 s: `tmp/demo rough`. With a damping of 0.002 and both within 10%, it takes about 45 s. With no damping, its loads alone take 35 s, and ranges take far longer. An undamped rope's grid also gets finer with the duration, so eight hours take a minute even with one load.
 
-bench/main.stet runs twelve studies of 40 to 160 floors, with 550,000 trials of an hour in all. With AVX-512 they take about 40 ms on four cores or 115 ms on one, in 8 MB. With AVX2 they take about three times as long. To repeat them 100 times: `stet build bench/main.stet -o tmp/bench && tmp/bench 100`.
+bench/main.stet runs twelve studies of 40 to 160 floors, with 550,000 trials of an hour in all. With AVX-512 they take about 0.7 s on four cores or 2.3 s on one, in 14 MB. With AVX2 they take about three times as long. To repeat them 10 times: `stet build bench/main.stet -o tmp/bench && tmp/bench 10`.
 
 ## What's proved
 What's proved is that the table follows from the simulated swings. That those are a real rope's swings is only tested, as the next section says.

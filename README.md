@@ -65,7 +65,7 @@ These are only for a standing car, so neither `safe_wait` nor `slow` makes it sa
 Each level also answers for the weaker sways that you list, each at its own period or over its own range. To see what every rope and load does at a floor, read `table.trials[sway][floor]`.
 
 ## Loads
-The table answers for every load from the lightest that you list to the heaviest, in any order, so an empty car and a full one are enough. Each listed load has a trial, which also answers for those up to halfway to its neighbors. List more only to see which load is to blame. A load adds to a rope's tension, so where a rope carries a share of it, the loads are covered as a range of tensions is, with the same caution and the same limit (see Ranges).
+The table answers for every load from the lightest that you list to the heaviest, in any order, so an empty car and a full one are enough. Each listed load has a trial, which may also answer for loads between it and its neighbors. List more only to see which load is to blame. A load adds to a rope's tension, so where a rope carries a share of it, the loads are covered as a range of tensions is, with the same caution and the same limit (see Ranges).
 
 ## Stop times
 A controller may close its doors early in a storm. So a sway can give its own stop time, from 1 s to the duration, which may be shorter or longer than the study's. A sway that gives none has the study's. In the example above, the second level avoids floors 70 to 75, but with these sways it avoids none:

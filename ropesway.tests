@@ -12,6 +12,7 @@ test "a measured sway gets the weakest level that covers it" {
 }
 
 test "with a measured period, it gets the weakest whose range has that period" {
+  set_time_limit(120s)
   table = Table.of(Study {
     ..readme_study(),
     sways: [

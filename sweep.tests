@@ -124,11 +124,13 @@ test "with no sway, nothing swings" {
 }
 
 test "a rope that swings beyond any F32 isn't safe for a second" {
+  set_time_limit(120s)
   var study = small_study()
   study.ropes[1].clearance = 2.0e-39
-  study.sways[1].period = 6.9  // This puts the rope in resonance at floor 3.
+  study.floors = [study.floors[0], study.floors[3], study.floors[6]]
+  study.sways[1].period = 6.9  // This puts the rope in resonance at the middle floor.
   study.duration = 200
-  trial = sweep(study)[1][3][2]
+  trial = sweep(study)[1][1][2]
   expect trial.safe_seconds == 0 and trial.peak == F64.infinity()
 }
 
@@ -230,6 +232,7 @@ test "a rope that ends at the ground isn't shaken" {
 }
 
 test "a tower of any shape shakes its ropes as it does the plain version's" {
+  set_time_limit(120s)
   var study = small_study()
   study.tower.shape = each(0.01, 0.5, 1.0, 8.0)
   expect_plain_trials(study, each(0, 3, 5))

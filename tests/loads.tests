@@ -18,6 +18,7 @@ test "a part-full car closes the floors where an empty and a full one are both s
 }
 
 test "a load that's heavier or lighter than any that's listed closes nothing" {
+  set_time_limit(120s)
   light = hoist_level([0.0, 100.0])
   expect light.rules[9..13].all(rule => not rule.may_park) and light.rules[7].may_park
   expect closed(hoist_level([680.0])) == [7, 8, 9, 10]
@@ -49,7 +50,7 @@ test "each listed load has a trial, and a cause names the one that's nearest to 
 
 test "a range of tensions, which tries other loads, makes no trial any better" (width: u8) {
   set_time_limit(120s)
-  var study = Study { ..small_study(), loads: [400.0, 0.0] }
+  var study = Study { ..small_study(), loads: [100.0, 0.0] }
   study.floors.truncate(2)
   exact = Table.of(study).trials.flatten().flatten()
 

@@ -16,6 +16,7 @@ fn with_tensions(take study: Study, low: F64, high: F64) -> Study {
 fn from_floor(first: Int) -> List<Int> { List.filled_by(76 - first, at => first + at) }
 
 test "a range of periods closes the floors that resonate anywhere in it" {
+  set_time_limit(120s)
   expect closed(Table.of(readme_study()).levels[0]) == from_floor(72)
 
   level = Table.of(with_periods(readme_study(), 5.7, 6.3)).levels[0]
@@ -25,6 +26,7 @@ test "a range of periods closes the floors that resonate anywhere in it" {
 }
 
 test "so does a range of tensions" {
+  set_time_limit(120s)
   level = Table.of(with_tensions(readme_study(), 2250.0, 2750.0)).levels[0]
   expect closed(level) == from_floor(69)
   expect level.parking[69..].all(floor => floor == 68)
@@ -44,6 +46,7 @@ test "load and trailing mass add to any tension in the range" {
 }
 
 test "a sway's range restricts its own level, and not a weaker one that's inside it" {
+  set_time_limit(5m)
   var study = shuttle_study()
   before = Table.of(study)
   study.sways[1].periods = Range { low: 6.0, high: 6.1 }

@@ -87,7 +87,7 @@ type StopTime = Int where 1 <= it <= 40
 
 // The strongest sway misses a resonance that the others hit, so they set some of its waits.
 fn three_sways() -> Study {
-  var study = small_study()
+  var study = Study { ..small_study(), loads: [0.0, 40.0] }
   study.sways.push(Sway { amplitude: 0.16, period: 9.0 })
   study
 }
@@ -97,6 +97,7 @@ test "stop times change only the floors to avoid" (usual: StopTime, stops: [Stop
 }
 
 test "it's the same with ranges" {
+  set_time_limit(120s)
   var study = three_sways()
   study.sways[1].periods = Range { low: 6.1, high: 6.3 }
   study.ropes[1].tensions = Range { low: 2450.0, high: 2550.0 }

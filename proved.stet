@@ -6,7 +6,7 @@ import ./passes { Pass, plan_passes }
 import ./ropesway { Study, Table }
 import ./study { has_no_ranges, is_sound }
 import ./survey { Survey, has_passes, has_taken_in, has_trials, only_worsen }
-import ./sweep { FloorTrials, covers, run_study, sweep }
+import ./sweep { Findings, FloorTrials, covers, run_study, sweep }
 import ./watch { share_keeps_order }
 
 pub proof fn stronger_sway_never_relaxes(table: Table, weaker: F64, stronger: F64) {
@@ -141,7 +141,7 @@ pub proof fn stops_are_safe(study: Study, sway: Size, floor: Size) {
 }
 
 // The first harm, down to the steps of each rope's own chain. While a car waits as long as a level
-// allows, no rope with any load loses its clearance, in that level's sway or in a weaker one.
+// allows, no rope with a listed load loses its clearance, in that level's sway or in a weaker one.
 pub proof fn no_chain_catches(
   study: Study,
   sway: Size,
@@ -153,22 +153,53 @@ pub proof fn no_chain_catches(
   require weaker <= sway < study.sways.size, floor < study.floors.size
   require rope < study.ropes.size, load < study.loads.size
 
-  claim if Table.of(study) returns table and run_study(study.without_ranges()) returns findings {
+  // `Table.of` starts with the sweep, so that returns whenever it does.
+  spec exact = study.without_ranges()
+  claim if Table.of(study) returns table
+      and run_study(exact) returns findings
+      and sweep(exact) returns _ {
     rule = table.levels[sway].rules[floor]
     seconds = if rule.may_park { study.duration } else { rule.safe_wait }
-    findings.get(study, weaker, floor, rope, load) is some((_, log))
+    findings.get(exact, weaker, floor, rope, load) is some((_, log))
       and is_clear_for(seconds, log, study.sways[weaker].amplitude)
   }
 
-  if Table.of(study) returns table and run_study(study.without_ranges()) returns findings {
+  if Table.of(study) returns table
+      and run_study(exact) returns findings
+      and sweep(exact) returns own {
     rule = table.levels[sway].rules[floor]
     seconds = if rule.may_park { study.duration } else { rule.safe_wait }
-    trial = table.trials[weaker][floor][rope * study.loads.size + load]
-    prove trial.rope == rope and trial.load == load
-    prove seconds <= trial.safe_seconds
-    if findings.get(study, weaker, floor, rope, load) is some((outcome, log)) {
-      outcome_is_safe(outcome, log, study.sways[weaker].amplitude, study.without_ranges(), seconds)
-    }
+    at = rope * study.loads.size + load
+    prove seconds <= table.trials[weaker][floor][at].safe_seconds
+    prove seconds <= own[weaker][floor][at].safe_seconds
+    trial_is_safe(exact, findings, own, weaker, floor, rope, load, seconds)
+  }
+}
+
+proof fn trial_is_safe(
+  study: Study,
+  findings: Findings,
+  trials: [List<FloorTrials>],
+  sway: Size,
+  floor: Size,
+  rope: Size,
+  load: Size,
+  seconds: Int,
+) {
+  require sway < study.sways.size, floor < study.floors.size
+  require rope < study.ropes.size, load < study.loads.size
+  require covers(study, trials), findings.explain(study, trials)
+
+  spec trial = trials[sway][floor][rope * study.loads.size + load]
+
+  require 0 <= seconds <= trial.safe_seconds
+
+  claim findings.get(study, sway, floor, rope, load) is some((_, log))
+    and is_clear_for(seconds, log, study.sways[sway].amplitude)
+
+  prove trial.rope == rope and trial.load == load
+  if findings.get(study, sway, floor, rope, load) is some((outcome, log)) {
+    outcome_is_safe(outcome, log, study.sways[sway].amplitude, study, seconds)
   }
 }
 
@@ -206,9 +237,7 @@ pub proof fn no_tried_chain_catches(
     prove trial.rope == tension and trial.load == load
     prove has_trials(study, table.trials[weaker][floor], pass, found[weaker][floor])
     prove seconds <= trial.safe_seconds
-    if findings.get(tried, weaker, floor, tension, load) is some((outcome, log)) {
-      outcome_is_safe(outcome, log, study.sways[weaker].amplitude, tried, seconds)
-    }
+    trial_is_safe(tried, findings, found, weaker, floor, tension, load, seconds)
   }
 }
 

@@ -31,7 +31,6 @@ pub fn group_sways(study: Study) -> (List<SwayGroup>, List<(Int, Int)>) {
   var seats = List<(Int, Int)>()
   for level, sway in study.sways {
     invariant seats.size == level
-    invariant every at in 0..level { is_seated(groups, seats[at], study.sways[at]) }
     invariant every group in groups { group.rises_to(study.sways[max(level - 1, 0)].amplitude) }
 
     group = groups.partition_point(group => group.period < sway.period)

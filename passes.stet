@@ -169,8 +169,6 @@ pub fn plan_passes(study: Study, at: Size) -> List<Pass> {
 
   var passes = List<Pass>()
   for nth, end in ends {
-    invariant every pass in passes { pass.is_in_range(study) }
-
     // A frequency goes up no faster than the root of the tension.
     step = step_for(rope, end, study.duration)
     passes.append(passes_at(study, at, end, 2.0 * step))

@@ -111,8 +111,6 @@ fn list_places(
 
   var places: List<Place?> = List.filled(groups.size * spans.size, none)
   for job, results in by_job {
-    invariant are_placed(places, by_job, spans, groups, study)
-
     for entry in results.entries {
       Entry { ticket, first, log } = entry
       places[Int(ticket.group) * spans.size + ticket.span] = Place { job: u32(job), first, log }

@@ -1,6 +1,7 @@
+import ./cases/studies { one_sway_study }
 import ./ropesway { Table }
 import ./study { Floor, Range, Sway }
-import ./tests/samples { readme_study, small_study }
+import ./tests/samples { small_study }
 
 // Takes the safe seconds and the peak of each sway's trials at one floor, with two ropes and two
 // loads, for 40 s. Returns the sway, rope and load that each level blames.
@@ -40,7 +41,7 @@ test "a tie goes to the weakest sway, then the first rope, then the first load" 
 }
 
 test "a stronger sway is only the cause where it's the worse" {
-  var study = readme_study()
+  var study = one_sway_study()
   study.sways.push(Sway { amplitude: 0.06, period: 7.0 })
   level = Table.of(study).levels[1]
   expect level.rules[74].safe_wait == 52

@@ -1,6 +1,7 @@
+import ./cases/studies { readme_study }
 import ./chain { Chain }
 import ./tests/plain { WorstArrival }
-import ./tests/samples { readme_study, small_study }
+import ./tests/samples { small_study }
 
 test "a measured sway gets the weakest level that covers it" {
   table = Table.of(small_study())

@@ -1,7 +1,8 @@
 // Checks the worked cases that take too many steps for a test that isn't optimized.
 
-import ropesway { Floor, Level, Range, Rope, Study, Sway, Table, Tower }
+import ropesway { Range, Sway, Table }
 import ../demo/main as demo
+import ./studies { closed, floor_range, one_sway_study, undamped_study }
 
 type Unmet { expectation: Text }
 
@@ -13,36 +14,8 @@ fn check(holds: Bool, expectation: Str) {
   if not holds { fail Unmet { expectation } }
 }
 
-// README.md's example, with one sway.
-fn readme_study() -> Study {
-  compensation = Rope {
-    name: "compensation",
-    lower: :fixed(-5.0),
-    upper: :car(-1.0),
-    mass_per_metre: 2.0,
-    tension: 2500.0,
-    clearance: 0.35,
-    damping: 0.015,
-  }
-
-  Study {
-    tower: Tower { height: 310.0 },
-    floors: List.filled_by(76, floor => Floor { height: 4.0 * F64(floor) }),
-    ropes: [compensation],
-    loads: [0.0, 800.0, 1600.0],
-    sways: [Sway { amplitude: 0.05, period: 6.0 }],
-    duration: 1800,
-  }
-}
-
-fn closed(level: Level) -> List<Int> {
-  List.filled_by(level.rules.size, floor => floor).filter(floor => not level.rules[floor].may_park)
-}
-
-fn from_floor(first: Int) -> List<Int> { List.filled_by(76 - first, at => first + at) }
-
 fn narrow_resonance() {
-  var study = readme_study()
+  var study = one_sway_study()
   study.ropes[0].damping = 0.002
   for period in [5.7, 6.0, 6.15, 6.6] {
     study.sways = [Sway { amplitude: 0.005, period }]
@@ -52,25 +25,25 @@ fn narrow_resonance() {
   study.sways = [Sway { amplitude: 0.005, period: 6.0, periods: Range { low: 5.7, high: 6.6 } }]
   table = Table.of(study)
   level = table.levels[0]
-  check(closed(level) == from_floor(70), "the resonance closes floors 70 to 75")
+  check(closed(level) == floor_range(70, 75), "the resonance closes floors 70 to 75")
   check(596 <= level.rules[72].safe_wait <= 757, "the wait in it is from 596 to 757 s")
   check(1.19 < table.trials[0][72][0].peak < 1.25, "its swing is 1.22 of the clearance")
   check(level.causes[72] is some(cause) and 5.86 < cause.period < 5.90, "it's near 5.877 s")
 }
 
 fn both_ranges() {
-  var study = readme_study()
+  var study = one_sway_study()
   study.sways[0].periods = Range { low: 5.7, high: 6.3 }
   study.ropes[0].tensions = Range { low: 2250.0, high: 2750.0 }
   level = Table.of(study).levels[0]
   surely_closed = closed(level).filter(floor => floor != 33 and floor != 34)
-  check(surely_closed == from_floor(65), "both ranges together close floors 65 to 75")
+  check(surely_closed == floor_range(65, 75), "both ranges together close floors 65 to 75")
   check(level.parking[65..].all(floor => floor == 64), "a car there is sent to 64")
   check(53 <= level.rules[66].safe_wait <= 73, "the wait at floor 66 is from 53 to 73 s")
 }
 
 fn least_damping() {
-  var study = readme_study()
+  var study = one_sway_study()
   study.ropes[0].damping = 0.002
   study.sways[0].periods = Range { low: 5.4, high: 6.6 }
   study.ropes[0].tensions = Range { low: 2250.0, high: 2750.0 }
@@ -89,7 +62,7 @@ fn short_stops_in_a_storm() {
   study.sways[3].stop_time = 15
   table = Table.of(study)
   level = table.levels[3]
-  rest = from_floor(0).filter(floor => floor < 34 or floor > 43)
+  rest = floor_range(0, 75).filter(floor => floor < 34 or floor > 43)
   check(level.floors_to_avoid() == rest, "stops of 15 s avoid every floor but 34 to 43")
   check(level.parking.all(floor => floor is none), "there's still nowhere to park")
   check(table.levels[..3] == usual.levels[..3], "the weaker levels stay as they were")
@@ -97,25 +70,8 @@ fn short_stops_in_a_storm() {
 }
 
 fn no_damping() {
-  var study = readme_study()
-  study.tower = Tower { height: 350.0, shape: 2.0 }
-  study.floors = List.filled_by(85, floor => Floor { height: 4.0 * F64(floor) })
-  study.ropes = [
-    Rope {
-      ..study.ropes[0],
-      upper: :car(-2.0),
-      mass_per_metre: 1.5,
-      tension: 3490.0,
-      clearance: 0.3,
-      damping: 0.0,
-    },
-  ]
-
-  study.loads = [0.0]
-  study.sways = [Sway { amplitude: 0.115, period: 6.6 }]
   for duration in [1920, 1980] {
-    study.duration = duration
-    rule = Table.of(study).levels[0].rules[84]
+    rule = Table.of(undamped_study(duration)).levels[0].rules[84]
     check(not rule.may_park, "an undamped rope closes floor 84 in {duration} s")
     check(8 <= rule.safe_wait <= 1886, "the wait there is from 8 to 1,886 s")
   }

@@ -1,13 +1,14 @@
 // A car may arrive at any moment of the sway. cases/main.stet has the demo's cases.
 
 import math { pi }
+import ../cases/studies { readme_study }
 import ../chain { Chain }
 import ../ropesway { Study, Table }
 import ./plain { PlainRope }
-import ./samples { Case, dialed, whole_readme_study }
+import ./samples { Case, dialed }
 
 test "a wait is for the worst moment of arrival" {
-  var study = whole_readme_study()
+  var study = readme_study()
   study.sways[1].stop_time = 20
   level = Table.of(study).levels[1]
   expect level.rules[72].safe_wait == 19 and level.rules[72].avoid

@@ -1,6 +1,7 @@
 // Ropes that only just reach their shafts, and that too coarse a grid would pass as safe. Each sway
 // is the weakest, to four figures, that takes a very fine chain to its clearance in the duration.
 
+import ../cases/studies { undamped_study }
 import ../ropesway { Floor, Rope, Study, Sway, Table, Tower }
 
 // It's 1 kg/m, so its tension is the square of a wave's speed at its lower end.
@@ -94,28 +95,6 @@ test "so does one that rings nine times in five" {
     Sway { amplitude: 0.3582, period: 2.384914 },
     249,
   )
-}
-
-// This one rings three times in five sways, and is heavy enough for that to be hard to tell.
-fn undamped_study(duration: Int) -> Study {
-  rope = Rope {
-    name: "compensation",
-    lower: :fixed(-5.0),
-    upper: :car(-2.0),
-    mass_per_metre: 1.5,
-    tension: 3490.0,
-    clearance: 0.3,
-    damping: 0.0,
-  }
-
-  Study {
-    tower: Tower { height: 350.0, shape: 2.0 },
-    floors: List.filled_by(85, floor => Floor { height: 4.0 * F64(floor) }),
-    ropes: [rope],
-    loads: [0.0],
-    sways: [Sway { amplitude: 0.115, period: 6.6 }],
-    duration,
-  }
 }
 
 test "an undamped rope that reaches its shaft in the 1,887th second closes the floor" {

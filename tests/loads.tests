@@ -1,11 +1,13 @@
 // A car may carry anything from the lightest listed load to the heaviest.
 
+import ../cases/studies { closed }
+import ../demo/main as demo
 import ../ropesway { Cause, Level, Range, Rope, Study, Sway, Table, Trial }
-import ./samples { closed, shuttle_study, small_study }
+import ./samples { small_study }
 
 // The demo's hoist rope alone, in one sway.
 fn hoist_level(loads: [F64], amplitude: F64 = 0.02) -> Level {
-  study = shuttle_study()
+  study = demo.shuttle()
   sways = [Sway { amplitude, period: 6.0 }]
   Table.of(Study { ..study, ropes: [study.ropes[0]], loads, sways }).levels[0]
 }
@@ -26,7 +28,7 @@ test "a load that's heavier or lighter than any that's listed closes nothing" {
 
 test "a narrow resonance is found between closely listed loads" {
   set_time_limit(120s)
-  level = hoist_level(shuttle_study().loads, 0.01)
+  level = hoist_level(demo.shuttle().loads, 0.01)
   expect closed(level).filter(floor => floor != 5 and floor != 11) == [6, 7, 8, 9, 10]
   expect 145 <= level.rules[10].safe_wait <= 196
 }

@@ -1,7 +1,9 @@
 // What ranges do to a table. cases/main.stet has the cases that are too slow to be here.
 
+import ../cases/studies { closed, floor_range, one_sway_study }
+import ../demo/main as demo
 import ../ropesway { Invalid, Range, Rope, Study, Table }
-import ./samples { closed, readme_study, shuttle_study, small_study }
+import ./samples { small_study }
 
 fn with_periods(take study: Study, low: F64, high: F64) -> Study {
   study.sways[0].periods = Range { low, high }
@@ -13,22 +15,20 @@ fn with_tensions(take study: Study, low: F64, high: F64) -> Study {
   study
 }
 
-fn from_floor(first: Int) -> List<Int> { List.filled_by(76 - first, at => first + at) }
-
 test "a range of periods closes the floors that resonate anywhere in it" {
   set_time_limit(120s)
-  expect closed(Table.of(readme_study()).levels[0]) == from_floor(72)
+  expect closed(Table.of(one_sway_study()).levels[0]) == floor_range(72, 75)
 
-  level = Table.of(with_periods(readme_study(), 5.7, 6.3)).levels[0]
-  expect closed(level).filter(floor => floor != 67) == from_floor(68)
+  level = Table.of(with_periods(one_sway_study(), 5.7, 6.3)).levels[0]
+  expect closed(level).filter(floor => floor != 67) == floor_range(68, 75)
   expect 53 <= level.rules[68].safe_wait <= 65
   expect level.rules[65].slow and not level.rules[62].slow
 }
 
 test "so does a range of tensions" {
   set_time_limit(120s)
-  level = Table.of(with_tensions(readme_study(), 2250.0, 2750.0)).levels[0]
-  expect closed(level) == from_floor(69)
+  level = Table.of(with_tensions(one_sway_study(), 2250.0, 2750.0)).levels[0]
+  expect closed(level) == floor_range(69, 75)
   expect level.parking[69..].all(floor => floor == 68)
   expect 54 <= level.rules[70].safe_wait <= 64
 }
@@ -47,7 +47,7 @@ test "load and trailing mass add to any tension in the range" {
 
 test "a sway's range restricts its own level, and not a weaker one that's inside it" {
   set_time_limit(5m)
-  var study = shuttle_study()
+  var study = demo.shuttle()
   before = Table.of(study)
   study.sways[1].periods = Range { low: 6.0, high: 6.1 }
   table = Table.of(study)
@@ -62,27 +62,27 @@ test "a sway's range restricts its own level, and not a weaker one that's inside
 }
 
 test "a range with equal ends changes nothing" {
-  table = Table.of(with_tensions(with_periods(readme_study(), 6.0, 6.0), 2500.0, 2500.0))
-  exact = Table.of(readme_study())
+  table = Table.of(with_tensions(with_periods(one_sway_study(), 6.0, 6.0), 2500.0, 2500.0))
+  exact = Table.of(one_sway_study())
   expect table.levels == exact.levels and table.trials == exact.trials
 }
 
 test "a range that makes no sense is refused by its field" {
   (low, high) = each((6.1, 6.3), (6.3, 5.7), (F64.nan(), 6.3))
-  expect Table.of(with_periods(readme_study(), low, high)) fails Invalid {
+  expect Table.of(with_periods(one_sway_study(), low, high)) fails Invalid {
     field: "sways[0].periods",
     ..,
   }
 
   (least, greatest) = each((0.0, 2750.0), (2250.0, F64.infinity()))
-  expect Table.of(with_tensions(readme_study(), least, greatest)) fails Invalid {
+  expect Table.of(with_tensions(one_sway_study(), least, greatest)) fails Invalid {
     field: "ropes[0].tensions",
     ..,
   }
 }
 
 test "ranges that are too wide for an undamped rope are refused before anything is run" {
-  var study = with_periods(Study { ..readme_study(), duration: Size.largest() }, 5.7, 6.3)
+  var study = with_periods(Study { ..one_sway_study(), duration: Size.largest() }, 5.7, 6.3)
   study.ropes.push(Rope { ..study.ropes[0], damping: 0.0 })
   expect Table.of(study) fails Invalid { field: "ropes[1]", .. }
 }

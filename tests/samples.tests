@@ -1,6 +1,5 @@
-// Studies that several tests start from.
+// Small studies that several tests start from. cases/studies.stet has the full-sized ones.
 
-import ../controller { Level }
 import ../study { Floor, Rope, Study, Sway, Tower }
 
 pub fn hoist_rope() -> Rope {
@@ -40,50 +39,6 @@ pub fn small_study() -> Study {
     duration: 40,
     stop_time: 10,
   }
-}
-
-// README.md's example, with one sway. It closes floors 72 to 75.
-pub fn readme_study() -> Study {
-  Study {
-    tower: Tower { height: 310.0 },
-    floors: List.filled_by(76, floor => Floor { height: 4.0 * F64(floor) }),
-    ropes: [Rope { ..compensation_rope(), upper: :car(-1.0), clearance: 0.35, damping: 0.015 }],
-    loads: [0.0, 800.0, 1600.0],
-    sways: [Sway { amplitude: 0.05, period: 6.0 }],
-    duration: 1800,
-  }
-}
-
-// README.md's example, with both of its sways.
-pub fn whole_readme_study() -> Study {
-  var study = readme_study()
-  study.sways.push(Sway { amplitude: 0.1, period: 6.1 })
-  study
-}
-
-// The demo's study.
-pub fn shuttle_study() -> Study {
-  study = readme_study()
-  hoist = Rope { ..hoist_rope(), tension: 9000.0, clearance: 0.3, damping: 0.01 }
-  Study {
-    ..study,
-    ropes: [
-      hoist,
-      Rope { ..hoist, lower: :counterweight(4.0), tension: 10_000.0, load_share: 0.0 },
-      study.ropes[0],
-      Rope { ..study.ropes[0], upper: :counterweight(-1.0) },
-    ],
-    loads: [0.0, 400.0, 800.0, 1200.0, 1600.0],
-    sways: [(0.02, 6.0), (0.05, 6.05), (0.1, 6.1), (0.2, 6.2)].map(((amplitude, period)) => Sway {
-      amplitude,
-      period,
-    }),
-  }
-}
-
-// The floors that aren't offered for parking.
-pub fn closed(level: Level) -> List<Int> {
-  List.filled_by(level.rules.size, floor => floor).filter(floor => not level.rules[floor].may_park)
 }
 
 pub data Case { study: Study, rope: Rope, load: F64, sway: Sway }

@@ -1,27 +1,22 @@
 // What a sway's own stop time does to a table.
 
+import ../cases/studies { floor_range, readme_study }
 import ../ropesway { Invalid, Level, Range, Rule, Study, Sway, Table }
-import ./samples { readme_study, small_study }
+import ./samples { small_study }
 
 // README.md's first example, with a stop time or none for each of its sways.
 fn with_stops(first: Int?, second: Int?) -> Study {
-  Study {
-    ..readme_study(),
-    sways: [
-      Sway { amplitude: 0.05, period: 6.0, stop_time: first },
-      Sway { amplitude: 0.1, period: 6.1, stop_time: second },
-    ],
-  }
+  var study = readme_study()
+  (study.sways[0].stop_time, study.sways[1].stop_time) = (first, second)
+  study
 }
 
 fn avoided(table: Table) -> List<List<Int>> { table.levels.map(level => level.floors_to_avoid()) }
 
-fn from_floor(first: Int) -> List<Int> { List.filled_by(76 - first, at => first + at) }
-
 test "a sway that gives no stop time has the study's" {
   table = Table.of(with_stops(none, none))
   expect table.levels.map(level => level.stop_time) == [30, 30]
-  expect avoided(table) == [[], from_floor(70)]
+  expect avoided(table) == [[], floor_range(70, 75)]
 }
 
 test "a shorter stop opens floors for stopping, but not for parking" {
@@ -36,22 +31,22 @@ test "a shorter stop opens floors for stopping, but not for parking" {
 
 test "a wait that equals the stop time is enough, and a second less isn't" {
   expect avoided(Table.of(with_stops(none, 19))) == [[], []]
-  expect avoided(Table.of(with_stops(none, 20))) == [[], from_floor(70)]
-  expect avoided(Table.of(with_stops(none, 31))) == [[], from_floor(69)]
-  expect avoided(Table.of(with_stops(none, 32))) == [[], from_floor(68)]
+  expect avoided(Table.of(with_stops(none, 20))) == [[], floor_range(70, 75)]
+  expect avoided(Table.of(with_stops(none, 31))) == [[], floor_range(69, 75)]
+  expect avoided(Table.of(with_stops(none, 32))) == [[], floor_range(68, 75)]
 }
 
 test "a sway doesn't get a weaker one's stop time" {
   table = Table.of(with_stops(60, none))
   expect table.levels.map(level => level.stop_time) == [60, 30]
-  expect avoided(table) == [from_floor(72), from_floor(70)]
+  expect avoided(table) == [floor_range(72, 75), floor_range(70, 75)]
 }
 
 test "a wait that a weaker sway sets has to last for the stronger one's stop" {
   var study = with_stops(none, none)
   study.sways[1] = Sway { amplitude: 0.06, period: 7.0, stop_time: 60 }
   table = Table.of(study)
-  expect avoided(table) == [[], from_floor(72)]
+  expect avoided(table) == [[], floor_range(72, 75)]
 
   level = table.levels[1]
   expect level.rules[72..].map(rule => rule.safe_wait) == [56, 54, 52, 53]
@@ -62,7 +57,7 @@ test "a shorter stop doesn't reopen a floor that a weaker level avoids" {
   table = Table.of(with_stops(60, 15))
   expect table.levels[1].stop_time == 15
   expect table.levels[1].rules.all(rule => rule.safe_wait >= 15)
-  expect avoided(table) == [from_floor(72), from_floor(72)]
+  expect avoided(table) == [floor_range(72, 75), floor_range(72, 75)]
 }
 
 test "a stop time may be from 1 s to the duration" {
@@ -72,7 +67,7 @@ test "a stop time may be from 1 s to the duration" {
   }
 
   expect avoided(Table.of(with_stops(none, 1))) == [[], []]
-  expect avoided(Table.of(with_stops(none, 1800))) == [[], [31, 32] + from_floor(68)]
+  expect avoided(Table.of(with_stops(none, 1800))) == [[], [31, 32] + floor_range(68, 75)]
 }
 
 test "the study's own stop time is checked, though no sway has it" {

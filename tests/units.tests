@@ -1,11 +1,11 @@
 // Numbers that can only come from mistaken units.
 
+import ../cases/studies { readme_study }
 import ../ropesway { Range, Study, Table }
-import ./samples { whole_readme_study }
 
 // Returns why README.md's example is refused when it's changed, or none if it gets a table.
 fn refusal(change: fn(edit Study)) -> Text? {
-  var study = whole_readme_study()
+  var study = readme_study()
   change(edit study)
   _ = Table.of(study) catch e { return "{e}" }
   none

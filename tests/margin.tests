@@ -1,11 +1,33 @@
-// Checks that the margin on a clearance covers what a grid misses, at every second of a long sway.
-// A chain three times as fine stands in for the continuous rope.
+// Checks that the margin on a clearance covers what a grid misses. A chain that's three or four
+// times as fine stands in for the continuous rope.
 
-import math { tau }
-import ../chain { Chain, Grid }
 import ../study { Floor, Rope, Study, Sway, Tower }
-import ./plain { WorstArrival }
-import ./samples { between, compensation_rope }
+import ../watch { usable_share }
+import ./continuous { Peaks, natural_period, peaks_on_two_grids }
+import ./samples { Case, between, compensation_rope, dialed, small_study }
+
+test "a grid four times as fine finds the same peak swing" {
+  study = small_study()
+  case = Case { study, rope: study.ropes[each(0, 1)], load: 800.0, sway: study.sways[1] }
+  Peaks { usual, fine } = peaks_on_two_grids(case, each(0..7), 40, fineness: 4)[39]
+  expect (usual - fine).abs() <= 0.02 * fine  // Underground, both are 0.
+}
+
+fn expect_last_peak_covered(dials: [u8; 10], seconds: Int) {
+  Peaks { usual, fine } = peaks_on_two_grids(dialed(dials), 1, seconds)[seconds - 1]
+  expect usual >= usable_share * fine
+}
+
+test "the margin on a clearance covers what the grid misses, for any rope" (dials: [u8; 10]) {
+  expect_last_peak_covered(dials, 30)
+}
+
+test "it covers undamped ropes that ring, which eight segments didn't" {
+  expect_last_peak_covered([0, 0, 238, 12, 33, 0, 0, 1, 111, 84], 30)
+  expect_last_peak_covered([9, 142, 252, 55, 0, 229, 0, 100, 51, 166], 88)
+}
+
+// The rest of these tests check every second, of ropes that are hard for a grid.
 
 const clearance = 0.3
 
@@ -32,58 +54,18 @@ fn study_of(bottom: F64, top: F64, speed: F64, damping: F64) -> Study {
   }
 }
 
-// The peak after each second, on the package's grid and on the finer one.
-fn peaks_of(take study: Study, sway: Sway, duration: Int) -> List<(F64, F64)> {
+// The package chooses its grid for just this sway and duration.
+fn peaks_of(take study: Study, sway: Sway, duration: Int) -> List<Peaks> {
   study.sways = [sway]
   study.duration = duration
-  rope = study.ropes[0]
-  grid = Chain.of(study, rope, 0, 0.0, sway)?.grid else panic("an ordinary rope")
-  finer = Grid { segments: 3 * grid.segments, steps_per_second: 3 * grid.steps_per_second }
-
-  var usual = WorstArrival(study, rope, 0, 0.0, sway, grid), peaks = List<(F64, F64)>()
-  var fine = WorstArrival(study, rope, 0, 0.0, sway, finer)
-  for _ in 0..duration {
-    usual.advance_second()
-    fine.advance_second()
-    peaks.push((usual.peak, fine.peak))
-  }
-
-  peaks
+  peaks_on_two_grids(Case { study, rope: study.ropes[0], load: 0.0, sway }, 0, duration)
 }
 
 fn expect_covered(study: Study, period: F64, duration: Int, amplitude: F64 = 0.1) {
-  for at, (usual, fine) in peaks_of(study, Sway { amplitude, period }, duration) {
+  for at, peaks in peaks_of(study, Sway { amplitude, period }, duration) {
     // A chain lags in its first steps, which is harmless while the rope is far from its shaft.
-    expect usual >= 0.98 * fine or (at == 0 and fine < 0.5 * clearance)
+    expect peaks.usual >= 0.98 * peaks.fine or (at == 0 and peaks.fine < 0.5 * clearance)
   }
-}
-
-// Finds the period of a continuous rope's mode by bisection. The faster it's shaken, the more nodes
-// it has.
-fn natural_period(study: Study, mode: Int) -> F64 {
-  rope = study.ropes[0]
-  length = study.height_of(rope.upper, 0) - study.height_of(rope.lower, 0)
-  var short = 0.1, long = 60.0
-  for _ in 0..28 {
-    middle = (short + long) / 2.0
-    if has_nodes(rope.tension, length, middle, mode) { short = middle } else { long = middle }
-  }
-
-  short
-}
-
-// Follows the standing wave (T u')' = -m w^2 u up the rope, and counts where it crosses zero.
-fn has_nodes(tension: F64, length: F64, period: F64, count: Int) -> Bool {
-  dz = length / 2000.0
-  var offset = 0.0, force = 1.0, nodes = 0
-  for i in 0..2000 {
-    next = offset + dz * force / (tension + 9.80665 * dz * (F64(i) + 0.5))
-    if next * offset < 0.0 { nodes += 1 }
-    offset = next
-    force -= dz * (tau / period).powi(2) * offset
-  }
-
-  nodes >= count
 }
 
 // Runs for so many periods, with the sway's period a little to one side of a multiple of a mode's.
@@ -155,8 +137,8 @@ test "it covers any lightly damped rope near any such period" (tuning: Tuning, d
 // Where a rope passes through the ground, a chain is only held to 2% of the clearance.
 fn expect_covered_at_ground(take study: Study, shape: F64, sway: Sway) {
   study.tower.shape = shape
-  for (usual, fine) in peaks_of(study, sway, 6) {
-    expect fine - usual <= 0.02 * max(fine, clearance)
+  for peaks in peaks_of(study, sway, 6) {
+    expect peaks.fine - peaks.usual <= 0.02 * max(peaks.fine, clearance)
   }
 }
 

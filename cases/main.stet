@@ -1,8 +1,8 @@
 // Checks the worked cases that take too many steps for a test that isn't optimized.
 
-import ropesway { Range, Sway, Table }
+import ropesway { Range, Study, Sway, Table }
 import ../demo/main as demo
-import ./studies { closed, floor_range, one_sway_study, undamped_study }
+import ./studies { closed, floor_range, one_sway_study, readme_study, undamped_study }
 
 type Unmet { expectation: Text }
 
@@ -77,6 +77,40 @@ fn no_damping() {
   }
 }
 
+fn loads_for_eight_hours() {
+  var study = demo.shuttle()
+  study.ropes.truncate(1)
+  study.sways.truncate(1)
+  study.duration = 28_800
+
+  study.ropes[0].damping = 0.0
+  check(
+    refusal(study) == "ropes[0] has too little damping to cover loads so far apart in sways[0]",
+    "an undamped hoist rope's loads are refused for eight hours",
+  )
+
+  study.ropes[0].damping = 0.002
+  level = Table.of(study).levels[0]
+  check(closed(level) == floor_range(3, 13), "a damping of 0.002 closes floors 3 to 13")
+}
+
+fn refusal(study: Study) -> Text? {
+  _ = Table.of(study) catch e { return "{e}" }
+  none
+}
+
+fn nearly_a_step_at_the_ground() {
+  var study = readme_study()
+  study.tower.shape = 0.2
+  levels = Table.of(study).levels
+  check(
+    closed(levels[0]) == floor_range(30, 34) + floor_range(70, 75),
+    "with a shape of 0.2, the first level closes floors 30 to 34 and 70 to 75",
+  )
+
+  check(closed(levels[1]) == floor_range(28, 75), "the second closes floors 28 to 75")
+}
+
 fn worst_arrival() {
   levels = Table.of(demo.shuttle()).levels
   for floor in [27, 50] {
@@ -101,5 +135,7 @@ fn main() {
   least_damping()
   short_stops_in_a_storm()
   no_damping()
+  loads_for_eight_hours()
+  nearly_a_step_at_the_ground()
   worst_arrival()
 }

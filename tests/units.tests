@@ -1,7 +1,7 @@
 // Numbers that can only come from mistaken units.
 
 import ../cases/studies { readme_study }
-import ../ropesway { Range, Study, Table }
+import ../ropesway { Invalid, Range, Study, Table }
 
 // Returns why README.md's example is refused when it's changed, or none if it gets a table.
 fn refusal(change: fn(edit Study)) -> Text? {
@@ -35,6 +35,24 @@ test "so is an end of a range of periods" {
   (low, high) = each((5.7, 1.0e300), (5.7, 60.1), (0.499, 6.3), (0.057, 6.3))
   expect refusal((edit s) => { s.sways[0].periods = Range { low, high } })
     == "sways[0].periods must have ends from 0.5 to 60 s"
+}
+
+test "of several mistakes, the tower's is named first, then the rope's and then the sway's" {
+  var study = readme_study()
+  study.tower.height = 310_000.0
+  study.ropes[0].clearance = 350.0
+  study.ropes[0].damping = 1.0
+  study.sways[0].period = 6000.0
+  expect Table.of(study) fails Invalid { field: "tower.height", .. }
+
+  study.tower.height = 310.0
+  expect Table.of(study) fails Invalid { field: "ropes[0].clearance", .. }
+
+  study.ropes[0].clearance = 0.35
+  expect Table.of(study) fails Invalid { field: "ropes[0].damping", .. }
+
+  study.ropes[0].damping = 0.015
+  expect Table.of(study) fails Invalid { field: "sways[0].period", .. }
 }
 
 test "the limits themselves get a table" {

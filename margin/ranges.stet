@@ -1,16 +1,13 @@
 // Draws ropes with ranges, and looks for the worst period, tension and load in them much more
 // closely than the package does. No car may wait until a fine rope reaches its shaft there, and
-// none may be kept from waiting by one that stays under 90% of its clearance. The first argument
-// multiplies how many are drawn. With `loads` as a second, they carry several loads, and some have
-// no other range.
+// none may be kept from waiting by one that stays under 90% of its clearance.
 
-import parallel
 import random { Rng }
 import ropesway { Level, Range, Rope, Study, Sway, Table }
+import ./drawn { between, clearance, draw_case, first_catch, study_of, sways_to_catch }
 import ./fine { Case, gravity, whole }
-import ./main { between, clearance, draw_case, first_catch, study_of, sways_to_catch }
 
-table Kind     | draws: Int {
+pub table Kind | draws: Int {
   ordinary     | 200
   in_resonance | 400
   undamped     | 100
@@ -21,12 +18,13 @@ table Kind     | draws: Int {
 }
 
 // The case has the shortest period and the least tension, with no load.
-data Rough { case: Case, periods: Range, tensions: Range, loads: List<F64> = [0.0], seed: u64 }
+pub data Rough { case: Case, periods: Range, tensions: Range, loads: List<F64> = [0.0], seed: u64 }
 
 const load_share = 0.25
 
-// The loads are in any order, and may repeat. The heaviest adds up to 16% to the tension.
-fn draw_loaded(kind: Kind, edit rng: Rng) -> Rough {
+// The loads are in any order, and may repeat. The heaviest adds up to 16% to the tension. A
+// third of these ropes have no other range.
+pub fn draw_loaded(kind: Kind, edit rng: Rng) -> Rough {
   var rough = draw(kind, edit rng)
   heaviest = rough.tensions.low * between(edit rng, 0.04, 0.16) / (gravity * load_share)
   rough.loads =
@@ -36,7 +34,7 @@ fn draw_loaded(kind: Kind, edit rng: Rng) -> Rough {
   if rng.below(3) == 0 { rough.at(rough.periods.low, rough.tensions.low) } else { rough }
 }
 
-fn draw(kind: Kind, edit rng: Rng) -> Rough {
+pub fn draw(kind: Kind, edit rng: Rng) -> Rough {
   // A little over a resonance or a simple ratio, so that the ranges reach down through it.
   over = 1.0 + 0.03 * rng.float()
   mode = over * F64(1 + rng.below(4))
@@ -114,7 +112,7 @@ fn scatter(edit rng: Rng, range: Range, count: Size) -> List<F64> {
   List.filled_by(count, _ => between(edit rng, range.low, range.high))
 }
 
-fn Rough.find_fault(self) -> Text? {
+pub fn Rough.find_fault(self) -> Text? {
   (worst, swing) = @worst(1024)
   (sways, seconds) = sways_to_catch(worst, worst.peaks())
   if sways.is_empty() { return none }
@@ -161,26 +159,4 @@ fn Rough.share_at_cause(self, level: Level, seconds: Size) -> F64 {
   blamed.case.duration = seconds
   peaks = blamed.worst(256).0.peaks()
   peaks[seconds - 1] * level.amplitude / clearance
-}
-
-fn main() -> u8 {
-  args = Env.args()
-  times = args.first()?.to_int() else 1
-  has_loads = args.any(arg => arg == "loads")
-  var status: u8 = 0
-  for kind in Kind.all {
-    var rng = random.new(1)
-    cases = if has_loads {
-      List.filled_by(times * kind.draws / 2, _ => draw_loaded(kind, edit rng))
-    } else {
-      List.filled_by(times * kind.draws, _ => draw(kind, edit rng))
-    }
-
-    faults = parallel.map(cases, rough => rough.find_fault()).filter_map(it => it)
-    Console.print("{kind.name}: {faults.size} of {cases.size} ropes with ranges get a wrong table")
-    for description in faults.first_items(3) { Console.print("  {description}") }
-    if not faults.is_empty() { status = 1 }
-  }
-
-  status
 }

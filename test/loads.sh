@@ -1,3 +1,3 @@
 #!/bin/sh
 # Checks the same as ranges.sh, with any load from the lightest listed to the heaviest.
-exec sh test/ranges.sh loads
+exec sh test/margin.sh loads

@@ -6,6 +6,7 @@ import random { Rng }
 import ropesway { Level, Table }
 import ./drawn { between, clearance, draw_case, first_catch, study_of, sways_to_catch }
 import ./fine { Case, whole }
+import ./ground
 
 // A rope counts as having caught at `limit` of its clearance. One that rings for long only uses up
 // the whole margin when its crests line up just so, which few draws would find. So it gets less.
@@ -44,17 +45,8 @@ pub fn draw(kind: Kind, edit rng: Rng) -> Case {
       Case { ..case, damping, duration: whole(case.period * between(edit rng, 30.0, 400.0)) }
     }
     :from_the_ground => draw_bent(edit rng, depth: 0.0, shapes: (0.05, 2.5))
-    :through_the_ground => {
-      case = draw_bent(edit rng, depth: 0.95 * rng.float(), shapes: (0.05, 2.5))
-
-      // README.md gives a wider sway in so sharp a bend as a limit. For the same reason, about one
-      // in 30,000 of the others catches, if it's nearly all underground.
-      if case.shape < 0.6 {
-        Case { ..case, strongest: min(case.strongest, clearance) }
-      } else {
-        case
-      }
-    }
+    :through_the_ground =>
+      ground.within_limit(draw_bent(edit rng, depth: 0.95 * rng.float(), shapes: (0.05, 2.5)))
     :steep => draw_bent(edit rng, depth: 0.0, shapes: (2.5, 100.0))
   }
 }
@@ -84,10 +76,8 @@ fn draw_bent(edit rng: Rng, depth: F64, shapes: (F64, F64)) -> Case {
 }
 
 pub fn find_fault(case: Case, limit: F64) -> Text? {
-  // README.md gives a shaft that's nearly a step at the ground as a limit, at any strength of sway.
-  is_stepped = case.bottom < 0.0 and case.shape < 0.25
   peaks = case.peaks()
-  (sways, seconds) = sways_to_catch(case, peaks, if is_stepped { 1.1 } else { limit })
+  (sways, seconds) = sways_to_catch(case, peaks, limit)
   if sways.is_empty() { return none }
   table = Table.of(study_of(case, sways)) catch e { return "{case} is refused: {e}" }
   first_catch(case, table.levels, seconds) else first_short_wait(case, table.levels, peaks)

@@ -4,6 +4,7 @@
 import parallel
 import random { Rng }
 import ./exact
+import ./ground
 import ./ranges
 
 fn main() -> u8 {
@@ -14,7 +15,12 @@ fn main() -> u8 {
   for kind in exact.Kind.all {
     if not is_asked_for(kind.script) { continue }
     ropes = draw_many(times * kind.draws, (edit rng) => exact.draw(kind, edit rng))
+      .filter(rope => rope != ground.example)
     faults += report(kind.name, parallel.map(ropes, rope => exact.find_fault(rope, kind.limit)))
+  }
+
+  if is_asked_for("bends") {
+    faults += report("the known limit", [exact.find_fault(ground.example, ground.example_limit)])
   }
 
   for kind in ranges.Kind.all {

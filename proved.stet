@@ -1,8 +1,9 @@
 // Rules about a table as a controller meets it.
 
 import ./controller { Level, follows_trials, is_as_strict, lasts }
+import ./ladder { plan_passes }
 import ./outcome { Log, Outcome, is_outcome, share }
-import ./passes { Pass, plan_passes }
+import ./passes { Pass }
 import ./ropesway { Study, Table }
 import ./study { has_no_ranges, is_sound }
 import ./survey { Survey, has_passes, has_taken_in, has_trials, only_worsen }

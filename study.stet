@@ -58,8 +58,9 @@ internal fn Rope.tension_range(self) -> Range {
   @tensions else Range { low: @tension, high: @tension }
 }
 
-// Whether there's more than one period, tension or load to answer for.
-internal fn Study.is_rough(self, sway: Sway, rope: Rope) -> Bool {
+// Whether a rope has more than one period, tension or load to answer for in a sway. That takes a
+// range, or else different loads that the rope carries a share of.
+internal fn Study.has_several_settings(self, sway: Sway, rope: Rope) -> Bool {
   sway.period_range().low < sway.period_range().high
     or rope.tension_range().low < rope.tension_range().high
     or (rope.load_share > 0.0 and @loads.any(load => load != @loads[0]))

@@ -3,9 +3,11 @@
 
 part proofs/survey
 
-import ./passes { Pass, check_widths, corner_passes, is_too_wide, plan_passes, tried_share }
+import ./ladder { corner_passes, plan_passes }
+import ./passes { Pass, tried_share }
 import ./study { Invalid, Study, has_no_ranges, is_sound }
 import ./sweep { FloorTrials, Trial, covers, is_too_extreme, sweep }
+import ./widths { check_widths, is_too_wide }
 
 pub data Setting { period: F64, tension: F64 }
 
@@ -161,7 +163,7 @@ fn Survey.note(edit self, study: Study, id: TrialId, tried: Trial, setting: Sett
     and id.floor < study.floors.size
     and id.load < study.loads.size
   proved require setting.is_in_range(study, id.sway, id.rope)
-  proved require study.is_rough(study.sways[id.sway], study.ropes[id.rope])
+  proved require study.has_several_settings(study.sways[id.sway], study.ropes[id.rope])
 
   claim @follows(old self, study)
   claim allows_for(

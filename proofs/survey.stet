@@ -28,7 +28,7 @@ pub spec fn only_worsen(
         was = before[sway][floor][at]
         identical(trial, was)
           or (study.ropes.get(trial.rope) is some(rope)
-            and study.is_rough(study.sways[sway], rope)
+            and study.has_several_settings(study.sways[sway], rope)
             and trial.rope == was.rope
             and trial.safe_seconds <= was.safe_seconds
             and (identical(trial.peak, was.peak) or trial.peak > was.peak))

@@ -6,7 +6,7 @@ pub module
 import ./causes { are_causes, are_possible }
 import ./controller { decide, follows_trials, never_relaxes, sends_to_nearest }
 import ./study as inputs
-import ./survey { Survey, has_all_passes, is_beyond_reach, only_worsen }
+import ./survey { Survey, builds_on_loads, builds_on_sweep, has_all_passes, is_beyond_reach }
 import ./sweep as sweeps
 
 pub type Study = inputs.Study
@@ -38,30 +38,21 @@ pub type Table {
 // numbers of floors, ropes, loads and sways, and with how far apart its loads and the ends of its
 // ranges are.
 pub fn Table.of(study: Study) -> Table fails Invalid {
+  // Only a study that makes sense gets a table, and it does unless it can't be simulated.
   claim if succeeds { inputs.is_sound(study) }
   claim if fails { not inputs.is_sound(study) or is_beyond_reach(study) }
+
+  // There's a level for each sway, and a trial for each sway, floor, rope and load.
   claim if succeeds {
     result.levels.size == study.sways.size and sweeps.covers(study, result.trials)
   }
 
-  claim if succeeds {
-    exact = study.without_ranges()
-    sweeps.sweep(exact) returns own
-      and sweeps.run_study(exact) returns findings
-      and findings.explain(exact, own)
-      and sweeps.covers(study, own)
-      and only_worsen(study, result.trials, own)
-  }
-
-  claim if succeeds {
-    Survey.over_loads(study.without_ranges()) returns base
-      and sweeps.covers(study, base.trials)
-      and only_worsen(study, result.trials, base.trials)
-      and (identical(result.trials, base.trials) or not inputs.has_no_ranges(study))
-  }
-
+  // The trials allow for the study's own settings, for the loads between, and for the ranges.
+  claim if succeeds { builds_on_sweep(study, result.trials) }
+  claim if succeeds { builds_on_loads(study, result.trials) }
   claim if succeeds { has_all_passes(study, result.trials) }
 
+  // Each level is just what the trials call for.
   claim if succeeds {
     every sway, level in result.levels {
       identical(level.amplitude, study.sways[sway].amplitude)

@@ -1,12 +1,15 @@
-// Finds each trial's worst over the ranges and between the loads. It starts from the study's own
-// periods, tensions and loads, and each pass can only make a trial worse.
+// Finds each trial's worst over all that it answers for. That takes three stages, and each of the
+// last two can only make a trial worse:
+// 1. The sweep runs the study's own periods and tensions, with each listed load.
+// 2. Passes cover the loads between those, still without the ranges.
+// 3. More passes cover the ranges, with the loads.
 
 part proofs/survey
 
 import ./ladder { corner_passes, plan_passes }
 import ./passes { Pass, tried_share }
 import ./study { Invalid, Study, has_no_ranges, is_sound }
-import ./sweep { FloorTrials, Trial, covers, is_too_extreme, sweep }
+import ./sweep { FloorTrials, Trial, covers, is_too_extreme, run_study, sweep }
 import ./widths { check_widths, is_too_wide }
 
 pub data Setting { period: F64, tension: F64 }
@@ -21,18 +24,21 @@ pub type Settings = Map<TrialId, Setting>
 pub data Survey { trials: List<List<FloorTrials>>, settings: Settings }
 
 pub fn Survey.of(study: Study) -> Survey fails Invalid {
-  spec exact = study.without_ranges()
-  claim if succeeds { is_sound(study) and covers(study, result.trials) }
-  claim if succeeds { sweep(exact) returns own and result.builds_on(study, own) }
-
   claim if succeeds {
-    Survey.over_loads(exact) returns base
-      and result.builds_on(study, base.trials)
-      and (identical(result, base) or not has_no_ranges(study))
+    is_sound(study) and covers(study, result.trials) and are_in_range(study, result.settings)
   }
 
-  claim if succeeds { has_all_passes(study, result.trials) }
   claim if fails { not is_sound(study) or is_beyond_reach(study) }
+
+  // The trials allow for what each of the three stages found.
+  claim if succeeds { builds_on_sweep(study, result.trials) }
+  claim if succeeds { builds_on_loads(study, result.trials) }
+  claim if succeeds { has_all_passes(study, result.trials) }
+
+  // With no ranges, the second stage is the last.
+  claim if succeeds and has_no_ranges(study) {
+    Survey.over_loads(study) returns over_loads and identical(result, over_loads)
+  }
 
   study.check()
   check_widths(study)
@@ -50,9 +56,11 @@ pub fn Survey.of(study: Study) -> Survey fails Invalid {
   survey
 }
 
-// The study has no ranges.
+// The first two stages, for a study that has no ranges.
 pub fn Survey.over_loads(study: Study) -> Survey fails Invalid {
-  claim if succeeds { sweep(study) returns own and result.builds_on(study, own) }
+  claim if succeeds {
+    sweep(study) returns swept and result.builds_on(study, swept)
+  }
 
   claim if succeeds { has_all_passes(study, result.trials) }
   claim if fails {
@@ -64,6 +72,7 @@ pub fn Survey.over_loads(study: Study) -> Survey fails Invalid {
   survey
 }
 
+// Runs all of a study's passes.
 fn Survey.cover(edit self, study: Study) fails Invalid {
   proved require is_sound(study) and covers(study, @trials)
 

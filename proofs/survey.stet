@@ -2,12 +2,35 @@
 
 part of survey
 
+// The sweep's trials each come from a run of their own rope, and the table's are no better.
+pub spec fn builds_on_sweep(study: Study, table: [List<FloorTrials>]) -> Bool {
+  exact = study.without_ranges()
+  sweep(exact) returns swept
+    and run_study(exact) returns findings
+    and findings.explain(exact, swept)
+    and covers(study, swept)
+    and only_worsen(study, table, swept)
+}
+
+// The trials are no better than they'd be without the study's ranges, and the same if it has none.
+pub spec fn builds_on_loads(study: Study, table: [List<FloorTrials>]) -> Bool {
+  Survey.over_loads(study.without_ranges()) returns over_loads
+    and covers(study, over_loads.trials)
+    and only_worsen(study, table, over_loads.trials)
+    and (identical(table, over_loads.trials) or not has_no_ranges(study))
+}
+
+// The trials are no better than what any planned pass found.
+pub spec fn has_all_passes(study: Study, table: [List<FloorTrials>]) -> Bool {
+  every rope in 0..study.ropes.size { has_passes(study, table, plan_passes(study, rope)) }
+}
+
 // It has the trials that it started from, except that those with several settings may be worse.
-pub spec fn Survey.builds_on(self, study: Study, own: [List<FloorTrials>]) -> Bool {
+pub spec fn Survey.builds_on(self, study: Study, start: [List<FloorTrials>]) -> Bool {
   covers(study, @trials)
-    and covers(study, own)
+    and covers(study, start)
     and are_in_range(study, @settings)
-    and only_worsen(study, @trials, own)
+    and only_worsen(study, @trials, start)
 }
 
 spec fn Survey.follows(self, before: Survey, study: Study) -> Bool {
@@ -17,6 +40,7 @@ spec fn Survey.follows(self, before: Survey, study: Study) -> Bool {
     and (are_in_range(study, @settings) or not are_in_range(study, before.settings))
 }
 
+// Each trial is as it was before, or else it has several settings and is no better.
 pub spec fn only_worsen(
   study: Study,
   table: [List<FloorTrials>],
@@ -46,10 +70,6 @@ pub spec fn Setting.is_in_range(self, study: Study, sway: Size, rope: Size) -> B
     and rope < study.ropes.size
     and study.sways[sway].period_range().has(@period)
     and study.ropes[rope].tension_range().has(@tension)
-}
-
-pub spec fn has_all_passes(study: Study, table: [List<FloorTrials>]) -> Bool {
-  every rope in 0..study.ropes.size { has_passes(study, table, plan_passes(study, rope)) }
 }
 
 // Each of the passes was swept, and no trial is any better than what it found.

@@ -13,7 +13,7 @@ import ./passes { Pass }
 import ./ropesway { Study, Table }
 import ./study { has_no_ranges, is_sound }
 import ./survey { Survey, has_passes, has_taken_in, has_trials, only_worsen }
-import ./sweep { Findings, FloorTrials, covers, run_study, sweep }
+import ./sweep { Findings, FloorTrials, covers, run_study, sweep, trial_position }
 import ./watch { share_keeps_order }
 
 // While a car stands as long as a level allows, no rope with a listed load loses its clearance, in
@@ -42,7 +42,7 @@ pub proof fn no_chain_catches(
       and run_study(exact) returns findings
       and sweep(exact) returns swept {
     seconds = seconds_allowed(study, table.levels[sway].rules[floor])
-    at = rope * study.loads.size + load
+    at = trial_position(study, rope, load)
     prove seconds <= table.trials[weaker][floor][at].safe_seconds
     prove seconds <= swept[weaker][floor][at].safe_seconds
     trial_is_safe(exact, findings, swept, weaker, floor, rope, load, seconds)
@@ -77,7 +77,7 @@ pub proof fn no_tried_chain_catches(
       and run_study(tried) returns findings
       and sweep(tried) returns found {
     seconds = seconds_allowed(study, table.levels[sway].rules[floor])
-    trial = found[weaker][floor][tension * pass.loads.size + load]
+    trial = found[weaker][floor][trial_position(tried, tension, load)]
     prove trial.rope == tension and trial.load == load
     prove has_trials(study, table.trials[weaker][floor], pass, found[weaker][floor])
     prove seconds <= trial.safe_seconds

@@ -26,7 +26,8 @@ pub type Table {
   // A level for each of the study's sways, from the weakest.
   pub readonly levels: List<Level>,
 
-  // What the levels were decided from. `trials[sway][floor]` has a Trial for each rope and load.
+  // What the levels were decided from. `trials[sway][floor]` has a Trial for each rope and load, by
+  // rope and then by load.
   pub readonly trials: List<List<List<Trial>>>,
 }
   claim never_relaxes(@levels)

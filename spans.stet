@@ -2,6 +2,7 @@
 
 import ./chain { Span, gravity }
 import ./study { Rope, Study, is_sound }
+import ./sweep { trial_position }
 
 // Returns the distinct spans, and the position among them of each floor, rope and load's. Most
 // ropes don't carry the car's load, some don't move with the car, and those on the counterweight's
@@ -15,15 +16,15 @@ pub fn list_spans(study: Study) -> (List<Span>, List<Int>) {
   var list = SpanList {}, places = List<Int>()
   places.reserve(study.floors.size * study.ropes.size * study.loads.size)
   for floor in 0..study.floors.size {
-    invariant places.size == floor * study.ropes.size * study.loads.size
+    invariant places.size == span_position(study, floor, 0, 0)
 
     for at, rope in study.ropes {
-      invariant places.size == (floor * study.ropes.size + at) * study.loads.size
+      invariant places.size == span_position(study, floor, at, 0)
 
       empty = Span.of(study, rope, floor)
       var empty_place: Int? = none
       for nth, load in study.loads {
-        invariant places.size == (floor * study.ropes.size + at) * study.loads.size + nth
+        invariant places.size == span_position(study, floor, at, nth)
         invariant are_own_spans(study, list.spans, places)
         invariant if empty_place is some(place) { is_at(list.spans, place, empty) }
 
@@ -42,12 +43,11 @@ pub fn list_spans(study: Study) -> (List<Span>, List<Int>) {
   (list.spans, places)
 }
 
-// `places` goes by floor, then by rope and then by load.
 pub spec fn are_own_spans(study: Study, spans: [Span], places: [Int]) -> Bool {
   every floor in 0..study.floors.size {
     every at, rope in study.ropes {
       every nth, load in study.loads {
-        if places.get(position(study.ropes.size, study.loads.size, floor, at, nth)) is some(place) {
+        if places.get(span_position(study, floor, at, nth)) is some(place) {
           is_at(spans, place, Span.of(study, rope, floor).loaded(study, rope, load))
         }
       }
@@ -55,8 +55,9 @@ pub spec fn are_own_spans(study: Study, spans: [Span], places: [Int]) -> Bool {
   }
 }
 
-pub spec fn position(ropes: Int, loads: Int, floor: Int, rope: Int, load: Int) -> Int {
-  (floor * ropes + rope) * loads + load
+// They go by floor, and then as a floor's trials do.
+pub spec fn span_position(study: Study, floor: Int, rope: Int, load: Int) -> Int {
+  floor * study.ropes.size * study.loads.size + trial_position(study, rope, load)
 }
 
 proof fn no_load_changes_nothing(study: Study, rope: Rope, floor: Size, load: F64) {

@@ -9,7 +9,7 @@ part proofs/survey
 import ./ladder { corner_passes, plan_passes }
 import ./passes { Pass, tried_share }
 import ./study { Invalid, Study, has_no_ranges, is_sound }
-import ./sweep { FloorTrials, Trial, covers, is_too_extreme, run_study, sweep }
+import ./sweep { FloorTrials, Trial, covers, is_too_extreme, run_study, sweep, trial_position }
 import ./widths { check_widths, is_too_wide }
 
 pub data Setting { period: F64, tension: F64 }
@@ -176,7 +176,7 @@ fn Survey.note(edit self, study: Study, id: TrialId, tried: Trial, setting: Sett
 
   claim @follows(old self, study)
   claim allows_for(
-    @trials[id.sway][id.floor][id.rope * study.loads.size + id.load],
+    @trials[id.sway][id.floor][trial_position(study, id.rope, id.load)],
     tried.safe_seconds,
     tried.peak,
   )

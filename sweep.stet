@@ -5,7 +5,7 @@ import ./chain { Chain, Span }
 import ./groups { group_sways }
 import ./outcome { Log, Outcome, is_outcome }
 import ./runs { Outcomes, run_all }
-import ./spans { list_spans, position }
+import ./spans { list_spans, span_position }
 import ./study { Invalid, Study, is_sound }
 
 // What one rope did with one load, at one floor and strength of sway. In a table, it has the
@@ -30,6 +30,11 @@ internal fn Trial.is_worse_than(self, other: Trial, study: Study) -> Bool {
 
 // A trial for each rope and load.
 pub type FloorTrials = List<Trial>
+
+// Where a trial is among its floor's. They go by rope, and then by load.
+pub spec fn trial_position(study: Study, rope: Int, load: Int) -> Int {
+  rope * study.loads.size + load
+}
 
 // The outcomes of a study's runs, and which of them each trial has.
 pub type Findings {
@@ -95,7 +100,7 @@ fn Findings.fill_floor(self, study: Study, sway: Size, floor: Size, edit trials:
   places = @places[floor * study.ropes.size * loads..]
   trials.clear()
   for rope in 0..study.ropes.size {
-    invariant trials.size == rope * loads and are_in_order(trials, loads)
+    invariant trials.size == trial_position(study, rope, 0) and are_in_order(study, trials)
 
     for load in 0..loads {
       Outcome { safe_seconds, peak } = @outcomes.of(places[trials.size], group, rank)
@@ -156,7 +161,7 @@ pub spec fn Findings.get(
   load: Int,
 ) -> (Outcome, Log)? {
   (group, rank) = try @seats.get(sway)
-  span = try @places.get(position(study.ropes.size, study.loads.size, floor, rope, load))
+  span = try @places.get(span_position(study, floor, rope, load))
   @outcomes.get(span, group, rank)
 }
 
@@ -182,11 +187,13 @@ pub spec fn covers(study: Study, trials: [List<FloorTrials>]) -> Bool {
 }
 
 pub spec fn covers_floor(study: Study, trials: [Trial]) -> Bool {
-  trials.size == study.ropes.size * study.loads.size and are_in_order(trials, study.loads.size)
+  trials.size == study.ropes.size * study.loads.size and are_in_order(study, trials)
 }
 
-pub spec fn are_in_order(trials: [Trial], loads: Int) -> Bool {
-  every at, trial in trials { trial.load < loads and at == trial.rope * loads + trial.load }
+pub spec fn are_in_order(study: Study, trials: [Trial]) -> Bool {
+  every at, trial in trials {
+    trial.load < study.loads.size and at == trial_position(study, trial.rope, trial.load)
+  }
 }
 
 pub spec fn is_too_extreme(study: Study) -> Bool {

@@ -16,7 +16,7 @@ proof fn trial_is_safe(
   require rope < study.ropes.size, load < study.loads.size
   require covers(study, trials), findings.explain(study, trials)
 
-  spec trial = trials[sway][floor][rope * study.loads.size + load]
+  spec trial = trials[sway][floor][trial_position(study, rope, load)]
 
   require 0 <= seconds <= trial.safe_seconds
 

@@ -98,7 +98,7 @@ pub spec fn has_taken_in(
 pub spec fn has_trials(study: Study, trials: [Trial], pass: Pass, found: [Trial]) -> Bool {
   every tried in found {
     pass.loads.get(tried.load) is some(load)
-      and trials.get(pass.rope * study.loads.size + load.listed) is some(trial)
+      and trials.get(trial_position(study, pass.rope, load.listed)) is some(trial)
       and allows_for(trial, tried.safe_seconds, 0.95 * tried.peak)
   }
 }

@@ -340,16 +340,16 @@ inline fn take_step(edit points: [Point], growth: Row, sine: Row, cosine: Row) -
   require points.size >= 3
 
   // In each lane, it's exactly a plain step for each arrival, and the swing leaves out no point.
-  spec job = Job { points: old points, growth, sine, cosine }
-  claim every at in 1..points.size - 1 { job.is_done_at(at, points[at], result) }
+  spec step = Step { points: old points, growth, sine, cosine }
+  claim every at in 1..points.size - 1 { step.is_done_at(at, points[at], result) }
 
   var upright = Climb(points[1].upright, sine), leaning = Climb(points[1].leaning, cosine)
   var widest = zeros
   for at in 1..points.size - 1 {
-    invariant points.size == job.points.size and every lane in 0..lanes { widest[lane] >= 0.0 }
-    invariant upright.is_at(at, job, :upright) and leaning.is_at(at, job, :leaning)
-    invariant every above in at..points.size { identical(points[above], job.point(above)) }
-    invariant every below in 1..at { job.is_done_at(below, points[below], widest) }
+    invariant points.size == step.points.size and every lane in 0..lanes { widest[lane] >= 0.0 }
+    invariant upright.is_at(at, step, :upright) and leaning.is_at(at, step, :leaning)
+    invariant every above in at..points.size { identical(points[above], step.point(above)) }
+    invariant every below in 1..at { step.is_done_at(below, points[below], widest) }
 
     pull = loaded(points[at].pull)
     first = upright.pass(points[at].upright.velocity, pull, points[at + 1].upright.offset, growth)

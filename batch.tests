@@ -2,7 +2,7 @@ import ./beads { beads_of }
 import ./chain { Chain }
 import ./study { Rope, Study, Sway }
 import ./tests/plain { WorstArrival }
-import ./tests/samples { Case, compensation_rope, dialed, small_study }
+import ./tests/samples { Setup, compensation_rope, dialed, small_study }
 
 // As a share of the rope's peak swing so far.
 const tolerance = 0.001
@@ -47,7 +47,7 @@ test "every point follows the plain version" {
 }
 
 test "so do the points of any rope in any tower" (dials: [u8; 10]) {
-  Case { study, rope, load, sway } = dialed(dials)
+  Setup { study, rope, load, sway } = dialed(dials)
   expect_plain_motion(study, rope, 1, load, sway, 8)
 }
 

@@ -30,7 +30,7 @@ pub fn find_causes(
   proved require every floors in trials { floors.size == study.floors.size }
 
   claim result.size == trials.size
-  claim every level, causes in result { are_causes(study, trials, level, causes) }
+  claim every sway, causes in result { are_causes(study, trials, sway, causes) }
   claim if is_sound(study) and are_in_range(study, settings) {
     every causes in result { are_possible(study, causes) }
   }
@@ -45,7 +45,7 @@ pub fn find_causes(
       is_culprit(study, trials, sway - 1, floor, culprit)
     }
 
-    invariant every level, done in causes { are_causes(study, trials, level, done) }
+    invariant every weaker, done in causes { are_causes(study, trials, weaker, done) }
     invariant if is_sound(study) and are_in_range(study, settings) {
       every done in causes { are_possible(study, done) }
     }
@@ -126,22 +126,22 @@ fn describe(
   Cause { sway, rope, load, period: setting.period, tension: setting.tension }
 }
 
-// Each floor's cause names the first of the worst trials in a level's sway and the weaker ones.
+// Each floor's cause names the first of the worst trials in this sway and the weaker ones.
 pub spec fn are_causes(
   study: Study,
   trials: [List<FloorTrials>],
-  level: Int,
+  sway: Int,
   causes: [Cause?],
 ) -> Bool {
   causes.size == study.floors.size and every floor, cause in causes {
     if cause is some(named) {
-      named.sway <= level and any at, trial in trials[named.sway][floor] {
+      named.sway <= sway and any at, trial in trials[named.sway][floor] {
         trial.rope == named.rope
           and trial.load == named.load
-          and is_first_worst(study, trials, level, floor, named.sway, at)
+          and is_first_worst(study, trials, sway, floor, named.sway, at)
       }
     } else {
-      is_culprit(study, trials, level, floor, none)
+      is_culprit(study, trials, sway, floor, none)
     }
   }
 }
@@ -159,33 +159,34 @@ pub spec fn are_possible(study: Study, causes: [Cause?]) -> Bool {
 spec fn is_culprit(
   study: Study,
   trials: [List<FloorTrials>],
-  level: Int,
+  sway: Int,
   floor: Int,
   culprit: Culprit?,
 ) -> Bool {
   if culprit is some(found) {
-    return is_first_worst(study, trials, level, floor, found.sway, found.at)
+    return is_first_worst(study, trials, sway, floor, found.sway, found.at)
   }
 
-  every sway in 0..level + 1 {
-    every trial in trials[sway][floor] { not restricts(study, trial) }
+  every weaker in 0..sway + 1 {
+    every trial in trials[weaker][floor] { not restricts(study, trial) }
   }
 }
 
 spec fn is_first_worst(
   study: Study,
   trials: [List<FloorTrials>],
-  level: Int,
-  floor: Int,
   sway: Int,
+  floor: Int,
+  its_sway: Int,
   at: Int,
 ) -> Bool {
-  0 <= sway <= level
-    and trials[sway][floor].get(at) is some(worst)
+  0 <= its_sway <= sway
+    and trials[its_sway][floor].get(at) is some(worst)
     and restricts(study, worst)
-    and every other_sway in 0..level + 1 {
+    and every other_sway in 0..sway + 1 {
       every other_at, other in trials[other_sway][floor] {
-        outranks(study, worst, other, other_sway < sway or (other_sway == sway and other_at < at))
+        is_earlier = other_sway < its_sway or (other_sway == its_sway and other_at < at)
+        outranks(study, worst, other, is_earlier)
       }
     }
 }

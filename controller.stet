@@ -222,8 +222,8 @@ spec fn is_too_short_for_a_stop(
   sway: Int,
   floor: Int,
 ) -> Bool {
-  any level in 0..sway + 1 {
-    not lasts(trials, level, floor, study.sways[level].stop_time else study.stop_time)
+  any weaker in 0..sway + 1 {
+    not lasts(trials, weaker, floor, study.sways[weaker].stop_time else study.stop_time)
   }
 }
 

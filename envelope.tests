@@ -2,13 +2,13 @@ import ./beads { beads_of }
 import ./chain { Chain, Grid }
 import ./study { Rope, Study, Sway }
 import ./tests/plain { WorstArrival }
-import ./tests/samples { Case, between, compensation_rope, dialed, small_study }
+import ./tests/samples { Setup, between, compensation_rope, dialed, small_study }
 
 fn envelope_of(chains: [Chain]) -> Envelope { Envelope.of(beads_of(chains), Shaking.of(chains)) }
 
 // Checks each step of the plain version, and returns the nearest that it comes to the bound.
-fn closest_approach(case: Case, floor: Size, seconds: Int) -> F64 {
-  Case { study, rope, load, sway } = case
+fn closest_approach(setup: Setup, floor: Size, seconds: Int) -> F64 {
+  Setup { study, rope, load, sway } = setup
   chain = Chain.of(study, rope, floor, load, sway) else panic("an ordinary rope")
   envelope = envelope_of([chain])
   metres = chain.span.reach(sway.amplitude) * rope.clearance
@@ -31,8 +31,8 @@ fn closest_approach(case: Case, floor: Size, seconds: Int) -> F64 {
 test "a plain rope stays inside its envelope, and comes close to it" {
   study = small_study()
   rope = Rope { ..study.ropes[each(0, 1)], damping: 0.1 }
-  case = Case { study, rope, load: 800.0, sway: study.sways[1] }
-  expect closest_approach(case, each(0..6), 70) > 0.99
+  setup = Setup { study, rope, load: 800.0, sway: study.sways[1] }
+  expect closest_approach(setup, each(0..6), 70) > 0.99
 }
 
 test "any rope in any tower stays inside its envelope" (dials: [u8; 10]) {
@@ -42,13 +42,13 @@ test "any rope in any tower stays inside its envelope" (dials: [u8; 10]) {
 test "so does one with no damping, or with very heavy damping" {
   study = small_study()
   rope = Rope { ..compensation_rope(), damping: each(0.0, 0.3, 1.0) }
-  _ = closest_approach(Case { study, rope, load: 0.0, sway: study.sways[1] }, each(0, 3, 5), 40)
+  _ = closest_approach(Setup { study, rope, load: 0.0, sway: study.sways[1] }, each(0, 3, 5), 40)
 }
 
 test "so does any rope whose slowest mode barely rings" (dials: [u8; 10], damping: u8) {
-  var case = dialed(dials)
-  case.rope.damping = between(0.1, 1.0, damping)
-  _ = closest_approach(case, 1, 30)
+  var setup = dialed(dials)
+  setup.rope.damping = between(0.1, 1.0, damping)
+  _ = closest_approach(setup, 1, 30)
 }
 
 fn chain_at(floor: Size, damping: F64) -> Chain {
@@ -69,7 +69,7 @@ test "a longer neighbor doesn't change a chain's envelope" {
 }
 
 test "no chain's slowest mode is slower than the bound takes it to be" (dials: [u8; 10]) {
-  Case { study, rope, load, sway } = dialed(dials)
+  Setup { study, rope, load, sway } = dialed(dials)
   chain = Chain.of(study, rope, each(0, 1), load, sway) else panic("an ordinary rope")
   expect_no_slower_mode(chain)
   expect_no_slower_mode(Chain { ..chain, grid: Grid { segments: 8, steps_per_second: 1 } })

@@ -21,7 +21,7 @@ pub fn group_sways(study: Study) -> (List<SwayGroup>, List<(Int, Int)>) {
   proved require are_sound_sways(study.sways)
 
   claim result.1.size == study.sways.size
-  claim every level, sway in study.sways { is_seated(result.0, result.1[level], sway) }
+  claim every at, sway in study.sways { is_seated(result.0, result.1[at], sway) }
   claim every group in result.0 { group.rises_to(study.strongest_amplitude()) }
 
   var periods = study.sways.map(sway => sway.period)
@@ -29,9 +29,9 @@ pub fn group_sways(study: Study) -> (List<SwayGroup>, List<(Int, Int)>) {
   periods.dedup()
   var groups = periods.map(period => SwayGroup { period, amplitudes: [] })
   var seats = List<(Int, Int)>()
-  for level, sway in study.sways {
-    invariant seats.size == level
-    invariant every group in groups { group.rises_to(study.sways[max(level - 1, 0)].amplitude) }
+  for at, sway in study.sways {
+    invariant seats.size == at
+    invariant every group in groups { group.rises_to(study.sways[max(at - 1, 0)].amplitude) }
 
     group = groups.partition_point(group => group.period < sway.period)
     if groups[group].period != sway.period { panic("every period has a group") }

@@ -10,7 +10,7 @@ import ./envelope { Envelope }
 import ./groups { SwayGroup }
 import ./outcome { Log, Outcome, faded, is_outcome }
 import ./study { Study }
-import ./watch { Bound, Watch, can_watch, slack, stays_clear, still_seen, too_late }
+import ./watch { Bound, Watch, can_watch, allowed_rise, stays_clear, still_seen, too_late }
 
 // Which chain it is, by the positions of its span and of its group of sways.
 pub data Ticket { span: u32, group: u32 }
@@ -237,7 +237,8 @@ inline fn Runner.flag(self) -> u16 {
   for k in 0..lanes {
     invariant every lane in 0..k { has_bit(flagged, lane) or peak[lane] < @alarm[lane] }
 
-    is_flagged = (not (peak[k] < @alarm[k])) | (@steady[k] + F32(@extra[k]) <= slack * peak[k])
+    is_flagged =
+      (not (peak[k] < @alarm[k])) | (@steady[k] + F32(@extra[k]) <= allowed_rise * peak[k])
     flagged |= if is_flagged { u16(1) << k } else { 0 }
   }
 

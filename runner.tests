@@ -4,7 +4,7 @@
 import ./beads { Shaking, beads_of }
 import ./study { Floor, Rope, Study, Sway }
 import ./sweep { sweep }
-import ./tests/samples { Case, compensation_rope, dialed, small_study }
+import ./tests/samples { Setup, compensation_rope, dialed, small_study }
 
 // The peak after each step.
 fn peaks_alone(chain: Chain, duration: Int) -> List<F32> {
@@ -26,9 +26,9 @@ fn expect_nothing_missed(study: Study, floor: Size) {
     else panic("an ordinary rope")
   rate = chain.grid.steps_per_second
   peaks = peaks_alone(chain, study.duration)
-  for level, floors in sweep(study) {
+  for sway, floors in sweep(study) {
     trial = floors[floor][0]
-    reach = chain.span.reach(study.sways[level].amplitude)
+    reach = chain.span.reach(study.sways[sway].amplitude)
     shares = peaks.map(peak => F64(F32(F64(peak) * reach)))
     expect trial.safe_seconds == shares.count(share => share < 0.98) / rate
 
@@ -56,7 +56,7 @@ test "each wait is the steps before the clearance is lost, rounded down to secon
   seconds: u8,
 ) {
   set_time_limit(120s)
-  Case { study, rope, load, sway } = dialed(dials)
+  Setup { study, rope, load, sway } = dialed(dials)
   sways = List.filled_by(12, at => Sway { ..sway, amplitude: 0.002 * 1.7.powi(at) })
   duration = Int(seconds) / 2 + 1
   expect_nothing_missed(

@@ -4,58 +4,58 @@ import ./chain { Span, gravity }
 import ./study { Rope, Study, is_sound }
 import ./sweep { trial_position }
 
-// Returns the distinct spans, and the position among them of each floor, rope and load's. Most
-// ropes don't carry the car's load, some don't move with the car, and those on the counterweight's
-// side often mirror those on the car's.
+// Returns the distinct spans, and an id for each floor, rope and load, which is its span's index.
+// Most ropes don't carry the car's load, some don't move with the car, and those on the
+// counterweight's side often mirror those on the car's.
 pub fn list_spans(study: Study) -> (List<Span>, List<Int>) {
   proved require is_sound(study)
 
   claim result.1.size == study.floors.size * study.ropes.size * study.loads.size
   claim are_own_spans(study, result.0, result.1)
 
-  var list = SpanList {}, places = List<Int>()
-  places.reserve(study.floors.size * study.ropes.size * study.loads.size)
+  var list = SpanList {}, span_ids = List<Int>()
+  span_ids.reserve(study.floors.size * study.ropes.size * study.loads.size)
   for floor in 0..study.floors.size {
-    invariant places.size == span_position(study, floor, 0, 0)
+    invariant span_ids.size == span_position(study, floor, 0, 0)
 
     for at, rope in study.ropes {
-      invariant places.size == span_position(study, floor, at, 0)
+      invariant span_ids.size == span_position(study, floor, at, 0)
 
       empty = Span.of(study, rope, floor)
-      var empty_place: Int? = none
+      var empty_id: Int? = none
       for nth, load in study.loads {
-        invariant places.size == span_position(study, floor, at, nth)
-        invariant are_own_spans(study, list.spans, places)
-        invariant if empty_place is some(place) { is_at(list.spans, place, empty) }
+        invariant span_ids.size == span_position(study, floor, at, nth)
+        invariant are_own_spans(study, list.spans, span_ids)
+        invariant if empty_id is some(id) { is_at(list.spans, id, empty) }
 
         if rope.load_share * load > 0.0 {
-          places.push(list.add(empty.loaded(study, rope, load)))
+          span_ids.push(list.add(empty.loaded(study, rope, load)))
         } else {
           proof no_load_changes_nothing(study, rope, floor, load)
-          place = empty_place else list.share(empty)
-          places.push(place)
-          empty_place = place
+          id = empty_id else list.share(empty)
+          span_ids.push(id)
+          empty_id = id
         }
       }
     }
   }
 
-  (list.spans, places)
+  (list.spans, span_ids)
 }
 
-pub spec fn are_own_spans(study: Study, spans: [Span], places: [Int]) -> Bool {
+pub spec fn are_own_spans(study: Study, spans: [Span], span_ids: [Int]) -> Bool {
   every floor in 0..study.floors.size {
     every at, rope in study.ropes {
       every nth, load in study.loads {
-        if places.get(span_position(study, floor, at, nth)) is some(place) {
-          is_at(spans, place, Span.of(study, rope, floor).loaded(study, rope, load))
+        if span_ids.get(span_position(study, floor, at, nth)) is some(id) {
+          is_at(spans, id, Span.of(study, rope, floor).loaded(study, rope, load))
         }
       }
     }
   }
 }
 
-// They go by floor, and then as a floor's trials do.
+// Where a span's id is in their list. They go by floor, and then as a floor's trials do.
 pub spec fn span_position(study: Study, floor: Int, rope: Int, load: Int) -> Int {
   floor * study.ropes.size * study.loads.size + trial_position(study, rope, load)
 }
@@ -79,14 +79,14 @@ proof fn zero_adds_nothing(zero: F64, other: F64, mass: F64, tension: F64) {
   claim identical(tension + gravity * (zero + mass), tension + gravity * (other + mass))
 }
 
-pub spec fn is_at(spans: [Span], place: Int, span: Span) -> Bool {
-  0 <= place < spans.size and identical(spans[place], span)
+pub spec fn is_at(spans: [Span], id: Int, span: Span) -> Bool {
+  0 <= id < spans.size and identical(spans[id], span)
 }
 
 type SpanKey = [u64; 8]
 
 type SpanList { spans: List<Span> = [], shared: Map<SpanKey, Int> = Map() }
-  claim every key, place in @shared { 0 <= place < @spans.size and key == key_of(@spans[place]) }
+  claim every key, id in @shared { 0 <= id < @spans.size and key == key_of(@spans[id]) }
 
 fn SpanList.add(edit self, span: Span) -> Int {
   claim identical(@spans, old @spans + [span]) and result == (old @spans).size
@@ -95,14 +95,14 @@ fn SpanList.add(edit self, span: Span) -> Int {
   @spans.size - 1
 }
 
-// Returns the position of a span that's the same in every way, which is added if there's none.
+// Returns the id of a span that's the same in every way, which is added if there's none.
 fn SpanList.share(edit self, span: Span) -> Int {
   claim is_at(@spans, result, span)
   claim identical(@spans, old @spans) or identical(@spans, old @spans + [span])
 
-  place = @shared.get_or_insert(key_of(span), @spans.size)
-  if place == @spans.size { @spans.push(span) }
-  place
+  id = @shared.get_or_insert(key_of(span), @spans.size)
+  if id == @spans.size { @spans.push(span) }
+  id
 }
 
 fn key_of(span: Span) -> SpanKey {

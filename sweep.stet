@@ -41,7 +41,7 @@ pub type Findings {
   outcomes: Outcomes,
 
   // The span of each floor, rope and load, and each sway's group and position in it.
-  places: List<Int>,
+  span_ids: List<Int>,
   seats: List<(Int, Int)>,
 }
 
@@ -75,9 +75,9 @@ pub fn run_study(study: Study) -> Findings fails Invalid {
 
   study.check()
   (groups, seats) = group_sways(study)
-  (spans, places) = list_spans(study)
+  (spans, span_ids) = list_spans(study)
   outcomes = run_all(spans, groups, study) else fail blame_extreme(study)
-  Findings { outcomes, places, seats }
+  Findings { outcomes, span_ids, seats }
 }
 
 fn Findings.fill_floors(self, study: Study, sway: Size, edit floors: [FloorTrials]) {
@@ -97,13 +97,13 @@ fn Findings.fill_floor(self, study: Study, sway: Size, floor: Size, edit trials:
 
   (group, rank) = @seats[sway]
   loads = study.loads.size
-  places = @places[floor * study.ropes.size * loads..]
+  span_ids = @span_ids[floor * study.ropes.size * loads..]
   trials.clear()
   for rope in 0..study.ropes.size {
     invariant trials.size == trial_position(study, rope, 0) and are_in_order(study, trials)
 
     for load in 0..loads {
-      Outcome { safe_seconds, peak } = @outcomes.of(places[trials.size], group, rank)
+      Outcome { safe_seconds, peak } = @outcomes.of(span_ids[trials.size], group, rank)
       trials.push(Trial { rope, load, safe_seconds, peak })
     }
   }
@@ -161,7 +161,7 @@ pub spec fn Findings.get(
   load: Int,
 ) -> (Outcome, Log)? {
   (group, rank) = try @seats.get(sway)
-  span = try @places.get(span_position(study, floor, rope, load))
+  span = try @span_ids.get(span_position(study, floor, rope, load))
   @outcomes.get(span, group, rank)
 }
 
@@ -210,13 +210,13 @@ pub spec fn is_too_extreme(study: Study) -> Bool {
 fn blame_extreme(study: Study) -> Invalid {
   claim is_too_extreme(study)
 
-  for level, sway in study.sways {
+  for sway in 0..study.sways.size {
     for floor in 0..study.floors.size {
       for at, rope in study.ropes {
-        if study.loads.any(load => Chain.of(study, rope, floor, load, sway) is none) {
+        if study.loads.any(load => Chain.of(study, rope, floor, load, study.sways[sway]) is none) {
           return Invalid {
             field: "ropes[{at}]",
-            reason: "is too extreme to simulate at floor {floor} in sways[{level}]: check the units",
+            reason: "is too extreme to simulate at floor {floor} in sways[{sway}]: check the units",
           }
         }
       }

@@ -1,6 +1,6 @@
 import ./study { Rope, Sway }
 import ./tests/plain { WorstArrival }
-import ./tests/samples { Case, dialed, hoist_rope, small_study }
+import ./tests/samples { Setup, dialed, hoist_rope, small_study }
 
 test "each trial is what the plain version finds for its own rope, floor, load and sway" {
   expect count_cut_short(small_study()) >= 4
@@ -88,12 +88,12 @@ test "nor of another load or sway, in any mix of them" (
 // Checks every trial against the plain version, and counts those that lost their clearance.
 fn count_cut_short(study: Study) -> Int {
   var cut_short = 0
-  for level, floors in sweep(study) {
+  for sway, floors in sweep(study) {
     expect floors.size == 7
     for floor, trials in floors {
       expect trials.map(trial => (trial.rope, trial.load)) == [(0, 0), (0, 1), (1, 0), (1, 1)]
       for trial in trials {
-        expect_plain_trial(study, study.sways[level], floor, trial)
+        expect_plain_trial(study, study.sways[sway], floor, trial)
         if trial.safe_seconds < study.duration { cut_short += 1 }
       }
     }
@@ -152,14 +152,14 @@ test "the weakest sway that can't be simulated is the one that's blamed" {
 
 // Runs the plain version for the whole duration, which most chains stop long before.
 fn expect_plain_trials(study: Study, floor: Size) {
-  for level, floors in sweep(study) {
-    for trial in floors[floor] { expect_plain_trial(study, study.sways[level], floor, trial) }
+  for sway, floors in sweep(study) {
+    for trial in floors[floor] { expect_plain_trial(study, study.sways[sway], floor, trial) }
   }
 }
 
 test "stopping early misses nothing, for any rope and duration" (dials: [u8; 10], seconds: u8) {
   set_time_limit(120s)
-  Case { study, rope, load, sway } = dialed(dials)
+  Setup { study, rope, load, sway } = dialed(dials)
   sways = [1.0, 3.0].map(scale => Sway { ..sway, amplitude: scale * (sway.amplitude + 0.01) })
   duration = Int(seconds) + 1
   expect_plain_trials(
@@ -215,10 +215,10 @@ test "a study that's divided into jobs gets the same trials as each of its loads
   study = Study { ..small_study(), loads: List.filled_by(40, at => 50.0 * F64(at)), duration: 600 }
   together = sweep(study)
   for load in [0, 17, 39] {
-    for level, floors in sweep(Study { ..study, loads: [study.loads[load]] }) {
+    for sway, floors in sweep(Study { ..study, loads: [study.loads[load]] }) {
       for floor, trials in floors {
         for trial in trials {
-          expect together[level][floor][trial.rope * 40 + load] == Trial { ..trial, load }
+          expect together[sway][floor][trial.rope * 40 + load] == Trial { ..trial, load }
         }
       }
     }

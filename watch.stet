@@ -19,7 +19,7 @@ pub const usable_share = 0.98
 // A rope in resonance creeps up on its steady swing forever. So a chain may stop when its peak
 // can't grow by more than this factor, unless that could take it past its clearance or the slow
 // share.
-pub const slack: F32 = 1.00005
+pub const allowed_rise: F32 = 1.00005
 
 // A step that the clock never reaches.
 pub const too_late = Int.max_value()
@@ -101,8 +101,9 @@ pub fn Watch.new(chain: Chain, sways: SwayGroup, bound: Bound, study: Study) -> 
 // Rounding can keep a chain just short of its envelope for good. But once its ringing has died, it
 // has nothing new to do, since the worst arrival always has it at the crest of its steady swing.
 pub fn steps_to_die(bound: Bound) -> Int? {
-  // The ringing could hold one step's swing down and another's up. Half the slack is for rounding.
-  allowed = 0.25 * (slack - 1.0) * bound.steady / bound.ringing
+  // The ringing could hold one step's swing down and another's up. Half the allowed rise is for
+  // rounding.
+  allowed = 0.25 * (allowed_rise - 1.0) * bound.steady / bound.ringing
   if allowed >= 1.0 { return 0 }
   ((F64(allowed).ln() / bound.fading.ln()).abs() * F64(stretch)).ceil().to_int()
 }
@@ -213,10 +214,10 @@ fn Watch.can_stop_early(
     every rank in 0..@sways.amplitudes.size { is_decided(log, @reach(rank), @study.slow_share) }
   }
 
-  if steps < @steady_from and not (limit <= slack * peak) { return false }
+  if steps < @steady_from and not (limit <= allowed_rise * peak) { return false }
 
   // The most that the peak could yet come to.
-  ceiling = if limit < slack * peak { max(limit, peak) } else { slack * peak }
+  ceiling = if limit < allowed_rise * peak { max(limit, peak) } else { allowed_rise * peak }
   for rank in 0..@sways.amplitudes.size {
     now = share_of_clearance(peak, @reach(rank))
     most = share_of_clearance(ceiling, @reach(rank))

@@ -21,11 +21,11 @@ pub fn check_widths(study: Study) fails Invalid {
 
   for at, rope in study.ropes {
     if rope.damping >= next_to_no_damping { continue }
-    for level, sway in study.sways {
-      if find_excess(study, sway, rope) is some(excess) {
+    for sway in 0..study.sways.size {
+      if find_excess(study, study.sways[sway], rope) is some(excess) {
         fail Invalid {
           field: "ropes[{at}]",
-          reason: "has too little damping to cover {excess.wording} in sways[{level}]",
+          reason: "has too little damping to cover {excess.wording} in sways[{sway}]",
         }
       }
     }

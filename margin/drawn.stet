@@ -2,18 +2,18 @@
 
 import random { Rng }
 import ropesway { Floor, Level, Rope, Study, Sway, Tower }
-import ./fine { Case, gravity, whole }
+import ./fine { DrawnRope, gravity, whole }
 
 pub const clearance = 0.3
 
 // So many half waves of the sway fit on the rope, and a wave gains `slackness` times its first
 // speed on the way up.
-pub fn draw_case(edit rng: Rng, half_waves: (F64, F64), slackness: (F64, F64)) -> Case {
+pub fn draw_rope(edit rng: Rng, half_waves: (F64, F64), slackness: (F64, F64)) -> DrawnRope {
   period = between(edit rng, 2.0, 12.0)
   travel_time = period / 2.0 * between(edit rng, half_waves.0, half_waves.1)
   speed = gravity / 2.0 * travel_time / between(edit rng, slackness.0, slackness.1)
   bottom = between(edit rng, 0.1, 200.0)
-  Case {
+  DrawnRope {
     bottom,
     top: bottom + travel_time * (speed + gravity / 4.0 * travel_time),
     speed,
@@ -30,13 +30,13 @@ pub fn between(edit rng: Rng, low: F64, high: F64) -> F64 { low * (high / low).p
 
 // For each second in which the fine rope swings wider than before, there's a sway that takes it to
 // `limit` of its clearance just then. Returns those from the weakest, and their seconds.
-pub fn sways_to_catch(case: Case, peaks: [F64], limit: F64 = 1.0) -> (List<Sway>, List<Int>) {
+pub fn sways_to_catch(rope: DrawnRope, peaks: [F64], limit: F64 = 1.0) -> (List<Sway>, List<Int>) {
   var sways = List<Sway>(), seconds = List<Int>()
   for at, peak in peaks {
     amplitude = limit * clearance / peak
-    is_tried = amplitude * case.lean_at(case.top) <= case.strongest
+    is_tried = amplitude * rope.lean_at(rope.top) <= rope.strongest
     if is_tried and (sways.is_empty() or amplitude < sways[0].amplitude) {
-      sways.insert(0, Sway { amplitude, period: case.period })
+      sways.insert(0, Sway { amplitude, period: rope.period })
       seconds.insert(0, at + 1)
     }
   }
@@ -45,35 +45,35 @@ pub fn sways_to_catch(case: Case, peaks: [F64], limit: F64 = 1.0) -> (List<Sway>
 }
 
 // Describes the first of those that a car is allowed to wait through.
-pub fn first_catch(case: Case, levels: [Level], seconds: [Int]) -> Text? {
+pub fn first_catch(rope: DrawnRope, levels: [Level], seconds: [Int]) -> Text? {
   for at, level in levels {
     wait = level.rules[0].safe_wait
     if wait >= seconds[at] {
-      return "{case} catches by {seconds[at]} s at {level.amplitude} m, but may wait {wait} s"
+      return "{rope} catches by {seconds[at]} s at {level.amplitude} m, but may wait {wait} s"
     }
   }
 
   none
 }
 
-pub fn study_of(case: Case, sways: [Sway]) -> Study {
-  rope = Rope {
+pub fn study_of(rope: DrawnRope, sways: [Sway]) -> Study {
+  span = Rope {
     name: "drawn",
-    lower: :fixed(case.bottom),
-    upper: :fixed(case.top),
+    lower: :fixed(rope.bottom),
+    upper: :fixed(rope.top),
     mass_per_metre: 1.0,
-    tension: case.speed * case.speed,
+    tension: rope.speed * rope.speed,
     clearance,
-    damping: case.damping,
+    damping: rope.damping,
   }
 
   Study {
-    tower: Tower { height: case.tower_height(), shape: case.shape },
+    tower: Tower { height: rope.tower_height(), shape: rope.shape },
     floors: [Floor { height: 0.0 }],
-    ropes: [rope],
+    ropes: [span],
     loads: [0.0],
     sways,
-    duration: case.duration,
+    duration: rope.duration,
     stop_time: 1,
   }
 }

@@ -6,7 +6,7 @@ import math { tau }
 pub const gravity = 9.80665
 
 // `speed` is a wave's, at the rope's lower end.
-pub data Case {
+pub data DrawnRope {
   bottom: F64,
   top: F64,
   speed: F64,
@@ -19,21 +19,23 @@ pub data Case {
   strongest: F64,
 }
 
-fn Case.speed_at(self, height: F64) -> F64 {
+fn DrawnRope.speed_at(self, height: F64) -> F64 {
   (@speed * @speed + gravity * (height - @bottom)).sqrt()
 }
 
 // The tower's top is at the rope's upper end, unless that's higher than a study allows.
-pub fn Case.tower_height(self) -> F64 { min(@top, 2000.0) }
+pub fn DrawnRope.tower_height(self) -> F64 { min(@top, 2000.0) }
 
-pub fn Case.lean_at(self, height: F64) -> F64 { (max(height, 0.0) / @tower_height()).pow(@shape) }
+pub fn DrawnRope.lean_at(self, height: F64) -> F64 {
+  (max(height, 0.0) / @tower_height()).pow(@shape)
+}
 
 // A place that's `along` of the way up a segment.
 data Probe { segment: Size, along: F64, lean: F64 }
 
 // The widest swing by the end of each second, when the top of the tower sways by a metre, and the
 // car arrives at the worst moment for that second.
-pub fn Case.peaks(self) -> List<F64> {
+pub fn DrawnRope.peaks(self) -> List<F64> {
   travel_time = 2.0 * (@top - @bottom) / (@speed + @speed_at(@top))
   least_segments = max(128.0, 4.0 * @speed_at(@top) / @speed)
   least_rate = max(least_segments / travel_time, max(400.0 / @period, 50.0))
@@ -152,7 +154,7 @@ inline fn Motion.offset_at(self, probe: Probe) -> F64 {
 }
 
 // The shaft may bend within a segment at the ground, so it's probed there and ever closer above it.
-fn Case.probes(self, heights: [F64]) -> List<Probe> {
+fn DrawnRope.probes(self, heights: [F64]) -> List<Probe> {
   base = max(@bottom, 0.0)
   List.filled_by(32, nth => {
     height = if nth == 0 { base } else { base + 0.03 * (@top - base) * 0.7.powi(nth) }

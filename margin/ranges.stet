@@ -4,8 +4,8 @@
 
 import random { Rng }
 import ropesway { Level, Range, Rope, Study, Sway, Table }
-import ./drawn { between, clearance, draw_case, first_catch, study_of, sways_to_catch }
-import ./fine { Case, gravity, whole }
+import ./drawn { between, clearance, draw_rope, first_catch, study_of, sways_to_catch }
+import ./fine { DrawnRope, gravity, whole }
 
 pub table Kind | draws: Int {
   ordinary     | 200
@@ -17,57 +17,67 @@ pub table Kind | draws: Int {
   deadened     | 200
 }
 
-// The case has the shortest period and the least tension, with no load.
-pub data Rough { case: Case, periods: Range, tensions: Range, loads: List<F64> = [0.0], seed: u64 }
+// `rope` has the shortest period and the least tension, with no load.
+pub data UncertainRope {
+  rope: DrawnRope,
+  periods: Range,
+  tensions: Range,
+  loads: List<F64> = [0.0],
+  seed: u64,
+}
 
 const load_share = 0.25
 
 // The loads are in any order, and may repeat. The heaviest adds up to 16% to the tension. A
 // third of these ropes have no other range.
-pub fn draw_loaded(kind: Kind, edit rng: Rng) -> Rough {
-  var rough = draw(kind, edit rng)
-  heaviest = rough.tensions.low * between(edit rng, 0.04, 0.16) / (gravity * load_share)
-  rough.loads =
+pub fn draw_loaded(kind: Kind, edit rng: Rng) -> UncertainRope {
+  var uncertain = draw(kind, edit rng)
+  heaviest = uncertain.tensions.low * between(edit rng, 0.04, 0.16) / (gravity * load_share)
+  uncertain.loads =
     [heaviest] + List.filled_by(1 + rng.below(3), _ => { heaviest * F64(rng.below(8)) / 16.0 })
 
-  rng.shuffle(edit rough.loads)
-  if rng.below(3) == 0 { rough.at(rough.periods.low, rough.tensions.low) } else { rough }
+  rng.shuffle(edit uncertain.loads)
+  if rng.below(3) == 0 {
+    uncertain.at(uncertain.periods.low, uncertain.tensions.low)
+  } else {
+    uncertain
+  }
 }
 
-pub fn draw(kind: Kind, edit rng: Rng) -> Rough {
+pub fn draw(kind: Kind, edit rng: Rng) -> UncertainRope {
   // A little over a resonance or a simple ratio, so that the ranges reach down through it.
   over = 1.0 + 0.03 * rng.float()
   mode = over * F64(1 + rng.below(4))
   ratio = mode / F64(2 + rng.below(6))
-  var case = match kind {
-    :ordinary | :deadened => draw_case(edit rng, half_waves: (0.05, 5.0), slackness: (0.005, 3.0))
+  var rope = match kind {
+    :ordinary | :deadened => draw_rope(edit rng, half_waves: (0.05, 5.0), slackness: (0.005, 3.0))
     :in_resonance | :undamped =>
-      draw_case(edit rng, half_waves: (mode, mode), slackness: (0.005, 1.5))
-    :slack => draw_case(edit rng, half_waves: (0.7, 4.0), slackness: (3.0, 30.0))
-    :in_step => draw_case(edit rng, half_waves: (ratio, ratio), slackness: (0.002, 0.3))
-    :long => draw_case(edit rng, half_waves: (5.0, 15.0), slackness: (0.005, 3.0))
+      draw_rope(edit rng, half_waves: (mode, mode), slackness: (0.005, 1.5))
+    :slack => draw_rope(edit rng, half_waves: (0.7, 4.0), slackness: (3.0, 30.0))
+    :in_step => draw_rope(edit rng, half_waves: (ratio, ratio), slackness: (0.002, 0.3))
+    :long => draw_rope(edit rng, half_waves: (5.0, 15.0), slackness: (0.005, 3.0))
   }
 
-  case.duration = whole(case.period * between(edit rng, 3.0, 150.0))
-  if kind == :undamped { case.damping = 0.0 }
-  if kind == :deadened { case.damping = between(edit rng, 0.02, 0.2) }
+  rope.duration = whole(rope.period * between(edit rng, 3.0, 150.0))
+  if kind == :undamped { rope.damping = 0.0 }
+  if kind == :deadened { rope.damping = between(edit rng, 0.02, 0.2) }
 
   // A third have only a range of periods, and a third only one of tensions.
   which = rng.below(3)
   longer = if which == 0 { 1.0 } else { 1.0 + between(edit rng, 0.01, 0.08) }
   tauter = if which == 1 { 1.0 } else { 1.0 + between(edit rng, 0.02, 0.16) }
-  tension = case.speed * case.speed
-  Rough {
-    case,
-    periods: Range { low: case.period, high: longer * case.period },
+  tension = rope.speed * rope.speed
+  UncertainRope {
+    rope,
+    periods: Range { low: rope.period, high: longer * rope.period },
     tensions: Range { low: tension, high: tauter * tension },
     seed: u64(rng.below(1 << 32)),
   }
 }
 
 // Only its load is still uncertain.
-fn Rough.at(self, period: F64, tension: F64) -> Rough {
-  Rough {
+fn UncertainRope.at(self, period: F64, tension: F64) -> UncertainRope {
+  UncertainRope {
     ..self,
     periods: Range { low: period, high: period },
     tensions: Range { low: tension, high: tension },
@@ -76,7 +86,7 @@ fn Rough.at(self, period: F64, tension: F64) -> Rough {
 
 // The worst of so many settings, in a study that has no ranges and one load, and its peak for each
 // metre of sway. A load is just more tension.
-fn Rough.worst(self, settings: Size) -> (Case, F64) {
+fn UncertainRope.worst(self, settings: Size) -> (DrawnRope, F64) {
   weights = @loads.map(load => gravity * load_share * load).sorted_by(weight => weight)
   loaded = Range {
     low: @tensions.low + weights[0],
@@ -87,18 +97,18 @@ fn Rough.worst(self, settings: Size) -> (Case, F64) {
   periods = scatter(edit rng, @periods, if loaded.low == loaded.high { settings } else { 32 })
   tensions = scatter(edit rng, loaded, settings / periods.size)
 
-  var study = study_of(@case, List.filled_by(periods.size, at => {
+  var study = study_of(@rope, List.filled_by(periods.size, at => {
     Sway { amplitude: 1.0e-6 * F64(at + 1), period: periods[at] }
   }))
 
   study.ropes = tensions.map(tension => Rope { ..study.ropes[0], tension })
 
-  var worst = @case, widest = 0.0
+  var worst = @rope, widest = 0.0
   for at, floors in (Table.of(study) catch e { panic("{e}") }).trials {
     for trial in floors[0] {
       swing = trial.peak / study.sways[at].amplitude
       if swing > widest {
-        worst = Case { ..@case, period: periods[at], speed: tensions[trial.rope].sqrt() }
+        worst = DrawnRope { ..@rope, period: periods[at], speed: tensions[trial.rope].sqrt() }
         widest = swing
       }
     }
@@ -112,15 +122,15 @@ fn scatter(edit rng: Rng, range: Range, count: Size) -> List<F64> {
   List.filled_by(count, _ => between(edit rng, range.low, range.high))
 }
 
-pub fn Rough.find_fault(self) -> Text? {
+pub fn UncertainRope.find_fault(self) -> Text? {
   (worst, swing) = @worst(1024)
   (sways, seconds) = sways_to_catch(worst, worst.peaks())
   if sways.is_empty() { return none }
 
   // In the first sway, the widest swing is about half of the clearance.
   amplitudes = [sways[0].amplitude / 2.0] + sways.map(sway => sway.amplitude)
-  var study = study_of(@case, amplitudes.map(amplitude => {
-    Sway { amplitude, period: @case.period, periods: @periods }
+  var study = study_of(@rope, amplitudes.map(amplitude => {
+    Sway { amplitude, period: @rope.period, periods: @periods }
   }))
 
   study.ropes[0].tensions = @tensions
@@ -138,7 +148,7 @@ pub fn Rough.find_fault(self) -> Text? {
     return "{self} swings {missed} times as wide between the settings"
   }
 
-  widest = max(0.5, @share_at_cause(table.levels[0], @case.duration))
+  widest = max(0.5, @share_at_cause(table.levels[0], @rope.duration))
   if not (0.9 * widest < peak < 1.1 * widest) { return "{self} swings {widest}, and not {peak}" }
 
   for level in [table.levels[1], table.levels[table.levels.size - 1]] {
@@ -153,10 +163,10 @@ pub fn Rough.find_fault(self) -> Text? {
 
 // The share of its clearance that a fine rope swings through, at the period and tension that a
 // level blames, and with the worst load there.
-fn Rough.share_at_cause(self, level: Level, seconds: Size) -> F64 {
+fn UncertainRope.share_at_cause(self, level: Level, seconds: Size) -> F64 {
   cause = level.causes[0] else panic("the floor is slow")
   var blamed = @at(cause.period, cause.tension)
-  blamed.case.duration = seconds
+  blamed.rope.duration = seconds
   peaks = blamed.worst(256).0.peaks()
   peaks[seconds - 1] * level.amplitude / clearance
 }

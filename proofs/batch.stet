@@ -22,31 +22,31 @@ spec fn leap(
 }
 
 // A step that's about to be taken.
-spec data Job { points: List<Point>, growth: Row, sine: Row, cosine: Row }
+spec data Step { points: List<Point>, growth: Row, sine: Row, cosine: Row }
 
-spec fn Job.point(self, at: Int) -> Point { @points.get(at) else Point {} }
+spec fn Step.point(self, at: Int) -> Point { @points.get(at) else Point {} }
 
-spec fn Job.drive(self, arrival: Arrival) -> Row {
+spec fn Step.drive(self, arrival: Arrival) -> Row {
   if arrival == :upright { @sine } else { @cosine }
 }
 
-spec fn Job.before(self, arrival: Arrival, lane: Lane, at: Int) -> Spot {
+spec fn Step.before(self, arrival: Arrival, lane: Lane, at: Int) -> Spot {
   motion = @point(at).motion(arrival)
   Spot { offset: motion.offset[lane], velocity: motion.velocity[lane] }
 }
 
 // The lower end stays at zero, so the lowest gap is just an offset.
-spec fn Job.gap_below(self, arrival: Arrival, lane: Lane, at: Int) -> F32 {
+spec fn Step.gap_below(self, arrival: Arrival, lane: Lane, at: Int) -> F32 {
   offset = @before(arrival, lane, at).offset
   if at == 1 { offset } else { offset - @before(arrival, lane, at - 1).offset }
 }
 
-spec fn Job.after(self, arrival: Arrival, lane: Lane, at: Int) -> Spot {
+spec fn Step.after(self, arrival: Arrival, lane: Lane, at: Int) -> Spot {
   (below, above) = (@gap_below(arrival, lane, at), @gap_below(arrival, lane, at + 1))
   leap(@before(arrival, lane, at), below, above, @point(at).pull, lane, @drive(arrival), @growth)
 }
 
-spec fn Job.is_done_at(self, at: Int, point: Point, widest: Row) -> Bool {
+spec fn Step.is_done_at(self, at: Int, point: Point, widest: Row) -> Bool {
   every lane in 0..lanes {
     is_spot(point.upright, lane, @after(:upright, lane, at))
       and is_spot(point.leaning, lane, @after(:leaning, lane, at))
@@ -64,9 +64,9 @@ spec fn is_within(upright: Motion, leaning: Motion, lane: Lane, widest: Row) -> 
   widest[lane] >= 0.0 and not (first.mul_add(first, second * second) > widest[lane])
 }
 
-spec fn Climb.is_at(self, at: Int, job: Job, arrival: Arrival) -> Bool {
-  identical(@drive, job.drive(arrival)) and every lane in 0..lanes {
-    identical(@offset[lane], job.before(arrival, lane, at).offset)
-      and identical(@gap_below[lane], job.gap_below(arrival, lane, at))
+spec fn Climb.is_at(self, at: Int, step: Step, arrival: Arrival) -> Bool {
+  identical(@drive, step.drive(arrival)) and every lane in 0..lanes {
+    identical(@offset[lane], step.before(arrival, lane, at).offset)
+      and identical(@gap_below[lane], step.gap_below(arrival, lane, at))
   }
 }

@@ -5,7 +5,7 @@ import ../cases/studies { readme_study }
 import ../chain { Chain }
 import ../ropesway { Study, Table }
 import ./plain { PlainRope }
-import ./samples { Case, dialed }
+import ./samples { Setup, dialed }
 
 test "a wait is for the worst moment of arrival" {
   var study = readme_study()
@@ -17,7 +17,7 @@ test "a wait is for the worst moment of arrival" {
 
 test "a trial has the worst of many arrivals, for any rope" (dials: [u8; 10]) {
   set_time_limit(120s)
-  Case { study, rope, load, sway } = dialed(dials)
+  Setup { study, rope, load, sway } = dialed(dials)
   alone = Study { ..study, ropes: [rope], loads: [load], sways: [sway], duration: 10 }
   trial = Table.of(alone).trials[0][1][0]
   grid = Chain.of(alone, rope, 1, load, sway)?.grid else panic("an ordinary rope")

@@ -4,14 +4,19 @@ import math { tau }
 import ../chain { Chain, Grid }
 import ../study { Study }
 import ./plain { WorstArrival }
-import ./samples { Case }
+import ./samples { Setup }
 
 // The plain version's peak swing, on the grid that the package chooses and on a finer one.
 pub data Peaks { usual: F64, fine: F64 }
 
 // Returns the peaks after each second. The finer grid has `fineness` times the segments and steps.
-pub fn peaks_on_two_grids(case: Case, floor: Size, seconds: Int, fineness: Int = 3) -> List<Peaks> {
-  Case { study, rope, load, sway } = case
+pub fn peaks_on_two_grids(
+  setup: Setup,
+  floor: Size,
+  seconds: Int,
+  fineness: Int = 3,
+) -> List<Peaks> {
+  Setup { study, rope, load, sway } = setup
   grid = Chain.of(study, rope, floor, load, sway)?.grid else panic("an ordinary rope")
   finer = Grid {
     segments: fineness * grid.segments,

@@ -4,12 +4,12 @@
 import ../study { Floor, Rope, Study, Sway, Tower }
 import ../watch { usable_share }
 import ./continuous { Peaks, natural_period, peaks_on_two_grids }
-import ./samples { Case, between, compensation_rope, dialed, small_study }
+import ./samples { Setup, between, compensation_rope, dialed, small_study }
 
 test "a grid four times as fine finds the same peak swing" {
   study = small_study()
-  case = Case { study, rope: study.ropes[each(0, 1)], load: 800.0, sway: study.sways[1] }
-  Peaks { usual, fine } = peaks_on_two_grids(case, each(0..7), 40, fineness: 4)[39]
+  setup = Setup { study, rope: study.ropes[each(0, 1)], load: 800.0, sway: study.sways[1] }
+  Peaks { usual, fine } = peaks_on_two_grids(setup, each(0..7), 40, fineness: 4)[39]
   expect (usual - fine).abs() <= 0.02 * fine  // Underground, both are 0.
 }
 
@@ -58,7 +58,7 @@ fn study_of(bottom: F64, top: F64, speed: F64, damping: F64) -> Study {
 fn peaks_of(take study: Study, sway: Sway, duration: Int) -> List<Peaks> {
   study.sways = [sway]
   study.duration = duration
-  peaks_on_two_grids(Case { study, rope: study.ropes[0], load: 0.0, sway }, 0, duration)
+  peaks_on_two_grids(Setup { study, rope: study.ropes[0], load: 0.0, sway }, 0, duration)
 }
 
 fn expect_covered(study: Study, period: F64, duration: Int, amplitude: F64 = 0.1) {

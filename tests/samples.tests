@@ -41,10 +41,11 @@ pub fn small_study() -> Study {
   }
 }
 
-pub data Case { study: Study, rope: Rope, load: F64, sway: Sway }
+// One rope, with the load and the sway that it's tried in.
+pub data Setup { study: Study, rope: Rope, load: F64, sway: Sway }
 
 // A rope with the car at floor 1, whose numbers are each set by a dial.
-pub fn dialed(dials: [u8; 10]) -> Case {
+pub fn dialed(dials: [u8; 10]) -> Setup {
   study = Study {
     ..small_study(),
     tower: Tower { height: between(100.0, 600.0, dials[0]), shape: between(1.0, 2.5, dials[1]) },
@@ -60,7 +61,7 @@ pub fn dialed(dials: [u8; 10]) -> Case {
   }
 
   sway = Sway { amplitude: between(0.0, 2.0, dials[7]), period: between(3.0, 12.0, dials[8]) }
-  Case { study, rope, load: between(0.0, 3000.0, dials[9]), sway }
+  Setup { study, rope, load: between(0.0, 3000.0, dials[9]), sway }
 }
 
 pub fn between(low: F64, high: F64, dial: u8) -> F64 { low + (high - low) * F64(dial) / 255.0 }

@@ -92,6 +92,8 @@ test "a rope's motion doesn't depend on its lane, its neighbors or what ran befo
 
 test "rounding doesn't put a rope out of tune over thousands of periods" {
   set_time_limit(120s)
+
+  // No study may have so short a period. It's here to fit over 2,000 of them into a short run.
   rope = Rope { ..compensation_rope(), damping: 0.0, tension: each(2500.0, 2600.0, 2700.0) }
   expect_plain_motion(small_study(), rope, 6, 0.0, Sway { amplitude: 0.1, period: 0.23 }, 500)
 }

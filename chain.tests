@@ -43,6 +43,7 @@ fn rate_of(damping: F64, period: F64, duration: Int) -> Int? {
 }
 
 test "a wave never crosses a whole segment in one step" (millis: u16, period_tenths: u8) {
+  // A grid is chosen for any period, so these go below the least that a study may have.
   travel_time = F64(Int(millis) + 1) / 1000.0
   period = F64(Int(period_tenths) + 1) / 10.0
   grid = choose_grid(travel_time, period) else panic("these are all within the limits")

@@ -39,6 +39,8 @@ test "any rope in any tower stays inside its envelope" (dials: [u8; 10]) {
   _ = closest_approach(dialed(dials), 1, 30)
 }
 
+// No study may have a damping over 0.2. But that's at the sway's frequency, and it weighs more on a
+// slower mode. So a damping of up to 1 does to these short ropes what 0.2 does to far longer ones.
 test "so does one with no damping, or with very heavy damping" {
   study = small_study()
   rope = Rope { ..compensation_rope(), damping: each(0.0, 0.3, 1.0) }
@@ -58,6 +60,7 @@ fn chain_at(floor: Size, damping: F64) -> Chain {
 }
 
 test "a rope that's damped too heavily to ring has no bound" {
+  // As above, a damping of 1 stands for 0.2 in a longer rope.
   envelope = envelope_of([chain_at(0, 1.0), chain_at(5, 1.0)])
   expect envelope.steady[0] == F32.infinity() and envelope.steady[1].is_finite()
 }

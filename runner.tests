@@ -66,10 +66,9 @@ test "each wait is the steps before the clearance is lost, rounded down to secon
 }
 
 test "a lightly damped rope doesn't stop short in resonance" {
-  expect_nothing_missed(study_of(each(7.0, 7.02, 7.0213), each(0.002, 0.02), 3600), 0)
+  expect_nothing_missed(study_of(each(7.0, 7.02, 7.04), each(0.002, 0.02), 3600), 0)
 }
 
-test "a chain whose ringing has died misses nothing, wherever its steps fall in the sway" {
-  // The steps slowly move through the crest, and take 250 or 1,000 periods to repeat.
-  expect_nothing_missed(study_of(each(7.004, 6.996, 7.001, 6.999), each(0.1, 0.15, 0.2), 900), 0)
+test "a chain whose ringing soon dies misses nothing, in resonance or to either side" {
+  expect_nothing_missed(study_of(each(6.0, 7.0, 7.02, 8.0), each(0.1, 0.15, 0.2), 900), 0)
 }

@@ -1,12 +1,14 @@
 // What a ride control engineer supplies, and the checks on it.
 //
 // Lengths are in metres, masses in kilograms, forces in newtons and times in seconds. Heights are
-// measured from the ground, so a basement's is negative.
+// measured from the ground, so a basement's is negative. The limits on a tower's height, a period,
+// a clearance and a damping are there to catch mistaken units, and a value at a limit is accepted.
 
 pub data Study {
   tower: Tower,
 
-  // From the lowest to the highest. A floor's number is its position here.
+  // From the lowest to the highest, at least 1 mm apart. A floor's number is its position here.
+  // Include both ends of the travel, since the counterweight and the trailing mass go by them.
   floors: List<Floor>,
   ropes: List<Rope>,
 
@@ -21,16 +23,22 @@ pub data Study {
   duration: Int,
 
   // How many seconds an ordinary stop takes, in a sway that doesn't give its own. A floor that
-  // isn't safe for that long is avoided.
+  // isn't safe for that long is avoided. It's from 1 to the duration.
   stop_time: Int = 30,
 
   // Cars slow down at a floor where a rope swings through more than this share of its clearance.
+  // It's above 0, and at most 1.
   slow_share: F64 = 0.5,
 }
 
-// At height z, the tower moves (z / height) ^ shape times as far as its top does. A shape of 1 is a
-// straight lean, and 2 is a bend. It doesn't move below the ground.
-pub data Tower { height: F64, shape: F64 = 1.5 }
+pub data Tower {
+  // At most 2,000 m.
+  height: F64,
+
+  // At height z, the tower moves (z / height) ^ shape times as far as its top does. A shape of 1 is
+  // a straight lean, and 2 is a bend. It doesn't move below the ground.
+  shape: F64 = 1.5,
+}
 
 // A car position. One in an express zone, which has no doors, doesn't allow parking.
 pub data Floor { height: F64, allows_parking: Bool = true }
@@ -38,12 +46,16 @@ pub data Floor { height: F64, allows_parking: Bool = true }
 // The top of the tower moves `amplitude` to each side, and back again every `period`.
 pub data Sway {
   amplitude: F64,
+
+  // From 0.5 to 60 s.
   period: F64,
 
-  // The shortest and longest that the period may be, if it's only known roughly.
+  // The shortest and longest that the period may be, if it's only known roughly. They have the
+  // same limits, and `period` has to lie between them.
   periods: Range? = none,
 
-  // How many seconds a stop takes in this sway, if that isn't the study's stop time.
+  // How many seconds a stop takes in this sway, if that isn't the study's stop time. It's from 1
+  // to the duration.
   stop_time: Int? = none,
 }
 
@@ -83,7 +95,8 @@ pub data Rope {
   // The tension at the lower end, when that end is at its lowest and the car is empty.
   tension: F64,
 
-  // The least and greatest that it may be, if it's only known roughly.
+  // The least and greatest that it may be, if it's only known roughly. `tension` has to lie
+  // between them.
   tensions: Range? = none,
 
   // The share of the car's load that this rope carries, such as 1/8 for one of eight hoist ropes.
@@ -93,10 +106,10 @@ pub data Rope {
   // that's its share of the compensation ropes and cables that hang below the car.
   trailing_mass_per_metre: F64 = 0.0,
 
-  // How far the rope can move sideways in its shaft before it catches on something.
+  // How far the rope can move sideways in its shaft before it catches on something. At most 5 m.
   clearance: F64,
 
-  // The rope's damping ratio at the frequency of the sway, such as 0.01 for 1%.
+  // The rope's damping ratio at the frequency of the sway, such as 0.01 for 1%. At most 0.2.
   damping: F64,
 }
 

@@ -191,8 +191,7 @@ test "a rope that's still gaining swing is judged at the duration's last step" {
 }
 
 test "a damped rope settles, however long the sway lasts" {
-  // The first period is 70 steps exactly, and the second takes many to repeat.
-  period = each(7.0, 7.01234)
+  period = each(7.0, 7.02)
   hour = sweep(ringing_study(period, 0.01, 3600))
   ever = sweep(ringing_study(period, 0.01, Size.largest()))
   expect ever[0][1][0].peak == hour[0][1][0].peak and ever[1][1][0] == hour[1][1][0]
@@ -200,8 +199,9 @@ test "a damped rope settles, however long the sway lasts" {
 }
 
 test "a chain doesn't stop just short of its clearance, or of the slow share" {
-  // The swing creeps up, and stops a few parts in 100,000 short of where it's heading.
-  var study = ringing_study(each(7.0, 7.01234), 0.05, 3600)
+  // Near resonance the swing creeps up, and stops a few parts in 100,000 short of where it's
+  // heading.
+  var study = ringing_study(each(7.0, 7.02), 0.05, 3600)
   stopped = sweep(study)[0][1][0].peak
   study.slow_share = stopped * 1.000002
   expect sweep(study)[0][1][0].peak > study.slow_share

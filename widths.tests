@@ -20,6 +20,7 @@ test "with next to no damping, a range may take a thousand steps" {
 }
 
 test "no range is too wide for a damping of 0.002, and no duration too long without ranges" {
+  // A hundred times the period is beyond the limits on units, so it's wider than any study's range.
   expect blamed(0.002, Size.largest(), each(1.1 / 0.9, 100.0), each(1.1 / 0.9, 100.0)) is none
   expect blamed(0.0, Size.largest(), 1.0, 1.0) is none
 }

@@ -22,7 +22,7 @@ test "the margin on a clearance covers what the grid misses, for any rope" (dial
   expect_last_peak_covered(dials, 30)
 }
 
-test "it covers undamped ropes that ring, which eight segments didn't" {
+test "it covers undamped ropes that ring, which need more than eight segments" {
   expect_last_peak_covered([0, 0, 238, 12, 33, 0, 0, 1, 111, 84], 30)
   expect_last_peak_covered([9, 142, 252, 55, 0, 229, 0, 100, 51, 166], 88)
 }
@@ -107,6 +107,9 @@ test "it covers a rope that rings three times in two sways" {
 
 test "it covers a rope that has almost no tension at its lower end" {
   expect_covered(study_of(135.0, 172.0, each(0.2, 0.5), each(0.01, 0.2)), each(8.96, 7.0), 100)
+
+  // No study may have a damping of 1. It shows that damping doesn't cure the lowest segment's
+  // error.
   expect_covered(study_of(96.0, 111.0, 0.06, 1.0), 11.76, 20)
 }
 
@@ -125,6 +128,8 @@ table Tuning   | mode: Int | multiple: F64 {
 
 type Dials = [u8; 5]
 
+// The tautest of these ropes resonate at under 0.5 s, which no study may have. The grid is chosen
+// in the same way there.
 test "it covers any lightly damped rope near any such period" (tuning: Tuning, dials: Dials) {
   set_time_limit(120s)
   bottom = between(0.0, 200.0, dials[0])

@@ -29,7 +29,9 @@ fn peak_swing(study: Study, period: F64, seconds: Int, arrival: F64 = 0.0) -> F6
   plain.peak
 }
 
-// With this tension the rope's weight hardly counts, and a wave takes 0.1 s from end to end.
+// With this tension the rope's weight hardly counts, as the textbook's answers assume. A wave then
+// takes 0.1 s from end to end, so it resonates at 0.2 s and under. No study may have such a period,
+// but the motion only depends on how the period compares with that time.
 const taut = 1.8e7
 
 test "a taut rope in resonance settles at the textbook swing" {
@@ -51,6 +53,7 @@ test "a rope that's far from resonance just bows" {
     (flung + sag) * 0.1.powi(2)
   })
 
+  // No study may have a damping of 1. It's here to stop the ringing at once, and leave the bow.
   expected = bows.max() else panic("there are 100")
   expect (peak_swing(study_of(taut, 1.0), 20.0, 10) / expected - 1.0).abs() < 0.02
 

@@ -11,9 +11,6 @@
 
 ## Other rules
 - Even `slow` goes by how far a rope swings while the car stands still, so the table says where to slow down, and not to what speed.
-- "Parked" means for the study's `duration`. A rope with little damping can go on gaining swing for many minutes, so the duration has no default, and should cover the storm.
-- Swing that a rope brings from another floor isn't counted, so waiting times can't be chained from one restricted floor to the next.
-- The tower sways in one direction, in one mode. A tower with two axes needs a study for each, and the stricter of the two answers.
 - Over ranges and between loads, a trial's swing is within a tenth of the true widest.
 - A range has to contain its sway's own period or its rope's own tension, and its ends have to be finite and above 0. If they're equal, it's the same as no range.
 - Sways whose ranges overlap share the periods that are tried. So changing one's range can move another's peaks by a percent or so, and with them a wait, unless that one has no range to cover.

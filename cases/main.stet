@@ -111,6 +111,14 @@ fn nearly_a_step_at_the_ground() {
   check(closed(levels[1]) == floor_range(28, 75), "the second closes floors 28 to 75")
 }
 
+fn unlisted_ground_floor() {
+  var study = demo.shuttle()
+  check(Table.of(study).levels[2].rules[57].safe_wait == 12, "at 0.1 m, the wait at 228 m is 12 s")
+
+  study.floors.remove(0)
+  check(Table.of(study).levels[2].rules[56].may_park, "without the ground floor, it's for parking")
+}
+
 fn worst_arrival() {
   levels = Table.of(demo.shuttle()).levels
   for floor in [27, 50] {
@@ -137,5 +145,6 @@ fn main() {
   no_damping()
   loads_for_eight_hours()
   nearly_a_step_at_the_ground()
+  unlisted_ground_floor()
   worst_arrival()
 }

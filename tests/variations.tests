@@ -58,3 +58,13 @@ test "a rope that's all in the basements isn't shaken" {
 
   expect table.levels.map(closed) == [floor_range(72, 76), [31, 32] + floor_range(69, 78)]
 }
+
+test "a level that's found by amplitude alone doesn't answer for a period that wasn't tested" {
+  var study = readme_study()
+  table = Table.of(study)
+  expect table.for_sway(0.1) is some(level) and level.rules[67].may_park
+  expect table.for_sway_at(0.1, 6.0) is none
+
+  study.sways[1].period = 6.0
+  expect 1.005 <= Table.of(study).trials[1][67][0].peak < 1.015
+}

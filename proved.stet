@@ -78,7 +78,6 @@ pub proof fn no_tried_chain_catches(
       and sweep(tried) returns found {
     seconds = seconds_allowed(study, table.levels[sway].rules[floor])
     trial = found[weaker][floor][trial_position(tried, tension, load)]
-    prove trial.rope == tension and trial.load == load
     prove has_trials(study, table.trials[weaker][floor], pass, found[weaker][floor])
     prove seconds <= trial.safe_seconds
     trial_is_safe(tried, findings, found, weaker, floor, tension, load, seconds)
